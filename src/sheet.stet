@@ -1,0 +1,59 @@
+// Reads the CSV files that the office supplies, finding their columns by name.
+import csv
+import ./words
+
+// Something wrong with an input file. `row` is the number that a spreadsheet shows beside it.
+pub data BadSheet { row: Int, message: Text }
+
+pub data Row { number: Int, cells: List<Text> }
+
+// Every row has one cell for each heading.
+pub data Sheet { headings: List<Text>, rows: List<Row> }
+
+pub fn parse(text: Str) -> Sheet {
+  var reader = csv.reader(text, csv.guess_separator(text))
+  if not next_row(edit reader) {
+    fail BadSheet { row: 1, message: "there is no row of headings" }
+  }
+
+  var sheet = Sheet { headings: reader.row, rows: [] }
+  while next_row(edit reader) {
+    if reader.row.size != sheet.headings.size {
+      message = "expected {sheet.headings.size.with_noun("cell")}, but found {reader.row.size}"
+      fail BadSheet { row: reader.row_number, message }
+    }
+
+    sheet.rows.push(Row { number: reader.row_number, cells: reader.row })
+  }
+
+  sheet
+}
+
+// Skips rows that have nothing in them, which spreadsheets leave at the end of a file.
+fn next_row(edit reader: csv.Reader) -> Bool {
+  loop {
+    has_row = reader.next() catch e { fail BadSheet { row: e.line, message: "{e.kind.message()}" } }
+    if not has_row { return false }
+    if not reader.row.all(cell => cell.is_blank()) { return true }
+  }
+}
+
+pub fn Sheet.find_column(self, name: Str) -> Int? {
+  key = words.key(name)
+  if @headings.count(heading => words.key(heading) == key) > 1 {
+    fail BadSheet { row: 1, message: "two columns are called {name}" }
+  }
+
+  @headings.find_where(heading => words.key(heading) == key)
+}
+
+pub fn Sheet.column(self, name: Str) -> Int {
+  @find_column(name) else fail BadSheet { row: 1, message: "there is no column called {name}" }
+}
+
+// A column that the file leaves out is blank in every row.
+pub fn Row.cell(self, column: Int?) -> Str {
+  if column is some(at) { @cells[at] } else { "" }
+}
+
+pub fn Row.problem(self, message: Str) -> BadSheet { BadSheet { row: @number, message } }

@@ -1,0 +1,21 @@
+test "columns are found however their headings are typed" {
+  sheet = parse("\u{feff}Person; End Weekday \r\n7; Monday\r\n")
+  expect sheet.column("end_weekday") == 1
+  expect sheet.rows[0].cell(1) == " Monday"
+  expect sheet.rows[0].cell(sheet.find_column("duration")) == ""
+  expect sheet.column("date") fails BadSheet { row: 1, message: "there is no column called date" }
+}
+
+test "empty rows are skipped, but still counted" {
+  expect parse("a,b\n\n,\n1,2\n").rows == [Row { number: 4, cells: ["1", "2"] }]
+}
+
+test "a damaged file is refused" {
+  expect parse("") fails BadSheet { row: 1, message: "there is no row of headings" }
+  expect parse("a,b\n1,2\n3\n") fails BadSheet { row: 3, message: "expected 2 cells, but found 1" }
+  expect parse("a,b\n1,\"2\n") fails BadSheet { row: 2, .. }
+  expect parse("date,Date\n").column("date") fails BadSheet {
+    row: 1,
+    message: "two columns are called date",
+  }
+}

@@ -1,0 +1,32 @@
+// Evens out the ways in which people type the same thing, in English and in Arabic.
+import unicode
+
+// Returns the text in lower case, with ASCII digits and plain spaces, and without the marks that
+// don't change its meaning. This is only for comparing and parsing, and never for output.
+pub fn normalize(text: Str) -> Text {
+  if text.is_ascii() { return text.trim().lower_ascii() }
+
+  var plain = ""
+  for letter in unicode.name_key(text).chars {
+    match letter {
+      // The tatweel, which only stretches a word, and the optional vowel marks.
+      '\u{640}' | '\u{64b}'..='\u{652}' => {}
+      'أ' | 'إ' | 'آ' => plain.push_char('ا')
+      _ if unicode.is_default_ignorable(letter) => {}  // such as the right-to-left mark
+      _ if letter.is_space() => plain.push(' ')
+      _ if unicode.digit_value(letter) is some(digit) => plain.add_int(digit)
+      else => plain.push_char(letter)
+    }
+  }
+
+  plain.trim()
+}
+
+// Returns a key by which names are compared, so that "Sick_Leave" is the same as "sick leave".
+pub fn key(name: Str) -> Text {
+  normalize(name).replace("_", " ").replace("-", " ").words().list().join(" ")
+}
+
+expect normalize("\u{200f}١٤٠٥/٠٣/۱۲\u{a0}هـ ") == "1405/03/12 ه"
+expect key(" Sick_Leave") == key("sick  leave")
+expect key("الأحد") == key("الاحد")
