@@ -1,0 +1,25 @@
+import ./days { Day }
+import ./lunar
+
+pub fn day(text: Str) -> Day { days.parse_gregorian(text) else panic("{text} isn't a date") }
+
+// A made-up table of these years, in which months have 30 and 29 days by turns and one year in
+// three has an extra day. 1 Muharram 1445 is 2023-07-19, and 1 Ramadan 1445 is 2024-03-11.
+pub fn table_text(first_year: Int, last_year: Int) -> Text {
+  var text = "year,month,start\n", start = day("1979-11-22")
+  for year in 1400..=last_year + 1 {
+    for month in 1..=12 {
+      if first_year <= year <= last_year or (year > last_year and month == 1) {
+        text.add("{year},{month},{days.gregorian_text(start)}\n")
+      }
+
+      start += if month % 2 == 1 or (month == 12 and year % 3 == 0) { 30 } else { 29 }
+    }
+  }
+
+  text
+}
+
+pub fn table_of(first_year: Int, last_year: Int) -> lunar.Table {
+  lunar.Table.parse(table_text(first_year, last_year))
+}
