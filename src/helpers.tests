@@ -1,7 +1,10 @@
+import time
 import ./days { Day }
 import ./lunar
 
-pub fn day(text: Str) -> Day { days.parse_gregorian(text) else panic("{text} isn't a date") }
+pub fn date(text: Str) -> time.Date { time.Date.parse(text) else panic("{text} is no date") }
+
+pub fn day(text: Str) -> Day { date(text).day_number() }
 
 // A made-up table of these years, in which months have 30 and 29 days by turns and one year in
 // three has an extra day. 1 Muharram 1445 is 2023-07-19, and 1 Ramadan 1445 is 2024-03-11.

@@ -121,3 +121,21 @@ pub fn Table.date_on(self, day: Day) -> Date? {
   number = @first_month + next - 1
   Date { year: number / 12, month: number % 12 + 1, day: day - @starts[next - 1] + 1 }
 }
+
+// Returns the first and last years of which some day may be in the window.
+pub fn Table.years_that_may_touch(self, window: Span) -> Span? {
+  var years: Span? = none
+  for year in 1..=9999 {
+    opening = @first_day(year, 1)
+    closing = @first_day(year, 12)
+    if Span { first: opening.first, last: closing.last + 29 }.overlaps(window) {
+      years = Span { first: years?.first else year, last: year }
+    }
+  }
+
+  years
+}
+
+fn Table.first_day(self, year: Year, month: Month) -> Span {
+  (@place(Date { year, month, day: 1 }) else panic("every month has a first day")).span()
+}
