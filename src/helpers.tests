@@ -1,6 +1,8 @@
 import time
 import ./days { Day }
 import ./lunar
+import ./readings { Reader, Reading }
+import ./written
 
 pub fn date(text: Str) -> time.Date { time.Date.parse(text) else panic("{text} is no date") }
 
@@ -25,4 +27,13 @@ pub fn table_text(first_year: Int, last_year: Int) -> Text {
 
 pub fn table_of(first_year: Int, last_year: Int) -> lunar.Table {
   lunar.Table.parse(table_text(first_year, last_year))
+}
+
+// The table covers late 1979 to 2029, and the window begins 30 years earlier.
+pub fn office(short_year_may_lead: Bool = false) -> Reader {
+  Reader(table_of(1400, 1450), date("1950-01-01"), date("2027-12-31"), short_year_may_lead)
+}
+
+pub fn readings_of(text: Str) -> List<Reading> {
+  office().readings(written.parse(text) else panic("{text} is no date"))
 }

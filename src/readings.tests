@@ -1,8 +1,4 @@
-import ./helpers { date, day, table_of }
-
-fn office(short_year_may_lead: Bool = false) -> Reader {
-  Reader(table_of(1400, 1450), date("1950-01-01"), date("2027-12-31"), short_year_may_lead)
-}
+import ./helpers { date, day, office, readings_of, table_of }
 
 fn Reader.list(self, text: Str) -> Text {
   @readings(written.parse(text) else return "unreadable").map(reading => reading.text()).join(", ")
@@ -34,7 +30,7 @@ test "a two-digit year comes first only on request" {
 }
 
 test "a Hijri reading that the table doesn't reach is still a reading" {
-  found = office().readings(written.parse("25/01/85") else panic("that's a date"))
+  found = readings_of("25/01/85")
   expect found[0].place == :on(day("1985-01-25"))
   expect found[1].text() == "1385-01-25 H" and found[1].place is :beyond_table(_)
 }

@@ -1,0 +1,96 @@
+// An entry is one date in the export, with the readings of it that remain.
+import ./days { Day }
+import ./readings { Reading }
+import ./weekdays { Weekday }
+
+// Why an entry needs a clerk.
+pub type Doubt =
+  | missing
+  | unreadable
+  | no_such_date
+  | unknown_weekday
+  | wrong_weekday(Weekday)
+  | several_readings
+  | beyond_table
+
+pub type Verdict = settled(Day) | doubtful(Doubt)
+
+pub data RuledOut { reading: Reading, reason: Text }
+
+pub type Entry {
+  pub readonly weekday: Weekday?,
+  pub readonly remaining: List<Reading>,
+  pub readonly ruled_out: List<RuledOut> = [],
+  // If there's a fault, the entry is never settled, and isn't evidence about any other.
+  pub readonly fault: Doubt? = none,
+}
+  claim every reading in @remaining { may_fall_on(reading, @weekday) }
+
+// The weekday of a reading beyond the table is unknown, so it could be any.
+fn may_fall_on(reading: Reading, weekday: Weekday?) -> Bool {
+  if reading.place is :on(day) and weekday is some(recorded) {
+    Weekday.on(day) == recorded
+  } else {
+    true
+  }
+}
+
+pub fn Entry.new(found: [Reading], weekday: Weekday?) -> Entry {
+  claim result.weekday == weekday
+  claim result.remaining == found.filter(reading => may_fall_on(reading, weekday))
+
+  var entry = Entry { weekday, remaining: found.filter(reading => may_fall_on(reading, weekday)) }
+  if found.is_empty() { entry.fault = :no_such_date }
+  if weekday is some(recorded) {
+    entry.ruled_out = found
+      .filter(reading => not may_fall_on(reading, weekday))
+      .map(reading => RuledOut { reading, reason: "it isn't a {recorded.title}" })
+    if entry.remaining.is_empty() { entry.set_aside(:wrong_weekday(recorded)) }
+  }
+
+  entry
+}
+
+pub fn Entry.without_readings(fault: Doubt) -> Entry {
+  Entry { weekday: none, remaining: [], fault }
+}
+
+// The first fault that's found is the one that's reported.
+pub fn Entry.set_aside(edit self, take fault: Doubt) {
+  claim @fault is not none and @remaining == old @remaining and @weekday == old @weekday
+
+  if @fault is none { @fault = fault }
+}
+
+pub fn Entry.verdict(self) -> Verdict {
+  // A date is settled only when one reading remains, and then on that reading's day.
+  claim if result is :settled(day) {
+    @fault is none and @remaining.size == 1 and @remaining[0].place == :on(day)
+  }
+
+  // No clerk is asked about a date that has one sound reading.
+  claim if @fault is none and @remaining.size == 1 and @remaining[0].place is :on(_) {
+    result is :settled(_)
+  }
+
+  claim if result is :settled(day) and @weekday is some(recorded) { Weekday.on(day) == recorded }
+
+  if @fault is some(fault) { return :doubtful(fault) }
+  [only] = @remaining else return :doubtful(:several_readings)
+  match only.place {
+    :on(day) => :settled(day)
+    :beyond_table(_) => :doubtful(:beyond_table)
+  }
+}
+
+pub fn Doubt.text(self) -> Text {
+  match self {
+    :missing => "no date is given"
+    :unreadable => "the text can't be read as a date"
+    :no_such_date => "neither calendar has such a date between --from and --to"
+    :unknown_weekday => "the weekday can't be read"
+    :wrong_weekday(weekday) => "no reading is a {weekday.title}"
+    :several_readings => "several readings remain"
+    :beyond_table => "the table of months doesn't reach this date"
+  }
+}
