@@ -22,6 +22,8 @@ pub fn normalize(text: Str) -> Text {
   plain.trim()
 }
 
+pub fn is_blank(text: Str) -> Bool { normalize(text).is_empty() }
+
 // Returns a key by which names are compared, so that "Sick_Leave" is the same as "sick leave".
 pub fn key(name: Str) -> Text {
   normalize(name).replace("_", " ").replace("-", " ").words().list().join(" ")

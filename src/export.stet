@@ -1,0 +1,59 @@
+// The personnel export, which has a row for each event in someone's career.
+import ./sheet { Row }
+import ./words
+
+// A row has a date, and an end too if its event is a period.
+pub table Field | weekday_column: Str {
+  date          | "weekday"
+  end           | "end_weekday"
+}
+
+// records.csv adds these to the export's own columns.
+pub const added_columns: List<Text> = ["converted_date", "converted_end", "conversion"]
+
+data DateColumns { text: Int?, weekday: Int? }
+
+pub type Export {
+  pub readonly headings: List<Text>,
+  pub readonly rows: List<Row>,
+  person_column: Int,
+  event_column: Int,
+  date_columns: List<DateColumns>,  // one for each Field
+}
+
+pub fn Export.parse(text: Str) -> Export {
+  file = sheet.parse(text)
+  for name in added_columns {
+    if file.find_column(name) is not none {
+      fail sheet.BadSheet { row: 1, message: "the output needs the column name {name} for itself" }
+    }
+  }
+
+  person_column = file.column("person")
+  event_column = file.column("event")
+  _ = file.column(Field.date.name)
+  date_columns = Field.all.map(field => DateColumns {
+    text: file.find_column(field.name),
+    weekday: file.find_column(field.weekday_column),
+  })
+
+  Export { headings: file.headings, rows: file.rows, person_column, event_column, date_columns }
+}
+
+pub fn Export.person(self, row: Row) -> Str { row.cell(@person_column) }
+
+pub fn Export.event(self, row: Row) -> Str { row.cell(@event_column) }
+
+// What a row says about one of its dates, exactly as it was written.
+pub data DateCells { text: Str, weekday: Str }
+
+pub fn Export.date_cells(self, row: Row, field: Field) -> DateCells {
+  columns = @date_columns[Int(field)]
+  DateCells { text: row.cell(columns.text), weekday: row.cell(columns.weekday) }
+}
+
+// A row has an end if anything in it speaks of one, even when the end itself is blank.
+pub fn Export.fields(self, row: Row) -> List<Field> {
+  end = @date_cells(row, :end)
+  if words.is_blank(end.text) and words.is_blank(end.weekday) { [:date] } else { [:date, :end] }
+}
