@@ -15,8 +15,11 @@ fn with_export(text: Str, scene: fn()) {
   )
 }
 
+// Returns a result's cells with commas between them, and without the quotes that CSV may add.
 fn output(name: Str) -> Text {
-  (read_file("out/{name}") else panic("{name} wasn't written")).replace("\r\n", "\n").trim_end()
+  text = read_file("out/{name}") else panic("{name} wasn't written")
+  expect text.starts_with("\u{feff}") == (name is "readings.csv" | "clerk.csv")
+  csv.rows(text, ',').map(cells => cells.join(",")).join("\n")
 }
 
 const small_export = """
@@ -35,6 +38,48 @@ test "every row becomes a record, with its date if that's settled" with scenario
       7,hire,05/03/12 G,Thu,2012-05-03,,settled
       8,hire,25/9/1445,,2024-04-04,,settled
       9,hire,5/5/12,,,,needs clerk
+      """
+  })
+}
+
+test "every reading is listed, with what became of it" with scenarios {
+  with_export(small_export + "\n10,birth,25/1/1385,", () => {
+    _ = run_command(command)
+    expect output("readings.csv") == """
+      row,person,event,field,original,reading,gregorian,weekday,status,reason
+      2,7,hire,date,'05/03/12 G,2012-05-03 G,2012-05-03,Thursday,settled,
+      2,7,hire,date,'05/03/12 G,2012-03-05 G,2012-03-05,Monday,ruled out,it isn't a Thursday
+      3,8,hire,date,'25/9/1445,1445-09-25 H,2024-04-04,Thursday,settled,
+      4,9,hire,date,'5/5/12,2012-05-05 G,2012-05-05,Saturday,possible,
+      4,9,hire,date,'5/5/12,1412-05-05 H,1991-11-13,Wednesday,possible,
+      5,10,birth,date,'25/1/1385,1385-01-25 H,beyond the table,,possible,
+      """
+  })
+}
+
+test "the clerk is told what's wrong with each entry" with scenarios {
+  text = """
+    person,event,date,weekday,end,end_weekday
+    1,hire,5/5/12,,,
+    2,hire,25/9/1445,Fri,,
+    3,hire,25/9/1445,5,,
+    4,hire,=today(),,,
+    5,hire,31/2/12,,,
+    6,birth,25/1/1385,,,
+    7,course,25/9/1445,,,Sun
+    8,hire,25/9/1445,,,
+    """
+  with_export(text, () => {
+    _ = run_command(command)
+    expect output("clerk.csv") == """
+      row,person,event,field,original,problem,readings
+      2,1,hire,date,'5/5/12,several readings remain,2012-05-05 G (Saturday); 1412-05-05 H (Wednesday 1991-11-13)
+      3,2,hire,date,'25/9/1445,no reading is a Friday,1445-09-25 H (Thursday 2024-04-04)
+      4,3,hire,date,'25/9/1445,the weekday can't be read,1445-09-25 H (Thursday 2024-04-04)
+      5,4,hire,date,'=today(),the text can't be read as a date,
+      6,5,hire,date,'31/2/12,neither calendar has such a date between --from and --to,
+      7,6,birth,date,'25/1/1385,the table of months doesn't reach this date,1385-01-25 H (beyond the table)
+      8,7,course,end,,no date is given,
       """
   })
 }

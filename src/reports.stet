@@ -1,15 +1,27 @@
 // The files that a run writes. Each follows the order of the export's rows.
 import csv
 import ./conversion { Conversion }
+import ./days
+import ./entry { Entry }
 import ./export { Field }
+import ./readings { Reading }
+import ./weekdays { Weekday }
 
-pub table Report | file_name: Str {
-  records        | "records.csv"
+pub table Report | file_name: Str | is_for_people: Bool {
+  records        | "records.csv"  | false
+  readings       | "readings.csv" | true
+  clerk          | "clerk.csv"    | true
 }
 
 // Passes the report's text to `add`, a piece at a time.
 pub fn Report.write<E>(self, done: Conversion, add: fn([u8]) fails E) {
-  var out = csv.Writer.for_programs(',')
+  var out = if @is_for_people {
+    csv.Writer.for_people(',', entry_formats)
+  } else {
+    csv.Writer.for_programs(',')
+  }
+
+  if @is_for_people { add("\u{feff}") }  // Without this mark, a spreadsheet garbles Arabic.
   out.write_row(@headings(done))
   for at in 0..done.outcomes.size {
     for cells in @rows(done, at) { out.write_row(cells) }
@@ -22,6 +34,8 @@ pub fn Report.write<E>(self, done: Conversion, add: fn([u8]) fails E) {
 fn Report.headings(self, done: Conversion) -> List<Text> {
   match self {
     :records => done.export.headings + export.added_columns
+    :readings => entry_headings + ["reading", "gregorian", "weekday", "status", "reason"]
+    :clerk => entry_headings + ["problem", "readings"]
   }
 }
 
@@ -29,6 +43,8 @@ fn Report.headings(self, done: Conversion) -> List<Text> {
 fn Report.rows(self, done: Conversion, at: Int) -> List<List<Text>> {
   match self {
     :records => [record(done, at)]
+    :readings => reading_rows(done, at)
+    :clerk => clerk_rows(done, at)
   }
 }
 
@@ -42,4 +58,68 @@ fn record(done: Conversion, at: Int) -> List<Text> {
   cells.push(done.converted(at, :end))
   cells.push(if done.outcomes[at].needs_clerk() { "needs clerk" } else { "settled" })
   cells
+}
+
+// The reports for people begin with these columns. A spreadsheet mustn't be allowed to take the
+// original text for a date, since it would pick one reading and show that instead.
+const entry_headings: List<Text> = ["row", "person", "event", "field", "original"]
+const entry_formats: List<csv.ColumnFormat> = [:general, :words, :words, :general, :codes]
+
+fn entry_cells(done: Conversion, at: Int, field: Field) -> List<Text> {
+  row = done.export.rows[at]
+  original = done.export.date_cells(row, field).text
+  ["{row.number}", done.export.person(row), done.export.event(row), field.name, original]
+}
+
+fn reading_rows(done: Conversion, at: Int) -> List<List<Text>> {
+  var rows = List<List<Text>>()
+  for index, entry in done.outcomes[at].entries {
+    about = entry_cells(done, at, Field.all[index])
+    status = if entry.verdict() is :settled(_) { "settled" } else { "possible" }
+    for reading in entry.remaining { rows.push(about + reading_cells(reading, status, "")) }
+    for out in entry.ruled_out {
+      rows.push(about + reading_cells(out.reading, "ruled out", out.reason))
+    }
+  }
+
+  rows
+}
+
+fn reading_cells(reading: Reading, status: Str, reason: Str) -> List<Text> {
+  match reading.place {
+    :on(day) => [reading.text(), days.gregorian_text(day), Weekday.on(day).title, status, reason]
+    :beyond_table(_) => [reading.text(), "beyond the table", "", status, reason]
+  }
+}
+
+fn clerk_rows(done: Conversion, at: Int) -> List<List<Text>> {
+  // A record that isn't finished is always on the clerk's list.
+  claim result.is_empty() == not done.outcomes[at].needs_clerk()
+
+  var rows = List<List<Text>>()
+  for index, entry in done.outcomes[at].entries {
+    :doubtful(doubt) = entry.verdict() else continue
+    rows.push(entry_cells(done, at, Field.all[index]) + [doubt.text(), choices(entry)])
+  }
+
+  rows
+}
+
+// If the weekday has ruled out every reading, it may be the weekday that's wrong.
+fn choices(entry: Entry) -> Text {
+  readings = if entry.remaining.is_empty() {
+    entry.ruled_out.map(out => out.reading)
+  } else {
+    entry.remaining
+  }
+
+  readings.map(reading => describe(reading)).join("; ")
+}
+
+fn describe(reading: Reading) -> Text {
+  :on(day) = reading.place else return "{reading.text()} (beyond the table)"
+  match reading.calendar {
+    :gregorian => "{reading.text()} ({Weekday.on(day).title})"
+    :hijri => "{reading.text()} ({Weekday.on(day).title} {days.gregorian_text(day)})"
+  }
 }
