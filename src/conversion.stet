@@ -1,8 +1,12 @@
 // Works out what each row of the export comes to.
 import ./days
 import ./entry { Entry }
+import ./evidence
 import ./export { DateCells, Export, Field }
+import ./lengths
+import ./narrowing { Link }
 import ./readings { Reader }
+import ./sheet { Row }
 import ./weekdays { Weekday }
 import ./words
 import ./written
@@ -16,11 +20,44 @@ pub fn Outcome.needs_clerk(self) -> Bool { @entries.any(entry => entry.verdict()
 pub data Conversion { export: Export, outcomes: List<Outcome> }
 
 pub fn convert(take export: Export, reader: Reader) -> Conversion {
-  outcomes = export.rows.map(row => Outcome {
-    entries: export.fields(row).map(field => read_entry(export.date_cells(row, field), reader)),
-  })
-
+  outcomes = export.rows.map(row => Outcome { entries: read_row(export, row, reader) })
   Conversion { export, outcomes }
+}
+
+// Narrows a row's dates by what the row itself says.
+fn read_row(export: Export, row: Row, reader: Reader) -> List<Entry> {
+  var entries = export.fields(row).map(field => read_entry(export.date_cells(row, field), reader))
+  if entries.size == 2 {
+    match period_link(export, row, 0) {
+      some(link) => evidence.weigh(edit entries, [link])
+      none => entries[1].set_aside(:unknown_duration)
+    }
+  }
+
+  entries
+}
+
+// Links a period's start to its end, which is the entry after it. A duration counts both of those
+// days. This returns none if the duration can't be read.
+fn period_link(export: Export, row: Row, start: Size) -> Link? {
+  in_order = Link {
+    earlier: start,
+    later: start + 1,
+    at_least: 0,
+    at_most: none,
+    reason: "the order of start and end (row {row.number})",
+  }
+
+  stated = export.duration(row)
+  if words.is_blank(stated) { return in_order }
+
+  length = try lengths.parse(stated)
+  Link {
+    ..in_order,
+    at_least: max(length.shortest - 1, 0),
+    at_most: length.longest - 1,
+    reason: "the duration of {stated.trim()} (row {row.number})",
+  }
 }
 
 fn read_entry(cells: DateCells, reader: Reader) -> Entry {

@@ -10,6 +10,9 @@ pub type Doubt =
   | no_such_date
   | unknown_weekday
   | wrong_weekday(Weekday)
+  | unknown_duration
+  | contradicts(evidence: Text)
+  | held_up(evidence: Text)  // by a contradiction between other dates to which it's linked
   | several_readings
   | beyond_table
 
@@ -62,6 +65,15 @@ pub fn Entry.set_aside(edit self, take fault: Doubt) {
   if @fault is none { @fault = fault }
 }
 
+pub fn Entry.keep_only(edit self, kept: [Reading], others: [RuledOut]) {
+  proved require every reading in kept { @remaining.has(reading) }
+
+  claim @remaining == kept and @fault == old @fault and @weekday == old @weekday
+
+  @remaining = kept
+  @ruled_out.extend(others)
+}
+
 pub fn Entry.verdict(self) -> Verdict {
   // A date is settled only when one reading remains, and then on that reading's day.
   claim if result is :settled(day) {
@@ -90,6 +102,9 @@ pub fn Doubt.text(self) -> Text {
     :no_such_date => "neither calendar has such a date between --from and --to"
     :unknown_weekday => "the weekday can't be read"
     :wrong_weekday(weekday) => "no reading is a {weekday.title}"
+    :unknown_duration => "the duration can't be read"
+    :contradicts(evidence) => "no readings fit {evidence}"
+    :held_up(evidence) => "held back until other dates fit {evidence}"
     :several_readings => "several readings remain"
     :beyond_table => "the table of months doesn't reach this date"
   }

@@ -18,6 +18,7 @@ pub type Export {
   pub readonly rows: List<Row>,
   person_column: Int,
   event_column: Int,
+  duration_column: Int?,
   date_columns: List<DateColumns>,  // one for each Field
 }
 
@@ -32,17 +33,27 @@ pub fn Export.parse(text: Str) -> Export {
   person_column = file.column("person")
   event_column = file.column("event")
   _ = file.column(Field.date.name)
+  duration_column = file.find_column("duration")
   date_columns = Field.all.map(field => DateColumns {
     text: file.find_column(field.name),
     weekday: file.find_column(field.weekday_column),
   })
 
-  Export { headings: file.headings, rows: file.rows, person_column, event_column, date_columns }
+  Export {
+    headings: file.headings,
+    rows: file.rows,
+    person_column,
+    event_column,
+    duration_column,
+    date_columns,
+  }
 }
 
 pub fn Export.person(self, row: Row) -> Str { row.cell(@person_column) }
 
 pub fn Export.event(self, row: Row) -> Str { row.cell(@event_column) }
+
+pub fn Export.duration(self, row: Row) -> Str { row.cell(@duration_column) }
 
 // What a row says about one of its dates, exactly as it was written.
 pub data DateCells { text: Str, weekday: Str }
@@ -55,5 +66,6 @@ pub fn Export.date_cells(self, row: Row, field: Field) -> DateCells {
 // A row has an end if anything in it speaks of one, even when the end itself is blank.
 pub fn Export.fields(self, row: Row) -> List<Field> {
   end = @date_cells(row, :end)
-  if words.is_blank(end.text) and words.is_blank(end.weekday) { [:date] } else { [:date, :end] }
+  is_period = [end.text, end.weekday, @duration(row)].any(cell => not words.is_blank(cell))
+  if is_period { [:date, :end] } else { [:date] }
 }
