@@ -1,11 +1,13 @@
 // Works out what each row of the export comes to.
 import ./days
 import ./entry { Entry }
+import ./events
 import ./evidence
 import ./export { DateCells, Export, Field }
 import ./lengths
 import ./narrowing { Link }
 import ./readings { Reader }
+import ./rules { Rule }
 import ./sheet { Row }
 import ./weekdays { Weekday }
 import ./words
@@ -19,8 +21,9 @@ pub fn Outcome.needs_clerk(self) -> Bool { @entries.any(entry => entry.verdict()
 // There's an outcome for each of the export's rows.
 pub data Conversion { export: Export, outcomes: List<Outcome> }
 
-pub fn convert(take export: Export, reader: Reader) -> Conversion {
-  outcomes = export.rows.map(row => Outcome { entries: read_row(export, row, reader) })
+pub fn convert(take export: Export, reader: Reader, order: [Rule]) -> Conversion {
+  var outcomes = export.rows.map(row => Outcome { entries: read_row(export, row, reader) })
+  for _, rows in export.rows_by_person() { narrow_career(export, rows, order, edit outcomes) }
   Conversion { export, outcomes }
 }
 
@@ -35,6 +38,34 @@ fn read_row(export: Export, row: Row, reader: Reader) -> List<Entry> {
   }
 
   entries
+}
+
+// Narrows one person's dates against each other. `rows` has the positions of their rows.
+fn narrow_career(export: Export, rows: [Int], order: [Rule], edit outcomes: List<Outcome>) {
+  var entries = List<Entry>(), career = List<rules.Event>(), links = List<Link>()
+  for at in rows {
+    row = export.rows[at]
+    (event, date) = (export.event(row), entries.size)
+    career.push(rules.Event {
+      name: events.name(event),
+      is_leave: events.is_leave(event),
+      row: row.number,
+      date,
+    })
+
+    // A period's link is needed again, since what a rule says about its start bears on its end.
+    if outcomes[at].entries.size == 2 and period_link(export, row, date) is some(link) {
+      links.push(link)
+    }
+
+    entries.extend(outcomes[at].entries)
+  }
+
+  evidence.weigh(edit entries, links + rules.links(order, career))
+  for index, at in rows {
+    date = career[index].date
+    outcomes[at].entries = entries[date..date + outcomes[at].entries.size]
+  }
 }
 
 // Links a period's start to its end, which is the entry after it. A duration counts both of those

@@ -9,7 +9,7 @@ fn verdicts(done: Conversion) -> List<Text> {
 }
 
 fn period(cells: Str) -> List<Text> {
-  verdicts(convert(Export.parse("person,event,date,end,duration\n7,course,{cells}"), office()))
+  verdicts(convert(Export.parse("person,event,date,end,duration\n7,course,{cells}"), office(), []))
 }
 
 test "a duration picks out the readings that are that far apart" {
@@ -34,4 +34,59 @@ test "a duration that fits no readings sends both ends to a clerk" {
 test "a period with a part missing or unreadable goes to a clerk" {
   expect period("15/04/2012,25/04/2012,ten") == ["2012-04-15", "the duration can't be read"]
   expect period("15/04/2012,,10") == ["2012-04-15", "no date is given"]
+}
+
+fn career(rows: [Str], order: [Rule] = rules.standard()) -> List<Text> {
+  text = "person,event,date,end,duration\n" + rows.join("\n")
+  verdicts(convert(Export.parse(text), office(), order))
+}
+
+const several = "several readings remain"
+
+test "hiring comes before promotion, whichever row is first" {
+  rows: List<Str> = ["7,promotion,5/5/12,,", "7,hire,25/1/2000,,"]
+  expect career(rows) == ["2012-05-05", "2000-01-25"]
+  expect career(rows.reversed()) == ["2000-01-25", "2012-05-05"]
+  expect career(["7,promotion,25/1/2000,,", "7,hire,25/1/2000,,"]) == ["2000-01-25", "2000-01-25"]
+}
+
+test "one person's dates say nothing about another's" {
+  expect career(["7,hire,25/1/2000,,", "8,promotion,5/5/12,,"])[1] == several
+  expect career([",hire,25/1/2000,,", ",promotion,5/5/12,,"])[1] == several
+}
+
+test "what a rule says about a start reaches the end" {
+  expect career(["7,hire,25/1/2000,,", "7,sick leave,20/5/12,24/5/12,5"])
+    == ["2000-01-25", "2012-05-20", "2012-05-24"]
+}
+
+test "a rule's gap can rule out a reading beyond the table" {
+  rows: List<Str> = ["7,birth,25/1/85,,", "7,hire,25/1/2015,,"]
+  expect career(rows)[0] == several
+  expect career(rows, rules.parse("before,after,at_most\nbirth,hire,40 years"))[0] == "1985-01-25"
+  expect career(rows, rules.parse("before,after,at_least\nbirth,hire,40 years"))[0]
+    == "the table of months doesn't reach this date"
+}
+
+test "a broken rule holds back the dates that are linked to it" {
+  evidence = "hire before promotion (rows 2 and 3)"
+  expect career([
+    "7,hire,25/1/2000,,", "7,promotion,25/1/1999,,", "7,transfer,5/5/12,,", "7,award,25/1/2001,,",
+  ])
+    == [
+      "no readings fit {evidence}",
+      "no readings fit {evidence}",
+      "held back until other dates fit {evidence}",
+      "2001-01-25",
+    ]
+}
+
+test "a wrong duration holds back only its own row" {
+  found = career(["7,hire,25/1/2000,,", "7,leave,20/5/12,24/5/12,6", "7,promotion,5/5/12,,"])
+  expect found[0] == "2000-01-25" and found[3] == "2012-05-05"
+}
+
+test "someone who was hired twice isn't assumed to be promoted after both" {
+  expect career(["7,hire,25/1/1990,,", "7,promotion,5/5/12,,", "7,rehire,25/1/2000,,"])
+    == ["1990-01-25", several, "2000-01-25"]
 }

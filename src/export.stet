@@ -51,6 +51,17 @@ pub fn Export.parse(text: Str) -> Export {
 
 pub fn Export.person(self, row: Row) -> Str { row.cell(@person_column) }
 
+// Gives the positions of each person's rows. Rows that name nobody needn't be about one person, so
+// they're left out.
+pub fn Export.rows_by_person(self) -> Map<Text, List<Int>> {
+  var groups = Map<Text, List<Int>>()
+  for at, row in @rows {
+    if not words.is_blank(@person(row)) { groups.get_or_insert(@person(row).trim(), []).push(at) }
+  }
+
+  groups
+}
+
 pub fn Export.event(self, row: Row) -> Str { row.cell(@event_column) }
 
 pub fn Export.duration(self, row: Row) -> Str { row.cell(@duration_column) }

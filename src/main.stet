@@ -9,6 +9,7 @@ import ./export { Export }
 import ./lunar
 import ./readings { Reader }
 import ./reports { Report }
+import ./rules
 import ./sheet { BadSheet }
 
 // Converts a personnel export with mixed Hijri and Gregorian dates to one calendar.
@@ -18,6 +19,7 @@ data Options {
   from: time.Date,   // no date in the export is before this one, such as 1950-01-01
   to: time.Date,     // no date in the export is after this one
   out: cli.File,     // the folder to create for the results
+  rules: cli.File?,  // rules of order, as CSV, in place of the standard ones
   year_first: Bool,  // a two-digit year may come first, as well as last
 } where from <= to, "--from is after --to"
 
@@ -42,7 +44,13 @@ fn load<T: Owned>(file: cli.File, parse: fn(Str) -> T fails BadSheet) -> T {
 fn convert(options: Options) -> Conversion {
   months = load(options.months, text => lunar.Table.parse(text))
   reader = Reader(months, options.from, options.to, options.year_first)
-  conversion.convert(load(options.export, text => Export.parse(text)), reader)
+  order = if options.rules is some(file) {
+    load(file, text => rules.parse(text))
+  } else {
+    rules.standard()
+  }
+
+  conversion.convert(load(options.export, text => Export.parse(text)), reader, order)
 }
 
 // The folder appears whole or not at all. It has to be new, so that neither an input nor a list

@@ -84,6 +84,16 @@ test "the clerk is told what's wrong with each entry" with scenarios {
   })
 }
 
+test "the office's rules replace the standard ones" with scenarios {
+  with_export("person,event,date\n7,hire,25/1/2000\n7,promotion,5/5/12\n", () => {
+    write_file("rules.csv", "before,after\npromotion,hire\n")
+    expect run_command("{command} --rules rules.csv").exit_code == 0
+    expect output("records.csv").ends_with("7,promotion,5/5/12,1991-11-13,,settled")
+    expect output("readings.csv")
+      .ends_with("ruled out,it doesn't fit promotion before hire (rows 3 and 2)")
+  })
+}
+
 test "the original text is kept, whatever it is" (cells: List<(Text, Text, Text)>) with scenarios {
   var rows: List<List<Text>> = [
     ["person", "event", "date", "Remarks"],

@@ -1,0 +1,99 @@
+// Rules about the order of one person's events, such as hiring before promotion.
+import ./events
+import ./lengths { Length }
+import ./narrowing { Link }
+import ./sheet { Row }
+import ./words
+
+// Each `before` event is from `at_least` to `at_most` days before each `after` event. `text` is the
+// rule in words, for the clerk.
+pub data Rule { before: Text, after: Text, at_least: Int, at_most: Int?, text: Text }
+
+const standard_file: [u8] = embed "standard_rules.csv"
+
+pub fn standard() -> List<Rule> {
+  parse(standard_file.utf8_lossy()) catch _ { panic("the standard rules are valid") }
+}
+
+// Reads a CSV file with the columns before and after, and perhaps at_least and at_most.
+pub fn parse(text: Str) -> List<Rule> {
+  file = sheet.parse(text)
+  (before, after) = (file.column("before"), file.column("after"))
+  (at_least, at_most) = (file.find_column("at_least"), file.find_column("at_most"))
+  var rules = List<Rule>()
+  for row in file.rows {
+    (first, second) = (events.name(row.cell(before)), events.name(row.cell(after)))
+    if first.is_empty() or second.is_empty() or first == second {
+      fail row.problem("expected two different events")
+    }
+
+    var rule = Rule {
+      before: first,
+      after: second,
+      at_least: 0,
+      at_most: none,
+      text: "{first} before {second}",
+    }
+
+    if length_in(row, at_least) is some(least) {
+      rule.at_least = least.shortest
+      rule.text += " by at least {row.cell(at_least).trim()}"
+    }
+
+    if length_in(row, at_most) is some(most) {
+      if most.longest < rule.at_least { fail row.problem("at_most is less than at_least") }
+      rule.at_most = most.longest
+      rule.text += " by at most {row.cell(at_most).trim()}"
+    }
+
+    rules.push(rule)
+  }
+
+  rules
+}
+
+fn length_in(row: Row, column: Int?) -> Length? {
+  if words.is_blank(row.cell(column)) { return none }
+  length = lengths.parse(row.cell(column))
+    else fail row.problem("expected a length such as 30 days or 18 years")
+  length
+}
+
+// `date` is the position of the event's date among its person's entries.
+pub data Event { name: Text, is_leave: Bool, row: Int, date: Size }
+
+fn Event.is_called(self, name: Str) -> Bool { @name == name or (@is_leave and name == "leave") }
+
+// Returns what the rules say about one person's events.
+pub fn links(rules: [Rule], career: [Event]) -> List<Link> {
+  // Someone who was hired twice may well have been promoted before one of those, and nothing says
+  // which. To apply the rule anyway could rule out the true reading.
+  is_one_career = events.milestones.all(name => career.count(event => event.name == name) <= 1)
+
+  var found = List<Link>()
+  for rule in rules {
+    if not is_one_career
+        and (events.milestones.has(rule.before) or events.milestones.has(rule.after)) {
+      continue
+    }
+
+    seconds = career.filter(event => event.is_called(rule.after))
+    for first in career.filter(event => event.is_called(rule.before)) {
+      for second in seconds {
+        if first.date != second.date { found.push(rule.link(first, second)) }
+      }
+    }
+  }
+
+  found
+}
+
+fn Rule.link(self, first: Event, second: Event) -> Link {
+  Link {
+    earlier: first.date,
+    later: second.date,
+    at_least: @at_least,
+    at_most: @at_most,
+    reason: "{@text} (rows {first.row} and {second.row})",
+  }
+}

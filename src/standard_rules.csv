@@ -1,0 +1,9 @@
+before,after,at_least,at_most
+birth,hire,,
+hire,promotion,,
+hire,transfer,,
+hire,leave,,
+hire,retirement,,
+promotion,retirement,,
+transfer,retirement,,
+leave,retirement,,
