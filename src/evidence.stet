@@ -1,6 +1,7 @@
 // Applies links to entries, and sets aside the entries about which the links disagree.
 import ./entry { Doubt, Entry, RuledOut }
 import ./narrowing { Link, Removal }
+import ./readings { Reading }
 
 pub spec fn is_obeyed(link: Link, entries: [Entry]) -> Bool {
   if entries[link.earlier].verdict() is :settled(a)
@@ -9,6 +10,8 @@ pub spec fn is_obeyed(link: Link, entries: [Entry]) -> Bool {
   }
 }
 
+spec fn remaining(entries: [Entry]) -> [List<Reading>] { entries.map(entry => entry.remaining) }
+
 pub fn weigh(edit entries: List<Entry>, links: [Link]) {
   require every link in links { link.is_among(entries.size) }
 
@@ -16,6 +19,13 @@ pub fn weigh(edit entries: List<Entry>, links: [Link]) {
 
   // Two settled dates never contradict a link between them.
   claim every link in links { is_obeyed(link, entries) }
+
+  // Evidence that's true never rules out a true reading.
+  claim every truth: [Int] {
+    if every link in links { link.is_true(truth, remaining(old entries)) } {
+      narrowing.keeps_truth(truth, remaining(old entries), remaining(entries))
+    }
+  }
 
   usable =
     links.filter(link => entries[link.earlier].fault is none and entries[link.later].fault is none)
@@ -36,6 +46,11 @@ pub fn weigh(edit entries: List<Entry>, links: [Link]) {
       if entries[done].fault is none {
         entries[done].remaining == dates[done] and (old entries)[done].fault is none
       }
+    }
+
+    invariant every done in 0..at {
+      entries[done].remaining == dates[done]
+        or entries[done].remaining == (old entries)[done].remaining
     }
 
     invariant every rest in at..entries.size { entries[rest] == (old entries)[rest] }
