@@ -4,7 +4,9 @@ import ./entry { Entry }
 import ./events
 import ./evidence
 import ./export { DateCells, Export, Field }
+import ./leave { Piece }
 import ./lengths
+import ./lunar
 import ./narrowing { Link }
 import ./readings { Reader }
 import ./rules { Rule }
@@ -13,10 +15,14 @@ import ./weekdays { Weekday }
 import ./words
 import ./written
 
-// `entries` has the row's date, and then its end if it has one.
-pub data Outcome { entries: List<Entry> }
+pub type Leave = not_leave | awaiting_dates | beyond_table | split(List<Piece>)
 
-pub fn Outcome.needs_clerk(self) -> Bool { @entries.any(entry => entry.verdict() is :doubtful(_)) }
+// `entries` has the row's date, and then its end if it has one.
+pub data Outcome { entries: List<Entry>, leave: Leave = :not_leave }
+
+pub fn Outcome.needs_clerk(self) -> Bool {
+  @leave is :beyond_table or @entries.any(entry => entry.verdict() is :doubtful(_))
+}
 
 // There's an outcome for each of the export's rows.
 pub data Conversion { export: Export, outcomes: List<Outcome> }
@@ -24,6 +30,12 @@ pub data Conversion { export: Export, outcomes: List<Outcome> }
 pub fn convert(take export: Export, reader: Reader, order: [Rule]) -> Conversion {
   var outcomes = export.rows.map(row => Outcome { entries: read_row(export, row, reader) })
   for _, rows in export.rows_by_person() { narrow_career(export, rows, order, edit outcomes) }
+  for at, row in export.rows {
+    if events.is_leave(export.event(row)) {
+      outcomes[at].leave = split_leave(outcomes[at].entries, reader.months)
+    }
+  }
+
   Conversion { export, outcomes }
 }
 
@@ -98,6 +110,12 @@ fn read_entry(cells: DateCells, reader: Reader) -> Entry {
   var entry = Entry(reader.readings(date), weekday)
   if weekday is none and not words.is_blank(cells.weekday) { entry.set_aside(:unknown_weekday) }
   entry
+}
+
+fn split_leave(entries: [Entry], months: lunar.Table) -> Leave {
+  (:settled(first), :settled(last)) =
+    (entries[0].verdict(), entries[1].verdict()) else return :awaiting_dates
+  :split(leave.split(months, first, last) else return :beyond_table)
 }
 
 // This is blank unless the date is settled.

@@ -1,4 +1,5 @@
 // The personnel export, which has a row for each event in someone's career.
+import ./events
 import ./sheet { Row }
 import ./words
 
@@ -74,9 +75,11 @@ pub fn Export.date_cells(self, row: Row, field: Field) -> DateCells {
   DateCells { text: row.cell(columns.text), weekday: row.cell(columns.weekday) }
 }
 
-// A row has an end if anything in it speaks of one, even when the end itself is blank.
+// A row has an end if it's leave or anything in it speaks of one, even when the end itself is
+// blank.
 pub fn Export.fields(self, row: Row) -> List<Field> {
   end = @date_cells(row, :end)
-  is_period = [end.text, end.weekday, @duration(row)].any(cell => not words.is_blank(cell))
+  is_period = events.is_leave(@event(row))
+    or [end.text, end.weekday, @duration(row)].any(cell => not words.is_blank(cell))
   if is_period { [:date, :end] } else { [:date] }
 }

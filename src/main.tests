@@ -94,6 +94,30 @@ test "the office's rules replace the standard ones" with scenarios {
   })
 }
 
+test "leave is split at Ramadan, or else goes to the clerk" with scenarios {
+  text = """
+    person,event,date,end,duration
+    1,annual leave,25/8/1445,15/4/2024,41
+    2,course,25/8/1445,15/4/2024,41
+    3,leave,25/8/1445,,
+    4,leave,25/1/1970,26/1/1970,
+    """
+  with_export(text, () => {
+    expect run_command(command).stdout == "4 records: 2 settled, 2 for a clerk\n"
+    expect output("leave.csv") == """
+      row,person,event,original_date,original_end,first,last,days,in_ramadan
+      2,1,annual leave,25/8/1445,15/4/2024,2024-03-06,2024-03-10,5,no
+      2,1,annual leave,25/8/1445,15/4/2024,2024-03-11,2024-04-09,30,yes
+      2,1,annual leave,25/8/1445,15/4/2024,2024-04-10,2024-04-15,6,no
+      """
+    expect output("clerk.csv") == """
+      row,person,event,field,original,problem,readings
+      4,3,leave,end,,no date is given,
+      5,4,leave,date,'25/1/1970,the leave can't be split, since the table of months doesn't cover all of it,
+      """
+  })
+}
+
 test "the original text is kept, whatever it is" (cells: List<(Text, Text, Text)>) with scenarios {
   var rows: List<List<Text>> = [
     ["person", "event", "date", "Remarks"],

@@ -9,6 +9,7 @@ import ./weekdays { Weekday }
 
 pub table Report | file_name: Str | is_for_people: Bool {
   records        | "records.csv"  | false
+  leave          | "leave.csv"    | false
   readings       | "readings.csv" | true
   clerk          | "clerk.csv"    | true
 }
@@ -34,6 +35,10 @@ pub fn Report.write<E>(self, done: Conversion, add: fn([u8]) fails E) {
 fn Report.headings(self, done: Conversion) -> List<Text> {
   match self {
     :records => done.export.headings + export.added_columns
+    :leave => [
+      "row", "person", "event", "original_date", "original_end", "first", "last", "days",
+      "in_ramadan",
+    ]
     :readings => entry_headings + ["reading", "gregorian", "weekday", "status", "reason"]
     :clerk => entry_headings + ["problem", "readings"]
   }
@@ -43,6 +48,7 @@ fn Report.headings(self, done: Conversion) -> List<Text> {
 fn Report.rows(self, done: Conversion, at: Int) -> List<List<Text>> {
   match self {
     :records => [record(done, at)]
+    :leave => leave_rows(done, at)
     :readings => reading_rows(done, at)
     :clerk => clerk_rows(done, at)
   }
@@ -58,6 +64,22 @@ fn record(done: Conversion, at: Int) -> List<Text> {
   cells.push(done.converted(at, :end))
   cells.push(if done.outcomes[at].needs_clerk() { "needs clerk" } else { "settled" })
   cells
+}
+
+fn leave_rows(done: Conversion, at: Int) -> List<List<Text>> {
+  :split(pieces) = done.outcomes[at].leave else return []
+  row = done.export.rows[at]
+  pieces.map(piece => [
+    "{row.number}",
+    done.export.person(row),
+    done.export.event(row),
+    done.export.date_cells(row, :date).text,
+    done.export.date_cells(row, :end).text,
+    days.gregorian_text(piece.first),
+    days.gregorian_text(piece.last),
+    "{piece.days()}",
+    if piece.is_ramadan { "yes" } else { "no" },
+  ])
 }
 
 // The reports for people begin with these columns. A spreadsheet mustn't be allowed to take the
@@ -100,6 +122,11 @@ fn clerk_rows(done: Conversion, at: Int) -> List<List<Text>> {
   for index, entry in done.outcomes[at].entries {
     :doubtful(doubt) = entry.verdict() else continue
     rows.push(entry_cells(done, at, Field.all[index]) + [doubt.text(), choices(entry)])
+  }
+
+  if done.outcomes[at].leave is :beyond_table {
+    problem = "the leave can't be split, since the table of months doesn't cover all of it"
+    rows.push(entry_cells(done, at, :date) + [problem, ""])
   }
 
   rows
