@@ -1,6 +1,6 @@
 // Works out what each row of the export comes to.
 import ./days
-import ./entry { Entry }
+import ./entry { Doubt, Entry }
 import ./events
 import ./evidence
 import ./export { DateCells, Export, Field }
@@ -8,7 +8,7 @@ import ./leave { Piece }
 import ./lengths
 import ./lunar
 import ./narrowing { Link }
-import ./readings { Reader }
+import ./readings { Reader, Reading }
 import ./rules { Rule }
 import ./sheet { Row }
 import ./weekdays { Weekday }
@@ -104,12 +104,21 @@ fn period_link(export: Export, row: Row, start: Size) -> Link? {
 }
 
 fn read_entry(cells: DateCells, reader: Reader) -> Entry {
-  if words.is_blank(cells.text) { return Entry.without_readings(:missing) }
-  date = written.parse(cells.text) else return Entry.without_readings(:unreadable)
+  found = first_readings(cells, reader) catch doubt { return Entry.without_readings(doubt) }
   weekday = Weekday.parse(cells.weekday)
-  var entry = Entry(reader.readings(date), weekday)
+  var entry = Entry(found, weekday)
   if weekday is none and not words.is_blank(cells.weekday) { entry.set_aside(:unknown_weekday) }
   entry
+}
+
+// A clerk's decision takes the place of the text, but the evidence still has to agree with it.
+fn first_readings(cells: DateCells, reader: Reader) -> List<Reading> {
+  if not words.is_blank(cells.decision) {
+    return [reader.decision(cells.decision) else fail Doubt.bad_decision]
+  }
+
+  if words.is_blank(cells.text) { fail Doubt.missing }
+  reader.readings(written.parse(cells.text) else fail Doubt.unreadable)
 }
 
 fn split_leave(entries: [Entry], months: lunar.Table) -> Leave {

@@ -90,3 +90,23 @@ test "someone who was hired twice isn't assumed to be promoted after both" {
   expect career(["7,hire,25/1/1990,,", "7,promotion,5/5/12,,", "7,rehire,25/1/2000,,"])
     == ["1990-01-25", several, "2000-01-25"]
 }
+
+fn decided(rows: Str) -> List<Text> {
+  text = "person,event,date,weekday,decision,end_decision\n{rows}"
+  verdicts(convert(Export.parse(text), office(), rules.standard()))
+}
+
+test "a clerk's decision settles an entry, and through it others" {
+  expect decided("7,hire,5/5/11,,,\n7,promotion,5/5/12,,,") == [several, several]
+  expect decided("7,hire,5/5/11,,2011-05-05 G,\n7,promotion,5/5/12,,,")
+    == ["2011-05-05", "2012-05-05"]
+  expect decided("7,leave,smudged,,1445-09-01 H,2024-04-03 G") == ["2024-03-11", "2024-04-03"]
+}
+
+test "a decision is checked like any other reading" {
+  expect decided("7,hire,5/5/12,Wed,2012-05-05 G,") == ["no reading is a Wednesday"]
+  expect decided("7,hire,5/5/85,,1385-05-05 H,") == ["the table of months doesn't reach this date"]
+
+  decision = each("2012-05-05", "05/05/2012 G", "12-05-05 G", "1412-05-05 G", "2012-13-05 G", "yes")
+  expect decided("7,hire,25/5/2012,,{decision},") == [Doubt.bad_decision.text()]
+}

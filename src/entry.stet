@@ -8,6 +8,7 @@ pub type Doubt =
   | missing
   | unreadable
   | no_such_date
+  | bad_decision
   | unknown_weekday
   | wrong_weekday(Weekday)
   | unknown_duration
@@ -100,6 +101,7 @@ pub fn Doubt.text(self) -> Text {
     :missing => "no date is given"
     :unreadable => "the text can't be read as a date"
     :no_such_date => "neither calendar has such a date between --from and --to"
+    :bad_decision => "the decision isn't a date between --from and --to, such as 1445-09-25 H"
     :unknown_weekday => "the weekday can't be read"
     :wrong_weekday(weekday) => "no reading is a {weekday.title}"
     :unknown_duration => "the duration can't be read"

@@ -4,15 +4,15 @@ import ./sheet { Row }
 import ./words
 
 // A row has a date, and an end too if its event is a period.
-pub table Field | weekday_column: Str {
-  date          | "weekday"
-  end           | "end_weekday"
+pub table Field | weekday_column: Str | decision_column: Str {
+  date          | "weekday"           | "decision"
+  end           | "end_weekday"       | "end_decision"
 }
 
 // records.csv adds these to the export's own columns.
 pub const added_columns: List<Text> = ["converted_date", "converted_end", "conversion"]
 
-data DateColumns { text: Int?, weekday: Int? }
+data DateColumns { text: Int?, weekday: Int?, decision: Int? }
 
 pub type Export {
   pub readonly headings: List<Text>,
@@ -38,6 +38,7 @@ pub fn Export.parse(text: Str) -> Export {
   date_columns = Field.all.map(field => DateColumns {
     text: file.find_column(field.name),
     weekday: file.find_column(field.weekday_column),
+    decision: file.find_column(field.decision_column),
   })
 
   Export {
@@ -68,11 +69,15 @@ pub fn Export.event(self, row: Row) -> Str { row.cell(@event_column) }
 pub fn Export.duration(self, row: Row) -> Str { row.cell(@duration_column) }
 
 // What a row says about one of its dates, exactly as it was written.
-pub data DateCells { text: Str, weekday: Str }
+pub data DateCells { text: Str, weekday: Str, decision: Str }
 
 pub fn Export.date_cells(self, row: Row, field: Field) -> DateCells {
   columns = @date_columns[Int(field)]
-  DateCells { text: row.cell(columns.text), weekday: row.cell(columns.weekday) }
+  DateCells {
+    text: row.cell(columns.text),
+    weekday: row.cell(columns.weekday),
+    decision: row.cell(columns.decision),
+  }
 }
 
 // A row has an end if it's leave or anything in it speaks of one, even when the end itself is
@@ -80,6 +85,6 @@ pub fn Export.date_cells(self, row: Row, field: Field) -> DateCells {
 pub fn Export.fields(self, row: Row) -> List<Field> {
   end = @date_cells(row, :end)
   is_period = events.is_leave(@event(row))
-    or [end.text, end.weekday, @duration(row)].any(cell => not words.is_blank(cell))
+    or [end.text, end.weekday, end.decision, @duration(row)].any(cell => not words.is_blank(cell))
   if is_period { [:date, :end] } else { [:date] }
 }

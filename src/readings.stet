@@ -77,6 +77,22 @@ pub fn Reader.readings(self, date: Written) -> List<Reading> {
   found
 }
 
+// Reads a clerk's decision, which is written as `Reading.text` writes it and so has one meaning.
+pub fn Reader.decision(self, text: Str) -> Reading? {
+  claim if result is some(reading) { reading.follows(@months) }
+
+  date = try written.parse(text)
+  if date.first.digits != 4 { return none }
+  reading = try Reading.of(
+    @months,
+    try date.calendar,
+    date.first.value,
+    date.second.value,
+    date.third.value,
+  )
+  if reading.place.span().overlaps(@window) { reading } else { none }
+}
+
 // A choice of which number is the year, which the month and which the day.
 data Layout { year: Number, month: Number, day: Number }
 
