@@ -1,5 +1,5 @@
 // Works out what each row of the export comes to.
-import ./days
+import ./days { Day }
 import ./entry { Doubt, Entry }
 import ./events
 import ./evidence
@@ -13,7 +13,7 @@ import ./rules { Rule }
 import ./sheet { Row }
 import ./weekdays { Weekday }
 import ./words
-import ./written
+import ./written { Calendar }
 
 pub type Leave = not_leave | awaiting_dates | beyond_table | split(List<Piece>)
 
@@ -24,19 +24,34 @@ pub fn Outcome.needs_clerk(self) -> Bool {
   @leave is :beyond_table or @entries.any(entry => entry.verdict() is :doubtful(_))
 }
 
-// There's an outcome for each of the export's rows.
-pub data Conversion { export: Export, outcomes: List<Outcome> }
+// There's an outcome for each of the export's rows. `calendar` is the one that they're converted
+// to.
+pub data Conversion {
+  export: Export,
+  outcomes: List<Outcome>,
+  months: lunar.Table,
+  calendar: Calendar,
+}
 
-pub fn convert(take export: Export, reader: Reader, order: [Rule]) -> Conversion {
+pub fn convert(
+  take export: Export,
+  reader: Reader,
+  order: [Rule],
+  calendar: Calendar = :gregorian,
+) -> Conversion {
   var outcomes = export.rows.map(row => Outcome { entries: read_row(export, row, reader) })
   for _, rows in export.rows_by_person() { narrow_career(export, rows, order, edit outcomes) }
   for at, row in export.rows {
+    if calendar == :hijri {
+      set_aside_unconvertible(edit outcomes[at].entries, reader.months)
+    }
+
     if events.is_leave(export.event(row)) {
       outcomes[at].leave = split_leave(outcomes[at].entries, reader.months)
     }
   }
 
-  Conversion { export, outcomes }
+  Conversion { export, outcomes, months: reader.months, calendar }
 }
 
 // Narrows a row's dates by what the row itself says.
@@ -121,6 +136,15 @@ fn first_readings(cells: DateCells, reader: Reader) -> List<Reading> {
   reader.readings(written.parse(cells.text) else fail Doubt.unreadable)
 }
 
+// A Gregorian date may be certain, and still have no Hijri date in the table.
+fn set_aside_unconvertible(edit entries: List<Entry>, months: lunar.Table) {
+  for edit entry in entries {
+    if entry.verdict() is :settled(day) and months.date_on(day) is none {
+      entry.set_aside(:beyond_table)
+    }
+  }
+}
+
 fn split_leave(entries: [Entry], months: lunar.Table) -> Leave {
   (:settled(first), :settled(last)) =
     (entries[0].verdict(), entries[1].verdict()) else return :awaiting_dates
@@ -130,5 +154,13 @@ fn split_leave(entries: [Entry], months: lunar.Table) -> Leave {
 // This is blank unless the date is settled.
 pub fn Conversion.converted(self, at: Int, field: Field) -> Text {
   entry = @outcomes[at].entries.get(Int(field)) else return ""
-  if entry.verdict() is :settled(day) { days.gregorian_text(day) } else { "" }
+  if entry.verdict() is :settled(day) { @day_text(day) } else { "" }
+}
+
+// Writes a settled day, or a day of leave that was split, in the chosen calendar.
+pub fn Conversion.day_text(self, day: Day) -> Text {
+  match @calendar {
+    :gregorian => days.gregorian_text(day)
+    :hijri => (@months.date_on(day) else panic("days beyond the table were set aside")).text()
+  }
 }

@@ -11,19 +11,23 @@ import ./readings { Reader }
 import ./reports { Report }
 import ./rules
 import ./sheet { BadSheet }
+import ./written { Calendar }
 
 // Converts a personnel export with mixed Hijri and Gregorian dates to one calendar.
 data Options {
-  export: cli.File,  // the records, as CSV
-  months: cli.File,  // the office's table of lunar month starts, as CSV
-  from: time.Date,   // no date in the export is before this one, such as 1950-01-01
-  to: time.Date,     // no date in the export is after this one
-  out: cli.File,     // the folder to create for the results
-  rules: cli.File?,  // rules of order, as CSV, in place of the standard ones
-  year_first: Bool,  // a two-digit year may come first, as well as last
+  export: cli.File,                 // the records, as CSV
+  months: cli.File,                 // the office's table of lunar month starts, as CSV
+  from: time.Date,                  // no date in the export is before this one, such as 1950-01-01
+  to: time.Date,                    // no date in the export is after this one
+  out: cli.File,                    // the folder to create for the results
+  rules: cli.File?,                 // rules of order, as CSV, in place of the standard ones
+  calendar: Calendar = :gregorian,  // the calendar to convert to
+  year_first: Bool,                 // a two-digit year may come first, as well as last
 } where from <= to, "--from is after --to"
 
-Options is cli.Cli { export as "EXPORT", out as "--out FOLDER" }
+Options is cli.Cli {
+  export as "EXPORT", out as "--out FOLDER", calendar as "--calendar"
+}
 
 table Exit    | code: u8 {
   all_settled | 0
@@ -50,7 +54,12 @@ fn convert(options: Options) -> Conversion {
     rules.standard()
   }
 
-  conversion.convert(load(options.export, text => Export.parse(text)), reader, order)
+  conversion.convert(
+    load(options.export, text => Export.parse(text)),
+    reader,
+    order,
+    options.calendar,
+  )
 }
 
 // The folder appears whole or not at all. It has to be new, so that neither an input nor a list

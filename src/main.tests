@@ -118,6 +118,24 @@ test "leave is split at Ramadan, or else goes to the clerk" with scenarios {
   })
 }
 
+test "the records can be in Hijri, as far as the table reaches" with scenarios {
+  with_export("person,event,date,end\n1,leave,25/8/1445,25/3/2024\n1,birth,25/1/1970,\n", () => {
+    expect run_command("{command} --calendar hijri").exit_code == 1
+    expect output("records.csv") == """
+      person,event,date,end,converted_date,converted_end,conversion
+      1,leave,25/8/1445,25/3/2024,1445-08-25,1445-09-15,settled
+      1,birth,25/1/1970,,,,needs clerk
+      """
+    expect output("leave.csv") == """
+      row,person,event,original_date,original_end,first,last,days,in_ramadan
+      2,1,leave,25/8/1445,25/3/2024,1445-08-25,1445-08-29,5,no
+      2,1,leave,25/8/1445,25/3/2024,1445-09-01,1445-09-15,15,yes
+      """
+    expect output("clerk.csv")
+      .contains("3,1,birth,date,'25/1/1970,the table of months doesn't reach")
+  })
+}
+
 test "the original text is kept, whatever it is" (cells: List<(Text, Text, Text)>) with scenarios {
   var rows: List<List<Text>> = [
     ["person", "event", "date", "Remarks"],

@@ -75,8 +75,8 @@ fn leave_rows(done: Conversion, at: Int) -> List<List<Text>> {
     done.export.event(row),
     done.export.date_cells(row, :date).text,
     done.export.date_cells(row, :end).text,
-    days.gregorian_text(piece.first),
-    days.gregorian_text(piece.last),
+    done.day_text(piece.first),
+    done.day_text(piece.last),
     "{piece.days()}",
     if piece.is_ramadan { "yes" } else { "no" },
   ])
