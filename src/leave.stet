@@ -38,7 +38,7 @@ pub fn split(months: Table, first: Day, last: Day) -> List<Piece>? {
   claim (result is not none) == (months.covers(first) and months.covers(last))
   claim if result is some(pieces) {
     // Nobody gains or loses a day.
-    pieces.sum(piece => piece.last - piece.first + 1) == last - first + 1
+    pieces.sum(piece => piece.days()) == last - first + 1
       and pieces.size > 0
       and pieces[0].first == first
       and pieces[pieces.size - 1].last == last
@@ -50,7 +50,7 @@ pub fn split(months: Table, first: Day, last: Day) -> List<Piece>? {
   var current = Piece { first, last: first, is_ramadan: try is_in_ramadan(months, first) }
   for day in first + 1..last + 1 {
     invariant current.last == day - 1 and months.covers(day - 1) and is_sound(months, current)
-    invariant done.sum(piece => piece.last - piece.first + 1) == current.first - first
+    invariant done.sum(piece => piece.days()) == current.first - first
     invariant (done + [current])[0].first == first and are_consecutive(done + [current])
     invariant every piece in done { is_sound(months, piece) }
 

@@ -80,7 +80,9 @@ fn stop(exit: Exit, message: Str) -> u8 {
 fn main() -> u8 {
   options = cli.read<Options>("onecal") catch e { return cli.report(e) }
   done = convert(options) catch e { return stop(:bad_input, e.message) }
-  save(done, options.out.path()) catch e { return stop(:not_saved, "can't save the results: {e}") }
+  save(done, options.out.path()) catch e {
+    return stop(:not_saved, "can't create {options.out.path()}: {e}")
+  }
 
   total = done.outcomes.size
   doubtful = done.outcomes.count(outcome => outcome.needs_clerk())

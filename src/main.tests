@@ -180,7 +180,8 @@ test "earlier results are never replaced" with scenarios {
   with_export(small_export, () => {
     expect run_command(command).exit_code == 1
     write_file("out/records.csv", "a clerk's work")
-    expect run_command(command).exit_code == 3
+    expect run_command(command)
+      == CommandResult { exit_code: 3, stderr: "onecal: can't create out: it already exists\n" }
     expect output("records.csv") == "a clerk's work"
   })
 }

@@ -59,6 +59,9 @@ fn record(done: Conversion, at: Int) -> List<Text> {
   claim result.size == done.export.rows[at].cells.size + 3
   claim result[..result.size - 3] == done.export.rows[at].cells
 
+  // With the claim on `clerk_rows`, this says that a record is either settled or on the list.
+  claim (result[result.size - 1] == "settled") == not done.outcomes[at].needs_clerk()
+
   var cells = done.export.rows[at].cells
   cells.push(done.converted(at, :date))
   cells.push(done.converted(at, :end))
