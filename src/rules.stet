@@ -43,7 +43,8 @@ pub fn parse(text: Str) -> List<Rule> {
     if length_in(row, at_most) is some(most) {
       if most.longest < rule.at_least { fail row.problem("at_most is less than at_least") }
       rule.at_most = most.longest
-      rule.text += " by at most {row.cell(at_most).trim()}"
+      rule.text += if words.is_blank(row.cell(at_least)) { " by" } else { " and" }
+      rule.text += " at most {row.cell(at_most).trim()}"
     }
 
     rules.push(rule)

@@ -5,7 +5,7 @@ test "a rule's gaps are the widest that its words allow" {
       after: "hire",
       at_least: 15 * 353,
       at_most: 70 * 366 + 1,
-      text: "birth before hire by at least 15 years by at most 70 years",
+      text: "birth before hire by at least 15 years and at most 70 years",
     },
   ]
 }
