@@ -19,3 +19,32 @@ SPEC.md is a brief, so these are guesses. Each could change which dates are sett
 6. Nobody gains or loses a day of leave when it's split, and each day is on the right side of
    Ramadan's boundaries.
 7. Whatever couldn't be finished is on the clerk's list.
+
+## Other rules that a user would notice
+- A date with a month's name, or with a year of one or three digits, goes to a clerk.
+- A Hijri date on the 30th of a month to which the table gives 29 days isn't a reading.
+- A Hijri reading beyond the table is bounded by months having 29 or 30 days. The range, a duration
+  or a rule can rule it out by those bounds, but a weekday can't.
+- A table with a month missing, out of order, or not 29 or 30 days long is refused.
+- N months is anything from 29N - 1 to 31N + 1 days, and N years from 353N to 366N + 1, since they
+  may be lunar or solar. That goes for rules as well as durations.
+- A rule compares the `date` of each pair of one person's matching events, and allows the same day.
+  A rule about `leave` covers every kind of leave.
+- `hiring` and `rehire` count as `hire`. The standard events have Arabic names too: ميلاد, تعيين,
+  ترقية, نقل, تقاعد and إجازة.
+- If someone has two births, hires or retirements, no rule that names one of those three is applied
+  to them. Nor is any rule applied to a row with no `person`. Ids have to match exactly, apart from
+  spaces around them.
+- A weekday that fits no reading, or can't be read, sends just that date to a clerk. A duration that
+  fits no readings sends both of its dates, and one that can't be read sends the end. Such dates
+  aren't used as evidence about others.
+- When the rules can't all be met, every date that's linked to the contradiction is held back,
+  even one that looks certain. The list names the two rows at which it showed.
+- A clerk's decision needn't be one of the readings, but it's still checked against the range, the
+  weekday, the duration and the rules.
+- Leave with no end goes to a clerk, even if it has a duration. So does leave that the table doesn't
+  wholly cover and, with `--calendar hijri`, any date that it doesn't cover.
+- Days of leave are calendar days, weekends included.
+- Cells may be separated by commas, semicolons, tabs or bars, and the results use commas. Empty rows
+  are skipped. A row with too many or too few cells stops the run, as does a column in the export
+  with the name of one that records.csv adds.

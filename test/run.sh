@@ -1,8 +1,20 @@
 #!/bin/sh
-# Runs the built program, $PROGRAM, on real files.
+# Runs README.md's example through the built program, $PROGRAM, and then answers as a clerk would.
 set -eu
 
-printf 'year,month,start\n1445,9,2024-03-11\n1445,10,2024-04-10\n' > months.csv
-printf 'person,event,date\n7,hire,25/9/1445\n' > export.csv
-"$PROGRAM" export.csv --months months.csv --from 1950-01-01 --to 2027-12-31 --out results
-grep -q '^7,hire,25/9/1445,2024-04-04,,settled' results/records.csv
+example=$(dirname "$0")/../example
+convert() {
+  "$PROGRAM" "$1" --months "$example/months.csv" --rules "$example/rules.csv" \
+    --from 1950-01-01 --to 2026-12-31 --out "$2" > summary
+}
+
+code=0
+convert "$example/export.csv" first || code=$?
+test "$code" = 1
+grep -qx '9 records: 8 settled, 1 for a clerk' summary
+grep -q '02/03/2022.*several readings remain.*2022-03-02 G' first/clerk.csv
+
+sed 's|02/03/2022,,,,|&2022-03-02 G|' "$example/export.csv" > answered.csv
+convert answered.csv second
+grep -qx '9 records: 9 settled, 0 for a clerk' summary
+grep -q '^103,Dana,hire,02/03/2022,,,,2022-03-02 G,2022-03-02,,settled' second/records.csv
