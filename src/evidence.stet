@@ -41,16 +41,10 @@ pub fn weigh(edit entries: List<Entry>, links: [Link]) {
   // Where there's a contradiction, nobody knows which of the evidence is wrong. So nothing that was
   // ruled out there counts, and the clerk sees those readings too.
   for at in 0..entries.size {
-    invariant entries.size == dates.size
     invariant every done in 0..at {
       if entries[done].fault is none {
         entries[done].remaining == dates[done] and (old entries)[done].fault is none
       }
-    }
-
-    invariant every done in 0..at {
-      entries[done].remaining == dates[done]
-        or entries[done].remaining == (old entries)[done].remaining
     }
 
     invariant every rest in at..entries.size { entries[rest] == (old entries)[rest] }

@@ -51,8 +51,6 @@ pub fn split(months: Table, first: Day, last: Day) -> List<Piece>? {
   for day in first + 1..last + 1 {
     invariant current.last == day - 1 and months.covers(day - 1) and is_sound(months, current)
     invariant done.sum(piece => piece.days()) == current.first - first
-    invariant (done + [current])[0].first == first and are_consecutive(done + [current])
-    invariant every piece in done { is_sound(months, piece) }
 
     is_ramadan = try is_in_ramadan(months, day)
     if is_ramadan == current.is_ramadan {

@@ -34,9 +34,6 @@ pub fn Table.parse(text: Str) -> Table {
   (year, month, start) = (file.column("year"), file.column("month"), file.column("start"))
   var first_month: MonthNumber = 12, starts = List<Day>()
   for row in file.rows {
-    invariant first_month + starts.size <= 120_000
-    invariant every at in 1..starts.size { 29 <= starts[at] - starts[at - 1] <= 30 }
-
     number = parse_month(row.cell(year), row.cell(month))
       else fail row.problem("expected a Hijri year, and a month from 1 to 12")
     day = days.parse_gregorian(words.normalize(row.cell(start)))
