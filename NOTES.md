@@ -42,6 +42,8 @@ SPEC.md is a brief, so these are guesses. Each could change which dates are sett
   even one that looks certain. The list names the two rows at which it showed.
 - A clerk's decision needn't be one of the readings, but it's still checked against the range, the
   weekday, the duration and the rules.
+- In an event's name, anything but a letter ends a word, and a capital may begin one. So `Leave/Sick`
+  and `SickLeave` are leave, but `leaver` and `sickleave` aren't.
 - Leave with no end goes to a clerk, even if it has a duration. So does leave that the table doesn't
   wholly cover and, with `--calendar hijri`, any date that it doesn't cover.
 - Days of leave are calendar days, weekends included.

@@ -14,13 +14,26 @@ pub fn name(event: Str) -> Text {
   }
 }
 
-// Any event with the word in its name is leave, such as "annual leave" or "إجازة مرضية".
+// Any event with the word in its name is leave, such as "Leave/Sick" or "إجازة مرضية".
 pub fn is_leave(event: Str) -> Bool {
-  words.key(event).words().any(word => word is "leave" | "اجازة" | "اجازه" | "الاجازة")
+  words.has_any(event, ["leave", "اجازة", "اجازه", "الاجازة", "الاجازه"])
 }
 
 // These happen once in a career.
 pub const milestones: List<Text> = ["birth", "hire", "retirement"]
 
 expect name(" Hiring") == "hire" and name("تعيين") == "hire" and name("Pay_Rise") == "pay rise"
-expect is_leave("Sick-Leave") and is_leave("إجازة سنوية") and not is_leave("leaver")
+
+test "the word leave is found, whatever sets it apart" {
+  word = each("leave", "Leave", "LEAVE", "إجازة", "اجازه", "الإجازة", "الإجازه", "إِجَـازَة")
+  mark = each(" ", "-", "_", "/", ": ", "(", ".", ",", "2", "،", "–", "\u{a0}")
+  expect is_leave(word) and is_leave("{word}{mark}sick") and is_leave("مرضية{mark}{word}{mark}")
+}
+
+test "a capital letter can set the word leave apart" {
+  expect is_leave(each("SickLeave", "leaveAnnual", "UnpaidLEAVE"))
+}
+
+test "leave isn't found inside another word" {
+  expect not is_leave(each("", "leaver", "SchoolLeaver", "LEAVER/early", "cleave", "lea ve"))
+}

@@ -118,6 +118,18 @@ test "leave is split at Ramadan, or else goes to the clerk" with scenarios {
   })
 }
 
+test "leave is split however its name is punctuated" with scenarios {
+  event = each("Leave/Sick", "leave: sick", "leave(annual)")
+  with_export("person,event,date,end\n1,{event},25/08/1445,25/09/1445\n", () => {
+    expect run_command(command).exit_code == 0
+    expect output("leave.csv") == """
+      row,person,event,original_date,original_end,first,last,days,in_ramadan
+      2,1,{event},25/08/1445,25/09/1445,2024-03-06,2024-03-10,5,no
+      2,1,{event},25/08/1445,25/09/1445,2024-03-11,2024-04-04,25,yes
+      """
+  })
+}
+
 test "the records can be in Hijri, as far as the table reaches" with scenarios {
   with_export("person,event,date,end\n1,leave,25/8/1445,25/3/2024\n1,birth,25/1/1970,\n", () => {
     expect run_command("{command} --calendar hijri").exit_code == 1

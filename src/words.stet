@@ -29,6 +29,28 @@ pub fn key(name: Str) -> Text {
   normalize(name).replace("_", " ").replace("-", " ").words().list().join(" ")
 }
 
+// Says whether one of the `wanted` words, as `normalize` spells them, stands apart in the name.
+// Anything but a letter ends a word, and a capital may begin one, as in "SickLeave".
+pub fn has_any(name: Str, wanted: [Str]) -> Bool {
+  has_word(name, wanted) or has_word(spaced_at_capitals(name), wanted)
+}
+
+fn has_word(name: Str, wanted: [Str]) -> Bool {
+  plain = normalize(name)
+  unicode.split_where(plain, letter => not unicode.is_letter(letter)).any(word => wanted.has(word))
+}
+
+fn spaced_at_capitals(name: Str) -> Text {
+  var spaced = "", previous = ' '
+  for letter in name.chars {
+    if previous is 'a'..='z' and letter is 'A'..='Z' { spaced.push(' ') }
+    spaced.push_char(letter)
+    previous = letter
+  }
+
+  spaced
+}
+
 expect normalize("\u{200f}١٤٠٥/٠٣/۱۲\u{a0}هـ ") == "1405/03/12 ه"
 expect key(" Sick_Leave") == key("sick  leave")
 expect key("الأحد") == key("الاحد")
