@@ -30,11 +30,14 @@ SPEC.md is a brief, so these are guesses. Each could change which dates are sett
   may be lunar or solar. That goes for rules as well as durations.
 - A rule compares the `date` of each pair of one person's matching events, and allows the same day.
   A rule about `leave` covers every kind of leave.
-- `hiring` and `rehire` count as `hire`. The standard events have Arabic names too: ميلاد, تعيين,
-  ترقية, نقل, تقاعد and إجازة.
-- If someone has two births, hires or retirements, no rule that names one of those three is applied
-  to them. Nor is any rule applied to a row with no `person`. Ids have to match exactly, apart from
-  spaces around them.
+- `hiring` counts as `hire`, and `re-hire`, `rehiring` and `rehired` as `rehire`. The standard events
+  have Arabic names too: ميلاد, تعيين, إعادة تعيين, ترقية, نقل, تقاعد and إجازة.
+- Someone with a rehire, two hires or two retirements has had several careers, even if the first hire
+  isn't in the export. No rule that names a birth, a hire, a rehire or a retirement is applied to
+  them, except that a rule that puts their birth first still is, without its `at_most`. There a rule
+  about `hire` covers a rehire too. With two births, not even that is applied.
+- No rule is applied to a row with no `person`. Ids have to match exactly, apart from spaces around
+  them.
 - A weekday that fits no reading, or can't be read, sends just that date to a clerk. A duration that
   fits no readings sends both of its dates, and one that can't be read sends the end. Such dates
   aren't used as evidence about others.

@@ -92,6 +92,27 @@ test "someone who was hired twice isn't assumed to be promoted after both" {
     == ["1990-01-25", several, "2000-01-25"]
 }
 
+test "a rehire means earlier service, even if the first hire isn't in the export" {
+  rehire = each("rehire", "Re-hire", "rehired", "إعادة تعيين")
+  expect career(["7,{rehire},20/06/2010,,", "7,promotion,03/09/2010,,"]) == ["2010-06-20", several]
+  expect career(["7,{rehire},20/06/2010,,", "7,retirement,25/01/2005,,", "7,transfer,25/01/2012,,"])
+    == ["2010-06-20", "2005-01-25", "2012-01-25"]
+}
+
+test "someone who came back was still born first, but may be of any age" {
+  order = rules.parse("before,after,at_least,at_most\nbirth,hire,15 years,40 years")
+  expect career(["7,birth,25/1/1990,,", "7,rehire,5/5/12,,"], order)[1] == "2012-05-05"
+  expect career(["7,birth,25/1/1960,,", "7,rehire,25/1/2012,,"], order)
+    == ["1960-01-25", "2012-01-25"]
+  expect career(["7,birth,25/1/1990,,", "7,birth,25/1/1960,,", "7,hire,5/5/12,,"], order)[2]
+    == several
+}
+
+test "a rule about a rehire isn't applied to a first hire" {
+  order = rules.parse("before,after\nretirement,rehire")
+  expect career(["7,hire,03/09/2010,,", "7,retirement,20/06/2010,,"], order)[0] == several
+}
+
 fn decided(rows: Str) -> List<Text> {
   text = "person,event,date,weekday,decision,end_decision\n{rows}"
   verdicts(convert(Export.parse(text), office(), rules.standard()))

@@ -6,7 +6,9 @@ pub fn name(event: Str) -> Text {
   key = words.key(event)
   match key {
     "ميلاد" => "birth"
-    "hiring" | "rehire" | "تعيين" => "hire"
+    "hiring" | "تعيين" => "hire"
+    "re hire" | "rehiring" | "re hiring" | "rehired" | "re hired" => "rehire"
+    "اعادة تعيين" | "اعاده تعيين" => "rehire"
     "ترقية" => "promotion"
     "نقل" => "transfer"
     "تقاعد" => "retirement"
@@ -19,8 +21,8 @@ pub fn is_leave(event: Str) -> Bool {
   words.has_any(event, ["leave", "اجازة", "اجازه", "الاجازة", "الاجازه"])
 }
 
-// These happen once in a career.
-pub const milestones: List<Text> = ["birth", "hire", "retirement"]
+// These begin or end a life's or a career's other events.
+pub fn is_milestone(name: Str) -> Bool { name is "birth" | "hire" | "rehire" | "retirement" }
 
 expect name(" Hiring") == "hire" and name("تعيين") == "hire" and name("Pay_Rise") == "pay rise"
 

@@ -63,21 +63,41 @@ fn length_in(row: Row, column: Int?) -> Length? {
 // `date` is the position of the event's date among its person's entries.
 pub data Event { name: Text, is_leave: Bool, row: Int, date: Size }
 
-fn Event.is_called(self, name: Str) -> Bool { @name == name or (@is_leave and name == "leave") }
+fn Event.is_called(self, name: Str) -> Bool {
+  @name == name or (@is_leave and name == "leave") or (@name == "rehire" and name == "hire")
+}
+
+// How many careers one person's rows show. A rehire means that there was an earlier one, even if
+// the export doesn't have its hire.
+type History = one_career | several_careers | several_births
+
+fn History.of(career: [Event]) -> History {
+  if career.count(event => event.name == "birth") > 1 { return :several_births }
+  has_several = career.any(event => event.name == "rehire")
+    or career.count(event => event.name == "hire") > 1
+    or career.count(event => event.name == "retirement") > 1
+  if has_several { :several_careers } else { :one_career }
+}
+
+// Returns as much of the rule as is sure to be true of someone with this history. If they were
+// hired twice, they may well have been promoted before one of those, and nothing says which. To
+// apply the rule anyway could rule out the true reading. They were still born first, though they
+// may have come back at any age.
+fn Rule.given(self, history: History) -> Rule? {
+  if history == :one_career or not (events.is_milestone(@before) or events.is_milestone(@after)) {
+    return self
+  }
+
+  if history == :several_careers and @before == "birth" { return Rule { ..self, at_most: none } }
+  none
+}
 
 // Returns what the rules say about one person's events.
 pub fn links(rules: [Rule], career: [Event]) -> List<Link> {
-  // Someone who was hired twice may well have been promoted before one of those, and nothing says
-  // which. To apply the rule anyway could rule out the true reading.
-  is_one_career = events.milestones.all(name => career.count(event => event.name == name) <= 1)
-
+  history = History.of(career)
   var found = List<Link>()
-  for rule in rules {
-    if not is_one_career
-        and (events.milestones.has(rule.before) or events.milestones.has(rule.after)) {
-      continue
-    }
-
+  for stated in rules {
+    rule = stated.given(history) else continue
     seconds = career.filter(event => event.is_called(rule.after))
     for first in career.filter(event => event.is_called(rule.before)) {
       for second in seconds {
