@@ -86,10 +86,34 @@ pub fn Place.span(self) -> Span {
   }
 }
 
+// Says that this table has all of the other's months, and perhaps more on either side.
+pub spec fn Table.extends(self, other: Table) -> Bool {
+  skipped = other.first_month - @first_month
+  0 <= skipped <= @starts.size - other.starts.size
+    and every at in 0..other.starts.size { @starts[skipped + at] == other.starts[at] }
+}
+
 // Returns none for the 30th of a month to which the table gives 29 days.
 pub fn Table.place(self, date: Date) -> Place? {
   claim every day: Day {
     (result is some(:on(found)) and found == day) == @gives(date, day)
+  }
+
+  // However the office's table goes on, the day that it gives is within the bounds.
+  claim every longer: Table {
+    every day: Day {
+      if longer.extends(self) and longer.gives(date, day) {
+        result is some(place) and place.span().first <= day <= place.span().last
+      }
+    }
+  }
+
+  prove every longer: Table {
+    every from in 0..longer.starts.size {
+      every to in from..longer.starts.size {
+        29 * (to - from) <= longer.starts[to] - longer.starts[from] <= 30 * (to - from)
+      }
+    }
   }
 
   at = date.month_number() - @first_month
@@ -119,10 +143,27 @@ pub fn Table.date_on(self, day: Day) -> Date? {
   Date { year: number / 12, month: number % 12 + 1, day: day - @starts[next - 1] + 1 }
 }
 
+pub spec fn Table.may_fall_in(self, date: Date, window: Span) -> Bool {
+  @place(date) is some(place) and place.span().overlaps(window)
+}
+
 // Returns the first and last years of which some day may be in the window.
 pub fn Table.years_that_may_touch(self, window: Span) -> Span? {
+  claim every date: Date {
+    if @may_fall_in(date, window) {
+      result is some(years) and years.first <= date.year <= years.last
+    }
+  }
+
   var years: Span? = none
-  for year in 1..=9999 {
+  for year in 1..10_000 {
+    invariant if years is some(found) { 1 <= found.first and found.last < year }
+    invariant every date: Date {
+      if date.year < year and @may_fall_in(date, window) {
+        years is some(found) and found.first <= date.year <= found.last
+      }
+    }
+
     opening = @first_day(year, 1)
     closing = @first_day(year, 12)
     if Span { first: opening.first, last: closing.last + 29 }.overlaps(window) {

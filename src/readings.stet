@@ -17,6 +17,20 @@ pub spec fn Reading.follows(self, months: lunar.Table) -> Bool {
   }
 }
 
+// Says that its calendar has the reading's date, and that the reading is placed where that falls.
+pub spec fn Reading.is_real(self, months: lunar.Table) -> Bool {
+  match @calendar {
+    :gregorian => time.Date.of(@year, @month, @day) is some(date)
+      and @place is :on(day)
+      and day == time.epoch_day(date)
+    :hijri => lunar.Date.of(@year, @month, @day) is some(date) and months.place(date) == @place
+  }
+}
+
+spec fn Reading.is_of(self, calendar: Calendar, year: Int, month: Int, day: Int) -> Bool {
+  @calendar == calendar and @year == year and @month == month and @day == day
+}
+
 // Returns none if the calendar has no such date.
 pub fn Reading.of(
   months: lunar.Table,
@@ -26,6 +40,9 @@ pub fn Reading.of(
   day: Int,
 ) -> Reading? {
   claim if result is some(reading) { reading.follows(months) }
+  claim every reading: Reading {
+    (result == reading) == (reading.is_of(calendar, year, month, day) and reading.is_real(months))
+  }
 
   place: Place = match calendar {
     :gregorian => :on((try time.Date.of(year, month, day)).day_number())
@@ -38,11 +55,22 @@ pub fn Reading.of(
 // What's known of all the dates in an export.
 pub type Reader {
   pub readonly months: lunar.Table,
-  window: Span,  // Every date is within this.
-  short_year_may_lead: Bool,
+  pub readonly window: Span,  // Every date is within this.
+  pub readonly short_year_may_lead: Bool,
   gregorian_years: Span,  // These only save trying centuries that are far from the window.
   hijri_years: Span?,
 }
+  claim every date: time.Date {
+    if @window.first <= time.epoch_day(date) <= @window.last {
+      @gregorian_years.first <= date.year <= @gregorian_years.last
+    }
+  }
+
+  claim every date: lunar.Date {
+    if @months.may_fall_in(date, @window) {
+      @hijri_years is some(years) and years.first <= date.year <= years.last
+    }
+  }
 
 pub fn Reader.new(
   take months: lunar.Table,
@@ -52,34 +80,132 @@ pub fn Reader.new(
 ) -> Reader {
   require from <= to
 
+  claim result.window.first == time.epoch_day(from) and result.window.last == time.epoch_day(to)
+  claim result.months == old months and result.short_year_may_lead == short_year_may_lead
+
+  prove every date: time.Date {
+    if time.epoch_day(from) <= time.epoch_day(date) <= time.epoch_day(to) {
+      from.year <= date.year <= to.year
+    }
+  } by {
+    time.epoch_day_is_monotonic(date, from)
+    time.epoch_day_is_monotonic(to, date)
+  }
+
   window = Span { first: from.day_number(), last: to.day_number() }
   hijri_years = months.years_that_may_touch(window)
   gregorian_years = Span { first: from.year, last: to.year }
   Reader { months, window, short_year_may_lead, gregorian_years, hijri_years }
 }
 
+spec fn may_be_year(number: Number, year: Int) -> Bool {
+  (number.digits == 4 and year == number.value)
+    or (number.digits == 2 and year % 100 == number.value)
+}
+
+spec fn may_be_day_and_month(a: Number, b: Number, reading: Reading) -> Bool {
+  a.digits <= 2
+    and b.digits <= 2
+    and ((a.value == reading.day and b.value == reading.month)
+      or (a.value == reading.month and b.value == reading.day))
+}
+
+// Says that the reading is a real date that isn't surely outside the window.
+pub spec fn Reader.admits(self, reading: Reading) -> Bool {
+  reading.is_real(@months) and reading.place.span().overlaps(@window)
+}
+
+// Says that someone who meant this reading could have written this date.
+pub spec fn Reader.may_mean(self, date: Written, reading: Reading) -> Bool {
+  is_year_last =
+    may_be_year(date.third, reading.year) and may_be_day_and_month(date.first, date.second, reading)
+  is_year_first = (date.first.digits == 4 or @short_year_may_lead)
+    and may_be_year(date.first, reading.year)
+    and may_be_day_and_month(date.second, date.third, reading)
+  @admits(reading)
+    and (date.calendar is none or date.calendar == reading.calendar)
+    and (is_year_last or is_year_first)
+}
+
 // Lists each real date that the numbers could stand for, unless it's surely outside the window.
 pub fn Reader.readings(self, date: Written) -> List<Reading> {
   claim every reading in result { reading.follows(@months) }
 
-  var found = List<Reading>()
-  for calendar in Calendar.all {
-    if date.calendar is some(marked) and marked != calendar { continue }
-    for layout in layouts(date, @short_year_may_lead) {
-      for year in @years(calendar, layout.year) {
-        reading =
-          Reading.of(@months, calendar, year, layout.month.value, layout.day.value) else continue
-        if reading.place.span().overlaps(@window) { found.push_unique(reading) }
-      }
-    }
+  // No reading is made up, and none is left out.
+  claim every reading in result { @may_mean(date, reading) }
+  claim every reading: Reading {
+    if @may_mean(date, reading) { result.has(reading) }
   }
 
+  // A reading that was listed twice would never be settled.
+  claim is_distinct(result)
+
+  var found = List<Reading>()
+  choices = layouts(date, @short_year_may_lead)
+  if date.calendar != :hijri { @add_readings(:gregorian, choices, edit found) }
+  if date.calendar != :gregorian { @add_readings(:hijri, choices, edit found) }
   found
+}
+
+fn Reader.add_readings(self, calendar: Calendar, choices: [Layout], edit found: List<Reading>) {
+  proved require every layout in choices { layout.year.digits is 2 | 4 }
+  proved require is_distinct(found)
+
+  claim is_distinct(found)
+  claim every reading: Reading {
+    found.has(reading) == ((old found).has(reading) or @gives(calendar, choices, reading))
+  }
+
+  for at, layout in choices {
+    invariant is_distinct(found)
+    invariant every reading: Reading {
+      found.has(reading) == ((old found).has(reading) or @gives(calendar, choices[..at], reading))
+    }
+
+    spec before = found
+    years = @years(calendar, layout.year)
+    for tried, year in years {
+      invariant is_distinct(found)
+      invariant every reading: Reading {
+        found.has(reading)
+          == (before.has(reading)
+            or (@gives(calendar, [layout], reading) and years[..tried].has(reading.year)))
+      }
+
+      reading =
+        Reading.of(@months, calendar, year, layout.month.value, layout.day.value) else continue
+      if reading.place.span().overlaps(@window) { found.push_unique(reading) }
+    }
+  }
+}
+
+spec fn is_distinct(readings: [Reading]) -> Bool {
+  every reading in readings { readings.count_of(reading) == 1 }
+}
+
+spec fn Reader.gives(self, calendar: Calendar, choices: [Layout], reading: Reading) -> Bool {
+  reading.calendar == calendar
+    and @admits(reading)
+    and any layout in choices { layout.spells(reading) }
+}
+
+spec fn Layout.spells(self, reading: Reading) -> Bool {
+  may_be_year(@year, reading.year) and @month.value == reading.month and @day.value == reading.day
+}
+
+// Says that the text names this reading: its whole year, its month, its day and its calendar.
+pub spec fn Reader.is_decided(self, text: Str, reading: Reading) -> Bool {
+  written.parse(text) is some(date)
+    and date.calendar is some(calendar)
+    and date.first.digits == 4
+    and reading.is_of(calendar, date.first.value, date.second.value, date.third.value)
+    and @admits(reading)
 }
 
 // Reads a clerk's decision, which is written as `Reading.text` writes it and so has one meaning.
 pub fn Reader.decision(self, text: Str) -> Reading? {
   claim if result is some(reading) { reading.follows(@months) }
+  claim every reading: Reading { (result == reading) == @is_decided(text, reading) }
 
   date = try written.parse(text)
   if date.first.digits != 4 { return none }
@@ -112,6 +238,15 @@ fn layouts(date: Written, short_year_may_lead: Bool) -> List<Layout> {
 }
 
 fn Reader.years(self, calendar: Calendar, year: Number) -> List<Int> {
+  proved require year.digits is 2 | 4
+
+  claim every whole in result { whole < 0 or may_be_year(year, whole) }
+  claim every reading: Reading {
+    if reading.calendar == calendar and @admits(reading) and may_be_year(year, reading.year) {
+      result.has(reading.year)
+    }
+  }
+
   if year.digits == 4 { return [year.value] }
   years = match calendar {
     :gregorian => @gregorian_years
@@ -119,6 +254,13 @@ fn Reader.years(self, calendar: Calendar, year: Number) -> List<Int> {
   }
 
   var matching = List<Int>()
-  for century in years.first / 100..=years.last / 100 { matching.push(century * 100 + year.value) }
+  for century in years.first / 100..years.last / 100 + 1 {
+    invariant every whole in years.first..century * 100 {
+      if whole >= 0 and may_be_year(year, whole) { matching.has(whole) }
+    }
+
+    matching.push(century * 100 + year.value)
+  }
+
   matching
 }

@@ -24,6 +24,17 @@ test "a two-digit year may be in any century of the window" {
   expect reader.list("25/01/25") == "1925-01-25 G, 2025-01-25 G, 1325-01-25 H, 1425-01-25 H"
 }
 
+test "the window includes its first and last days, and no others" {
+  reader = Reader(table_of(1445, 1445), date("2024-04-04"), date("2024-04-04"))
+  expect reader.list("4/4/24") == "2024-04-04 G" and reader.list("25/9/45") == "1445-09-25 H"
+  expect reader.list(each("3/4/24", "5/4/24", "24/9/45", "26/9/45")) == ""
+}
+
+test "a window that's before the Hijri calendar began has only Gregorian readings" {
+  reader = Reader(table_of(1445, 1445), date("0100-01-01"), date("0199-12-31"))
+  expect reader.list("25/1/12") == "0112-01-25 G"
+}
+
 test "a two-digit year comes first only on request" {
   expect office().list("35/01/25") == ""
   expect office(short_year_may_lead: true).list("35/01/25") == "1435-01-25 H"

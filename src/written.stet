@@ -7,7 +7,7 @@ pub table Calendar | mark: Str {
 }
 
 // `digits` tells the year 05, whose century is unknown, from 0005.
-pub data Number { value: Int, digits: Int }
+pub data Number { value: Int, digits: Int } where digits != 2 or 0 <= value < 100
 
 // `calendar` is none unless the text has a mark that names one.
 pub data Written { first: Number, second: Number, third: Number, calendar: Calendar? }
