@@ -1,4 +1,5 @@
 // Works out what each row of the export comes to.
+import time
 import ./days { Day }
 import ./entry { Doubt, Entry }
 import ./events
@@ -151,14 +152,46 @@ fn split_leave(entries: [Entry], months: lunar.Table) -> Leave {
   :split(leave.split(months, first, last) else return :beyond_table)
 }
 
-// This is blank unless the date is settled.
+// Says that the text is this day's date in the chosen calendar, written as YYYY-MM-DD.
+pub spec fn Conversion.names(self, text: [u8], day: Int) -> Bool {
+  match @calendar {
+    :gregorian => any date: time.Date {
+      time.epoch_day(date) == day and text == time.date_text(date)
+    }
+    :hijri => any date: lunar.Date {
+      @months.gives(date, day)
+        and text
+          == zero_padded(date.year, 4)
+            + "-"
+            + zero_padded(date.month, 2)
+            + "-"
+            + zero_padded(date.day, 2)
+    }
+  }
+}
+
+// Says that the cell has the day of the one reading that remains, and is blank if there isn't one.
+pub spec fn Conversion.is_converted(self, cell: [u8], at: Int, index: Int) -> Bool {
+  entries = @outcomes[at].entries
+  if index < entries.size and entries[index].only_day() is some(day) {
+    @names(cell, day)
+  } else {
+    cell.size == 0
+  }
+}
+
 pub fn Conversion.converted(self, at: Int, field: Field) -> Text {
+  claim @is_converted(result, at, Int(field))
+
   entry = @outcomes[at].entries.get(Int(field)) else return ""
   if entry.verdict() is :settled(day) { @day_text(day) } else { "" }
 }
 
 // Writes a settled day, or a day of leave that was split, in the chosen calendar.
 pub fn Conversion.day_text(self, day: Day) -> Text {
+  claim @names(result, day)
+
+  proof time.date_round_trip_from_day(day)
   match @calendar {
     :gregorian => days.gregorian_text(day)
     :hijri => (@months.date_on(day) else panic("days beyond the table were set aside")).text()

@@ -75,6 +75,15 @@ pub fn Entry.keep_only(edit self, kept: [Reading], others: [RuledOut]) {
   @ruled_out.extend(others)
 }
 
+// The day of the one reading that remains, if there's just one and nothing speaks against it.
+pub spec fn Entry.only_day(self) -> Day? {
+  if @fault is none and @remaining.size == 1 and @remaining[0].place is :on(day) {
+    day
+  } else {
+    none
+  }
+}
+
 pub fn Entry.verdict(self) -> Verdict {
   // A date is settled only when one reading remains, and then on that reading's day.
   claim if result is :settled(day) {

@@ -59,6 +59,17 @@ fn record(done: Conversion, at: Int) -> List<Text> {
   claim result.size == done.export.rows[at].cells.size + 3
   claim result[..result.size - 3] == done.export.rows[at].cells
 
+  // Each converted date is that of the one reading that remains, or else is blank.
+  claim done.is_converted(result[result.size - 3], at, 0)
+  claim done.is_converted(result[result.size - 2], at, 1)
+
+  // A record that's marked as settled has no date left blank.
+  claim if result[result.size - 1] == "settled" {
+    every index in 0..min(done.outcomes[at].entries.size, 2) {
+      result[result.size - 3 + index] != ""
+    }
+  }
+
   // With the claim on `clerk_rows`, this says that a record is either settled or on the list.
   claim (result[result.size - 1] == "settled") == not done.outcomes[at].needs_clerk()
 
