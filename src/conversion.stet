@@ -25,14 +25,31 @@ pub fn Outcome.needs_clerk(self) -> Bool {
   @leave is :beyond_table or @entries.any(entry => entry.verdict() is :doubtful(_))
 }
 
-// There's an outcome for each of the export's rows. `calendar` is the one that they're converted
-// to.
-pub data Conversion {
-  export: Export,
-  outcomes: List<Outcome>,
-  months: lunar.Table,
-  calendar: Calendar,
+// Says that leave is split if its dates are settled and the table covers them, and that nothing
+// else is.
+pub spec fn Outcome.accounts_for_leave(self, is_leave: Bool, months: lunar.Table) -> Bool {
+  if not is_leave { return @leave is :not_leave }
+  if @entries.size != 2 { return false }
+  (some(first), some(last)) =
+    (@entries[0].only_day(), @entries[1].only_day()) else return @leave is :awaiting_dates
+  if months.covers(first) and months.covers(last) {
+    @leave is :split(pieces) and leave.is_split(months, pieces, first, last)
+  } else {
+    @leave is :beyond_table
+  }
 }
+
+// `calendar` is the one that the rows are converted to.
+pub type Conversion {
+  pub readonly export: Export,
+  pub readonly outcomes: List<Outcome>,
+  pub readonly months: lunar.Table,
+  pub readonly calendar: Calendar,
+}
+  claim @outcomes.size == @export.rows.size
+  claim every at, outcome in @outcomes {
+    outcome.accounts_for_leave(@export.is_leave(@export.rows[at]), @months)
+  }
 
 pub fn convert(
   take export: Export,
@@ -40,14 +57,27 @@ pub fn convert(
   order: [Rule],
   calendar: Calendar = :gregorian,
 ) -> Conversion {
+  claim result.export == old export
+    and result.months == reader.months
+    and result.calendar == calendar
+
   var outcomes = export.rows.map(row => Outcome { entries: read_row(export, row, reader) })
   for _, rows in export.rows_by_person() { narrow_career(export, rows, order, edit outcomes) }
   for at, row in export.rows {
+    invariant every done in 0..at {
+      outcomes[done].accounts_for_leave(export.is_leave(export.rows[done]), reader.months)
+    }
+
+    invariant every rest in at..outcomes.size {
+      outcomes[rest].leave is :not_leave
+        and if export.is_leave(export.rows[rest]) { outcomes[rest].entries.size == 2 }
+    }
+
     if calendar == :hijri {
       set_aside_unconvertible(edit outcomes[at].entries, reader.months)
     }
 
-    if events.is_leave(export.event(row)) {
+    if export.is_leave(row) {
       outcomes[at].leave = split_leave(outcomes[at].entries, reader.months)
     }
   }
@@ -57,6 +87,8 @@ pub fn convert(
 
 // Narrows a row's dates by what the row itself says.
 fn read_row(export: Export, row: Row, reader: Reader) -> List<Entry> {
+  claim if export.is_leave(row) { result.size == 2 }
+
   var entries = export.fields(row).map(field => read_entry(export.date_cells(row, field), reader))
   if entries.size == 2 {
     match period_link(export, row, 0) {
@@ -70,13 +102,19 @@ fn read_row(export: Export, row: Row, reader: Reader) -> List<Entry> {
 
 // Narrows one person's dates against each other. `rows` has the positions of their rows.
 fn narrow_career(export: Export, rows: [Int], order: [Rule], edit outcomes: List<Outcome>) {
+  claim outcomes.size == (old outcomes).size
+  claim every at, outcome in outcomes {
+    outcome.leave == (old outcomes)[at].leave
+      and outcome.entries.size == (old outcomes)[at].entries.size
+  }
+
   var entries = List<Entry>(), career = List<rules.Event>(), links = List<Link>()
   for at in rows {
     row = export.rows[at]
     (event, date) = (export.event(row), entries.size)
     career.push(rules.Event {
       name: events.name(event),
-      is_leave: events.is_leave(event),
+      is_leave: export.is_leave(row),
       row: row.number,
       date,
     })

@@ -22,6 +22,9 @@ pub type Export {
   duration_column: Int?,
   date_columns: List<DateColumns>,  // one for each Field
 }
+  claim every row in @rows { row.cells.size == @headings.size }
+  claim 0 <= @person_column < @headings.size and 0 <= @event_column < @headings.size
+  claim if @duration_column is some(column) { 0 <= column < @headings.size }
 
 pub fn Export.parse(text: Str) -> Export {
   file = sheet.parse(text)
@@ -66,6 +69,8 @@ pub fn Export.rows_by_person(self) -> Map<Text, List<Int>> {
 
 pub fn Export.event(self, row: Row) -> Str { row.cell(@event_column) }
 
+pub fn Export.is_leave(self, row: Row) -> Bool { events.is_leave(@event(row)) }
+
 pub fn Export.duration(self, row: Row) -> Str { row.cell(@duration_column) }
 
 // What a row says about one of its dates, exactly as it was written.
@@ -84,7 +89,7 @@ pub fn Export.date_cells(self, row: Row, field: Field) -> DateCells {
 // blank.
 pub fn Export.fields(self, row: Row) -> List<Field> {
   end = @date_cells(row, :end)
-  is_period = events.is_leave(@event(row))
+  is_period = @is_leave(row)
     or [end.text, end.weekday, end.decision, @duration(row)].any(cell => not words.is_blank(cell))
   if is_period { [:date, :end] } else { [:date] }
 }

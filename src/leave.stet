@@ -31,20 +31,22 @@ spec fn are_consecutive(pieces: [Piece]) -> Bool {
   }
 }
 
+pub spec fn is_split(months: Table, pieces: [Piece], first: Int, last: Int) -> Bool {
+  // Nobody gains or loses a day.
+  pieces.sum(piece => piece.days()) == last - first + 1
+    and pieces.size > 0
+    and pieces[0].first == first
+    and pieces[pieces.size - 1].last == last
+    and are_consecutive(pieces)
+    and every piece in pieces { is_sound(months, piece) }
+}
+
 // Returns none if the table doesn't cover the whole period, since Ramadan could then be anywhere.
 pub fn split(months: Table, first: Day, last: Day) -> List<Piece>? {
   require first <= last
 
   claim (result is not none) == (months.covers(first) and months.covers(last))
-  claim if result is some(pieces) {
-    // Nobody gains or loses a day.
-    pieces.sum(piece => piece.days()) == last - first + 1
-      and pieces.size > 0
-      and pieces[0].first == first
-      and pieces[pieces.size - 1].last == last
-      and are_consecutive(pieces)
-      and every piece in pieces { is_sound(months, piece) }
-  }
+  claim if result is some(pieces) { is_split(months, pieces, first, last) }
 
   var done = List<Piece>()
   var current = Piece { first, last: first, is_ramadan: try is_in_ramadan(months, first) }

@@ -4,6 +4,7 @@ import ./conversion { Conversion }
 import ./days
 import ./entry { Entry }
 import ./export { Field }
+import ./leave { Piece }
 import ./readings { Reading }
 import ./weekdays { Weekday }
 
@@ -58,6 +59,7 @@ fn record(done: Conversion, at: Int) -> List<Text> {
   // A record begins with every cell of the original row, unchanged.
   claim result.size == done.export.rows[at].cells.size + 3
   claim result[..result.size - 3] == done.export.rows[at].cells
+  claim result.size == Report.records.headings(done).size
 
   // Each converted date is that of the one reading that remains, or else is blank.
   claim done.is_converted(result[result.size - 3], at, 0)
@@ -80,7 +82,31 @@ fn record(done: Conversion, at: Int) -> List<Text> {
   cells
 }
 
+spec fn shows_piece(done: Conversion, cells: [Text], piece: Piece) -> Bool {
+  cells.size == 9
+    and done.names(cells[5], piece.first)
+    and done.names(cells[6], piece.last)
+    and cells[7] == signed_decimal(piece.last - piece.first + 1)
+    and if piece.is_ramadan { cells[8] == "yes" } else { cells[8] == "no" }
+}
+
 fn leave_rows(done: Conversion, at: Int) -> List<List<Text>> {
+  // Every settled record of leave has pieces, and no other record has.
+  claim (result.size > 0)
+    == (done.export.is_leave(done.export.rows[at]) and not done.outcomes[at].needs_clerk())
+  claim every cells in result { cells[0] == signed_decimal(done.export.rows[at].number) }
+
+  // The rows are the pieces of the very days that the record is converted to.
+  claim if result.size > 0 {
+    outcome = done.outcomes[at]
+    outcome.entries[0].only_day() is some(first)
+      and outcome.entries[1].only_day() is some(last)
+      and outcome.leave is :split(pieces)
+      and leave.is_split(done.months, pieces, first, last)
+      and result.size == pieces.size
+      and every index, piece in pieces { shows_piece(done, result[index], piece) }
+  }
+
   :split(pieces) = done.outcomes[at].leave else return []
   row = done.export.rows[at]
   pieces.map(piece => [

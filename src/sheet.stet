@@ -7,8 +7,8 @@ pub data BadSheet { row: Int, message: Text }
 
 pub data Row { number: Int, cells: List<Text> }
 
-// Every row has one cell for each heading.
-pub data Sheet { headings: List<Text>, rows: List<Row> }
+pub type Sheet { pub readonly headings: List<Text>, pub readonly rows: List<Row> }
+  claim every row in @rows { row.cells.size == @headings.size }
 
 pub fn parse(text: Str) -> Sheet {
   var reader = csv.reader(text, csv.guess_separator(text))
