@@ -2,7 +2,6 @@
 import time
 import ./days { Day }
 import ./entry { Doubt, Entry }
-import ./events
 import ./evidence
 import ./export { DateCells, Export, Field }
 import ./leave { Piece }
@@ -62,7 +61,7 @@ pub fn convert(
     and result.calendar == calendar
 
   var outcomes = export.rows.map(row => Outcome { entries: read_row(export, row, reader) })
-  for _, rows in export.rows_by_person() { narrow_career(export, rows, order, edit outcomes) }
+  for _, rows in export.careers() { narrow_career(export, rows, order, edit outcomes) }
   for at, row in export.rows {
     invariant every done in 0..at {
       outcomes[done].accounts_for_leave(export.is_leave(export.rows[done]), reader.months)
@@ -91,7 +90,7 @@ fn read_row(export: Export, row: Row, reader: Reader) -> List<Entry> {
 
   var entries = export.fields(row).map(field => read_entry(export.date_cells(row, field), reader))
   if entries.size == 2 {
-    match period_link(export, row, 0) {
+    match period_link(export, row, 0, 1) {
       some(link) => evidence.weigh(edit entries, [link])
       none => entries[1].set_aside(:unknown_duration)
     }
@@ -108,38 +107,34 @@ fn narrow_career(export: Export, rows: [Int], order: [Rule], edit outcomes: List
       and outcome.entries.size == (old outcomes)[at].entries.size
   }
 
-  var entries = List<Entry>(), career = List<rules.Event>(), links = List<Link>()
-  for at in rows {
-    row = export.rows[at]
-    (event, date) = (export.event(row), entries.size)
-    career.push(rules.Event {
-      name: events.name(event),
-      is_leave: export.is_leave(row),
-      row: row.number,
-      date,
-    })
+  // The rows' dates come first, and then their ends. Nothing is linked to the end that stands in
+  // for a row that has none.
+  var entries = rows.map(at => outcomes[at].entries[0])
+    + rows.map(at => outcomes[at].entries.get(1) else Entry.without_readings(:missing))
 
-    // A period's link is needed again, since what a rule says about its start bears on its end.
-    if outcomes[at].entries.size == 2 and period_link(export, row, date) is some(link) {
+  // A period's link is needed again, since what a rule says about its start bears on its end.
+  var links = List<Link>()
+  for index, at in rows {
+    if outcomes[at].entries.size == 2
+        and period_link(export, export.rows[at], index, rows.size + index) is some(link) {
       links.push(link)
     }
-
-    entries.extend(outcomes[at].entries)
   }
 
-  evidence.weigh(edit entries, links + rules.links(order, career))
+  evidence.weigh(edit entries, links + rules.links(order, export.events(rows)))
   for index, at in rows {
-    date = career[index].date
-    outcomes[at].entries = entries[date..date + outcomes[at].entries.size]
+    edit own = outcomes[at].entries
+    own[0] = entries[index]
+    if own.size == 2 { own[1] = entries[rows.size + index] }
   }
 }
 
-// Links a period's start to its end, which is the entry after it. A duration counts both of those
-// days. This returns none if the duration can't be read.
-fn period_link(export: Export, row: Row, start: Size) -> Link? {
+// Links a period's start to its end. A duration counts both of those days. This returns none if the
+// duration can't be read.
+fn period_link(export: Export, row: Row, start: Size, end: Size) -> Link? {
   in_order = Link {
     earlier: start,
-    later: start + 1,
+    later: end,
     at_least: 0,
     at_most: none,
     reason: "the order of start and end (row {row.number})",

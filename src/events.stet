@@ -1,6 +1,13 @@
 // The names of events. An export may use any, but a few mean something to the program.
 import ./words
 
+// An event as the rules see it. `row` is its row's number, for the clerk.
+pub data Event { name: Text, is_leave: Bool, row: Int }
+
+pub fn Event.is_called(self, name: Str) -> Bool {
+  @name == name or (@is_leave and name == "leave") or (@name == "rehire" and name == "hire")
+}
+
 // Returns the name by which rules know an event.
 pub fn name(event: Str) -> Text {
   key = words.key(event)

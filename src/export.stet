@@ -1,5 +1,5 @@
 // The personnel export, which has a row for each event in someone's career.
-import ./events
+import ./events { Event }
 import ./sheet { Row }
 import ./words
 
@@ -56,15 +56,53 @@ pub fn Export.parse(text: Str) -> Export {
 
 pub fn Export.person(self, row: Row) -> Str { row.cell(@person_column) }
 
-// Gives the positions of each person's rows. Rows that name nobody needn't be about one person, so
-// they're left out.
-pub fn Export.rows_by_person(self) -> Map<Text, List<Int>> {
-  var groups = Map<Text, List<Int>>()
-  for at, row in @rows {
-    if not words.is_blank(@person(row)) { groups.get_or_insert(@person(row).trim(), []).push(at) }
+// Rows that name nobody needn't be about one person, so each is a career of its own.
+pub type Owner = named(Text) | nobody(at: Int)
+
+pub fn Export.owner(self, at: Int) -> Owner {
+  person = @person(@rows[at])
+  if words.is_blank(person) { :nobody(at) } else { :named(person.trim()) }
+}
+
+// Gives the positions of each person's rows.
+pub fn Export.careers(self) -> Map<Owner, List<Int>> {
+  claim every at in 0..@rows.size { result.get(@owner(at)) is some(rows) and rows.has(at) }
+  claim every owner, rows in result {
+    @are_positions(rows) and every at in rows { @owner(at) == owner }
+  }
+
+  var groups = Map<Owner, List<Int>>()
+  for at in 0..@rows.size {
+    invariant every done in 0..at { groups.get(@owner(done)) is some(rows) and rows.has(done) }
+    invariant every owner, rows in groups {
+      @are_positions(rows) and every done in rows { done < at and @owner(done) == owner }
+    }
+
+    groups.get_or_insert(@owner(at), []).push(at)
   }
 
   groups
+}
+
+// Says that these are the positions of different rows, in order.
+pub spec fn Export.are_positions(self, rows: [Int]) -> Bool {
+  every index, at in rows {
+    0 <= at < @rows.size and every earlier in 0..index { rows[earlier] < at }
+  }
+}
+
+pub fn Export.events(self, rows: [Int]) -> List<Event> {
+  claim result.size == rows.size
+  claim every index, at in rows {
+    result[index].name == events.name(@event(@rows[at]))
+      and result[index].is_leave == @is_leave(@rows[at])
+  }
+
+  rows.map(at => Event {
+    name: events.name(@event(@rows[at])),
+    is_leave: @is_leave(@rows[at]),
+    row: @rows[at].number,
+  })
 }
 
 pub fn Export.event(self, row: Row) -> Str { row.cell(@event_column) }

@@ -1,5 +1,5 @@
 // Rules about the order of one person's events, such as hiring before promotion.
-import ./events
+import ./events { Event }
 import ./lengths { Length }
 import ./narrowing { Link }
 import ./sheet { Row }
@@ -60,13 +60,6 @@ fn length_in(row: Row, column: Int?) -> Length? {
   length
 }
 
-// `date` is the position of the event's date among its person's entries.
-pub data Event { name: Text, is_leave: Bool, row: Int, date: Size }
-
-fn Event.is_called(self, name: Str) -> Bool {
-  @name == name or (@is_leave and name == "leave") or (@name == "rehire" and name == "hire")
-}
-
 // How many careers one person's rows show. A rehire means that there was an earlier one, even if
 // the export doesn't have its hire.
 type History = one_career | several_careers | several_births
@@ -92,29 +85,38 @@ fn Rule.given(self, history: History) -> Rule? {
   none
 }
 
-// Returns what the rules say about one person's events.
+// Returns what the rules say about one person's events, as links between their positions.
 pub fn links(rules: [Rule], career: [Event]) -> List<Link> {
   history = History.of(career)
   var found = List<Link>()
   for stated in rules {
-    rule = stated.given(history) else continue
-    seconds = career.filter(event => event.is_called(rule.after))
-    for first in career.filter(event => event.is_called(rule.before)) {
-      for second in seconds {
-        if first.date != second.date { found.push(rule.link(first, second)) }
-      }
-    }
+    if stated.given(history) is some(rule) { rule.add_links(career, edit found) }
   }
 
   found
 }
 
-fn Rule.link(self, first: Event, second: Event) -> Link {
-  Link {
-    earlier: first.date,
-    later: second.date,
-    at_least: @at_least,
-    at_most: @at_most,
-    reason: "{@text} (rows {first.row} and {second.row})",
+fn Rule.add_links(self, career: [Event], edit found: List<Link>) {
+  seconds = positions_of(@after, career)
+  for first in positions_of(@before, career) {
+    for second in seconds {
+      if first == second { continue }
+      found.push(Link {
+        earlier: first,
+        later: second,
+        at_least: @at_least,
+        at_most: @at_most,
+        reason: "{@text} (rows {career[first].row} and {career[second].row})",
+      })
+    }
   }
+}
+
+fn positions_of(name: Str, career: [Event]) -> List<Size> {
+  var positions = List<Size>()
+  for at, event in career {
+    if event.is_called(name) { positions.push(at) }
+  }
+
+  positions
 }
