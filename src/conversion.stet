@@ -1,5 +1,6 @@
 // Works out what each row of the export comes to.
 import time
+import ./agreement { is_duration, is_readable, obeys_duration }
 import ./days { Day }
 import ./entry { Doubt, Entry }
 import ./evidence
@@ -24,6 +25,12 @@ pub fn Outcome.needs_clerk(self) -> Bool {
   @leave is :beyond_table or @entries.any(entry => entry.verdict() is :doubtful(_))
 }
 
+// Says that the outcome has the row's end if it has one, and that the two obey its duration.
+pub spec fn Outcome.is_consistent(self, export: Export, row: Row) -> Bool {
+  @entries.size == (if export.is_period(row) { 2 } else { 1 })
+    and obeys_duration(export.duration(row), @entries)
+}
+
 // Says that leave is split if its dates are settled and the table covers them, and that nothing
 // else is.
 pub spec fn Outcome.accounts_for_leave(self, is_leave: Bool, months: lunar.Table) -> Bool {
@@ -46,6 +53,7 @@ pub type Conversion {
   pub readonly calendar: Calendar,
 }
   claim @outcomes.size == @export.rows.size
+  claim every at, outcome in @outcomes { outcome.is_consistent(@export, @export.rows[at]) }
   claim every at, outcome in @outcomes {
     outcome.accounts_for_leave(@export.is_leave(@export.rows[at]), @months)
   }
@@ -60,24 +68,29 @@ pub fn convert(
     and result.months == reader.months
     and result.calendar == calendar
 
-  var outcomes = export.rows.map(row => Outcome { entries: read_row(export, row, reader) })
-  for _, rows in export.careers() { narrow_career(export, rows, order, edit outcomes) }
+  var outcomes = export.rows.map(row => read_row(export, row, reader))
+  for _, rows in export.careers() {
+    invariant outcomes.size == export.rows.size
+    invariant every at, outcome in outcomes { outcome.is_consistent(export, export.rows[at]) }
+
+    narrow_career(export, rows, order, edit outcomes)
+  }
+
   for at, row in export.rows {
+    invariant every each_at, outcome in outcomes {
+      outcome.is_consistent(export, export.rows[each_at])
+    }
+
     invariant every done in 0..at {
       outcomes[done].accounts_for_leave(export.is_leave(export.rows[done]), reader.months)
     }
 
-    invariant every rest in at..outcomes.size {
-      outcomes[rest].leave is :not_leave
-        and if export.is_leave(export.rows[rest]) { outcomes[rest].entries.size == 2 }
-    }
-
-    if calendar == :hijri {
-      set_aside_unconvertible(edit outcomes[at].entries, reader.months)
-    }
-
-    if export.is_leave(row) {
-      outcomes[at].leave = split_leave(outcomes[at].entries, reader.months)
+    edit outcome = outcomes[at]
+    if calendar == :hijri { set_aside_unconvertible(edit outcome.entries, reader.months) }
+    outcome.leave = if export.is_leave(row) {
+      split_leave(outcome.entries, reader.months)
+    } else {
+      :not_leave
     }
   }
 
@@ -85,34 +98,79 @@ pub fn convert(
 }
 
 // Narrows a row's dates by what the row itself says.
-fn read_row(export: Export, row: Row, reader: Reader) -> List<Entry> {
-  claim if export.is_leave(row) { result.size == 2 }
+fn read_row(export: Export, row: Row, reader: Reader) -> Outcome {
+  claim result.is_consistent(export, row)
 
-  var entries = export.fields(row).map(field => read_entry(export.date_cells(row, field), reader))
-  if entries.size == 2 {
+  var entries: List<Entry> = [read_entry(export.date_cells(row, :date), reader)]
+  if export.is_period(row) {
+    entries.push(read_entry(export.date_cells(row, :end), reader))
     match period_link(export, row, 0, 1) {
       some(link) => evidence.weigh(edit entries, [link])
       none => entries[1].set_aside(:unknown_duration)
     }
   }
 
-  entries
+  Outcome { entries }
 }
 
 // Narrows one person's dates against each other. `rows` has the positions of their rows.
 fn narrow_career(export: Export, rows: [Int], order: [Rule], edit outcomes: List<Outcome>) {
+  proved require export.are_positions(rows) and outcomes.size == export.rows.size
+  proved require every at, outcome in outcomes { outcome.is_consistent(export, export.rows[at]) }
+
   claim outcomes.size == (old outcomes).size
-  claim every at, outcome in outcomes {
-    outcome.leave == (old outcomes)[at].leave
-      and outcome.entries.size == (old outcomes)[at].entries.size
+  claim every at, outcome in outcomes { outcome.is_consistent(export, export.rows[at]) }
+
+  entries = weigh_career(export, rows, order, outcomes)
+  for index, at in rows {
+    invariant outcomes.size == (old outcomes).size
+    invariant every each_at, outcome in outcomes {
+      outcome.is_consistent(export, export.rows[each_at])
+    }
+
+    invariant every rest in index..rows.size { outcomes[rows[rest]] == (old outcomes)[rows[rest]] }
+
+    edit own = outcomes[at].entries
+    own[0] = entries[index]
+    if own.size == 2 { own[1] = entries[rows.size + index] }
+  }
+}
+
+// Returns the rows' dates, and then their ends. Nothing is linked to the end that stands in for a
+// row that has none.
+fn weigh_career(export: Export, rows: [Int], order: [Rule], outcomes: [Outcome]) -> List<Entry> {
+  proved require export.are_positions(rows) and outcomes.size == export.rows.size
+  proved require every at, outcome in outcomes { outcome.is_consistent(export, export.rows[at]) }
+
+  claim result.size == 2 * rows.size
+  claim every index, at in rows {
+    if outcomes[at].entries.size == 2 {
+      obeys_duration(export.duration(export.rows[at]), [result[index], result[rows.size + index]])
+    }
   }
 
-  // The rows' dates come first, and then their ends. Nothing is linked to the end that stands in
-  // for a row that has none.
   var entries = rows.map(at => outcomes[at].entries[0])
     + rows.map(at => outcomes[at].entries.get(1) else Entry.without_readings(:missing))
 
   // A period's link is needed again, since what a rule says about its start bears on its end.
+  links = period_links(export, rows, outcomes) + rules.links(order, export.events(rows))
+  evidence.weigh(edit entries, links)
+  entries
+}
+
+fn period_links(export: Export, rows: [Int], outcomes: [Outcome]) -> List<Link> {
+  proved require export.are_positions(rows) and outcomes.size == export.rows.size
+
+  claim every index, at in rows {
+    if outcomes[at].entries.size == 2 and is_readable(export.duration(export.rows[at])) {
+      any link in result {
+        link.earlier == index
+          and link.later == rows.size + index
+          and is_duration(link, export.duration(export.rows[at]))
+      }
+    }
+  }
+
   var links = List<Link>()
   for index, at in rows {
     if outcomes[at].entries.size == 2
@@ -121,17 +179,17 @@ fn narrow_career(export: Export, rows: [Int], order: [Rule], edit outcomes: List
     }
   }
 
-  evidence.weigh(edit entries, links + rules.links(order, export.events(rows)))
-  for index, at in rows {
-    edit own = outcomes[at].entries
-    own[0] = entries[index]
-    if own.size == 2 { own[1] = entries[rows.size + index] }
-  }
+  links
 }
 
 // Links a period's start to its end. A duration counts both of those days. This returns none if the
 // duration can't be read.
 fn period_link(export: Export, row: Row, start: Size, end: Size) -> Link? {
+  claim (result is not none) == is_readable(export.duration(row))
+  claim if result is some(link) {
+    link.earlier == start and link.later == end and is_duration(link, export.duration(row))
+  }
+
   in_order = Link {
     earlier: start,
     later: end,
@@ -172,6 +230,11 @@ fn first_readings(cells: DateCells, reader: Reader) -> List<Reading> {
 
 // A Gregorian date may be certain, and still have no Hijri date in the table.
 fn set_aside_unconvertible(edit entries: List<Entry>, months: lunar.Table) {
+  claim entries.size == (old entries).size
+  claim every at, entry in entries {
+    entry.remaining == (old entries)[at].remaining and entry.narrows((old entries)[at])
+  }
+
   for edit entry in entries {
     if entry.verdict() is :settled(day) and months.date_on(day) is none {
       entry.set_aside(:beyond_table)
@@ -180,6 +243,11 @@ fn set_aside_unconvertible(edit entries: List<Entry>, months: lunar.Table) {
 }
 
 fn split_leave(entries: [Entry], months: lunar.Table) -> Leave {
+  proved require entries.size == 2
+  proved require if entries[0].only_day() is some(first) and entries[1].only_day() is some(last) {
+    first <= last
+  }
+
   (:settled(first), :settled(last)) =
     (entries[0].verdict(), entries[1].verdict()) else return :awaiting_dates
   :split(leave.split(months, first, last) else return :beyond_table)

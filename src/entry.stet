@@ -75,6 +75,12 @@ pub fn Entry.keep_only(edit self, kept: [Reading], others: [RuledOut]) {
   @ruled_out.extend(others)
 }
 
+// Says that no reading has been added since `before`, and no fault forgotten.
+pub spec fn Entry.narrows(self, before: Entry) -> Bool {
+  (before.fault is none or @fault is not none)
+    and every reading in @remaining { before.remaining.has(reading) }
+}
+
 // The day of the one reading that remains, if there's just one and nothing speaks against it.
 pub spec fn Entry.only_day(self) -> Day? {
   if @fault is none and @remaining.size == 1 and @remaining[0].place is :on(day) {

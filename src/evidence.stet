@@ -16,6 +16,7 @@ pub fn weigh(edit entries: List<Entry>, links: [Link]) {
   require every link in links { link.is_among(entries.size) }
 
   claim entries.size == (old entries).size
+  claim every at, entry in entries { entry.narrows((old entries)[at]) }
 
   // Two settled dates never contradict a link between them.
   claim every link in links { is_obeyed(link, entries) }
@@ -47,6 +48,7 @@ pub fn weigh(edit entries: List<Entry>, links: [Link]) {
       }
     }
 
+    invariant every done in 0..at { entries[done].narrows((old entries)[done]) }
     invariant every rest in at..entries.size { entries[rest] == (old entries)[rest] }
 
     if blamed[at] is some(position) {

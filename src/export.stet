@@ -125,9 +125,10 @@ pub fn Export.date_cells(self, row: Row, field: Field) -> DateCells {
 
 // A row has an end if it's leave or anything in it speaks of one, even when the end itself is
 // blank.
-pub fn Export.fields(self, row: Row) -> List<Field> {
+pub fn Export.is_period(self, row: Row) -> Bool {
+  claim if @is_leave(row) or not words.is_blank(@duration(row)) { result }
+
   end = @date_cells(row, :end)
-  is_period = @is_leave(row)
+  @is_leave(row)
     or [end.text, end.weekday, end.decision, @duration(row)].any(cell => not words.is_blank(cell))
-  if is_period { [:date, :end] } else { [:date] }
 }

@@ -43,7 +43,7 @@ pub spec fn is_split(months: Table, pieces: [Piece], first: Int, last: Int) -> B
 
 // Returns none if the table doesn't cover the whole period, since Ramadan could then be anywhere.
 pub fn split(months: Table, first: Day, last: Day) -> List<Piece>? {
-  require first <= last
+  proved require first <= last
 
   claim (result is not none) == (months.covers(first) and months.covers(last))
   claim if result is some(pieces) { is_split(months, pieces, first, last) }

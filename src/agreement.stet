@@ -1,0 +1,36 @@
+// What it means for dates to agree with what the export says. Only claims use this module.
+import ./entry { Entry }
+import ./lengths
+import ./narrowing { Link }
+import ./words
+
+// Says that a period from `first` to `last` is in order, and lasts as long as is stated.
+pub spec fn fits_duration(stated: Str, first: Int, last: Int) -> Bool {
+  first <= last
+    and (words.is_blank(stated)
+      or (lengths.parse(stated) is some(length)
+        and length.shortest <= last - first + 1 <= length.longest))
+}
+
+// `entries` has one row's date, and then its end if it has one.
+pub spec fn obeys_duration(stated: Str, entries: [Entry]) -> Bool {
+  if entries.size == 2 {
+    (is_readable(stated) or entries[1].fault is not none)
+      and if entries[0].only_day() is some(first) and entries[1].only_day() is some(last) {
+        fits_duration(stated, first, last)
+      }
+  }
+}
+
+pub spec fn is_readable(stated: Str) -> Bool {
+  words.is_blank(stated) or lengths.parse(stated) is not none
+}
+
+// Says that the link allows just the periods that fit the stated duration.
+pub spec fn is_duration(link: Link, stated: Str) -> Bool {
+  every first: Int {
+    every last: Int {
+      link.allows(first, last) == fits_duration(stated, first, last)
+    }
+  }
+}
