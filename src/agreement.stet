@@ -1,7 +1,12 @@
 // What it means for dates to agree with what the export says. Only claims use this module.
+import ./conversion { Outcome }
+import ./days { Day }
 import ./entry { Entry }
+import ./events { Event }
+import ./export { Export }
 import ./lengths
 import ./narrowing { Link }
+import ./rules { Rule }
 import ./words
 
 // Says that a period from `first` to `last` is in order, and lasts as long as is stated.
@@ -33,4 +38,37 @@ pub spec fn is_duration(link: Link, stated: Str) -> Bool {
       link.allows(first, last) == fits_duration(stated, first, last)
     }
   }
+}
+
+// `dates` has the entry for the date of each event in one person's career.
+pub spec fn obeys_rule(rule: Rule, career: [Event], dates: [Entry]) -> Bool {
+  every first, earlier in dates {
+    every second, later in dates {
+      if rule.orders(career, first, second)
+          and earlier.only_day() is some(a)
+          and later.only_day() is some(b) {
+        rule.allows(career, a, b)
+      }
+    }
+  }
+}
+
+// Says that no two settled dates in these rows, which are one person's, break a rule of order.
+pub spec fn obeys_rules(export: Export, rows: [Int], order: [Rule], outcomes: [Outcome]) -> Bool {
+  career = export.events(rows)
+  every rule in order {
+    every first, earlier in rows {
+      every second, later in rows {
+        if rule.orders(career, first, second)
+            and settled_date(outcomes, earlier) is some(a)
+            and settled_date(outcomes, later) is some(b) {
+          rule.allows(career, a, b)
+        }
+      }
+    }
+  }
+}
+
+pub spec fn settled_date(outcomes: [Outcome], at: Int) -> Day? {
+  (try (try outcomes.get(at)).entries.first()).only_day()
 }

@@ -1,6 +1,8 @@
 // Works out what each row of the export comes to.
 import time
-import ./agreement { is_duration, is_readable, obeys_duration }
+import ./agreement {
+  is_duration, is_readable, obeys_duration, obeys_rule, obeys_rules, settled_date,
+}
 import ./days { Day }
 import ./entry { Doubt, Entry }
 import ./evidence
@@ -68,15 +70,30 @@ pub fn convert(
     and result.months == reader.months
     and result.calendar == calendar
 
+  claim every _, rows in result.export.careers() {
+    obeys_rules(result.export, rows, order, result.outcomes)
+  }
+
   var outcomes = export.rows.map(row => read_row(export, row, reader))
-  for _, rows in export.careers() {
+  careers = export.careers()
+  for _, rows in careers {
+    invariant every owner, done in careers {
+      _rest.has(owner) or obeys_rules(export, done, order, outcomes)
+    }
+
     invariant outcomes.size == export.rows.size
     invariant every at, outcome in outcomes { outcome.is_consistent(export, export.rows[at]) }
 
     narrow_career(export, rows, order, edit outcomes)
   }
 
+  spec narrowed = outcomes
   for at, row in export.rows {
+    invariant every each_at in 0..outcomes.size {
+      settled_date(outcomes, each_at) is none
+        or settled_date(outcomes, each_at) == settled_date(narrowed, each_at)
+    }
+
     invariant every each_at, outcome in outcomes {
       outcome.is_consistent(export, export.rows[each_at])
     }
@@ -120,9 +137,16 @@ fn narrow_career(export: Export, rows: [Int], order: [Rule], edit outcomes: List
 
   claim outcomes.size == (old outcomes).size
   claim every at, outcome in outcomes { outcome.is_consistent(export, export.rows[at]) }
+  claim every at, outcome in outcomes { rows.has(at) or outcome == (old outcomes)[at] }
+  claim obeys_rules(export, rows, order, outcomes)
 
   entries = weigh_career(export, rows, order, outcomes)
   for index, at in rows {
+    invariant every each_at, outcome in outcomes {
+      rows.has(each_at) or outcome == (old outcomes)[each_at]
+    }
+
+    invariant every done in 0..index { outcomes[rows[done]].entries[0] == entries[done] }
     invariant outcomes.size == (old outcomes).size
     invariant every each_at, outcome in outcomes {
       outcome.is_consistent(export, export.rows[each_at])
@@ -143,6 +167,7 @@ fn weigh_career(export: Export, rows: [Int], order: [Rule], outcomes: [Outcome])
   proved require every at, outcome in outcomes { outcome.is_consistent(export, export.rows[at]) }
 
   claim result.size == 2 * rows.size
+  claim every rule in order { obeys_rule(rule, export.events(rows), result[..rows.size]) }
   claim every index, at in rows {
     if outcomes[at].entries.size == 2 {
       obeys_duration(export.duration(export.rows[at]), [result[index], result[rows.size + index]])

@@ -60,6 +60,53 @@ fn length_in(row: Row, column: Int?) -> Length? {
   length
 }
 
+spec fn is_one_career(career: [Event]) -> Bool {
+  career.count(event => event.name == "birth") <= 1
+    and career.count(event => event.name == "hire") <= 1
+    and career.count(event => event.name == "retirement") <= 1
+    and every event in career { event.name != "rehire" }
+}
+
+spec fn Rule.holds_in_full(self, career: [Event]) -> Bool {
+  is_one_career(career) or not (events.is_milestone(@before) or events.is_milestone(@after))
+}
+
+// Says that the rule applies to this person, and puts the event at `first` before the one at
+// `second`.
+pub spec fn Rule.orders(self, career: [Event], first: Int, second: Int) -> Bool {
+  0 <= first < career.size
+    and 0 <= second < career.size
+    and first != second
+    and career[first].is_called(@before)
+    and career[second].is_called(@after)
+    and (@holds_in_full(career)
+      or (@before == "birth" and career.count(event => event.name == "birth") <= 1))
+}
+
+pub spec fn Rule.allows(self, career: [Event], earlier_day: Int, later_day: Int) -> Bool {
+  gap = later_day - earlier_day
+  gap >= @at_least and if @at_most is some(most) and @holds_in_full(career) { gap <= most }
+}
+
+pub spec fn Rule.has_link(self, career: [Event], link: Link) -> Bool {
+  @orders(career, link.earlier, link.later)
+    and link.at_least == @at_least
+    and if @holds_in_full(career) { link.at_most == @at_most } else { link.at_most is none }
+}
+
+// Says that there's a link for each pair of events that the rule orders.
+pub spec fn Rule.is_linked(self, career: [Event], links: [Link]) -> Bool {
+  every first in 0..career.size {
+    every second in 0..career.size {
+      if @orders(career, first, second) {
+        any link in links {
+          link.earlier == first and link.later == second and @has_link(career, link)
+        }
+      }
+    }
+  }
+}
+
 // How many careers one person's rows show. A rehire means that there was an earlier one, even if
 // the export doesn't have its hire.
 type History = one_career | several_careers | several_births
@@ -87,9 +134,30 @@ fn Rule.given(self, history: History) -> Rule? {
 
 // Returns what the rules say about one person's events, as links between their positions.
 pub fn links(rules: [Rule], career: [Event]) -> List<Link> {
+  claim every rule in rules { rule.is_linked(career, result) }
+  claim every link in result {
+    any rule in rules { rule.has_link(career, link) }
+  }
+
+  // Anything but a birth may have happened in the service before a rehire, or after it. (No rehire
+  // is also leave, but Event's type doesn't say so.)
+  claim every link in result {
+    (first, second) = (career[link.earlier], career[link.later])
+    if first.name == "rehire" {
+      first.is_leave
+    } else if second.name == "rehire" {
+      second.is_leave or (first.name == "birth" and link.at_most is none)
+    }
+  }
+
   history = History.of(career)
   var found = List<Link>()
-  for stated in rules {
+  for at, stated in rules {
+    invariant every done in 0..at { rules[done].is_linked(career, found) }
+    invariant every link in found {
+      any rule in rules { rule.has_link(career, link) }
+    }
+
     if stated.given(history) is some(rule) { rule.add_links(career, edit found) }
   }
 
@@ -97,9 +165,35 @@ pub fn links(rules: [Rule], career: [Event]) -> List<Link> {
 }
 
 fn Rule.add_links(self, career: [Event], edit found: List<Link>) {
-  seconds = positions_of(@after, career)
-  for first in positions_of(@before, career) {
-    for second in seconds {
+  claim every link in old found { found.has(link) }
+  claim every link in found { (old found).has(link) or @joins(career, link) }
+  claim every first in 0..career.size {
+    every second in 0..career.size {
+      if first != second and career[first].is_called(@before) and career[second].is_called(@after) {
+        @has_joined(career, found, first, second)
+      }
+    }
+  }
+
+  (firsts, seconds) = (positions_of(@before, career), positions_of(@after, career))
+  for first_at, first in firsts {
+    invariant every link in old found { found.has(link) }
+    invariant every link in found { (old found).has(link) or @joins(career, link) }
+    invariant every done in firsts[..first_at] {
+      every second in seconds { done == second or @has_joined(career, found, done, second) }
+    }
+
+    for second_at, second in seconds {
+      invariant every link in old found { found.has(link) }
+      invariant every link in found { (old found).has(link) or @joins(career, link) }
+      invariant every done in firsts[..first_at] {
+        every other in seconds { done == other or @has_joined(career, found, done, other) }
+      }
+
+      invariant every done in seconds[..second_at] {
+        first == done or @has_joined(career, found, first, done)
+      }
+
       if first == second { continue }
       found.push(Link {
         earlier: first,
@@ -112,7 +206,26 @@ fn Rule.add_links(self, career: [Event], edit found: List<Link>) {
   }
 }
 
+spec fn Rule.joins(self, career: [Event], link: Link) -> Bool {
+  link.is_among(career.size)
+    and career[link.earlier].is_called(@before)
+    and career[link.later].is_called(@after)
+    and link.at_least == @at_least
+    and link.at_most == @at_most
+}
+
+spec fn Rule.has_joined(self, career: [Event], links: [Link], first: Int, second: Int) -> Bool {
+  any link in links {
+    link.earlier == first and link.later == second and @joins(career, link)
+  }
+}
+
 fn positions_of(name: Str, career: [Event]) -> List<Size> {
+  claim every at in result { at < career.size and career[at].is_called(name) }
+  claim every at, event in career {
+    if event.is_called(name) { result.has(at) }
+  }
+
   var positions = List<Size>()
   for at, event in career {
     if event.is_called(name) { positions.push(at) }
