@@ -3,11 +3,43 @@ import ./conversion { Outcome }
 import ./days { Day }
 import ./entry { Entry }
 import ./events { Event }
-import ./export { Export }
+import ./export { DateCells, Export }
 import ./lengths
 import ./narrowing { Link }
+import ./readings { Reader, Reading }
 import ./rules { Rule }
+import ./sheet { Row }
+import ./weekdays { Weekday }
 import ./words
+import ./written
+
+// Says that the cells could mean this reading. A clerk's decision takes the place of the text.
+pub spec fn could_mean(reader: Reader, cells: DateCells, reading: Reading) -> Bool {
+  if words.is_blank(cells.decision) {
+    not words.is_blank(cells.text)
+      and written.parse(cells.text) is some(date)
+      and reader.may_mean(date, reading)
+  } else {
+    reader.is_decided(cells.decision, reading)
+  }
+}
+
+// Says that the cells could mean this reading, and that it doesn't go against their weekday.
+pub spec fn fits_cells(reader: Reader, cells: DateCells, reading: Reading) -> Bool {
+  opaque
+  could_mean(reader, cells, reading) and entry.may_fall_on(reading, Weekday.parse(cells.weekday))
+}
+
+pub spec fn cells_of(export: Export, row: Row, index: Int) -> DateCells {
+  export.date_cells(row, if index == 0 { :date } else { :end })
+}
+
+// Says that each of a row's entries has only readings of its own cells.
+pub spec fn are_read_from(reader: Reader, export: Export, row: Row, entries: [Entry]) -> Bool {
+  every index, own in entries {
+    every reading in own.remaining { fits_cells(reader, cells_of(export, row, index), reading) }
+  }
+}
 
 // Says that a period from `first` to `last` is in order, and lasts as long as is stated.
 pub spec fn fits_duration(stated: Str, first: Int, last: Int) -> Bool {

@@ -1,7 +1,8 @@
 // Works out what each row of the export comes to.
 import time
 import ./agreement {
-  is_duration, is_readable, obeys_duration, obeys_rule, obeys_rules, settled_date,
+  are_read_from, could_mean, fits_cells, is_duration, is_readable, obeys_duration, obeys_rule,
+  obeys_rules, settled_date,
 }
 import ./days { Day }
 import ./entry { Doubt, Entry }
@@ -31,6 +32,11 @@ pub fn Outcome.needs_clerk(self) -> Bool {
 pub spec fn Outcome.is_consistent(self, export: Export, row: Row) -> Bool {
   @entries.size == (if export.is_period(row) { 2 } else { 1 })
     and obeys_duration(export.duration(row), @entries)
+}
+
+spec fn Outcome.narrows(self, before: Outcome) -> Bool {
+  @entries.size == before.entries.size
+    and every index, own in @entries { own.narrows(before.entries[index]) }
 }
 
 // Says that leave is split if its dates are settled and the table covers them, and that nothing
@@ -70,53 +76,73 @@ pub fn convert(
     and result.months == reader.months
     and result.calendar == calendar
 
+  claim every at, outcome in result.outcomes {
+    are_read_from(reader, result.export, result.export.rows[at], outcome.entries)
+  }
+
   claim every _, rows in result.export.careers() {
     obeys_rules(result.export, rows, order, result.outcomes)
   }
 
   var outcomes = export.rows.map(row => read_row(export, row, reader))
-  careers = export.careers()
-  for _, rows in careers {
-    invariant every owner, done in careers {
-      _rest.has(owner) or obeys_rules(export, done, order, outcomes)
-    }
+  narrow_careers(export, order, edit outcomes)
+  finish(export, reader.months, calendar, edit outcomes)
+  Conversion { export, outcomes, months: reader.months, calendar }
+}
 
-    invariant outcomes.size == export.rows.size
-    invariant every at, outcome in outcomes { outcome.is_consistent(export, export.rows[at]) }
+spec fn are_consistent(export: Export, outcomes: [Outcome]) -> Bool {
+  outcomes.size == export.rows.size
+    and every at, outcome in outcomes { outcome.is_consistent(export, export.rows[at]) }
+}
 
-    narrow_career(export, rows, order, edit outcomes)
+spec fn only_narrow(before: [Outcome], after: [Outcome]) -> Bool {
+  after.size == before.size and every at, outcome in after { outcome.narrows(before[at]) }
+}
+
+// Splits the leave, once no more dates can be settled.
+fn finish(export: Export, months: lunar.Table, calendar: Calendar, edit outcomes: List<Outcome>) {
+  proved require are_consistent(export, outcomes)
+
+  claim are_consistent(export, outcomes) and only_narrow(old outcomes, outcomes)
+  claim every at, outcome in outcomes { outcome.has_readings_of((old outcomes)[at]) }
+  claim every at in 0..outcomes.size {
+    settled_date(outcomes, at) is none
+      or settled_date(outcomes, at) == settled_date(old outcomes, at)
   }
 
-  spec narrowed = outcomes
-  for at, row in export.rows {
-    invariant every each_at in 0..outcomes.size {
-      settled_date(outcomes, each_at) is none
-        or settled_date(outcomes, each_at) == settled_date(narrowed, each_at)
-    }
+  claim every at, outcome in outcomes {
+    outcome.accounts_for_leave(export.is_leave(export.rows[at]), months)
+  }
 
+  for at, row in export.rows {
+    invariant are_consistent(export, outcomes) and only_narrow(old outcomes, outcomes)
     invariant every each_at, outcome in outcomes {
-      outcome.is_consistent(export, export.rows[each_at])
+      outcome.has_readings_of((old outcomes)[each_at])
     }
 
     invariant every done in 0..at {
-      outcomes[done].accounts_for_leave(export.is_leave(export.rows[done]), reader.months)
+      outcomes[done].accounts_for_leave(export.is_leave(export.rows[done]), months)
     }
 
     edit outcome = outcomes[at]
-    if calendar == :hijri { set_aside_unconvertible(edit outcome.entries, reader.months) }
+    if calendar == :hijri { set_aside_unconvertible(edit outcome.entries, months) }
     outcome.leave = if export.is_leave(row) {
-      split_leave(outcome.entries, reader.months)
+      split_leave(outcome.entries, months)
     } else {
       :not_leave
     }
   }
+}
 
-  Conversion { export, outcomes, months: reader.months, calendar }
+spec fn Outcome.has_readings_of(self, other: Outcome) -> Bool {
+  @entries.size == other.entries.size
+    and every index, own in @entries { own.remaining == other.entries[index].remaining }
 }
 
 // Narrows a row's dates by what the row itself says.
 fn read_row(export: Export, row: Row, reader: Reader) -> Outcome {
   claim result.is_consistent(export, row)
+  claim are_read_from(reader, export, row, result.entries)
 
   var entries: List<Entry> = [read_entry(export.date_cells(row, :date), reader)]
   if export.is_period(row) {
@@ -130,28 +156,39 @@ fn read_row(export: Export, row: Row, reader: Reader) -> Outcome {
   Outcome { entries }
 }
 
+fn narrow_careers(export: Export, order: [Rule], edit outcomes: List<Outcome>) {
+  proved require are_consistent(export, outcomes)
+
+  claim are_consistent(export, outcomes) and only_narrow(old outcomes, outcomes)
+  claim every _, rows in export.careers() { obeys_rules(export, rows, order, outcomes) }
+
+  careers = export.careers()
+  for _, rows in careers {
+    invariant are_consistent(export, outcomes) and only_narrow(old outcomes, outcomes)
+    invariant every owner, done in careers {
+      _rest.has(owner) or obeys_rules(export, done, order, outcomes)
+    }
+
+    narrow_career(export, rows, order, edit outcomes)
+  }
+}
+
 // Narrows one person's dates against each other. `rows` has the positions of their rows.
 fn narrow_career(export: Export, rows: [Int], order: [Rule], edit outcomes: List<Outcome>) {
-  proved require export.are_positions(rows) and outcomes.size == export.rows.size
-  proved require every at, outcome in outcomes { outcome.is_consistent(export, export.rows[at]) }
+  proved require export.are_positions(rows) and are_consistent(export, outcomes)
 
-  claim outcomes.size == (old outcomes).size
-  claim every at, outcome in outcomes { outcome.is_consistent(export, export.rows[at]) }
+  claim are_consistent(export, outcomes) and only_narrow(old outcomes, outcomes)
   claim every at, outcome in outcomes { rows.has(at) or outcome == (old outcomes)[at] }
   claim obeys_rules(export, rows, order, outcomes)
 
   entries = weigh_career(export, rows, order, outcomes)
   for index, at in rows {
-    invariant every each_at, outcome in outcomes {
-      rows.has(each_at) or outcome == (old outcomes)[each_at]
+    invariant are_consistent(export, outcomes) and only_narrow(old outcomes, outcomes)
+    invariant every other, outcome in outcomes {
+      rows.has(other) or outcome == (old outcomes)[other]
     }
 
     invariant every done in 0..index { outcomes[rows[done]].entries[0] == entries[done] }
-    invariant outcomes.size == (old outcomes).size
-    invariant every each_at, outcome in outcomes {
-      outcome.is_consistent(export, export.rows[each_at])
-    }
-
     invariant every rest in index..rows.size { outcomes[rows[rest]] == (old outcomes)[rows[rest]] }
 
     edit own = outcomes[at].entries
@@ -163,10 +200,14 @@ fn narrow_career(export: Export, rows: [Int], order: [Rule], edit outcomes: List
 // Returns the rows' dates, and then their ends. Nothing is linked to the end that stands in for a
 // row that has none.
 fn weigh_career(export: Export, rows: [Int], order: [Rule], outcomes: [Outcome]) -> List<Entry> {
-  proved require export.are_positions(rows) and outcomes.size == export.rows.size
-  proved require every at, outcome in outcomes { outcome.is_consistent(export, export.rows[at]) }
+  proved require export.are_positions(rows) and are_consistent(export, outcomes)
 
   claim result.size == 2 * rows.size
+  claim every index, at in rows {
+    own = outcomes[at].entries
+    result[index].narrows(own[0]) and if own.size == 2 { result[rows.size + index].narrows(own[1]) }
+  }
+
   claim every rule in order { obeys_rule(rule, export.events(rows), result[..rows.size]) }
   claim every index, at in rows {
     if outcomes[at].entries.size == 2 {
@@ -236,6 +277,10 @@ fn period_link(export: Export, row: Row, start: Size, end: Size) -> Link? {
 }
 
 fn read_entry(cells: DateCells, reader: Reader) -> Entry {
+  claim every reading: Reading {
+    result.remaining.has(reading) == fits_cells(reader, cells, reading)
+  }
+
   found = first_readings(cells, reader) catch doubt { return Entry.without_readings(doubt) }
   weekday = Weekday.parse(cells.weekday)
   var entry = Entry(found, weekday)
@@ -245,6 +290,10 @@ fn read_entry(cells: DateCells, reader: Reader) -> Entry {
 
 // A clerk's decision takes the place of the text, but the evidence still has to agree with it.
 fn first_readings(cells: DateCells, reader: Reader) -> List<Reading> {
+  claim every reading: Reading {
+    (succeeds and result.has(reading)) == could_mean(reader, cells, reading)
+  }
+
   if not words.is_blank(cells.decision) {
     return [reader.decision(cells.decision) else fail Doubt.bad_decision]
   }

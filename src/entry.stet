@@ -31,7 +31,7 @@ pub type Entry {
   claim every reading in @remaining { may_fall_on(reading, @weekday) }
 
 // The weekday of a reading beyond the table is unknown, so it could be any.
-fn may_fall_on(reading: Reading, weekday: Weekday?) -> Bool {
+pub fn may_fall_on(reading: Reading, weekday: Weekday?) -> Bool {
   if reading.place is :on(day) and weekday is some(recorded) {
     Weekday.on(day) == recorded
   } else {

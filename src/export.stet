@@ -24,7 +24,16 @@ pub type Export {
 }
   claim every row in @rows { row.cells.size == @headings.size }
   claim 0 <= @person_column < @headings.size and 0 <= @event_column < @headings.size
-  claim if @duration_column is some(column) { 0 <= column < @headings.size }
+  claim is_within(@duration_column, @headings.size)
+  claim @date_columns.size == Field.all.size and every columns in @date_columns {
+    is_within(columns.text, @headings.size)
+      and is_within(columns.weekday, @headings.size)
+      and is_within(columns.decision, @headings.size)
+  }
+
+spec fn is_within(column: Int?, count: Int) -> Bool {
+  if column is some(at) { 0 <= at < count }
+}
 
 pub fn Export.parse(text: Str) -> Export {
   file = sheet.parse(text)
