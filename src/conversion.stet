@@ -4,7 +4,7 @@ import ./agreement {
   are_read_from, could_mean, fits_cells, is_duration, is_readable, obeys_duration, obeys_rule,
   obeys_rules, settled_date,
 }
-import ./days { Day }
+import ./days { Day, Span }
 import ./entry { Doubt, Entry }
 import ./evidence
 import ./export { DateCells, Export, Field }
@@ -15,6 +15,10 @@ import ./narrowing { Link }
 import ./readings { Reader, Reading }
 import ./rules { Rule }
 import ./sheet { Row }
+import ./truth {
+  is_career_right, is_career_sound, is_career_true, is_right, is_row_sound, is_row_true, keeps_day,
+  keeps_days, stays_right,
+}
 import ./weekdays { Weekday }
 import ./words
 import ./written { Calendar }
@@ -84,9 +88,39 @@ pub fn convert(
     obeys_rules(result.export, rows, order, result.outcomes)
   }
 
+  // If what's recorded about a person is true, no true reading of theirs is ruled out and no date
+  // of theirs is settled wrongly, whatever mistakes there are in other people's rows.
+  claim every truths: [Span] {
+    every _, rows in result.export.careers() {
+      if is_career_true(reader, result.export, rows, order, truths) {
+        is_career_right(reader, result.export, rows, result.outcomes, truths)
+      }
+    }
+  }
+
   var outcomes = export.rows.map(row => read_row(export, row, reader))
+  spec as_read = outcomes
   narrow_careers(export, order, edit outcomes)
+  spec narrowed = outcomes
   finish(export, reader.months, calendar, edit outcomes)
+  prove every truths: [Span] {
+    every _, rows in export.careers() {
+      if is_career_true(reader, export, rows, order, truths) {
+        is_career_right(reader, export, rows, outcomes, truths)
+      }
+    }
+  } by {
+    prove is_career_sound(export, rows, order, as_read, truths)
+    prove every at in rows {
+      is_right(reader, export, export.rows[at], outcomes[at].entries, truths[at])
+    } by {
+      spec row = export.rows[at]
+      prove is_row_true(reader, export, row, truths[at])
+      stays_right(reader, export, row, as_read[at].entries, narrowed[at].entries, truths[at])
+      stays_right(reader, export, row, narrowed[at].entries, outcomes[at].entries, truths[at])
+    }
+  }
+
   Conversion { export, outcomes, months: reader.months, calendar }
 }
 
@@ -143,17 +177,61 @@ spec fn Outcome.has_readings_of(self, other: Outcome) -> Bool {
 fn read_row(export: Export, row: Row, reader: Reader) -> Outcome {
   claim result.is_consistent(export, row)
   claim are_read_from(reader, export, row, result.entries)
-
-  var entries: List<Entry> = [read_entry(export.date_cells(row, :date), reader)]
-  if export.is_period(row) {
-    entries.push(read_entry(export.date_cells(row, :end), reader))
-    match period_link(export, row, 0, 1) {
-      some(link) => evidence.weigh(edit entries, [link])
-      none => entries[1].set_aside(:unknown_duration)
+  claim every real: Span {
+    if is_row_true(reader, export, row, real) {
+      is_row_sound(export, row, result.entries, real)
+        and is_right(reader, export, row, result.entries, real)
     }
   }
 
+  var entries = read_entries(export, row, reader)
+  spec as_read = entries
+  if entries.size == 2 { narrow_period(export, row, edit entries) }
+  prove every real: Span {
+    if is_row_true(reader, export, row, real) {
+      is_row_sound(export, row, entries, real) and is_right(reader, export, row, entries, real)
+    }
+  } by {
+    stays_right(reader, export, row, as_read, entries, real)
+  }
+
   Outcome { entries }
+}
+
+fn read_entries(export: Export, row: Row, reader: Reader) -> List<Entry> {
+  claim result.size == if export.is_period(row) { 2 } else { 1 }
+  claim are_read_from(reader, export, row, result)
+  claim every real: Span {
+    if is_row_true(reader, export, row, real) {
+      is_row_sound(export, row, result, real) and is_right(reader, export, row, result, real)
+    }
+  }
+
+  date = read_entry(export.date_cells(row, :date), reader)
+  if export.is_period(row) {
+    [date, read_entry(export.date_cells(row, :end), reader)]
+  } else {
+    [date]
+  }
+}
+
+fn narrow_period(export: Export, row: Row, edit entries: List<Entry>) {
+  proved require entries.size == 2
+
+  claim entries.size == 2 and every index, own in entries { own.narrows((old entries)[index]) }
+  claim obeys_duration(export.duration(row), entries)
+  claim every real: Span {
+    if is_row_sound(export, row, old entries, real) { keeps_days(old entries, entries, real) }
+  }
+
+  link = period_link(export, row, 0, 1) else return entries[1].set_aside(:unknown_duration)
+  evidence.weigh(edit entries, [link])
+  prove every real: Span {
+    if is_row_sound(export, row, old entries, real) { keeps_days(old entries, entries, real) }
+  } by {
+    spec flat: [Int] = [real.first, real.last]
+    prove narrowing.keeps_truth(flat, evidence.remaining(old entries), evidence.remaining(entries))
+  }
 }
 
 fn narrow_careers(export: Export, order: [Rule], edit outcomes: List<Outcome>) {
@@ -161,9 +239,34 @@ fn narrow_careers(export: Export, order: [Rule], edit outcomes: List<Outcome>) {
 
   claim are_consistent(export, outcomes) and only_narrow(old outcomes, outcomes)
   claim every _, rows in export.careers() { obeys_rules(export, rows, order, outcomes) }
+  claim every truths: [Span] {
+    every _, rows in export.careers() {
+      if is_career_sound(export, rows, order, old outcomes, truths) {
+        every at in rows {
+          keeps_days((old outcomes)[at].entries, outcomes[at].entries, truths[at])
+        }
+      }
+    }
+  }
 
   careers = export.careers()
   for _, rows in careers {
+    invariant every owner, rest in careers {
+      if _rest.has(owner) {
+        every at in rest { outcomes[at] == (old outcomes)[at] }
+      }
+    }
+
+    invariant every truths: [Span] {
+      every _, done in careers {
+        if is_career_sound(export, done, order, old outcomes, truths) {
+          every at in done {
+            keeps_days((old outcomes)[at].entries, outcomes[at].entries, truths[at])
+          }
+        }
+      }
+    }
+
     invariant are_consistent(export, outcomes) and only_narrow(old outcomes, outcomes)
     invariant every owner, done in careers {
       _rest.has(owner) or obeys_rules(export, done, order, outcomes)
@@ -180,6 +283,13 @@ fn narrow_career(export: Export, rows: [Int], order: [Rule], edit outcomes: List
   claim are_consistent(export, outcomes) and only_narrow(old outcomes, outcomes)
   claim every at, outcome in outcomes { rows.has(at) or outcome == (old outcomes)[at] }
   claim obeys_rules(export, rows, order, outcomes)
+  claim every truths: [Span] {
+    if is_career_sound(export, rows, order, old outcomes, truths) {
+      every at in rows {
+        keeps_days((old outcomes)[at].entries, outcomes[at].entries, truths[at])
+      }
+    }
+  }
 
   entries = weigh_career(export, rows, order, outcomes)
   for index, at in rows {
@@ -188,7 +298,11 @@ fn narrow_career(export: Export, rows: [Int], order: [Rule], edit outcomes: List
       rows.has(other) or outcome == (old outcomes)[other]
     }
 
-    invariant every done in 0..index { outcomes[rows[done]].entries[0] == entries[done] }
+    invariant every done in 0..index {
+      own = outcomes[rows[done]].entries
+      own[0] == entries[done] and if own.size == 2 { own[1] == entries[rows.size + done] }
+    }
+
     invariant every rest in index..rows.size { outcomes[rows[rest]] == (old outcomes)[rows[rest]] }
 
     edit own = outcomes[at].entries
@@ -215,12 +329,39 @@ fn weigh_career(export: Export, rows: [Int], order: [Rule], outcomes: [Outcome])
     }
   }
 
+  claim every truths: [Span] {
+    if is_career_sound(export, rows, order, outcomes, truths) {
+      every index, at in rows {
+        own = outcomes[at].entries
+        keeps_day(own[0], result[index], truths[at].first)
+          and if own.size == 2 {
+            keeps_day(own[1], result[rows.size + index], truths[at].last)
+          }
+      }
+    }
+  }
+
   var entries = rows.map(at => outcomes[at].entries[0])
     + rows.map(at => outcomes[at].entries.get(1) else Entry.without_readings(:missing))
 
   // A period's link is needed again, since what a rule says about its start bears on its end.
   links = period_links(export, rows, outcomes) + rules.links(order, export.events(rows))
+  spec before = entries
   evidence.weigh(edit entries, links)
+  prove every truths: [Span] {
+    if is_career_sound(export, rows, order, outcomes, truths) {
+      every index, at in rows {
+        keeps_day(before[index], entries[index], truths[at].first)
+          and keeps_day(before[rows.size + index], entries[rows.size + index], truths[at].last)
+      }
+    }
+  } by {
+    spec flat = rows.map(at => truths[at].first) + rows.map(at => truths[at].last)
+    prove every at, own in before { truth.is_sound(own, flat[at]) }
+    prove every link in links { link.allows(flat[link.earlier], flat[link.later]) }
+    prove narrowing.keeps_truth(flat, evidence.remaining(before), evidence.remaining(entries))
+  }
+
   entries
 }
 
@@ -235,6 +376,13 @@ fn period_links(export: Export, rows: [Int], outcomes: [Outcome]) -> List<Link> 
           and is_duration(link, export.duration(export.rows[at]))
       }
     }
+  }
+
+  claim every link in result {
+    link.earlier < rows.size
+      and link.later == rows.size + link.earlier
+      and is_readable(export.duration(export.rows[rows[link.earlier]]))
+      and is_duration(link, export.duration(export.rows[rows[link.earlier]]))
   }
 
   var links = List<Link>()
@@ -280,6 +428,8 @@ fn read_entry(cells: DateCells, reader: Reader) -> Entry {
   claim every reading: Reading {
     result.remaining.has(reading) == fits_cells(reader, cells, reading)
   }
+
+  claim result.remaining.size > 0 or result.fault is not none
 
   found = first_readings(cells, reader) catch doubt { return Entry.without_readings(doubt) }
   weekday = Weekday.parse(cells.weekday)

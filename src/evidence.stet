@@ -10,7 +10,11 @@ pub spec fn is_obeyed(link: Link, entries: [Entry]) -> Bool {
   }
 }
 
-spec fn remaining(entries: [Entry]) -> [List<Reading>] { entries.map(entry => entry.remaining) }
+spec fn is_usable(link: Link, entries: [Entry]) -> Bool {
+  entries[link.earlier].fault is none and entries[link.later].fault is none
+}
+
+pub spec fn remaining(entries: [Entry]) -> [List<Reading>] { entries.map(entry => entry.remaining) }
 
 pub fn weigh(edit entries: List<Entry>, links: [Link]) {
   require every link in links { link.is_among(entries.size) }
@@ -21,9 +25,12 @@ pub fn weigh(edit entries: List<Entry>, links: [Link]) {
   // Two settled dates never contradict a link between them.
   claim every link in links { is_obeyed(link, entries) }
 
-  // Evidence that's true never rules out a true reading.
+  // Evidence that's true never rules out a true reading. What's said of a faulty entry may be
+  // false.
   claim every truth: [Int] {
-    if every link in links { link.is_true(truth, remaining(old entries)) } {
+    if every link in links {
+      not is_usable(link, old entries) or link.is_true(truth, remaining(old entries))
+    } {
       narrowing.keeps_truth(truth, remaining(old entries), remaining(entries))
     }
   }
