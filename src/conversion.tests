@@ -50,6 +50,26 @@ test "hiring comes before promotion, whichever row is first" {
   expect career(["7,promotion,25/1/2000,,", "7,hire,25/1/2000,,"]) == ["2000-01-25", "2000-01-25"]
 }
 
+test "each standard rule is applied" {
+  (before, after) = each(
+    ("birth", "hire"),
+    ("hire", "promotion"),
+    ("hire", "transfer"),
+    ("hire", "Leave/Sick"),
+    ("hire", "retirement"),
+    ("promotion", "retirement"),
+    ("transfer", "retirement"),
+    ("Leave/Sick", "retirement"),
+  )
+  expect career(["7,{before},25/1/2000,,", "7,{after},25/1/1999,,"])[0]
+    .starts_with("no readings fit")
+  expect career(["7,{before},25/1/1999,,", "7,{after},25/1/2000,,"])[0] == "1999-01-25"
+}
+
+test "spaces around an id don't make it another person's" {
+  expect career([" 7,hire,25/1/2000,,", "7 ,promotion,5/5/12,,"])[1] == "2012-05-05"
+}
+
 test "one person's dates say nothing about another's" {
   expect career(["7,hire,25/1/2000,,", "8,promotion,5/5/12,,"])[1] == several
   expect career([",hire,25/1/2000,,", ",promotion,5/5/12,,"])[1] == several
@@ -107,6 +127,12 @@ test "someone who came back was still born first, but may be of any age" {
     == several
 }
 
+test "a rule about a birth isn't applied to someone who has two" {
+  order = rules.parse("before,after\nbirth,award")
+  expect career(["7,birth,25/1/2000,,", "7,birth,25/1/1960,,", "7,award,5/5/12,,"], order)[2]
+    == several
+}
+
 test "a rule about a rehire isn't applied to a first hire" {
   order = rules.parse("before,after\nretirement,rehire")
   expect career(["7,hire,03/09/2010,,", "7,retirement,20/06/2010,,"], order)[0] == several
@@ -122,6 +148,10 @@ test "a clerk's decision settles an entry, and through it others" {
   expect decided("7,hire,5/5/11,,2011-05-05 G,\n7,promotion,5/5/12,,,")
     == ["2011-05-05", "2012-05-05"]
   expect decided("7,leave,smudged,,1445-09-01 H,2024-04-03 G") == ["2024-03-11", "2024-04-03"]
+}
+
+test "a decision about an end gives the row one" {
+  expect decided("7,course,25/1/2012,,,2012-01-30 G") == ["2012-01-25", "2012-01-30"]
 }
 
 test "a decision is checked like any other reading" {

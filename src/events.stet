@@ -33,6 +33,9 @@ pub fn is_milestone(name: Str) -> Bool { name is "birth" | "hire" | "rehire" | "
 
 expect name(" Hiring") == "hire" and name("تعيين") == "hire" and name("Pay_Rise") == "pay rise"
 
+expect ["ميلاد", "إعادة تعيين", "ترقية", "نقل", "تقاعد"].map(arabic => name(arabic))
+  == ["birth", "rehire", "promotion", "transfer", "retirement"]
+
 test "the word leave is found, whatever sets it apart" {
   word = each("leave", "Leave", "LEAVE", "إجازة", "اجازه", "الإجازة", "الإجازه", "إِجَـازَة")
   mark = each(" ", "-", "_", "/", ": ", "(", ".", ",", "2", "،", "–", "\u{a0}")

@@ -16,7 +16,8 @@ test "both calendars and both orders are tried" {
 test "a mark names the calendar" {
   reader = office()
   expect reader.list(each("25/1/12 H", "A.H. 25/1/12", "١٤١٢/٠١/٢٥هـ")) == "1412-01-25 H"
-  expect reader.list(each("25/1/12G", "25 / 1 / 12 AD", "٢٥/١/١٢ م")) == "2012-01-25 G"
+  expect reader.list(each("25/1/12G", "25 / 1 / 12 AD", "25/1/12 C.E.", "٢٥/١/١٢ م"))
+    == "2012-01-25 G"
 }
 
 test "a two-digit year may be in any century of the window" {
