@@ -228,3 +228,35 @@ test "a career that's recorded truthfully is never settled wrongly" (
     }
   }
 }
+
+// The claims suppose that the rules which are applied are true of the person. This checks that they
+// are, for someone who came back, whichever of their other rows the export has lost.
+test "a return to service is never settled wrongly" (
+  gaps: [Offset; 8],
+  styles: [Style; 8],
+  is_lost: [Bool; 8],
+) {
+  life: [Str; 8] = [
+    "birth", "hire", "promotion", "retirement", "rehire", "transfer", "promotion", "retirement",
+  ]
+  reader = office()
+  var text = "person,event,date,weekday\n", today = helpers.day("1985-01-01")
+  var real_days = List<Int>()
+  for at, event in life {
+    today += gaps[at] / 4
+    if is_lost[at] and event != "rehire" { continue }
+    text += "7,{event},{styles[at].write(today, reader.months)}\n"
+    real_days.push(today)
+  }
+
+  export = Export.parse(text)
+  for at, outcome in convert(export, reader, rules.standard()).outcomes {
+    own = outcome.entries[0]
+    expect own.fault is none and own.remaining.any(left => left.place == :on(real_days[at]))
+
+    // Each reading either remains or is listed as ruled out.
+    listed = own.remaining + own.ruled_out.map(out => out.reading)
+    found = helpers.readings_of(export.date_cells(export.rows[at], :date).text)
+    expect listed.size == found.size and found.all(reading => listed.has(reading))
+  }
+}

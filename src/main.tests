@@ -57,6 +57,29 @@ test "every reading is listed, with what became of it" with scenarios {
   })
 }
 
+test "a period's readings are listed under their own field, settled or not" with scenarios {
+  text = """
+    person,event,date,end,duration
+    1,course,3/4/12,5/4/2012,3
+    2,course,25/1/2012,26/1/2012,9
+    """
+  with_export(text, () => {
+    _ = run_command(command)
+    misfit = "ruled out,it doesn't fit the duration of 3 (row 2)"
+    expect output("readings.csv") == """
+      row,person,event,field,original,reading,gregorian,weekday,status,reason
+      2,1,course,date,'3/4/12,2012-04-03 G,2012-04-03,Tuesday,settled,
+      2,1,course,date,'3/4/12,2012-03-04 G,2012-03-04,Sunday,{misfit}
+      2,1,course,date,'3/4/12,1412-04-03 H,1991-10-13,Sunday,{misfit}
+      2,1,course,date,'3/4/12,1412-03-04 H,1991-09-14,Saturday,{misfit}
+      2,1,course,end,'5/4/2012,2012-04-05 G,2012-04-05,Thursday,settled,
+      2,1,course,end,'5/4/2012,2012-05-04 G,2012-05-04,Friday,{misfit}
+      3,2,course,date,'25/1/2012,2012-01-25 G,2012-01-25,Wednesday,possible,
+      3,2,course,end,'26/1/2012,2012-01-26 G,2012-01-26,Thursday,possible,
+      """
+  })
+}
+
 test "the clerk is told what's wrong with each entry" with scenarios {
   text = """
     person,event,date,weekday,end,end_weekday
@@ -80,6 +103,35 @@ test "the clerk is told what's wrong with each entry" with scenarios {
       6,5,hire,date,'31/2/12,neither calendar has such a date between --from and --to,
       7,6,birth,date,'25/1/1385,the table of months doesn't reach this date,1385-01-25 H (beyond the table)
       8,7,course,end,,no date is given,
+      """
+  })
+}
+
+test "--year-first keeps a date open that would otherwise be settled" with scenarios {
+  with_export("person,event,date\n7,hire,25/01/12 G\n", () => {
+    expect run_command("{command}2").exit_code == 0
+    expect run_command("{command} --year-first").exit_code == 1
+    expect output("clerk.csv")
+      .ends_with("2012-01-25 G (Wednesday); 2025-01-12 G (Sunday); 2025-12-01 G (Monday)")
+  })
+}
+
+test "the standard rules settle a promotion after a hire, but not after a rehire" with scenarios {
+  text = """
+    person,event,date
+    1,hire,20/06/2010
+    1,promotion,03/09/2010
+    2,rehire,20/06/2010
+    2,promotion,03/09/2010
+    """
+  with_export(text, () => {
+    expect run_command(command).exit_code == 1
+    expect output("records.csv") == """
+      person,event,date,converted_date,converted_end,conversion
+      1,hire,20/06/2010,2010-06-20,,settled
+      1,promotion,03/09/2010,2010-09-03,,settled
+      2,rehire,20/06/2010,2010-06-20,,settled
+      2,promotion,03/09/2010,,,needs clerk
       """
   })
 }
