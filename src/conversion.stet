@@ -115,9 +115,7 @@ pub fn convert(
       is_right(reader, export, export.rows[at], outcomes[at].entries, truths[at])
     } by {
       spec row = export.rows[at]
-      prove is_row_true(reader, export, row, truths[at])
       stays_right(reader, export, row, as_read[at].entries, narrowed[at].entries, truths[at])
-      stays_right(reader, export, row, narrowed[at].entries, outcomes[at].entries, truths[at])
     }
   }
 
@@ -150,13 +148,6 @@ fn finish(export: Export, months: lunar.Table, calendar: Calendar, edit outcomes
 
   for at, row in export.rows {
     invariant are_consistent(export, outcomes) and only_narrow(old outcomes, outcomes)
-    invariant every each_at, outcome in outcomes {
-      outcome.has_readings_of((old outcomes)[each_at])
-    }
-
-    invariant every done in 0..at {
-      outcomes[done].accounts_for_leave(export.is_leave(export.rows[done]), months)
-    }
 
     edit outcome = outcomes[at]
     if calendar == :hijri { set_aside_unconvertible(edit outcome.entries, months) }
@@ -293,17 +284,10 @@ fn narrow_career(export: Export, rows: [Int], order: [Rule], edit outcomes: List
 
   entries = weigh_career(export, rows, order, outcomes)
   for index, at in rows {
-    invariant are_consistent(export, outcomes) and only_narrow(old outcomes, outcomes)
-    invariant every other, outcome in outcomes {
-      rows.has(other) or outcome == (old outcomes)[other]
-    }
-
     invariant every done in 0..index {
       own = outcomes[rows[done]].entries
       own[0] == entries[done] and if own.size == 2 { own[1] == entries[rows.size + done] }
     }
-
-    invariant every rest in index..rows.size { outcomes[rows[rest]] == (old outcomes)[rows[rest]] }
 
     edit own = outcomes[at].entries
     own[0] = entries[index]
@@ -516,7 +500,6 @@ pub fn Conversion.converted(self, at: Int, field: Field) -> Text {
 pub fn Conversion.day_text(self, day: Day) -> Text {
   claim @names(result, day)
 
-  proof time.date_round_trip_from_day(day)
   match @calendar {
     :gregorian => days.gregorian_text(day)
     :hijri => (@months.date_on(day) else panic("days beyond the table were set aside")).text()

@@ -55,7 +55,6 @@ pub fn weigh(edit entries: List<Entry>, links: [Link]) {
       }
     }
 
-    invariant every done in 0..at { entries[done].narrows((old entries)[done]) }
     invariant every rest in at..entries.size { entries[rest] == (old entries)[rest] }
 
     if blamed[at] is some(position) {

@@ -52,6 +52,8 @@ pub fn split(months: Table, first: Day, last: Day) -> List<Piece>? {
   var current = Piece { first, last: first, is_ramadan: try is_in_ramadan(months, first) }
   for day in first + 1..last + 1 {
     invariant current.last == day - 1 and months.covers(day - 1) and is_sound(months, current)
+
+    // The finished pieces have every day before the current one begins.
     invariant done.sum(piece => piece.days()) == current.first - first
 
     is_ramadan = try is_in_ramadan(months, day)

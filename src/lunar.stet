@@ -108,14 +108,6 @@ pub fn Table.place(self, date: Date) -> Place? {
     }
   }
 
-  prove every longer: Table {
-    every from in 0..longer.starts.size {
-      every to in from..longer.starts.size {
-        29 * (to - from) <= longer.starts[to] - longer.starts[from] <= 30 * (to - from)
-      }
-    }
-  }
-
   at = date.month_number() - @first_month
   last = @starts.size - 1
   offset = date.day - 1
@@ -157,7 +149,6 @@ pub fn Table.years_that_may_touch(self, window: Span) -> Span? {
 
   var years: Span? = none
   for year in 1..10_000 {
-    invariant if years is some(found) { 1 <= found.first and found.last < year }
     invariant every date: Date {
       if date.year < year and @may_fall_in(date, window) {
         years is some(found) and found.first <= date.year <= found.last

@@ -83,15 +83,6 @@ pub fn Reader.new(
   claim result.window.first == time.epoch_day(from) and result.window.last == time.epoch_day(to)
   claim result.months == old months and result.short_year_may_lead == short_year_may_lead
 
-  prove every date: time.Date {
-    if time.epoch_day(from) <= time.epoch_day(date) <= time.epoch_day(to) {
-      from.year <= date.year <= to.year
-    }
-  } by {
-    time.epoch_day_is_monotonic(date, from)
-    time.epoch_day_is_monotonic(to, date)
-  }
-
   window = Span { first: from.day_number(), last: to.day_number() }
   hijri_years = months.years_that_may_touch(window)
   gregorian_years = Span { first: from.year, last: to.year }
@@ -156,16 +147,12 @@ fn Reader.add_readings(self, calendar: Calendar, choices: [Layout], edit found: 
     found.has(reading) == ((old found).has(reading) or @gives(calendar, choices, reading))
   }
 
-  for at, layout in choices {
+  for layout in choices {
     invariant is_distinct(found)
-    invariant every reading: Reading {
-      found.has(reading) == ((old found).has(reading) or @gives(calendar, choices[..at], reading))
-    }
 
     spec before = found
     years = @years(calendar, layout.year)
     for tried, year in years {
-      invariant is_distinct(found)
       invariant every reading: Reading {
         found.has(reading)
           == (before.has(reading)

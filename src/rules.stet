@@ -154,9 +154,6 @@ pub fn links(rules: [Rule], career: [Event]) -> List<Link> {
   var found = List<Link>()
   for at, stated in rules {
     invariant every done in 0..at { rules[done].is_linked(career, found) }
-    invariant every link in found {
-      any rule in rules { rule.has_link(career, link) }
-    }
 
     if stated.given(history) is some(rule) { rule.add_links(career, edit found) }
   }
@@ -177,14 +174,7 @@ fn Rule.add_links(self, career: [Event], edit found: List<Link>) {
 
   (firsts, seconds) = (positions_of(@before, career), positions_of(@after, career))
   for first_at, first in firsts {
-    invariant every link in old found { found.has(link) }
-    invariant every link in found { (old found).has(link) or @joins(career, link) }
-    invariant every done in firsts[..first_at] {
-      every second in seconds { done == second or @has_joined(career, found, done, second) }
-    }
-
     for second_at, second in seconds {
-      invariant every link in old found { found.has(link) }
       invariant every link in found { (old found).has(link) or @joins(career, link) }
       invariant every done in firsts[..first_at] {
         every other in seconds { done == other or @has_joined(career, found, done, other) }

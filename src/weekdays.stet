@@ -16,7 +16,6 @@ pub table Weekday | title: Str  | arabic: Str {
 pub fn Weekday.on(day: Day) -> Weekday {
   claim Int(result) + 1 == time.Date.from_day_number(day).weekday()
 
-  proof time.date_round_trip_from_day(day)
   Weekday.all[(day + 3).floor_mod(7)]  // Day 0 was a Thursday.
 }
 
