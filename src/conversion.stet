@@ -70,6 +70,17 @@ pub type Conversion {
     outcome.accounts_for_leave(@export.is_leave(@export.rows[at]), @months)
   }
 
+  claim if @calendar == :hijri {
+    every outcome in @outcomes { are_covered(outcome.entries, @months) }
+  }
+
+// Says that the table has a Hijri date for each day that's settled.
+spec fn are_covered(entries: [Entry], months: lunar.Table) -> Bool {
+  every own in entries {
+    if own.only_day() is some(day) { months.covers(day) }
+  }
+}
+
 pub fn convert(
   take export: Export,
   reader: Reader,
@@ -144,6 +155,10 @@ fn finish(export: Export, months: lunar.Table, calendar: Calendar, edit outcomes
 
   claim every at, outcome in outcomes {
     outcome.accounts_for_leave(export.is_leave(export.rows[at]), months)
+  }
+
+  claim if calendar == :hijri {
+    every outcome in outcomes { are_covered(outcome.entries, months) }
   }
 
   for at, row in export.rows {
@@ -438,7 +453,7 @@ fn first_readings(cells: DateCells, reader: Reader) -> List<Reading> {
 
 // A Gregorian date may be certain, and still have no Hijri date in the table.
 fn set_aside_unconvertible(edit entries: List<Entry>, months: lunar.Table) {
-  claim entries.size == (old entries).size
+  claim entries.size == (old entries).size and are_covered(entries, months)
   claim every at, entry in entries {
     entry.remaining == (old entries)[at].remaining and entry.narrows((old entries)[at])
   }
@@ -498,6 +513,8 @@ pub fn Conversion.converted(self, at: Int, field: Field) -> Text {
 
 // Writes a settled day, or a day of leave that was split, in the chosen calendar.
 pub fn Conversion.day_text(self, day: Day) -> Text {
+  proved require @calendar == :gregorian or @months.covers(day)
+
   claim @names(result, day)
 
   match @calendar {

@@ -20,6 +20,8 @@ spec fn is_labeled(months: Table, day: Int, is_ramadan: Bool) -> Bool {
 
 spec fn is_sound(months: Table, piece: Piece) -> Bool {
   piece.first <= piece.last
+    and months.covers(piece.first)
+    and months.covers(piece.last)
     and every day in piece.first..=piece.last { is_labeled(months, day, piece.is_ramadan) }
 }
 

@@ -6,6 +6,7 @@ import ./entry { Entry }
 import ./export { Field }
 import ./leave { Piece }
 import ./readings { Reading }
+import ./sheet { Row }
 import ./weekdays { Weekday }
 
 pub table Report | file_name: Str | is_for_people: Bool {
@@ -67,9 +68,7 @@ fn record(done: Conversion, at: Int) -> List<Text> {
 
   // A record that's marked as settled has no date left blank.
   claim if result[result.size - 1] == "settled" {
-    every index in 0..min(done.outcomes[at].entries.size, 2) {
-      result[result.size - 3 + index] != ""
-    }
+    every index in 0..done.outcomes[at].entries.size { result[result.size - 3 + index] != "" }
   }
 
   // With the claim on `clerk_rows`, this says that a record is either settled or on the list.
@@ -108,8 +107,15 @@ fn leave_rows(done: Conversion, at: Int) -> List<List<Text>> {
   }
 
   :split(pieces) = done.outcomes[at].leave else return []
-  row = done.export.rows[at]
-  pieces.map(piece => [
+  pieces.map(piece => piece_cells(done, done.export.rows[at], piece))
+}
+
+fn piece_cells(done: Conversion, row: Row, piece: Piece) -> List<Text> {
+  proved require done.months.covers(piece.first) and done.months.covers(piece.last)
+
+  claim shows_piece(done, result, piece) and result[0] == signed_decimal(row.number)
+
+  [
     "{row.number}",
     done.export.person(row),
     done.export.event(row),
@@ -119,7 +125,7 @@ fn leave_rows(done: Conversion, at: Int) -> List<List<Text>> {
     done.day_text(piece.last),
     "{piece.days()}",
     if piece.is_ramadan { "yes" } else { "no" },
-  ])
+  ]
 }
 
 // The reports for people begin with these columns. A spreadsheet mustn't be allowed to take the
