@@ -1,4 +1,6 @@
 // Works out what each row of the export comes to.
+part rows, careers
+
 import time
 import ./agreement {
   are_read_from, could_mean, fits_cells, is_duration, is_readable, obeys_duration, obeys_rule,
@@ -177,278 +179,6 @@ fn finish(export: Export, months: lunar.Table, calendar: Calendar, edit outcomes
 spec fn Outcome.has_readings_of(self, other: Outcome) -> Bool {
   @entries.size == other.entries.size
     and every index, own in @entries { own.remaining == other.entries[index].remaining }
-}
-
-// Narrows a row's dates by what the row itself says.
-fn read_row(export: Export, row: Row, reader: Reader) -> Outcome {
-  claim result.is_consistent(export, row)
-  claim are_read_from(reader, export, row, result.entries)
-  claim every real: Span {
-    if is_row_true(reader, export, row, real) {
-      is_row_sound(export, row, result.entries, real)
-        and is_right(reader, export, row, result.entries, real)
-    }
-  }
-
-  var entries = read_entries(export, row, reader)
-  spec as_read = entries
-  if entries.size == 2 { narrow_period(export, row, edit entries) }
-  prove every real: Span {
-    if is_row_true(reader, export, row, real) {
-      is_row_sound(export, row, entries, real) and is_right(reader, export, row, entries, real)
-    }
-  } by {
-    stays_right(reader, export, row, as_read, entries, real)
-  }
-
-  Outcome { entries }
-}
-
-fn read_entries(export: Export, row: Row, reader: Reader) -> List<Entry> {
-  claim result.size == if export.is_period(row) { 2 } else { 1 }
-  claim are_read_from(reader, export, row, result)
-  claim every real: Span {
-    if is_row_true(reader, export, row, real) {
-      is_row_sound(export, row, result, real) and is_right(reader, export, row, result, real)
-    }
-  }
-
-  date = read_entry(export.date_cells(row, :date), reader)
-  if export.is_period(row) {
-    [date, read_entry(export.date_cells(row, :end), reader)]
-  } else {
-    [date]
-  }
-}
-
-fn narrow_period(export: Export, row: Row, edit entries: List<Entry>) {
-  proved require entries.size == 2
-
-  claim entries.size == 2 and every index, own in entries { own.narrows((old entries)[index]) }
-  claim obeys_duration(export.duration(row), entries)
-  claim every real: Span {
-    if is_row_sound(export, row, old entries, real) { keeps_days(old entries, entries, real) }
-  }
-
-  link = period_link(export, row, 0, 1) else return entries[1].set_aside(:unknown_duration)
-  evidence.weigh(edit entries, [link])
-  prove every real: Span {
-    if is_row_sound(export, row, old entries, real) { keeps_days(old entries, entries, real) }
-  } by {
-    spec flat: [Int] = [real.first, real.last]
-    prove narrowing.keeps_truth(flat, evidence.remaining(old entries), evidence.remaining(entries))
-  }
-}
-
-fn narrow_careers(export: Export, order: [Rule], edit outcomes: List<Outcome>) {
-  proved require are_consistent(export, outcomes)
-
-  claim are_consistent(export, outcomes) and only_narrow(old outcomes, outcomes)
-  claim every _, rows in export.careers() { obeys_rules(export, rows, order, outcomes) }
-  claim every truths: [Span] {
-    every _, rows in export.careers() {
-      if is_career_sound(export, rows, order, old outcomes, truths) {
-        every at in rows {
-          keeps_days((old outcomes)[at].entries, outcomes[at].entries, truths[at])
-        }
-      }
-    }
-  }
-
-  careers = export.careers()
-  for _, rows in careers {
-    invariant every owner, rest in careers {
-      if _rest.has(owner) {
-        every at in rest { outcomes[at] == (old outcomes)[at] }
-      }
-    }
-
-    invariant every truths: [Span] {
-      every _, done in careers {
-        if is_career_sound(export, done, order, old outcomes, truths) {
-          every at in done {
-            keeps_days((old outcomes)[at].entries, outcomes[at].entries, truths[at])
-          }
-        }
-      }
-    }
-
-    invariant are_consistent(export, outcomes) and only_narrow(old outcomes, outcomes)
-    invariant every owner, done in careers {
-      _rest.has(owner) or obeys_rules(export, done, order, outcomes)
-    }
-
-    narrow_career(export, rows, order, edit outcomes)
-  }
-}
-
-// Narrows one person's dates against each other. `rows` has the positions of their rows.
-fn narrow_career(export: Export, rows: [Int], order: [Rule], edit outcomes: List<Outcome>) {
-  proved require export.are_positions(rows) and are_consistent(export, outcomes)
-
-  claim are_consistent(export, outcomes) and only_narrow(old outcomes, outcomes)
-  claim every at, outcome in outcomes { rows.has(at) or outcome == (old outcomes)[at] }
-  claim obeys_rules(export, rows, order, outcomes)
-  claim every truths: [Span] {
-    if is_career_sound(export, rows, order, old outcomes, truths) {
-      every at in rows {
-        keeps_days((old outcomes)[at].entries, outcomes[at].entries, truths[at])
-      }
-    }
-  }
-
-  entries = weigh_career(export, rows, order, outcomes)
-  for index, at in rows {
-    invariant every done in 0..index {
-      own = outcomes[rows[done]].entries
-      own[0] == entries[done] and if own.size == 2 { own[1] == entries[rows.size + done] }
-    }
-
-    edit own = outcomes[at].entries
-    own[0] = entries[index]
-    if own.size == 2 { own[1] = entries[rows.size + index] }
-  }
-}
-
-// Returns the rows' dates, and then their ends. Nothing is linked to the end that stands in for a
-// row that has none.
-fn weigh_career(export: Export, rows: [Int], order: [Rule], outcomes: [Outcome]) -> List<Entry> {
-  proved require export.are_positions(rows) and are_consistent(export, outcomes)
-
-  claim result.size == 2 * rows.size
-  claim every index, at in rows {
-    own = outcomes[at].entries
-    result[index].narrows(own[0]) and if own.size == 2 { result[rows.size + index].narrows(own[1]) }
-  }
-
-  claim every rule in order { obeys_rule(rule, export.events(rows), result[..rows.size]) }
-  claim every index, at in rows {
-    if outcomes[at].entries.size == 2 {
-      obeys_duration(export.duration(export.rows[at]), [result[index], result[rows.size + index]])
-    }
-  }
-
-  claim every truths: [Span] {
-    if is_career_sound(export, rows, order, outcomes, truths) {
-      every index, at in rows {
-        own = outcomes[at].entries
-        keeps_day(own[0], result[index], truths[at].first)
-          and if own.size == 2 {
-            keeps_day(own[1], result[rows.size + index], truths[at].last)
-          }
-      }
-    }
-  }
-
-  var entries = rows.map(at => outcomes[at].entries[0])
-    + rows.map(at => outcomes[at].entries.get(1) else Entry.without_readings(:missing))
-
-  // A period's link is needed again, since what a rule says about its start bears on its end.
-  links = period_links(export, rows, outcomes) + rules.links(order, export.events(rows))
-  spec before = entries
-  evidence.weigh(edit entries, links)
-  prove every truths: [Span] {
-    if is_career_sound(export, rows, order, outcomes, truths) {
-      every index, at in rows {
-        keeps_day(before[index], entries[index], truths[at].first)
-          and keeps_day(before[rows.size + index], entries[rows.size + index], truths[at].last)
-      }
-    }
-  } by {
-    spec flat = rows.map(at => truths[at].first) + rows.map(at => truths[at].last)
-    prove every at, own in before { truth.is_sound(own, flat[at]) }
-    prove every link in links { link.allows(flat[link.earlier], flat[link.later]) }
-    prove narrowing.keeps_truth(flat, evidence.remaining(before), evidence.remaining(entries))
-  }
-
-  entries
-}
-
-fn period_links(export: Export, rows: [Int], outcomes: [Outcome]) -> List<Link> {
-  proved require export.are_positions(rows) and outcomes.size == export.rows.size
-
-  claim every index, at in rows {
-    if outcomes[at].entries.size == 2 and is_readable(export.duration(export.rows[at])) {
-      any link in result {
-        link.earlier == index
-          and link.later == rows.size + index
-          and is_duration(link, export.duration(export.rows[at]))
-      }
-    }
-  }
-
-  claim every link in result {
-    link.earlier < rows.size
-      and link.later == rows.size + link.earlier
-      and is_readable(export.duration(export.rows[rows[link.earlier]]))
-      and is_duration(link, export.duration(export.rows[rows[link.earlier]]))
-  }
-
-  var links = List<Link>()
-  for index, at in rows {
-    if outcomes[at].entries.size == 2
-        and period_link(export, export.rows[at], index, rows.size + index) is some(link) {
-      links.push(link)
-    }
-  }
-
-  links
-}
-
-// Links a period's start to its end. A duration counts both of those days. This returns none if the
-// duration can't be read.
-fn period_link(export: Export, row: Row, start: Size, end: Size) -> Link? {
-  claim (result is not none) == is_readable(export.duration(row))
-  claim if result is some(link) {
-    link.earlier == start and link.later == end and is_duration(link, export.duration(row))
-  }
-
-  in_order = Link {
-    earlier: start,
-    later: end,
-    at_least: 0,
-    at_most: none,
-    reason: "the order of start and end (row {row.number})",
-  }
-
-  stated = export.duration(row)
-  if words.is_blank(stated) { return in_order }
-
-  length = try lengths.parse(stated)
-  Link {
-    ..in_order,
-    at_least: max(length.shortest - 1, 0),
-    at_most: length.longest - 1,
-    reason: "the duration of {stated.trim()} (row {row.number})",
-  }
-}
-
-fn read_entry(cells: DateCells, reader: Reader) -> Entry {
-  claim every reading: Reading {
-    result.remaining.has(reading) == fits_cells(reader, cells, reading)
-  }
-
-  claim result.remaining.size > 0 or result.fault is not none
-
-  found = first_readings(cells, reader) catch doubt { return Entry.without_readings(doubt) }
-  weekday = Weekday.parse(cells.weekday)
-  var entry = Entry(found, weekday)
-  if weekday is none and not words.is_blank(cells.weekday) { entry.set_aside(:unknown_weekday) }
-  entry
-}
-
-// A clerk's decision takes the place of the text, but the evidence still has to agree with it.
-fn first_readings(cells: DateCells, reader: Reader) -> List<Reading> {
-  claim every reading: Reading {
-    (succeeds and result.has(reading)) == could_mean(reader, cells, reading)
-  }
-
-  if not words.is_blank(cells.decision) {
-    return [reader.decision(cells.decision) else fail Doubt.bad_decision]
-  }
-
-  if words.is_blank(cells.text) { fail Doubt.missing }
-  reader.readings(written.parse(cells.text) else fail Doubt.unreadable)
 }
 
 // A Gregorian date may be certain, and still have no Hijri date in the table.

@@ -1,0 +1,119 @@
+// Works out what each row says by itself.
+part of conversion
+
+// Narrows a row's dates by what the row itself says.
+fn read_row(export: Export, row: Row, reader: Reader) -> Outcome {
+  claim result.is_consistent(export, row)
+  claim are_read_from(reader, export, row, result.entries)
+  claim every real: Span {
+    if is_row_true(reader, export, row, real) {
+      is_row_sound(export, row, result.entries, real)
+        and is_right(reader, export, row, result.entries, real)
+    }
+  }
+
+  var entries = read_entries(export, row, reader)
+  spec as_read = entries
+  if entries.size == 2 { narrow_period(export, row, edit entries) }
+  prove every real: Span {
+    if is_row_true(reader, export, row, real) {
+      is_row_sound(export, row, entries, real) and is_right(reader, export, row, entries, real)
+    }
+  } by {
+    stays_right(reader, export, row, as_read, entries, real)
+  }
+
+  Outcome { entries }
+}
+
+fn read_entries(export: Export, row: Row, reader: Reader) -> List<Entry> {
+  claim result.size == if export.is_period(row) { 2 } else { 1 }
+  claim are_read_from(reader, export, row, result)
+  claim every real: Span {
+    if is_row_true(reader, export, row, real) {
+      is_row_sound(export, row, result, real) and is_right(reader, export, row, result, real)
+    }
+  }
+
+  date = read_entry(export.date_cells(row, :date), reader)
+  if export.is_period(row) {
+    [date, read_entry(export.date_cells(row, :end), reader)]
+  } else {
+    [date]
+  }
+}
+
+fn narrow_period(export: Export, row: Row, edit entries: List<Entry>) {
+  proved require entries.size == 2
+
+  claim entries.size == 2 and every index, own in entries { own.narrows((old entries)[index]) }
+  claim obeys_duration(export.duration(row), entries)
+  claim every real: Span {
+    if is_row_sound(export, row, old entries, real) { keeps_days(old entries, entries, real) }
+  }
+
+  link = period_link(export, row, 0, 1) else return entries[1].set_aside(:unknown_duration)
+  evidence.weigh(edit entries, [link])
+  prove every real: Span {
+    if is_row_sound(export, row, old entries, real) { keeps_days(old entries, entries, real) }
+  } by {
+    spec flat: [Int] = [real.first, real.last]
+    prove narrowing.keeps_truth(flat, evidence.remaining(old entries), evidence.remaining(entries))
+  }
+}
+
+// Links a period's start to its end. A duration counts both of those days. This returns none if the
+// duration can't be read.
+fn period_link(export: Export, row: Row, start: Size, end: Size) -> Link? {
+  claim (result is not none) == is_readable(export.duration(row))
+  claim if result is some(link) {
+    link.earlier == start and link.later == end and is_duration(link, export.duration(row))
+  }
+
+  in_order = Link {
+    earlier: start,
+    later: end,
+    at_least: 0,
+    at_most: none,
+    reason: "the order of start and end (row {row.number})",
+  }
+
+  stated = export.duration(row)
+  if words.is_blank(stated) { return in_order }
+
+  length = try lengths.parse(stated)
+  Link {
+    ..in_order,
+    at_least: max(length.shortest - 1, 0),
+    at_most: length.longest - 1,
+    reason: "the duration of {stated.trim()} (row {row.number})",
+  }
+}
+
+fn read_entry(cells: DateCells, reader: Reader) -> Entry {
+  claim every reading: Reading {
+    result.remaining.has(reading) == fits_cells(reader, cells, reading)
+  }
+
+  claim result.remaining.size > 0 or result.fault is not none
+
+  found = first_readings(cells, reader) catch doubt { return Entry.without_readings(doubt) }
+  weekday = Weekday.parse(cells.weekday)
+  var entry = Entry(found, weekday)
+  if weekday is none and not words.is_blank(cells.weekday) { entry.set_aside(:unknown_weekday) }
+  entry
+}
+
+// A clerk's decision takes the place of the text, but the evidence still has to agree with it.
+fn first_readings(cells: DateCells, reader: Reader) -> List<Reading> {
+  claim every reading: Reading {
+    (succeeds and result.has(reading)) == could_mean(reader, cells, reading)
+  }
+
+  if not words.is_blank(cells.decision) {
+    return [reader.decision(cells.decision) else fail Doubt.bad_decision]
+  }
+
+  if words.is_blank(cells.text) { fail Doubt.missing }
+  reader.readings(written.parse(cells.text) else fail Doubt.unreadable)
+}
