@@ -9,15 +9,18 @@ SPEC.md is a brief, so these are guesses. Each could change which dates are sett
    order wherever the year is. That costs a clerk some time, but settles nothing wrongly.
 3. **Does a stated number of days count both ends?** It does here, so the 1st to the 10th is 10 days.
 4. **Which evidence wins when it disagrees?** None does. The dates concerned go to a clerk.
+5. **Which rules hold for someone who came back?** Nothing says which service an event belongs to, so
+   few are applied to them (see below), and more of their dates go to a clerk.
 
 ## Rules that must always hold
 1. A lunar date is converted only through the office's table, and is never estimated.
 2. What the export said is never lost or changed.
 3. A date is settled only when one reading of it remains.
 4. The true reading of a date is never ruled out by evidence that is true.
-5. Settled dates never contradict a recorded weekday, a stated duration or a rule of order.
-6. Nobody gains or loses a day of leave when it's split, and each day is on the right side of
-   Ramadan's boundaries.
+5. Settled dates never contradict a recorded weekday, a stated duration or a rule of order that
+   applies to their person.
+6. Every settled record of leave is split. Nobody gains or loses a day by that, and each day is on
+   the right side of Ramadan's boundaries.
 7. Whatever couldn't be finished is on the clerk's list.
 
 ## Other rules that a user would notice

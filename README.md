@@ -60,23 +60,37 @@ To answer, a clerk copies a reading into the export's `decision` column, or corr
 duration that was wrong, and the command is run again. One answer often settles several dates.
 
 ## What's proved, and what's tested
-Proved, for every input:
-- A Hijri reading only ever gets the day that the table gives it, and a day only gets the Hijri
-  date that the table gives it.
-- A date is settled only when one reading remains, and never against its weekday. Reading the
-  weekday's name, and working out which weekday a day is, are only tested.
-- Narrowing by durations and rules keeps every true reading if they are true, and leaves no two
-  settled dates that break one. Turning the files' words into those limits on pairs of dates is
-  only tested.
-- The pieces of a split leave period follow one another from its first day to its last, and add up
-  to exactly its number of days. Each is wholly inside Ramadan or wholly outside it, and there's no
-  needless cut.
+Proved, for every run that finishes:
+- A date's readings are exactly the real dates in the range that its three numbers could mean, and
+  none is left out. A Gregorian reading has its own day, and a Hijri one the day that the table
+  gives it. Beyond the table it has bounds, which hold the day that any longer table would give.
+- A date is settled only when one reading remains, which is a reading of its own text or of the
+  clerk's decision, and never against its weekday.
+- `converted_date` and `converted_end` spell that reading's day in the chosen calendar, and are blank
+  if the date isn't settled. A day only gets the Hijri date that the table gives it.
+- In the finished records, no settled period ends before it starts or goes against its duration, and
+  no two of a person's settled dates break a rule that applies to them. NOTES.md says which apply to
+  someone who came back: nothing but their birth is put before or after a rehire.
+- If a person's dates, weekdays and durations are true, and they really did follow those rules, none
+  of their true readings is ruled out and none of their dates is settled on a wrong day. That holds
+  even if some of their dates can't be read, and whatever is wrong in other people's rows.
+- Every settled record of leave has its pieces among the rows for leave.csv, and no other record has
+  any. They follow one another from its first day to its last, and add up to exactly its number of
+  days. Each is wholly inside Ramadan or wholly outside it, and there's no needless cut.
 - Each record begins with the cells of its original row, unchanged, and is marked `settled` just
   when the clerk's list has nothing about it.
 
-Only tested: reading and writing the files, that every possible reading is listed to begin with,
-that narrowing settles as much as trying every combination would, and that the steps fit together.
-The tests include generated careers whose true dates are known, and crashes while saving.
+The proofs begin once the text has been understood, and end at the cells of each row that's written.
+These are only tested:
+- Reading the options and the CSV files, finding the columns, and writing the rows to the files.
+- Understanding the words: a date's numbers and mark, a weekday's name, how many days a duration or
+  a rule's gap may be, which ids are one person's, and what an event's name means. That includes
+  whether it's leave or a rehire.
+- That as much is settled as can be. The proofs would allow sending more to a clerk than is needed.
+- What readings.csv lists, and the problems and readings that clerk.csv gives.
+
+The tests include generated careers whose true dates are known, a comparison with trying every
+combination of readings, and crashes while saving.
 
 Nothing can detect a wrong weekday or duration that happens to fit a wrong reading.
 
