@@ -118,6 +118,17 @@ test "a rehire means earlier service, even if the first hire isn't in the export
     == ["2010-06-20", "2005-01-25", "2012-01-25"]
 }
 
+test "a promotion after a rehire isn't forced into the first career" {
+  rehire = each("rehire (contract)", "re–hire", "إعادة التعيين")
+  rows: List<Text> = [
+    "7,hire,25/1/1990,,",
+    "7,retirement,25/1/2005,,",
+    "7,{rehire},25/1/2007,,",
+    "7,promotion,5/5/12,,",
+  ]
+  expect career(rows.map(row => row[..]))[3] == several
+}
+
 test "someone who came back was still born first, but may be of any age" {
   order = rules.parse("before,after,at_least,at_most\nbirth,hire,15 years,40 years")
   expect career(["7,birth,25/1/1990,,", "7,rehire,5/5/12,,"], order)[1] == "2012-05-05"
