@@ -36,6 +36,24 @@ expect name(" Hiring") == "hire" and name("تعيين") == "hire" and name("Pay_
 expect ["ميلاد", "إعادة تعيين", "ترقية", "نقل", "تقاعد"].map(arabic => name(arabic))
   == ["birth", "rehire", "promotion", "transfer", "retirement"]
 
+test "a rehire is found, however it's typed and whatever else the name says" {
+  (again, hire) = each(
+    ("re", "hire"),
+    ("Re", "Hired"),
+    ("RE", "HIRING"),
+    ("re", "hires"),
+    ("إعادة", "تعيين"),
+    ("اعاده", "التعيين"),
+  )
+  within = each("", " ", "-", "_", "–", "\u{2011}", "\u{a0}")
+  (lead, tail) = each(("", ""), ("", "."), ("", " (contract)"), ("2nd ", ""), ("قرار ", "/بعقد"))
+  expect name("{lead}{again}{within}{hire}{tail}") == "rehire"
+}
+
+test "a rehire isn't found inside other words" {
+  expect name(each("hire", "pre-hire", "PreHire check", "store hire", "إعادة نقل")) != "rehire"
+}
+
 test "the word leave is found, whatever sets it apart" {
   word = each("leave", "Leave", "LEAVE", "إجازة", "اجازه", "الإجازة", "الإجازه", "إِجَـازَة")
   mark = each(" ", "-", "_", "/", ": ", "(", ".", ",", "2", "،", "–", "\u{a0}")
