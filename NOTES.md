@@ -33,8 +33,10 @@ SPEC.md is a brief, so these are guesses. Each could change which dates are sett
   may be lunar or solar. That goes for rules as well as durations.
 - A rule compares the `date` of each pair of one person's matching events, and allows the same day.
   A rule about `leave` covers every kind of leave.
-- `hiring` counts as `hire`, and `re-hire`, `rehiring` and `rehired` as `rehire`. The standard events
-  have Arabic names too: ميلاد, تعيين, إعادة تعيين, ترقية, نقل, تقاعد and إجازة.
+- `hiring` counts as `hire`. The standard events have Arabic names too: ميلاد, تعيين, إعادة تعيين,
+  ترقية, نقل, تقاعد and إجازة.
+- Any name with the word `rehire`, `re-hire`, `rehired`, `rehiring` or إعادة تعيين in it is a rehire.
+  That includes `not eligible for rehire`, which only means that fewer rules are applied.
 - Someone with a rehire, two hires or two retirements has had several careers, even if the first hire
   isn't in the export. No rule that names a birth, a hire, a rehire or a retirement is applied to
   them, except that a rule that puts their birth first still is, without its `at_most`. There a rule

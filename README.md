@@ -28,7 +28,7 @@ others of its own.
 | Column | What it holds |
 |-|-|
 | `person` | An id, which ties one person's rows together |
-| `event` | `birth`, `hire`, `rehire`, `promotion`, `transfer`, `retirement`, any name with the word `leave` in it, or anything else |
+| `event` | `birth`, `hire`, `promotion`, `transfer`, `retirement`, any name with the word `leave` or `rehire` in it, or anything else |
 | `date` | Three numbers, with the day and month in either order and a year of two or four digits. Arabic digits will do. `H`, `AH` or `هـ` marks Hijri, and `G`, `AD`, `CE` or `م` marks Gregorian |
 | `end` | The last day of leave, or of another period |
 | `weekday`, `end_weekday` | A name in English or Arabic |

@@ -10,12 +10,12 @@ pub fn Event.is_called(self, name: Str) -> Bool {
 
 // Returns the name by which rules know an event.
 pub fn name(event: Str) -> Text {
+  if words.divisions(event).any(has_rehire) { return "rehire" }
+
   key = words.key(event)
   match key {
     "ميلاد" => "birth"
     "hiring" | "تعيين" => "hire"
-    "re hire" | "rehiring" | "re hiring" | "rehired" | "re hired" => "rehire"
-    "اعادة تعيين" | "اعاده تعيين" => "rehire"
     "ترقية" => "promotion"
     "نقل" => "transfer"
     "تقاعد" => "retirement"
@@ -23,10 +23,24 @@ pub fn name(event: Str) -> Text {
   }
 }
 
+// To miss a rehire could settle a date wrongly, so the word counts wherever it is in a name. It may
+// be written as two, as in "re-hire".
+fn has_rehire(found: List<Text>) -> Bool {
+  found.any(word => means_rehire(word))
+    or any at in 1..found.size { means_rehire(found[at - 1] + found[at]) }
+}
+
+fn means_rehire(word: Str) -> Bool {
+  word is "rehire" | "rehires" | "rehired" | "rehiring"
+    or word is "اعادةتعيين" | "اعادهتعيين" | "اعادةالتعيين" | "اعادهالتعيين"
+}
+
 // Any event with the word in its name is leave, such as "Leave/Sick" or "إجازة مرضية".
 pub fn is_leave(event: Str) -> Bool {
-  words.has_any(event, ["leave", "اجازة", "اجازه", "الاجازة", "الاجازه"])
+  words.divisions(event).any(found => found.any(word => means_leave(word)))
 }
+
+fn means_leave(word: Str) -> Bool { word is "leave" | "اجازة" | "اجازه" | "الاجازة" | "الاجازه" }
 
 // These begin or end a life's or a career's other events.
 pub fn is_milestone(name: Str) -> Bool { name is "birth" | "hire" | "rehire" | "retirement" }

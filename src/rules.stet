@@ -139,8 +139,8 @@ pub fn links(rules: [Rule], career: [Event]) -> List<Link> {
     any rule in rules { rule.has_link(career, link) }
   }
 
-  // Anything but a birth may have happened in the service before a rehire, or after it. (No rehire
-  // is also leave, but Event's type doesn't say so.)
+  // Anything but a birth may have happened in the service before a rehire, or after it. An event
+  // that's leave as well is still ordered as leave.
   claim every link in result {
     (first, second) = (career[link.earlier], career[link.later])
     if first.name == "rehire" {

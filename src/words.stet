@@ -29,15 +29,18 @@ pub fn key(name: Str) -> Text {
   normalize(name).replace("_", " ").replace("-", " ").words().list().join(" ")
 }
 
-// Says whether one of the `wanted` words, as `normalize` spells them, stands apart in the name.
-// Anything but a letter ends a word, and a capital may begin one, as in "SickLeave".
-pub fn has_any(name: Str, wanted: [Str]) -> Bool {
-  has_word(name, wanted) or has_word(spaced_at_capitals(name), wanted)
-}
+// Returns the two ways to divide a name into words, as `normalize` spells them. Anything but a
+// letter ends a word, and in the second a capital begins one, as in "SickLeave".
+pub fn divisions(name: Str) -> List<List<Text>> { [divide(name), divide(spaced_at_capitals(name))] }
 
-fn has_word(name: Str, wanted: [Str]) -> Bool {
+fn divide(name: Str) -> List<Text> {
   plain = normalize(name)
-  unicode.split_where(plain, letter => not unicode.is_letter(letter)).any(word => wanted.has(word))
+  var found = List<Text>()
+  for word in unicode.split_where(plain, letter => not unicode.is_letter(letter)) {
+    if not word.is_empty() { found.push(word) }
+  }
+
+  found
 }
 
 fn spaced_at_capitals(name: Str) -> Text {
