@@ -70,6 +70,17 @@ test "spaces around an id don't make it another person's" {
   expect career([" 7,hire,25/1/2000,,", "7 ,promotion,5/5/12,,"])[1] == "2012-05-05"
 }
 
+test "a rehire is the same person's, though its id was typed another way" {
+  id = each("7\u{a0}", "\u{200f}7", "٧")
+  rows: List<Text> = [
+    "7,hire,25/1/1990,,",
+    "7,retirement,25/1/2005,,",
+    "{id},rehire,25/1/2007,,",
+    "7,promotion,5/5/12,,",
+  ]
+  expect career(rows.map(row => row[..]))[3] == several
+}
+
 test "one person's dates say nothing about another's" {
   expect career(["7,hire,25/1/2000,,", "8,promotion,5/5/12,,"])[1] == several
   expect career([",hire,25/1/2000,,", ",promotion,5/5/12,,"])[1] == several
