@@ -184,6 +184,40 @@ test "a decision is checked like any other reading" {
   expect decided("7,hire,25/5/2012,,{decision},") == [Doubt.bad_decision.text()]
 }
 
+// Other ways to type the same cell, which nobody would read differently.
+type Retyping = spaces | no_break_spaces | direction_marks | arabic_digits | persian_digits
+
+fn Retyping.apply(self, cell: Str) -> Text {
+  match self {
+    :spaces => " {cell} "
+    :no_break_spaces => "\u{a0}{cell}\u{202f}"
+    :direction_marks => "\u{202b}{cell.replace("1", "1\u{200f}")} \u{202c}"
+    :arabic_digits => cell.replace("1", "١").replace("2", "٢")
+    :persian_digits => cell.replace("1", "۱").replace("2", "۲")
+  }
+}
+
+test "no cell means anything else for being typed another way" {
+  var rows: List<List<Text>> = [
+    ["person", "event", "date", "weekday", "end", "duration", "decision"],
+    ["A12", "hire", "5/5/11", "", "", "", "2011-05-05 G"],
+    ["", "", "", "", "", "", ""],
+    ["A12", "leave", "3/4/12", "", "14/4/12", "12 days", ""],
+    ["A12", "promotion", "5/3/2012", "Mon", "", "", ""],
+    ["A12", "transfer", "5/5/12", "", "", "", ""],
+  ]
+  edit cell = rows[each(0..rows.size)][each(0..7)]
+  cell = each(Retyping.all).apply(cell)
+  text = rows.map(cells => cells.join(",")).join("\n")
+  expect verdicts(convert(Export.parse(text), office(), rules.standard()))
+    == ["2011-05-05", "2012-04-03", "2012-04-14", "2012-03-05", "2012-05-05"]
+}
+
+test "ids that a reader could tell apart are different people's" {
+  other = each("a12", "A012", "A 12", "A-12", "A21")
+  expect career(["A12,hire,25/1/2000,,", "{other},promotion,5/5/12,,"])[1] == several
+}
+
 // How a clerk happened to write a date.
 data Style { is_hijri: Bool, is_short: Bool, month_leads: Bool, has_weekday: Bool }
 
