@@ -70,7 +70,7 @@ pub type Owner = named(Text) | nobody(at: Int)
 
 pub fn Export.owner(self, at: Int) -> Owner {
   person = @person(@rows[at])
-  if words.is_blank(person) { :nobody(at) } else { :named(person.trim()) }
+  if words.is_blank(person) { :nobody(at) } else { :named(words.as_seen(person)) }
 }
 
 // Gives the positions of each person's rows.

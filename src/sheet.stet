@@ -34,7 +34,7 @@ fn next_row(edit reader: csv.Reader) -> Bool {
   loop {
     has_row = reader.next() catch e { fail BadSheet { row: e.line, message: "{e.kind.message()}" } }
     if not has_row { return false }
-    if not reader.row.all(cell => cell.is_blank()) { return true }
+    if not reader.row.all(cell => words.is_blank(cell)) { return true }
   }
 }
 

@@ -1,20 +1,34 @@
 // Evens out the ways in which people type the same thing, in English and in Arabic.
 import unicode
 
-// Returns the text in lower case, with ASCII digits and plain spaces, and without the marks that
-// don't change its meaning. This is only for comparing and parsing, and never for output.
+// Returns the text with ASCII digits and plain spaces, and without the spaces around it or any
+// invisible marks. This is only for comparing and parsing, and never for output.
+pub fn as_seen(text: Str) -> Text {
+  if text.is_ascii() { return text.trim() }
+
+  var plain = ""
+  for letter in text.chars {
+    match letter {
+      _ if unicode.is_default_ignorable(letter) => {}  // such as the right-to-left mark
+      _ if letter.is_space() => plain.push(' ')
+      _ if unicode.digit_value(letter) is some(digit) => plain.add_int(digit)
+      else => plain.push_char(letter)
+    }
+  }
+
+  plain.trim()
+}
+
+// Like `as_seen`, but also in lower case, and without the marks that don't change a word's meaning.
 pub fn normalize(text: Str) -> Text {
   if text.is_ascii() { return text.trim().lower_ascii() }
 
   var plain = ""
-  for letter in unicode.name_key(text).chars {
+  for letter in unicode.name_key(as_seen(text)).chars {
     match letter {
       // The tatweel, which only stretches a word, and the optional vowel marks.
       '\u{640}' | '\u{64b}'..='\u{652}' => {}
       'أ' | 'إ' | 'آ' => plain.push_char('ا')
-      _ if unicode.is_default_ignorable(letter) => {}  // such as the right-to-left mark
-      _ if letter.is_space() => plain.push(' ')
-      _ if unicode.digit_value(letter) is some(digit) => plain.add_int(digit)
       else => plain.push_char(letter)
     }
   }
