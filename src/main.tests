@@ -170,8 +170,9 @@ test "leave is split at Ramadan, or else goes to the clerk" with scenarios {
   })
 }
 
-test "leave is split however its name is punctuated" with scenarios {
-  event = each("Leave/Sick", "leave: sick", "leave(annual)")
+test "leave is split however its name is written" with scenarios {
+  event =
+    each("Leave/Sick", "leave: sick", "leave(annual)", "sickleave", "Annual Leaves", "إجازات سنوية")
   with_export("person,event,date,end\n1,{event},25/08/1445,25/09/1445\n", () => {
     expect run_command(command).exit_code == 0
     expect output("leave.csv") == """
