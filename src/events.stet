@@ -78,6 +78,16 @@ test "a capital letter can set the word leave apart" {
   expect is_leave(each("SickLeave", "leaveAnnual", "UnpaidLEAVE"))
 }
 
+test "leave is found in the plural, and when the space beside it is left out" {
+  space = each(" ", "")
+  english = "{each("sick", "annual", "academic", "mat")}{space}{each("leave", "leaves")}"
+  expect is_leave(english) and is_leave(english.upper_ascii()) and is_leave("{english} (paid)")
+
+  // The last of these is in the letters that older systems store, one for each joined shape.
+  arabic = each("إجازة", "اجازه", "إجازات", "\u{fe87}\u{fe9f}\u{fe8e}\u{feaf}\u{fe93}")
+  expect is_leave("{each("", "ال", "ب", "تمتع بال")}{arabic}{space}مرضية")
+}
+
 test "leave isn't found inside another word" {
   expect not is_leave(each("", "leaver", "SchoolLeaver", "LEAVER/early", "cleave", "lea ve"))
 }
