@@ -50,8 +50,9 @@ SPEC.md is a brief, so these are guesses. Each could change which dates are sett
   even one that looks certain. The list names the two rows at which it showed.
 - A clerk's decision needn't be one of the readings, but it's still checked against the range, the
   weekday, the duration and the rules.
-- In an event's name, anything but a letter ends a word, and a capital may begin one. So `Leave/Sick`
-  and `SickLeave` are leave, but `leaver` and `sickleave` aren't.
+- In an event's name, anything but a letter ends a word, and a capital may begin one. It's leave if a
+  word ends in `leave` or `leaves`, or has إجازة or إجازات in it. So `Leave/Sick`, `sickleave` and
+  `Annual Leaves` are leave, but `leaver` isn't.
 - Leave with no end goes to a clerk, even if it has a duration. So does leave that the table doesn't
   wholly cover and, with `--calendar hijri`, any date that it doesn't cover.
 - Days of leave are calendar days, weekends included.

@@ -40,7 +40,12 @@ pub fn is_leave(event: Str) -> Bool {
   words.divisions(event).any(found => found.any(word => means_leave(word)))
 }
 
-fn means_leave(word: Str) -> Bool { word is "leave" | "اجازة" | "اجازه" | "الاجازة" | "الاجازه" }
+// English puts the kind of leave first, as in "sickleave", though one letter is no kind. Arabic
+// puts it last, and joins its prepositions to the front.
+fn means_leave(word: Str) -> Bool {
+  if word.trim_suffix("s").strip_suffix("leave") is some(kind) { return kind.size != 1 }
+  word.contains("اجازة") or word.contains("اجازه") or word.contains("اجازات")
+}
 
 // These begin or end a life's or a career's other events.
 pub fn is_milestone(name: Str) -> Bool { name is "birth" | "hire" | "rehire" | "retirement" }
@@ -89,5 +94,6 @@ test "leave is found in the plural, and when the space beside it is left out" {
 }
 
 test "leave isn't found inside another word" {
+  expect not is_leave(each("leavers", "إنجازات", "مجازاة"))
   expect not is_leave(each("", "leaver", "SchoolLeaver", "LEAVER/early", "cleave", "lea ve"))
 }

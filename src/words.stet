@@ -38,9 +38,13 @@ pub fn normalize(text: Str) -> Text {
 
 pub fn is_blank(text: Str) -> Bool { normalize(text).is_empty() }
 
+// Older systems store a letter for each joined shape of an Arabic one, which this puts back. It
+// isn't for numbers, since it would also make a digit of a footnote's mark.
+fn normalize_name(name: Str) -> Text { normalize(unicode.nfkc(name)) }
+
 // Returns a key by which names are compared, so that "Sick_Leave" is the same as "sick leave".
 pub fn key(name: Str) -> Text {
-  normalize(name).replace("_", " ").replace("-", " ").words().list().join(" ")
+  normalize_name(name).replace("_", " ").replace("-", " ").words().list().join(" ")
 }
 
 // Returns the two ways to divide a name into words, as `normalize` spells them. Anything but a
@@ -48,7 +52,7 @@ pub fn key(name: Str) -> Text {
 pub fn divisions(name: Str) -> List<List<Text>> { [divide(name), divide(spaced_at_capitals(name))] }
 
 fn divide(name: Str) -> List<Text> {
-  plain = normalize(name)
+  plain = normalize_name(name)
   var found = List<Text>()
   for word in unicode.split_where(plain, letter => not unicode.is_letter(letter)) {
     if not word.is_empty() { found.push(word) }
