@@ -66,6 +66,12 @@ test "each standard rule is applied" {
   expect career(["7,{before},25/1/1999,,", "7,{after},25/1/2000,,"])[0] == "1999-01-25"
 }
 
+test "a rule about leave covers every kind, in Arabic too" {
+  order = rules.parse("before,after\nتعيين,إجازة")
+  expect career(["7,تعيين,25/1/2000,,", "7,إجازة مرضية,20/1/1999,25/1/1999,"], order)[1]
+    == "no readings fit hire before leave (rows 2 and 3)"
+}
+
 test "spaces around an id don't make it another person's" {
   expect career([" 7,hire,25/1/2000,,", "7 ,promotion,5/5/12,,"])[1] == "2012-05-05"
 }
