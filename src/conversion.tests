@@ -66,6 +66,20 @@ test "each standard rule is applied" {
   expect career(["7,{before},25/1/1999,,", "7,{after},25/1/2000,,"])[0] == "1999-01-25"
 }
 
+test "a rule holds whichever name it or the export uses for an event" {
+  names = each(
+    ["birth", "ميلاد", "الميلاد", "Birth"],
+    ["hire", "hiring", "تعيين", "التعيين"],
+    ["promotion", "ترقية", "ترقيه", "الترقية"],
+    ["transfer", "نقل", "النقل", "Transfer"],
+    ["retirement", "تقاعد", "التقاعد", "Retirement"],
+    ["leave", "leaves", "إجازة", "الإجازات"],
+  )
+  order = rules.parse("before,after\naward,{each(names)}")
+  expect career(["7,award,25/1/2000,,", "7,{each(names)},25/1/1999,,"], order)[0]
+    == "no readings fit award before {names[0]} (rows 2 and 3)"
+}
+
 test "a rule about leave covers every kind, in Arabic too" {
   order = rules.parse("before,after\nتعيين,إجازة")
   expect career(["7,تعيين,25/1/2000,,", "7,إجازة مرضية,20/1/1999,25/1/1999,"], order)[1]
