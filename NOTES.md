@@ -34,7 +34,7 @@ SPEC.md is a brief, so these are guesses. Each could change which dates are sett
 - A rule compares the `date` of each pair of one person's matching events, and allows the same day.
   A rule about `leave` covers every kind of leave.
 - `hiring` counts as `hire`. The standard events have Arabic names too: ميلاد, تعيين, إعادة تعيين,
-  ترقية, نقل, تقاعد and إجازة.
+  ترقية, نقل, تقاعد and إجازة. They hold in the rules as well, with or without ال, and with ه for ة.
 - Any name with the word `rehire`, `re-hire`, `rehired`, `rehiring` or إعادة تعيين in it is a rehire.
   That includes `not eligible for rehire`, which only means that fewer rules are applied.
 - Someone with a rehire, two hires or two retirements has had several careers, even if the first hire

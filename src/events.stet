@@ -13,12 +13,15 @@ pub fn name(event: Str) -> Text {
   if words.divisions(event).any(has_rehire) { return "rehire" }
 
   key = words.key(event)
-  match key {
+
+  // An Arabic name may have the article, and its last letter is often typed without its dots.
+  match key.trim_prefix("ال").replace("ة", "ه") {
     "ميلاد" => "birth"
     "hiring" | "تعيين" => "hire"
-    "ترقية" => "promotion"
+    "ترقيه" => "promotion"
     "نقل" => "transfer"
     "تقاعد" => "retirement"
+    "leaves" | "اجازه" | "اجازات" => "leave"
     else => key
   }
 }
