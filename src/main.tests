@@ -241,6 +241,13 @@ test "bad input is refused, and nothing is written" with scenarios {
   })
 }
 
+test "a table whose years have lost their century is refused" with scenarios {
+  with_export("person,event,date\n7,birth,25/01/85\n", () => {
+    write_file("months.csv", "year,month,start\n45,8,2024-02-11\n45,9,2024-03-11\n")
+    expect_refusal(command, "months.csv: row 2: expected the year in full, such as 1445")
+  })
+}
+
 test "earlier results are never replaced" with scenarios {
   with_export(small_export, () => {
     expect run_command(command).exit_code == 1
