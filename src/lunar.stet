@@ -28,6 +28,10 @@ pub type Table { pub readonly first_month: MonthNumber, pub readonly starts: Lis
   claim @starts.size >= 2 and @first_month + @starts.size <= 120_000
   claim every at in 1..@starts.size { 29 <= @starts[at] - @starts[at - 1] <= 30 }
 
+  // A year without its century would put the other centuries' dates out of reach, and so rule out
+  // true readings.
+  claim @first_month / 12 >= 1000
+
 // Reads a CSV file with the columns year, month and start.
 pub fn Table.parse(text: Str) -> Table {
   file = sheet.parse(text)
