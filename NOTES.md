@@ -28,7 +28,8 @@ SPEC.md is a brief, so these are guesses. Each could change which dates are sett
 - A Hijri date on the 30th of a month to which the table gives 29 days isn't a reading.
 - A Hijri reading beyond the table is bounded by months having 29 or 30 days. The range, a duration
   or a rule can rule it out by those bounds, but a weekday can't.
-- A table with a month missing, out of order, or not 29 or 30 days long is refused.
+- A table with a month missing, out of order, or not 29 or 30 days long is refused. So is one with a
+  year of fewer than four digits.
 - N months is anything from 29N - 1 to 31N + 1 days, and N years from 353N to 366N + 1, since they
   may be lunar or solar. That goes for rules as well as durations.
 - A rule compares the `date` of each pair of one person's matching events, and allows the same day.

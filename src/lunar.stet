@@ -40,6 +40,7 @@ pub fn Table.parse(text: Str) -> Table {
   for row in file.rows {
     number = parse_month(row.cell(year), row.cell(month))
       else fail row.problem("expected a Hijri year, and a month from 1 to 12")
+    if number / 12 < 1000 { fail row.problem("expected the year in full, such as 1445") }
     day = days.parse_gregorian(words.normalize(row.cell(start)))
       else fail row.problem("expected a start such as 2024-03-11")
     if starts.last() is some(previous) {
