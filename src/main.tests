@@ -248,6 +248,16 @@ test "a table whose years have lost their century is refused" with scenarios {
   })
 }
 
+test "a rule that would never be applied is refused" with scenarios {
+  with_export("person,event,date\n7,retirement,25/01/2010\n7,rehire,25/01/2005\n", () => {
+    write_file("rules.csv", "before,after\nretirement,rehire\n")
+    expect_refusal(
+      "{command} --rules rules.csv",
+      "rules.csv: row 2: only a birth can be put before a rehire, with no at_most, and nothing after",
+    )
+  })
+}
+
 test "earlier results are never replaced" with scenarios {
   with_export(small_export, () => {
     expect run_command(command).exit_code == 1
