@@ -180,6 +180,20 @@ test "a rule about a rehire isn't applied to a first hire" {
   expect career(["7,hire,03/09/2010,,", "7,retirement,20/06/2010,,"], order)[0] == several
 }
 
+test "no rule is accepted and then ignored" {
+  names = ["birth", "hire", "rehire", "promotion", "retirement", "leave", "award"]
+  (before, after) = (each(names), each(names))
+  (gaps, breaking_year) = each((",", 1999), ("5 years,", 2001), (",5 years", 2010))
+  order = rules.parse("before,after,at_least,at_most\n{before},{after},{gaps}") catch _ {
+    expect before == after or before == "rehire" or after == "rehire"
+    expect (before, after) != ("birth", "rehire") or gaps == ",5 years"
+    return
+  }
+
+  expect career(["7,{before},25/1/2000,,", "7,{after},25/1/{breaking_year},,"], order)[0]
+    .starts_with("no readings fit")
+}
+
 fn decided(rows: Str) -> List<Text> {
   text = "person,event,date,weekday,decision,end_decision\n{rows}"
   verdicts(convert(Export.parse(text), office(), rules.standard()))
