@@ -42,6 +42,7 @@ SPEC.md is a brief, so these are guesses. Each could change which dates are sett
   isn't in the export. No rule that names a birth, a hire, a rehire or a retirement is applied to
   them, except that a rule that puts their birth first still is, without its `at_most`. There a rule
   about `hire` covers a rehire too. With two births, not even that is applied.
+- A rule that names a rehire is refused, unless it puts birth first and has no `at_most`.
 - No rule is applied to a row with no `person`. Ids have to match exactly, apart from spaces around
   them, invisible marks and whether their digits are Arabic. So `a12`, `A12` and `A012` are three people.
 - A weekday that fits no reading, or can't be read, sends just that date to a clerk. A duration that

@@ -176,7 +176,7 @@ test "a rule about a birth isn't applied to someone who has two" {
 }
 
 test "a rule about a rehire isn't applied to a first hire" {
-  order = rules.parse("before,after\nretirement,rehire")
+  order = [Rule { before: "retirement", after: "rehire", at_least: 0, at_most: none, text: "" }]
   expect career(["7,hire,03/09/2010,,", "7,retirement,20/06/2010,,"], order)[0] == several
 }
 

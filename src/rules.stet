@@ -47,6 +47,13 @@ pub fn parse(text: Str) -> List<Rule> {
       rule.text += " at most {row.cell(at_most).trim()}"
     }
 
+    // Everyone with a rehire has had several careers, so the rest of such a rule would be ignored.
+    if (first == "rehire" or second == "rehire") and rule.given(:several_careers) != rule {
+      fail row.problem(
+        "only a birth can be put before a rehire, with no at_most, and nothing after"
+      )
+    }
+
     rules.push(rule)
   }
 
