@@ -19,3 +19,7 @@ test "a damaged file is refused" {
     message: "two columns are called date",
   }
 }
+
+test "a stray quote is reported at its row, though a cell above it has several lines" {
+  expect parse("a,b\n1,\"x\ny\nz\"\n2,5\" x\n") fails BadSheet { row: 3, .. }
+}
