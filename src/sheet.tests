@@ -23,3 +23,16 @@ test "a damaged file is refused" {
 test "a stray quote is reported at its row, though a cell above it has several lines" {
   expect parse("a,b\n1,\"x\ny\nz\"\n2,5\" x\n") fails BadSheet { row: 3, .. }
 }
+
+fn row_at_fault(text: Str, column: Str) -> Int? {
+  _ = parse(text).column(column) catch problem { return problem.row }
+  none
+}
+
+test "every problem is reported at the row that a spreadsheet shows" {
+  (blanks, remark) = (each(0, 2), each("x", "\"x\ny\nz\""))
+  top = "\n".repeat(blanks) + "a,b,B\n1,2,{remark}\n\n"
+  damaged = each("1,2", "1,2,3,4", "1,2,\"3", "1,2,3\"", "{remark},2,\"3\"x")
+  expect row_at_fault(top + damaged, "a") == blanks + 4
+  expect row_at_fault(top, each("b", "c")) == blanks + 1
+}
