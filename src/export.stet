@@ -39,7 +39,7 @@ pub fn Export.parse(text: Str) -> Export {
   file = sheet.parse(text)
   for name in added_columns {
     if file.find_column(name) is not none {
-      fail sheet.BadSheet { row: 1, message: "the output needs the column name {name} for itself" }
+      fail file.problem("the output needs the column name {name} for itself")
     }
   }
 

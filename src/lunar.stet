@@ -59,9 +59,7 @@ pub fn Table.parse(text: Str) -> Table {
     starts.push(day)
   }
 
-  if starts.size < 2 {
-    fail sheet.BadSheet { row: 1, message: "expected at least two months" }
-  }
+  if starts.size < 2 { fail file.problem("expected at least two months") }
 
   Table { first_month, starts }
 }

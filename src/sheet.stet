@@ -7,7 +7,7 @@ pub data BadSheet { row: Int, message: Text }
 
 pub data Row { number: Int, cells: List<Text> }
 
-pub type Sheet { pub readonly headings: List<Text>, pub readonly rows: List<Row> }
+pub type Sheet { pub readonly headings: List<Text>, pub readonly rows: List<Row>, heading_row: Int }
   claim every row in @rows { row.cells.size == @headings.size }
 
 pub fn parse(text: Str) -> Sheet {
@@ -16,7 +16,7 @@ pub fn parse(text: Str) -> Sheet {
     fail BadSheet { row: 1, message: "there is no row of headings" }
   }
 
-  var sheet = Sheet { headings: reader.row, rows: [] }
+  var sheet = Sheet { headings: reader.row, rows: [], heading_row: reader.row_number }
   while next_row(edit reader) {
     if reader.row.size != sheet.headings.size {
       message = "expected {sheet.headings.size.with_noun("cell")}, but found {reader.row.size}"
@@ -32,7 +32,10 @@ pub fn parse(text: Str) -> Sheet {
 // Skips rows that have nothing in them, which spreadsheets leave at the end of a file.
 fn next_row(edit reader: csv.Reader) -> Bool {
   loop {
-    has_row = reader.next() catch e { fail BadSheet { row: e.line, message: "{e.kind.message()}" } }
+    has_row = reader.next() catch e {
+      fail BadSheet { row: reader.row_number, message: "{e.kind.message()}" }
+    }
+
     if not has_row { return false }
     if not reader.row.all(cell => words.is_blank(cell)) { return true }
   }
@@ -41,15 +44,18 @@ fn next_row(edit reader: csv.Reader) -> Bool {
 pub fn Sheet.find_column(self, name: Str) -> Int? {
   key = words.key(name)
   if @headings.count(heading => words.key(heading) == key) > 1 {
-    fail BadSheet { row: 1, message: "two columns are called {name}" }
+    fail @problem("two columns are called {name}")
   }
 
   @headings.find_where(heading => words.key(heading) == key)
 }
 
 pub fn Sheet.column(self, name: Str) -> Int {
-  @find_column(name) else fail BadSheet { row: 1, message: "there is no column called {name}" }
+  @find_column(name) else fail @problem("there is no column called {name}")
 }
+
+// A problem with the whole sheet is reported at its headings.
+pub fn Sheet.problem(self, message: Str) -> BadSheet { BadSheet { row: @heading_row, message } }
 
 // A column that the file leaves out is blank in every row.
 pub fn Row.cell(self, column: Int?) -> Str {
