@@ -41,7 +41,8 @@ table doesn't reach is never converted, but it still counts as a reading until i
 a longer table means less work for the clerk.
 
 **The rules** have `before` and `after`, and perhaps `at_least` and `at_most`, as in
-`birth,hire,15 years,70 years`. Without `--rules`, it uses [the standard ones](src/standard_rules.csv).
+`birth,hire,15 years,70 years`. They compare each event's `date`, and never its `end`. Without
+`--rules`, it uses [the standard ones](src/standard_rules.csv).
 
 ## What it writes
 `--out` has to be a new folder. It appears whole or not at all, and only you can read it.
@@ -56,8 +57,10 @@ a longer table means less work for the clerk.
 The last two are for spreadsheets, so an original may have a `'` before it, to stop it from being
 shown as some date. The first two are exact, and are for importing.
 
-To answer, a clerk copies a reading into the export's `decision` column, or corrects the weekday or
-duration that was wrong, and the command is run again. One answer often settles several dates.
+To answer, a clerk copies a reading into the export, without the part in brackets: into `decision` if
+the list's `field` is `date`, and into `end_decision` if it's `end`. A decision takes the place of
+that date whatever its text says, so the column matters. Or the clerk corrects the weekday or duration
+that was wrong. Then the command is run again. One answer often settles several dates.
 
 ## What's proved, and what's tested
 Proved, for every run that finishes:
@@ -69,11 +72,13 @@ Proved, for every run that finishes:
 - `converted_date` and `converted_end` spell that reading's day in the chosen calendar, and are blank
   if the date isn't settled. A day only gets the Hijri date that the table gives it.
 - In the finished records, no settled period ends before it starts or goes against its duration, and
-  no two of a person's settled dates break a rule that applies to them. NOTES.md says which apply to
-  someone who came back: nothing but their birth is put before or after a rehire.
-- If a person's dates, weekdays and durations are true, and they really did follow those rules, none
-  of their true readings is ruled out and none of their dates is settled on a wrong day. That holds
-  even if some of their dates can't be read, and whatever is wrong in other people's rows.
+  no two of a person's settled `date`s break a rule that applies to them. Few rules apply to someone
+  with a rehire, or with two rows for a birth, a hire or a retirement. NOTES.md says which.
+- Suppose that a person's dates, weekdays and durations are true, and they really did follow those
+  rules. Suppose too that the dates are within `--from` and `--to`, and that no two-digit year comes
+  first without `--year-first`. Then none of their true readings is ruled out, and none of their dates
+  is settled on a wrong day. That holds even if some of their dates can't be read, and whatever is
+  wrong in other people's rows.
 - Every settled record of leave has its pieces among the rows for leave.csv, and no other record has
   any. They follow one another from its first day to its last, and add up to exactly its number of
   days. Each is wholly inside Ramadan or wholly outside it, and there's no needless cut.
@@ -85,7 +90,8 @@ These are only tested:
 - Reading the options and the CSV files, finding the columns, and writing the rows to the files.
 - Understanding the words: a date's numbers and mark, a weekday's name, how many days a duration or
   a rule's gap may be, which ids are one person's, and what an event's name means. That includes
-  whether it's leave or a rehire.
+  whether it's leave or a rehire. Under any other name, such as `vacation` or `reappointment`, leave
+  isn't split, and a return to service can get a date settled wrongly.
 - That as much is settled as can be. The proofs would allow sending more to a clerk than is needed.
 - What readings.csv lists, and the problems and readings that clerk.csv gives.
 
