@@ -10,7 +10,23 @@ SPEC.md is a brief, so these are guesses. Each could change which dates are sett
 3. **Does a stated number of days count both ends?** It does here, so the 1st to the 10th is 10 days.
 4. **Which evidence wins when it disagrees?** None does. The dates concerned go to a clerk.
 5. **Which rules hold for someone who came back?** Nothing says which service an event belongs to, so
-   few are applied to them (see below), and more of their dates go to a clerk.
+   few are applied to them (see below), and more of their dates go to a clerk. A hire that's exported
+   twice has the same effect, so a promotion before it isn't reported. Should a repeat count once?
+6. **Which other names does the export use for leave and for coming back?** `vacation` is settled
+   without being split. After a `reappointment`, a promotion is still put before the first
+   retirement, so 5/5/12 can be settled in 1991. Such names would have to be added, or changed in
+   the export.
+7. **Is everything with the word leave in it a period of leave?** It is here. So a `leave encashment`
+   goes to a clerk for its end, and is put before the retirement, which can settle that on a wrong
+   day. A row with no end could be kept out of the rules instead.
+8. **Does the export have a stand-in for an unknown person?** All rows with `N/A` or `-` are taken to
+   be one person's, and settle each other's dates. Only a blank id is nobody's.
+9. **Must a clerk's decision be one of the readings?** Not here, so that it can correct a date. But
+   one in the wrong row or column is then accepted, unless other evidence is against it.
+10. **Should more be checked by the standard rules?** Leave may end after the retirement, and without
+    a hire in the export, a promotion may come before the birth. Both are settled.
+11. **Should a name that matches nothing be refused?** A column such as `atleast` or `end_date` is
+    ignored, as is a rule about an event that no row has, so a typing slip drops evidence unnoticed.
 
 ## Rules that must always hold
 1. A lunar date is converted only through the office's table, and is never estimated.
