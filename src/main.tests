@@ -216,6 +216,13 @@ test "the original text is kept, whatever it is" (cells: List<(Text, Text, Text)
   })
 }
 
+test "a table pasted into a cell doesn't get the export refused" with scenarios {
+  with_export("person,event,date\n7,=1,\"a\nb\"\n7,,\"\t\n\t\n\t\n\ta\"\n", () => {
+    expect run_command(command)
+      == CommandResult { exit_code: 1, stdout: "2 records: 0 settled, 2 for a clerk\n" }
+  })
+}
+
 test "an export with no rows has nothing for a clerk" with scenarios {
   with_export("person,event,date\n", () => {
     expect run_command(command) == CommandResult { stdout: "0 records: 0 settled, 0 for a clerk\n" }
