@@ -36,7 +36,7 @@ spec fn is_within(column: Int?, count: Int) -> Bool {
 }
 
 pub fn Export.parse(text: Str) -> Export {
-  file = sheet.parse(text)
+  file = sheet.parse(text, "person")
   for name in added_columns {
     if file.find_column(name) is not none {
       fail file.problem("the output needs the column name {name} for itself")

@@ -34,7 +34,7 @@ pub type Table { pub readonly first_month: MonthNumber, pub readonly starts: Lis
 
 // Reads a CSV file with the columns year, month and start.
 pub fn Table.parse(text: Str) -> Table {
-  file = sheet.parse(text)
+  file = sheet.parse(text, "year")
   (year, month, start) = (file.column("year"), file.column("month"), file.column("start"))
   var first_month: MonthNumber = 12, starts = List<Day>()
   for row in file.rows {

@@ -17,7 +17,7 @@ pub fn standard() -> List<Rule> {
 
 // Reads a CSV file with the columns before and after, and perhaps at_least and at_most.
 pub fn parse(text: Str) -> List<Rule> {
-  file = sheet.parse(text)
+  file = sheet.parse(text, "before")
   (before, after) = (file.column("before"), file.column("after"))
   (at_least, at_most) = (file.find_column("at_least"), file.find_column("at_most"))
   var rules = List<Rule>()

@@ -10,8 +10,9 @@ pub data Row { number: Int, cells: List<Text> }
 pub type Sheet { pub readonly headings: List<Text>, pub readonly rows: List<Row>, heading_row: Int }
   claim every row in @rows { row.cells.size == @headings.size }
 
-pub fn parse(text: Str) -> Sheet {
-  var reader = csv.reader(text, csv.guess_separator(text))
+// `heading` is one that the sheet has to have, by which its separator is found.
+pub fn parse(text: Str, heading: Str) -> Sheet {
+  var reader = csv.reader(text, separator_of(text, heading))
   if not next_row(edit reader) {
     fail BadSheet { row: 1, message: "there is no row of headings" }
   }
@@ -27,6 +28,22 @@ pub fn parse(text: Str) -> Sheet {
   }
 
   sheet
+}
+
+const separators: List<csv.Separator> = [',', ';', '\t', '|']
+
+// Only the headings decide, since any other cell may have a table of its own in it. If the heading
+// is missing, a guess will do to say what's wrong.
+fn separator_of(text: Str, heading: Str) -> csv.Separator {
+  for separator in separators {
+    var reader = csv.reader(text, separator)
+    has_row = next_row(edit reader) catch _ { false }  // A wrong separator misplaces the quotes.
+    if has_row and reader.row.any(cell => words.key(cell) == words.key(heading)) {
+      return separator
+    }
+  }
+
+  csv.guess_separator(text)
 }
 
 // Skips rows that have nothing in them, which spreadsheets leave at the end of a file.

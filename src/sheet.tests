@@ -1,5 +1,5 @@
 test "columns are found however their headings are typed" {
-  sheet = parse("\u{feff}Person; End Weekday \r\n7; Monday\r\n")
+  sheet = parse("\u{feff}Person; End Weekday \r\n7; Monday\r\n", "person")
   expect sheet.column("end_weekday") == 1
   expect sheet.rows[0].cell(1) == " Monday"
   expect sheet.rows[0].cell(sheet.find_column("duration")) == ""
@@ -7,25 +7,29 @@ test "columns are found however their headings are typed" {
 }
 
 test "empty rows are skipped, but still counted" {
-  expect parse("a,b\n\n,\n1,2\n").rows == [Row { number: 4, cells: ["1", "2"] }]
+  expect parse("a,b\n\n,\n1,2\n", "a").rows == [Row { number: 4, cells: ["1", "2"] }]
 }
 
 test "a damaged file is refused" {
-  expect parse("") fails BadSheet { row: 1, message: "there is no row of headings" }
-  expect parse("a,b\n1,2\n3\n") fails BadSheet { row: 3, message: "expected 2 cells, but found 1" }
-  expect parse("a,b\n1,\"2\n") fails BadSheet { row: 2, .. }
-  expect parse("date,Date\n").column("date") fails BadSheet {
+  expect parse("", "a") fails BadSheet { row: 1, message: "there is no row of headings" }
+  expect parse("a,b\n1,2\n3\n", "a") fails BadSheet {
+    row: 3,
+    message: "expected 2 cells, but found 1",
+  }
+
+  expect parse("a,b\n1,\"2\n", "a") fails BadSheet { row: 2, .. }
+  expect parse("date,Date\n", "date").column("date") fails BadSheet {
     row: 1,
     message: "two columns are called date",
   }
 }
 
 test "a stray quote is reported at its row, though a cell above it has several lines" {
-  expect parse("a,b\n1,\"x\ny\nz\"\n2,5\" x\n") fails BadSheet { row: 3, .. }
+  expect parse("a,b\n1,\"x\ny\nz\"\n2,5\" x\n", "a") fails BadSheet { row: 3, .. }
 }
 
 fn row_at_fault(text: Str, column: Str) -> Int? {
-  _ = parse(text).column(column) catch problem { return problem.row }
+  _ = parse(text, "a").column(column) catch problem { return problem.row }
   none
 }
 
