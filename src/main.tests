@@ -136,6 +136,35 @@ test "the standard rules settle a promotion after a hire, but not after a rehire
   })
 }
 
+// By this table, 5/5/12 is in November 1991 if it's Hijri.
+const months_of_1412 = "year,month,start\n1412,5,1991-11-08\n1412,6,1991-12-08\n"
+
+// Gives the row and the field of each entry on the clerk's list.
+fn listed() -> List<Text> {
+  rows = csv.rows(read_file("out/clerk.csv") else panic("clerk.csv wasn't written"), ',')
+  rows[1..].map(cells => "{cells[0]} {cells[3]}")
+}
+
+test "a promotion after a reappointment isn't forced into the first career" with scenarios {
+  text = """
+    person,event,date
+    1,hire,20/06/1985
+    1,retirement,20/06/2005
+    1,reappointment,20/06/2007
+    1,promotion,5/5/12
+    2,hire,20/06/1985
+    2,retirement,20/06/2005
+    2,Re-instated (contract),20/06/2007
+    2,promotion,5/5/12
+    """
+  with_export(text, () => {
+    write_file("months.csv", months_of_1412)
+    expect run_command(command)
+      == CommandResult { exit_code: 1, stdout: "8 records: 6 settled, 2 for a clerk\n" }
+    expect listed() == ["5 date", "9 date"]
+  })
+}
+
 test "the office's rules replace the standard ones" with scenarios {
   with_export("person,event,date\n7,hire,25/1/2000\n7,promotion,5/5/12\n", () => {
     write_file("rules.csv", "before,after\npromotion,hire\n")
