@@ -319,22 +319,44 @@ test "a career that's recorded truthfully is never settled wrongly" (
   }
 }
 
+// What an office may call a return to service, after the "re".
+type Return =
+  | hire
+  | hired
+  | hiring
+  | appointment
+  | appointed
+  | instatement
+  | instated
+  | employment
+  | employed
+
 // The claims suppose that the rules which are applied are true of the person. This checks that they
 // are, for someone who came back, whichever of their other rows the export has lost.
 test "a return to service is never settled wrongly" (
   gaps: [Offset; 8],
   styles: [Style; 8],
   is_lost: [Bool; 8],
+  called: Return,
+  has_hyphen: Bool,
 ) {
+  comeback = "re{if has_hyphen { "-" } else { "" }}{called.name}"
   life: [Str; 8] = [
-    "birth", "hire", "promotion", "retirement", "rehire", "transfer", "promotion", "retirement",
+    "birth",
+    "hire",
+    "promotion",
+    "retirement",
+    comeback,
+    "transfer",
+    "promotion",
+    "retirement",
   ]
   reader = office()
   var text = "person,event,date,weekday\n", today = helpers.day("1985-01-01")
   var real_days = List<Int>()
   for at, event in life {
     today += gaps[at] / 4
-    if is_lost[at] and event != "rehire" { continue }
+    if is_lost[at] and event != comeback { continue }
     text += "7,{event},{styles[at].write(today, reader.months)}\n"
     real_days.push(today)
   }

@@ -64,6 +64,12 @@ test "a rehire is found, however it's typed and whatever else the name says" {
     ("Re", "Hired"),
     ("RE", "HIRING"),
     ("re", "hires"),
+    ("re", "appointment"),
+    ("Re", "Appointed"),
+    ("RE", "INSTATEMENT"),
+    ("re", "instated"),
+    ("Re", "employment"),
+    ("re", "employed"),
     ("إعادة", "تعيين"),
     ("اعاده", "التعيين"),
   )
@@ -74,6 +80,7 @@ test "a rehire is found, however it's typed and whatever else the name says" {
 
 test "a rehire isn't found inside other words" {
   expect name(each("hire", "pre-hire", "PreHire check", "store hire", "إعادة نقل")) != "rehire"
+  expect name(each("appointment", "pre-employment check", "PreAppointment")) != "rehire"
 }
 
 test "the word leave is found, whatever sets it apart" {
