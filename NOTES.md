@@ -52,8 +52,8 @@ SPEC.md is a brief, so these are guesses. Each could change which dates are sett
   A rule about `leave` covers every kind of leave.
 - `hiring` counts as `hire`. The standard events have Arabic names too: ميلاد, تعيين, إعادة تعيين,
   ترقية, نقل, تقاعد and إجازة. They hold in the rules as well, with or without ال, and with ه for ة.
-- Any name with the word `rehire`, `re-hire`, `rehired`, `rehiring` or إعادة تعيين in it is a rehire.
-  That includes `not eligible for rehire`, which only means that fewer rules are applied.
+- README.md's words for a rehire count wherever they are in a name, in the rules too. That includes
+  `not eligible for rehire`, which only means that fewer rules are applied.
 - Someone with a rehire, two hires or two retirements has had several careers, even if the first hire
   isn't in the export. No rule that names a birth, a hire, a rehire or a retirement is applied to
   them, except that a rule that puts their birth first still is, without its `at_most`. There a rule

@@ -28,12 +28,23 @@ others of its own.
 | Column | What it holds |
 |-|-|
 | `person` | An id, which ties one person's rows together |
-| `event` | `birth`, `hire`, `promotion`, `transfer`, `retirement`, any name with the word `leave` or `rehire` in it, or anything else |
+| `event` | `birth`, `hire`, `promotion`, `transfer`, `retirement`, a name for leave or a rehire (see below), or anything else |
 | `date` | Three numbers, with the day and month in either order and a year of two or four digits. Arabic digits will do. `H`, `AH` or `هـ` marks Hijri, and `G`, `AD`, `CE` or `م` marks Gregorian |
 | `end` | The last day of leave, or of another period |
 | `weekday`, `end_weekday` | A name in English or Arabic |
 | `duration` | `30`, `30 days`, `2 weeks`, `6 months` or `3 years`, counting both the first day and the last |
 | `decision`, `end_decision` | A clerk's answer, such as `2022-03-02 G` or `1443-07-29 H` |
+
+An event is leave or a rehire if its name has one of these words:
+
+| Event | Words |
+|-|-|
+| Leave | `leave`, `leaves`, إجازة, إجازات |
+| A rehire | `rehire`, `rehires`, `rehired`, `rehiring`, `reappointment`, `reappointed`, `reinstatement`, `reinstated`, `reemployment`, `reemployed`, إعادة تعيين. Each may have a hyphen, as in `re-hire` |
+
+No list can be complete. Under any other name, such as `holiday` or `recall`, leave isn't split, and
+a return to service can get a date settled wrongly, with no warning. So look through the export's
+names first, and add one of these words where it's needed.
 
 **The table of months** has `year`, `month` and `start`, as in `1445,9,2024-03-11`. It lists every
 month in order, and its last row only says where the month before it ends. A Hijri reading that the
@@ -90,8 +101,7 @@ These are only tested:
 - Reading the options and the CSV files, finding the columns, and writing the rows to the files.
 - Understanding the words: a date's numbers and mark, a weekday's name, how many days a duration or
   a rule's gap may be, which ids are one person's, and what an event's name means. That includes
-  whether it's leave or a rehire. Under any other name, such as `vacation` or `reappointment`, leave
-  isn't split, and a return to service can get a date settled wrongly.
+  whether it's leave or a rehire.
 - That as much is settled as can be. The proofs would allow sending more to a clerk than is needed.
 - What readings.csv lists, and the problems and readings that clerk.csv gives.
 

@@ -35,6 +35,8 @@ fn has_rehire(found: List<Text>) -> Bool {
 
 fn means_rehire(word: Str) -> Bool {
   word is "rehire" | "rehires" | "rehired" | "rehiring"
+    or word is "reappointment" | "reappointed" | "reinstatement" | "reinstated"
+    or word is "reemployment" | "reemployed"
     or word is "اعادةتعيين" | "اعادهتعيين" | "اعادةالتعيين" | "اعادهالتعيين"
 }
 
