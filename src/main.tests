@@ -212,6 +212,25 @@ test "leave is split however its name is written" with scenarios {
   })
 }
 
+test "a vacation is split, or else goes to the clerk" with scenarios {
+  text = """
+    person,event,date,end
+    1,vacation,25/08/1445,25/09/1445
+    2,Summer Vacation,20/06/2023,25/06/2023
+    """
+  months = "year,month,start\n1445,8,2024-02-11\n1445,9,2024-03-11\n1445,10,2024-04-10\n"
+  with_export(text, () => {
+    write_file("months.csv", months)
+    expect run_command(command)
+      == CommandResult { exit_code: 1, stdout: "2 records: 1 settled, 1 for a clerk\n" }
+    expect output("leave.csv") == """
+      row,person,event,original_date,original_end,first,last,days,in_ramadan
+      2,1,vacation,25/08/1445,25/09/1445,2024-03-06,2024-03-10,5,no
+      2,1,vacation,25/08/1445,25/09/1445,2024-03-11,2024-04-04,25,yes
+      """
+  })
+}
+
 test "the records can be in Hijri, as far as the table reaches" with scenarios {
   with_export("person,event,date,end\n1,leave,25/8/1445,25/3/2024\n1,birth,25/1/1970,\n", () => {
     expect run_command("{command} --calendar hijri").exit_code == 1
