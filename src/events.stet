@@ -85,19 +85,21 @@ test "a rehire isn't found inside other words" {
   expect name(each("appointment", "pre-employment check", "PreAppointment")) != "rehire"
 }
 
-test "the word leave is found, whatever sets it apart" {
-  word = each("leave", "Leave", "LEAVE", "إجازة", "اجازه", "الإجازة", "الإجازه", "إِجَـازَة")
+test "a word for leave is found, whatever sets it apart" {
+  english = ["leave", "Leave", "LEAVE", "vacation", "Vacations", "VACATION"]
+  word = each(english[..] + ["إجازة", "اجازه", "الإجازة", "الإجازه", "إِجَـازَة"])
   mark = each(" ", "-", "_", "/", ": ", "(", ".", ",", "2", "،", "–", "\u{a0}")
   expect is_leave(word) and is_leave("{word}{mark}sick") and is_leave("مرضية{mark}{word}{mark}")
 }
 
-test "a capital letter can set the word leave apart" {
-  expect is_leave(each("SickLeave", "leaveAnnual", "UnpaidLEAVE"))
+test "a capital letter can set a word for leave apart" {
+  expect is_leave(each("SickLeave", "leaveAnnual", "UnpaidLEAVE", "VacationAnnual"))
 }
 
 test "leave is found in the plural, and when the space beside it is left out" {
   space = each(" ", "")
-  english = "{each("sick", "annual", "academic", "mat")}{space}{each("leave", "leaves")}"
+  word = each("leave", "leaves", "vacation", "vacations")
+  english = "{each("sick", "annual", "academic", "mat")}{space}{word}"
   expect is_leave(english) and is_leave(english.upper_ascii()) and is_leave("{english} (paid)")
 
   // The last of these is in the letters that older systems store, one for each joined shape.
@@ -107,5 +109,6 @@ test "leave is found in the plural, and when the space beside it is left out" {
 
 test "leave isn't found inside another word" {
   expect not is_leave(each("leavers", "إنجازات", "مجازاة"))
+  expect not is_leave(each("vacationer", "vacancy", "evacuation", "vocation"))
   expect not is_leave(each("", "leaver", "SchoolLeaver", "LEAVER/early", "cleave", "lea ve"))
 }
