@@ -12,10 +12,6 @@ SPEC.md is a brief, so these are guesses. Each could change which dates are sett
 5. **Which rules hold for someone who came back?** Nothing says which service an event belongs to, so
    few are applied to them (see below), and more of their dates go to a clerk. A hire that's exported
    twice has the same effect, so a promotion before it isn't reported. Should a repeat count once?
-6. **Which other names does the export use for leave and for coming back?** `vacation` is settled
-   without being split. After a `reappointment`, a promotion is still put before the first
-   retirement, so 5/5/12 can be settled in 1991. Such names would have to be added, or changed in
-   the export.
 7. **Is everything with the word leave in it a period of leave?** It is here. So a `leave encashment`
    goes to a clerk for its end, and is put before the retirement, which can settle that on a wrong
    day. A row with no end could be kept out of the rules instead.
@@ -69,8 +65,8 @@ SPEC.md is a brief, so these are guesses. Each could change which dates are sett
 - A clerk's decision needn't be one of the readings, but it's still checked against the range, the
   weekday, the duration and the rules.
 - In an event's name, anything but a letter ends a word, and a capital may begin one. It's leave if a
-  word ends in `leave` or `leaves`, or has إجازة or إجازات in it. So `Leave/Sick`, `sickleave` and
-  `Annual Leaves` are leave, but `leaver` isn't.
+  word ends in `leave` or `vacation`, singular or plural, or has إجازة or إجازات in it. So
+  `Leave/Sick`, `sickleave` and `Summer Vacations` are leave, but `leaver` isn't.
 - Leave with no end goes to a clerk, even if it has a duration. So does leave that the table doesn't
   wholly cover and, with `--calendar hijri`, any date that it doesn't cover.
 - Days of leave are calendar days, weekends included.

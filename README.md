@@ -39,7 +39,7 @@ An event is leave or a rehire if its name has one of these words:
 
 | Event | Words |
 |-|-|
-| Leave | `leave`, `leaves`, إجازة, إجازات |
+| Leave | `leave`, `leaves`, `vacation`, `vacations`, إجازة, إجازات |
 | A rehire | `rehire`, `rehires`, `rehired`, `rehiring`, `reappointment`, `reappointed`, `reinstatement`, `reinstated`, `reemployment`, `reemployed`, إعادة تعيين. Each may have a hyphen, as in `re-hire` |
 
 No list can be complete. Under any other name, such as `holiday` or `recall`, leave isn't split, and

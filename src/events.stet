@@ -40,7 +40,7 @@ fn means_rehire(word: Str) -> Bool {
     or word is "اعادةتعيين" | "اعادهتعيين" | "اعادةالتعيين" | "اعادهالتعيين"
 }
 
-// Any event with the word in its name is leave, such as "Leave/Sick" or "إجازة مرضية".
+// Any event with a word for leave in its name is leave, such as "Leave/Sick" or "إجازة مرضية".
 pub fn is_leave(event: Str) -> Bool {
   words.divisions(event).any(found => found.any(word => means_leave(word)))
 }
@@ -48,7 +48,11 @@ pub fn is_leave(event: Str) -> Bool {
 // English puts the kind of leave first, as in "sickleave", though one letter is no kind. Arabic
 // puts it last, and joins its prepositions to the front.
 fn means_leave(word: Str) -> Bool {
-  if word.trim_suffix("s").strip_suffix("leave") is some(kind) { return kind.size != 1 }
+  singular = word.trim_suffix("s")
+  if (singular.strip_suffix("leave") else singular.strip_suffix("vacation")) is some(kind) {
+    return kind.size != 1
+  }
+
   word.contains("اجازة") or word.contains("اجازه") or word.contains("اجازات")
 }
 
