@@ -165,6 +165,26 @@ test "a promotion after a reappointment isn't forced into the first career" with
   })
 }
 
+test "strangers who share a stand-in id don't settle each other's dates" with scenarios {
+  text = """
+    person,event,date
+    N/A,retirement,20/06/2005
+    N/A,promotion,5/5/12
+    -,retirement,20/06/2005
+    -,promotion,5/5/12
+    000,retirement,20/06/2005
+    000,promotion,5/5/12
+    100,retirement,20/06/2005
+    100,promotion,5/5/12
+    """
+  with_export(text, () => {
+    write_file("months.csv", months_of_1412)
+    expect run_command(command)
+      == CommandResult { exit_code: 1, stdout: "8 records: 5 settled, 3 for a clerk\n" }
+    expect listed() == ["3 date", "5 date", "7 date"]
+  })
+}
+
 test "the office's rules replace the standard ones" with scenarios {
   with_export("person,event,date\n7,hire,25/1/2000\n7,promotion,5/5/12\n", () => {
     write_file("rules.csv", "before,after\npromotion,hire\n")
