@@ -252,6 +252,57 @@ test "ids that a reader could tell apart are different people's" {
   expect career(["A12,hire,25/1/2000,,", "{other},promotion,5/5/12,,"])[1] == several
 }
 
+test "a stand-in id is nobody's, however it's typed" {
+  id = each(
+    ["", "-", "?", "—", "0", "000", "00-00", "0.0", "٠٠٠", "NA", "n/a", "#N/A", "N. A.", "None"][..]
+      + ["(null)", "NULL", "Unknown", "un-known", "غير معروف", "غيرمعروف", "غَيْر مَعْـروف."]
+      + ["\u{fecf}\u{fef4}\u{feae} معروف"]
+  )
+  typed = each(Retyping.all).apply(id)
+  expect career(["{typed},retirement,20/06/2005,,", "{typed},promotion,5/5/12,,"])[1] == several
+}
+
+test "an id that's only like a stand-in is somebody's" {
+  id = each("100", "001", "٠٠٧", "O", "A0", "NA1", "Nan", "none 2", "معروف", "王")
+  expect career(["{id},retirement,20/06/2005,,", "{id},promotion,5/5/12,,"])[1] == "1991-11-13"
+}
+
+table Id   | text: Str | is_nobody: Bool {
+  seven    | "7"       | false
+  hundred  | "100"     | false
+  blank    | ""        | true
+  zeros    | "00"      | true
+  not_told | "N/A"     | true
+}
+
+type Happening = birth | hire | promotion | retirement | rehire
+type When = Int where 0 <= it <= 3
+
+data Line { id: Id, event: Happening, when: When }
+
+// Every line that's left out is blank, so that the others keep their row numbers.
+fn outcomes_of(lines: [Line], is_kept: fn(Int) -> Bool) -> List<Outcome> {
+  dates: [Str; 4] = ["20/06/1985", "20/06/2005", "5/5/12", "03/04/2020"]
+  var text = "person,event,date\n"
+  for at, line in lines {
+    if is_kept(at) {
+      text += "{line.id.text},{line.event.name},{dates[line.when]}"
+    }
+
+    text += "\n"
+  }
+
+  convert(Export.parse(text), office(), rules.standard()).outcomes
+}
+
+test "a row that's nobody's never changes another row's answer" (lines: [Line; 8]) {
+  whole = outcomes_of(lines, _ => true)
+  for gone, line in lines {
+    if not line.id.is_nobody { continue }
+    expect outcomes_of(lines, at => at != gone) == whole[..gone] + whole[gone + 1..]
+  }
+}
+
 // How a clerk happened to write a date.
 data Style { is_hijri: Bool, is_short: Bool, month_leads: Bool, has_weekday: Bool }
 
