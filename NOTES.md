@@ -15,8 +15,6 @@ SPEC.md is a brief, so these are guesses. Each could change which dates are sett
 7. **Is everything with the word leave in it a period of leave?** It is here. So a `leave encashment`
    goes to a clerk for its end, and is put before the retirement, which can settle that on a wrong
    day. A row with no end could be kept out of the rules instead.
-8. **Does the export have a stand-in for an unknown person?** All rows with `N/A` or `-` are taken to
-   be one person's, and settle each other's dates. Only a blank id is nobody's.
 9. **Must a clerk's decision be one of the readings?** Not here, so that it can correct a date. But
    one in the wrong row or column is then accepted, unless other evidence is against it.
 10. **Should more be checked by the standard rules?** Leave may end after the retirement, and without
@@ -34,6 +32,7 @@ SPEC.md is a brief, so these are guesses. Each could change which dates are sett
 6. Every settled record of leave is split. Nobody gains or loses a day by that, and each day is on
    the right side of Ramadan's boundaries.
 7. Whatever couldn't be finished is on the clerk's list.
+8. A row that is nobody's never changes another row's answer.
 
 ## Other rules that a user would notice
 - A date with a month's name, or with a year of one or three digits, goes to a clerk.
@@ -55,8 +54,9 @@ SPEC.md is a brief, so these are guesses. Each could change which dates are sett
   them, except that a rule that puts their birth first still is, without its `at_most`. There a rule
   about `hire` covers a rehire too. With two births, not even that is applied.
 - A rule that names a rehire is refused, unless it puts birth first and has no `at_most`.
-- No rule is applied to a row with no `person`. Ids have to match exactly, apart from spaces around
-  them, invisible marks and whether their digits are Arabic. So `a12`, `A12` and `A012` are three people.
+- No rule is applied to a row that's nobody's. Other ids have to match exactly, apart from spaces
+  around them, invisible marks and whether their digits are Arabic. So `a12`, `A12` and `A012` are
+  three people.
 - A weekday that fits no reading, or can't be read, sends just that date to a clerk. A duration that
   fits no readings sends both of its dates, and one that can't be read sends the end. Such dates
   aren't used as evidence about others.

@@ -70,7 +70,13 @@ pub type Owner = named(Text) | nobody(at: Int)
 
 pub fn Export.owner(self, at: Int) -> Owner {
   person = @person(@rows[at])
-  if words.is_blank(person) { :nobody(at) } else { :named(words.as_seen(person)) }
+  if is_nobody(person) { :nobody(at) } else { :named(words.as_seen(person)) }
+}
+
+// An id is nobody's if it's blank, or only stands in for one that isn't known.
+fn is_nobody(id: Str) -> Bool {
+  plain = words.letters_and_digits(id)
+  plain.bytes.all(byte => byte == '0') or plain is "na" | "none" | "null" | "unknown" | "غيرمعروف"
 }
 
 // Gives the positions of each person's rows.
@@ -78,6 +84,13 @@ pub fn Export.careers(self) -> Map<Owner, List<Int>> {
   claim every at in 0..@rows.size { result.get(@owner(at)) is some(rows) and rows.has(at) }
   claim every owner, rows in result {
     @are_positions(rows) and every at in rows { @owner(at) == owner }
+  }
+
+  // A row that's nobody's shares a career with no other.
+  claim every owner, rows in result {
+    if owner is :nobody(own) {
+      every at in rows { at == own }
+    }
   }
 
   var groups = Map<Owner, List<Int>>()

@@ -47,6 +47,16 @@ pub fn key(name: Str) -> Text {
   normalize_name(name).replace("_", " ").replace("-", " ").words().list().join(" ")
 }
 
+// Returns just the letters and digits, as `normalize` spells them, so that "N/A" is "na".
+pub fn letters_and_digits(text: Str) -> Text {
+  var kept = ""
+  for letter in text.chars {
+    if unicode.is_letter(letter) or unicode.is_digit(letter) { kept.push_char(letter) }
+  }
+
+  normalize_name(kept)
+}
+
 // Returns the two ways to divide a name into words, as `normalize` spells them. Anything but a
 // letter ends a word, and in the second a capital begins one, as in "SickLeave".
 pub fn divisions(name: Str) -> List<List<Text>> { [divide(name), divide(spaced_at_capitals(name))] }
