@@ -195,6 +195,46 @@ test "the office's rules replace the standard ones" with scenarios {
   })
 }
 
+test "an answer in the wrong cell goes back to the clerk" with scenarios {
+  text = """
+    person,event,date,end,decision,end_decision
+    1,annual leave,25/01/2022,03/04/2022,2022-04-03 G,
+    2,annual leave,25/01/2022,03/04/2022,,2022-04-03 G
+    3,hire,02/03/2022,,1443-07-29 H,
+    4,hire,25/01/2022,,2022-01-26 G corrected,
+    5,hire,illegible,,2022-01-26 G,
+    6,hire,25/01/2022,,2022-01-26 G,
+    """
+  months = """
+    year,month,start
+    1443,6,2022-01-04
+    1443,7,2022-02-02
+    1443,8,2022-03-04
+    1443,9,2022-04-02
+    1443,10,2022-05-02
+    """
+  with_export(text, () => {
+    write_file("months.csv", months)
+    expect run_command(command)
+      == CommandResult { exit_code: 1, stdout: "6 records: 4 settled, 2 for a clerk\n" }
+    expect output("clerk.csv") == """
+      row,person,event,field,original,problem,readings
+      2,1,annual leave,date,'25/01/2022,the decision isn't a reading of this date,2022-01-25 G (Tuesday)
+      2,1,annual leave,end,'03/04/2022,several readings remain,2022-04-03 G (Sunday); 2022-03-04 G (Friday)
+      7,6,hire,date,'25/01/2022,the decision isn't a reading of this date,2022-01-25 G (Tuesday)
+      """
+    expect output("records.csv") == """
+      person,event,date,end,decision,end_decision,converted_date,converted_end,conversion
+      1,annual leave,25/01/2022,03/04/2022,2022-04-03 G,,,,needs clerk
+      2,annual leave,25/01/2022,03/04/2022,,2022-04-03 G,2022-01-25,2022-04-03,settled
+      3,hire,02/03/2022,,1443-07-29 H,,2022-03-02,,settled
+      4,hire,25/01/2022,,2022-01-26 G corrected,,2022-01-26,,settled
+      5,hire,illegible,,2022-01-26 G,,2022-01-26,,settled
+      6,hire,25/01/2022,,2022-01-26 G,,,,needs clerk
+      """
+  })
+}
+
 test "leave is split at Ramadan, or else goes to the clerk" with scenarios {
   text = """
     person,event,date,end,duration
