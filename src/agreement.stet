@@ -13,12 +13,23 @@ import ./weekdays { Weekday }
 import ./words
 import ./written
 
+spec fn is_reading_of(reader: Reader, text: Str, reading: Reading) -> Bool {
+  not words.is_blank(text) and written.parse(text) is some(date) and reader.may_mean(date, reading)
+}
+
+// Says that the text can mean this day, or has no readings, or was overruled on purpose.
+pub spec fn respects_text(reader: Reader, cells: DateCells, day: Day) -> Bool {
+  written.is_corrected(cells.decision)
+    or (every reading: Reading { not is_reading_of(reader, cells.text, reading) })
+    or any reading: Reading {
+      is_reading_of(reader, cells.text, reading) and reading.place == :on(day)
+    }
+}
+
 // Says that the cells could mean this reading. A clerk's decision takes the place of the text.
 pub spec fn could_mean(reader: Reader, cells: DateCells, reading: Reading) -> Bool {
   if words.is_blank(cells.decision) {
-    not words.is_blank(cells.text)
-      and written.parse(cells.text) is some(date)
-      and reader.may_mean(date, reading)
+    is_reading_of(reader, cells.text, reading)
   } else {
     reader.is_decided(cells.decision, reading)
   }

@@ -3,8 +3,8 @@ part rows, careers
 
 import time
 import ./agreement {
-  are_read_from, could_mean, fits_cells, is_duration, is_readable, obeys_duration, obeys_rule,
-  obeys_rules, settled_date,
+  are_read_from, cells_of, could_mean, fits_cells, is_duration, is_readable, obeys_duration,
+  obeys_rule, obeys_rules, respects_text, settled_date,
 }
 import ./days { Day, Span }
 import ./entry { Doubt, Entry }
@@ -95,6 +95,16 @@ pub fn convert(
 
   claim every at, outcome in result.outcomes {
     are_read_from(reader, result.export, result.export.rows[at], outcome.entries)
+  }
+
+  // A date is never settled on a day that its text can't mean, unless the clerk wrote "corrected"
+  // or the text has no readings.
+  claim every at, outcome in result.outcomes {
+    every index, own in outcome.entries {
+      if own.only_day() is some(day) {
+        respects_text(reader, cells_of(result.export, result.export.rows[at], index), day)
+      }
+    }
   }
 
   claim every _, rows in result.export.careers() {

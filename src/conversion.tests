@@ -199,6 +199,8 @@ fn decided(rows: Str) -> List<Text> {
   verdicts(convert(Export.parse(text), office(), rules.standard()))
 }
 
+const not_a_reading = "the decision isn't a reading of this date"
+
 test "a clerk's decision settles an entry, and through it others" {
   expect decided("7,hire,5/5/11,,,\n7,promotion,5/5/12,,,") == [several, several]
   expect decided("7,hire,5/5/11,,2011-05-05 G,\n7,promotion,5/5/12,,,")
@@ -216,6 +218,18 @@ test "a decision is checked like any other reading" {
 
   decision = each("2012-05-05", "05/05/2012 G", "12-05-05 G", "1412-05-05 G", "2012-13-05 G", "yes")
   expect decided("7,hire,25/5/2012,,{decision},") == [Doubt.bad_decision.text()]
+}
+
+test "a decision is accepted just if it's on a day that the text can mean" {
+  // These are 2012-03-05 G, 2012-05-03 G, 1412-03-05 H and 1412-05-03 H.
+  meant = ["2012-03-05", "2012-05-03", "1991-09-15", "1991-11-11"].map(text => helpers.day(text))
+  today = each(meant) + each(-1, 0, 1)
+  hijri = office().months.date_on(today) else panic("the table covers it")
+  decision = each("{days.gregorian_text(today)} G", "{hijri.text()} H")
+  (index, cells) = each((0, "5/3/12,,{decision},"), (1, ",5/3/12,,{decision}"))
+  export = Export.parse("person,event,date,end,decision,end_decision\n7,course,{cells}")
+  expect verdicts(convert(export, office(), []))[index]
+    == if meant.has(today) { days.gregorian_text(today) } else { not_a_reading }
 }
 
 // Other ways to type the same cell, which nobody would read differently.

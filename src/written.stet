@@ -31,6 +31,9 @@ pub fn parse(text: Str) -> Written? {
   }
 }
 
+// A clerk overrules a date's text by adding the word "corrected" to the decision.
+pub fn is_corrected(decision: Str) -> Bool { words.normalize(decision).words().has("corrected") }
+
 fn number(text: Str) -> Number? {
   Number { value: try text.parse_digits(10), digits: text.size }
 }
