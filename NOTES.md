@@ -15,8 +15,6 @@ SPEC.md is a brief, so these are guesses. Each could change which dates are sett
 7. **Is everything with the word leave in it a period of leave?** It is here. So a `leave encashment`
    goes to a clerk for its end, and is put before the retirement, which can settle that on a wrong
    day. A row with no end could be kept out of the rules instead.
-9. **Must a clerk's decision be one of the readings?** Not here, so that it can correct a date. But
-   one in the wrong row or column is then accepted, unless other evidence is against it.
 10. **Should more be checked by the standard rules?** Leave may end after the retirement, and without
     a hire in the export, a promotion may come before the birth. Both are settled.
 11. **Should a name that matches nothing be refused?** A column such as `atleast` or `end_date` is
@@ -33,6 +31,8 @@ SPEC.md is a brief, so these are guesses. Each could change which dates are sett
    the right side of Ramadan's boundaries.
 7. Whatever couldn't be finished is on the clerk's list.
 8. A row that is nobody's never changes another row's answer.
+9. A date is never settled on a day that its text can't mean, unless the clerk wrote `corrected` or
+   the text has no readings.
 
 ## Other rules that a user would notice
 - A date with a month's name, or with a year of one or three digits, goes to a clerk.
@@ -62,8 +62,12 @@ SPEC.md is a brief, so these are guesses. Each could change which dates are sett
   aren't used as evidence about others.
 - When the rules can't all be met, every date that's linked to the contradiction is held back,
   even one that looks certain. The list names the two rows at which it showed.
-- A clerk's decision needn't be one of the readings, but it's still checked against the range, the
-  weekday, the duration and the rules.
+- Every decision, even a corrected one, is checked against the range, the weekday, the duration and
+  the rules. `corrected` may be in any case, before or after the date, in brackets or after a comma.
+- A date whose decision isn't a reading is no evidence about others. readings.csv shows its text's
+  readings as ruled out by the decision, and clerk.csv offers them all, whatever the weekday.
+- A Hijri reading beyond the table is the same day as no Gregorian date, so to put one in its place
+  takes `corrected`.
 - In an event's name, anything but a letter ends a word, and a capital may begin one. It's leave if a
   word ends in `leave` or `vacation`, singular or plural, or has إجازة or إجازات in it. So
   `Leave/Sick`, `sickleave` and `Summer Vacations` are leave, but `leaver` isn't.

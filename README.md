@@ -69,9 +69,12 @@ The last two are for spreadsheets, so an original may have a `'` before it, to s
 shown as some date. The first two are exact, and are for importing.
 
 To answer, a clerk copies a reading into the export, without the part in brackets: into `decision` if
-the list's `field` is `date`, and into `end_decision` if it's `end`. A decision takes the place of
-that date whatever its text says, so the column matters. Or the clerk corrects the weekday or duration
-that was wrong. Then the command is run again. One answer often settles several dates.
+the list's `field` is `date`, and into `end_decision` if it's `end`. Or the clerk corrects the weekday
+or duration that was wrong. Then the command is run again. One answer often settles several dates.
+
+A decision has to be one of the readings of that date's text, or the same day in the other calendar
+by the table. Any other goes back to the clerk. To overrule the text on purpose, add the word
+`corrected`, as in `2022-01-26 G corrected`. Text that has no readings doesn't need the word.
 
 ## What's proved, and what's tested
 Proved, for every run that finishes:
@@ -80,6 +83,8 @@ Proved, for every run that finishes:
   gives it. Beyond the table it has bounds, which hold the day that any longer table would give.
 - A date is settled only when one reading remains, which is a reading of its own text or of the
   clerk's decision, and never against its weekday.
+- A date is never settled on a day that its text can't mean, unless the clerk wrote `corrected` or
+  the text has no readings.
 - `converted_date` and `converted_end` spell that reading's day in the chosen calendar, and are blank
   if the date isn't settled. A day only gets the Hijri date that the table gives it.
 - In the finished records, no settled period ends before it starts or goes against its duration, and
@@ -99,7 +104,7 @@ Proved, for every run that finishes:
 The proofs begin once the text has been understood, and end at the cells of each row that's written.
 These are only tested:
 - Reading the options and the CSV files, finding the columns, and writing the rows to the files.
-- Understanding the words: a date's numbers and mark, a weekday's name, how many days a duration or
+- Understanding the words: a date's numbers and mark, the word `corrected`, a weekday's name, how many days a duration or
   a rule's gap may be, which ids are one person's, and what an event's name means. That includes
   whether it's leave or a rehire.
 - That as much is settled as can be. The proofs would allow sending more to a clerk than is needed.

@@ -13,7 +13,7 @@ import ./weekdays { Weekday }
 import ./words
 import ./written
 
-spec fn is_reading_of(reader: Reader, text: Str, reading: Reading) -> Bool {
+pub spec fn is_reading_of(reader: Reader, text: Str, reading: Reading) -> Bool {
   not words.is_blank(text) and written.parse(text) is some(date) and reader.may_mean(date, reading)
 }
 
@@ -31,8 +31,18 @@ pub spec fn could_mean(reader: Reader, cells: DateCells, reading: Reading) -> Bo
   if words.is_blank(cells.decision) {
     is_reading_of(reader, cells.text, reading)
   } else {
-    reader.is_decided(cells.decision, reading)
+    reader.is_decided(cells.decision, reading) and may_be_decided(reader, cells, reading)
   }
+}
+
+// Says that a clerk may choose this reading: it's one of the text's or the same day as one, or the
+// text has none, or the clerk overrules it.
+spec fn may_be_decided(reader: Reader, cells: DateCells, decided: Reading) -> Bool {
+  written.is_corrected(cells.decision)
+    or (every reading: Reading { not is_reading_of(reader, cells.text, reading) })
+    or any reading: Reading {
+      is_reading_of(reader, cells.text, reading) and reading.is_same_day(decided)
+    }
 }
 
 // Says that the cells could mean this reading, and that it doesn't go against their weekday.

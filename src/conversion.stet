@@ -3,7 +3,7 @@ part rows, careers
 
 import time
 import ./agreement {
-  are_read_from, cells_of, could_mean, fits_cells, is_duration, is_readable, obeys_duration,
+  are_read_from, cells_of, fits_cells, is_duration, is_readable, is_reading_of, obeys_duration,
   obeys_rule, obeys_rules, respects_text, settled_date,
 }
 import ./days { Day, Span }

@@ -232,6 +232,50 @@ test "a decision is accepted just if it's on a day that the text can mean" {
     == if meant.has(today) { days.gregorian_text(today) } else { not_a_reading }
 }
 
+test "the word corrected overrules the text, however it's added" {
+  word = each("corrected", "Corrected", "CORRECTED")
+  decision = each(
+    "2012-05-26 G {word}",
+    "{word} 2012-05-26 G",
+    "2012-05-26 G ({word})",
+    "2012-05-26G, {word}",
+    "٢٠١٢-٠٥-٢٦ م\u{a0}{word}\u{200f}",
+  )
+  expect decided("7,leave,25/5/2012,,\"{decision}\",\"{decision}\"") == ["2012-05-26", "2012-05-26"]
+}
+
+test "no other word overrules the text, and nor does that word alone" {
+  decision = each("2012-05-26 G {each("uncorrected", "not corrected", "corrected?")}", "corrected")
+  expect decided("7,hire,25/5/2012,,{decision},") == [Doubt.bad_decision.text()]
+}
+
+test "text that has no readings needs no word to overrule it" {
+  text = each("", "illegible", "31/2/12", "20/06/5", "25/5/1912")
+  expect decided("7,hire,{text},,2012-05-26 G,") == ["2012-05-26"]
+}
+
+test "a reading beyond the table is the same day as no Gregorian date" {
+  expect decided("7,hire,25/1/1385,,1965-05-26 G,") == [not_a_reading]
+  expect decided("7,hire,25/1/1385,,1385-01-26 H,") == [not_a_reading]
+  expect decided("7,hire,25/1/1385,,1965-05-26 G corrected,") == ["1965-05-26"]
+}
+
+test "a decision that isn't a reading is no evidence about others, and nor is its text" {
+  expect decided("7,hire,25/1/2000,,2000-01-26 G,\n7,promotion,5/5/12,,,")
+    == [not_a_reading, several]
+  expect decided("7,hire,25/1/2000,,2000-01-26 G corrected,\n7,promotion,5/5/12,,,")
+    == ["2000-01-26", "2012-05-05"]
+}
+
+test "a corrected decision is still checked against the other evidence" {
+  expect decided("7,hire,25/5/2012,Fri,2012-05-26 G corrected,") == ["no reading is a Friday"]
+  expect decided("7,hire,25/5/2012,,1912-05-26 G corrected,") == [Doubt.bad_decision.text()]
+  expect decided("7,leave,25/5/2012,,2012-06-26 G corrected,2012-05-26 G")[0]
+    == "no readings fit the order of start and end (row 2)"
+  expect decided("7,hire,25/1/2000,,2010-01-25 G corrected,\n7,promotion,25/1/2005,,,")[0]
+    == "no readings fit hire before promotion (rows 2 and 3)"
+}
+
 // Other ways to type the same cell, which nobody would read differently.
 type Retyping = spaces | no_break_spaces | direction_marks | arabic_digits | persian_digits
 

@@ -9,6 +9,7 @@ pub type Doubt =
   | unreadable
   | no_such_date
   | bad_decision
+  | not_a_reading
   | unknown_weekday
   | wrong_weekday(Weekday)
   | unknown_duration
@@ -57,6 +58,12 @@ pub fn Entry.new(found: [Reading], weekday: Weekday?) -> Entry {
 
 pub fn Entry.without_readings(fault: Doubt) -> Entry {
   Entry { weekday: none, remaining: [], fault }
+}
+
+// Returns the entry for a text that has these readings, and a decision that's none of them.
+pub fn Entry.against_decision(found: [Reading]) -> Entry {
+  ruled_out = found.map(reading => RuledOut { reading, reason: "it isn't the decision" })
+  Entry { weekday: none, remaining: [], ruled_out, fault: :not_a_reading }
 }
 
 // The first fault that's found is the one that's reported.
@@ -117,6 +124,7 @@ pub fn Doubt.text(self) -> Text {
     :unreadable => "the text can't be read as a date"
     :no_such_date => "neither calendar has such a date between --from and --to"
     :bad_decision => "the decision isn't a date between --from and --to, such as 1445-09-25 H"
+    :not_a_reading => "the decision isn't a reading of this date"
     :unknown_weekday => "the weekday can't be read"
     :wrong_weekday(weekday) => "no reading is a {weekday.title}"
     :unknown_duration => "the duration can't be read"

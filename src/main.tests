@@ -235,6 +235,16 @@ test "an answer in the wrong cell goes back to the clerk" with scenarios {
   })
 }
 
+test "a decision that's no reading leaves the clerk all of the text's readings" with scenarios {
+  with_export("person,event,date,weekday,decision\n1,hire,5/5/12,Sat,2012-05-06 G\n", () => {
+    expect run_command(command).exit_code == 1
+    expect output("clerk.csv").ends_with(
+      "isn't a reading of this date,2012-05-05 G (Saturday); 1412-05-05 H (Wednesday 1991-11-13)"
+    )
+    expect output("readings.csv").count("ruled out,it isn't the decision") == 2
+  })
+}
+
 test "leave is split at Ramadan, or else goes to the clerk" with scenarios {
   text = """
     person,event,date,end,duration

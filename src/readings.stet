@@ -10,6 +10,11 @@ pub fn Reading.text(self) -> Text {
   "{@year.zero_pad(4)}-{@month.zero_pad(2)}-{@day.zero_pad(2)} {@calendar.mark}"
 }
 
+// Beyond the table a reading has no known day, so it's only the same as itself.
+pub fn Reading.is_same_day(self, other: Reading) -> Bool {
+  self == other or (@place is :on(_) and @place == other.place)
+}
+
 // Says that the reading is on the day that the table gives, if it's Hijri and has a day at all.
 pub spec fn Reading.follows(self, months: lunar.Table) -> Bool {
   if @calendar == :hijri and @place is :on(day) {
@@ -182,7 +187,7 @@ spec fn Layout.spells(self, reading: Reading) -> Bool {
 
 // Says that the text names this reading: its whole year, its month, its day and its calendar.
 pub spec fn Reader.is_decided(self, text: Str, reading: Reading) -> Bool {
-  written.parse(text) is some(date)
+  written.parse_decision(text) is some(date)
     and date.calendar is some(calendar)
     and date.first.digits == 4
     and reading.is_of(calendar, date.first.value, date.second.value, date.third.value)
@@ -194,7 +199,7 @@ pub fn Reader.decision(self, text: Str) -> Reading? {
   claim if result is some(reading) { reading.follows(@months) }
   claim every reading: Reading { (result == reading) == @is_decided(text, reading) }
 
-  date = try written.parse(text)
+  date = try written.parse_decision(text)
   if date.first.digits != 4 { return none }
   reading = try Reading.of(
     @months,

@@ -178,7 +178,7 @@ fn clerk_rows(done: Conversion, at: Int) -> List<List<Text>> {
   rows
 }
 
-// If the weekday has ruled out every reading, it may be the weekday that's wrong.
+// If the weekday or the decision has ruled out every reading, it may be that which is wrong.
 fn choices(entry: Entry) -> Text {
   readings = if entry.remaining.is_empty() {
     entry.ruled_out.map(out => out.reading)

@@ -97,23 +97,36 @@ fn read_entry(cells: DateCells, reader: Reader) -> Entry {
 
   claim result.remaining.size > 0 or result.fault is not none
 
-  found = first_readings(cells, reader) catch doubt { return Entry.without_readings(doubt) }
-  weekday = Weekday.parse(cells.weekday)
-  var entry = Entry(found, weekday)
-  if weekday is none and not words.is_blank(cells.weekday) { entry.set_aside(:unknown_weekday) }
-  entry
+  if words.is_blank(cells.decision) {
+    found = text_readings(cells.text, reader) catch doubt { return Entry.without_readings(doubt) }
+    return narrow_by_weekday(found, cells.weekday)
+  }
+
+  // A clerk's decision takes the place of the text, but the evidence still has to agree with it.
+  decided = reader.decision(cells.decision) else return Entry.without_readings(:bad_decision)
+  meant = text_readings(cells.text, reader) catch _ { [] }
+  is_accepted = meant.is_empty()
+    or meant.any(reading => reading.is_same_day(decided))
+    or written.is_corrected(cells.decision)
+  if is_accepted {
+    narrow_by_weekday([decided], cells.weekday)
+  } else {
+    Entry.against_decision(meant)
+  }
 }
 
-// A clerk's decision takes the place of the text, but the evidence still has to agree with it.
-fn first_readings(cells: DateCells, reader: Reader) -> List<Reading> {
+fn text_readings(text: Str, reader: Reader) -> List<Reading> {
   claim every reading: Reading {
-    (succeeds and result.has(reading)) == could_mean(reader, cells, reading)
+    (succeeds and result.has(reading)) == is_reading_of(reader, text, reading)
   }
 
-  if not words.is_blank(cells.decision) {
-    return [reader.decision(cells.decision) else fail Doubt.bad_decision]
-  }
+  if words.is_blank(text) { fail Doubt.missing }
+  reader.readings(written.parse(text) else fail Doubt.unreadable)
+}
 
-  if words.is_blank(cells.text) { fail Doubt.missing }
-  reader.readings(written.parse(cells.text) else fail Doubt.unreadable)
+fn narrow_by_weekday(found: [Reading], recorded: Str) -> Entry {
+  weekday = Weekday.parse(recorded)
+  var entry = Entry(found, weekday)
+  if weekday is none and not words.is_blank(recorded) { entry.set_aside(:unknown_weekday) }
+  entry
 }

@@ -31,8 +31,19 @@ pub fn parse(text: Str) -> Written? {
   }
 }
 
+const word_breaks = ascii_set(" \t\r\n(),")
+
 // A clerk overrules a date's text by adding the word "corrected" to the decision.
-pub fn is_corrected(decision: Str) -> Bool { words.normalize(decision).words().has("corrected") }
+pub fn is_corrected(decision: Str) -> Bool {
+  words.normalize(decision).split_in(word_breaks).has("corrected")
+}
+
+// Reads the date in a decision, with or without that word.
+pub fn parse_decision(decision: Str) -> Written? {
+  if not is_corrected(decision) { return parse(decision) }
+  plain = words.normalize(decision)
+  parse(plain.split_in(word_breaks).filter(word => word != "corrected").join(" "))
+}
 
 fn number(text: Str) -> Number? {
   Number { value: try text.parse_digits(10), digits: text.size }
