@@ -282,6 +282,23 @@ test "leave is split however its name is written" with scenarios {
   })
 }
 
+test "a leave encashment doesn't settle a retirement" with scenarios {
+  text = """
+    person,event,date,end
+    1,retirement,03/04/2020,
+    1,leave encashment,25/03/2020,
+    2,retirement,03/04/2020,
+    2,annual leave,25/03/2020,26/03/2020
+    """
+  months = "year,month,start\n1441,7,2020-02-25\n1441,8,2020-03-26\n1441,9,2020-04-24\n"
+  with_export(text, () => {
+    write_file("months.csv", months)
+    expect run_command(command)
+      == CommandResult { exit_code: 1, stdout: "4 records: 2 settled, 2 for a clerk\n" }
+    expect listed() == ["2 date", "3 end"]
+  })
+}
+
 test "a vacation is split, or else goes to the clerk" with scenarios {
   text = """
     person,event,date,end
