@@ -86,6 +86,29 @@ test "a rule about leave covers every kind, in Arabic too" {
     == "no readings fit hire before leave (rows 2 and 3)"
 }
 
+test "a rule about leave covers just the rows that have an end or a decision about one" {
+  event = each("leave", "إجازة", "leave encashment", "vacation pay")
+  (end, decision) = (each("", " ", "25/1/2000", "illegible"), each("", "\u{a0}", "2000-01-25 G"))
+  (rule, settled) = each(("leave,award", "2012-05-05"), ("award,leave", "1991-11-13"))
+  text = """
+    person,event,date,end,end_decision,end_weekday,duration
+    7,award,5/5/12,,,,
+    7,{event},25/1/2000,{end},{decision},{each(",", "Tue,", ",1")}
+    """
+  found = verdicts(convert(Export.parse(text), office(), rules.parse("before,after\n{rule}")))
+  if end is "" | " " and decision is "" | "\u{a0}" {
+    expect found == [several, "2000-01-25", "no date is given"]
+  } else {
+    expect found[0] == settled
+  }
+}
+
+test "a rule that names one kind of leave covers it even without an end" {
+  order = rules.parse("before,after\nretirement,leave encashment")
+  expect career(["7,retirement,03/04/2020,,", "7,leave encashment,25/03/2020,,"], order)[0]
+    == "2020-03-04"
+}
+
 test "spaces around an id don't make it another person's" {
   expect career([" 7,hire,25/1/2000,,", "7 ,promotion,5/5/12,,"])[1] == "2012-05-05"
 }
