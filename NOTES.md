@@ -12,9 +12,6 @@ SPEC.md is a brief, so these are guesses. Each could change which dates are sett
 5. **Which rules hold for someone who came back?** Nothing says which service an event belongs to, so
    few are applied to them (see below), and more of their dates go to a clerk. A hire that's exported
    twice has the same effect, so a promotion before it isn't reported. Should a repeat count once?
-7. **Is everything with the word leave in it a period of leave?** It is here. So a `leave encashment`
-   goes to a clerk for its end, and is put before the retirement, which can settle that on a wrong
-   day. A row with no end could be kept out of the rules instead.
 10. **Should more be checked by the standard rules?** Leave may end after the retirement, and without
     a hire in the export, a promotion may come before the birth. Both are settled.
 11. **Should a name that matches nothing be refused?** A column such as `atleast` or `end_date` is
@@ -44,7 +41,9 @@ SPEC.md is a brief, so these are guesses. Each could change which dates are sett
 - N months is anything from 29N - 1 to 31N + 1 days, and N years from 353N to 366N + 1, since they
   may be lunar or solar. That goes for rules as well as durations.
 - A rule compares the `date` of each pair of one person's matching events, and allows the same day.
-  A rule about `leave` covers every kind of leave.
+  A rule about `leave` covers every kind of leave, but not a row whose `end` and `end_decision` are
+  both blank. A rule that names one kind, such as `leave encashment`, covers just the rows with that
+  name, with or without an end.
 - `hiring` counts as `hire`. The standard events have Arabic names too: ميلاد, تعيين, إعادة تعيين,
   ترقية, نقل, تقاعد and إجازة. They hold in the rules as well, with or without ال, and with ه for ة.
 - README.md's words for a rehire count wherever they are in a name, in the rules too. That includes

@@ -52,8 +52,9 @@ table doesn't reach is never converted, but it still counts as a reading until i
 a longer table means less work for the clerk.
 
 **The rules** have `before` and `after`, and perhaps `at_least` and `at_most`, as in
-`birth,hire,15 years,70 years`. They compare each event's `date`, and never its `end`. Without
-`--rules`, it uses [the standard ones](src/standard_rules.csv).
+`birth,hire,15 years,70 years`. They compare each event's `date`, and never its `end`. A rule about
+`leave` skips a row whose `end` and `end_decision` are both blank, such as a `leave encashment`.
+Without `--rules`, it uses [the standard ones](src/standard_rules.csv).
 
 ## What it writes
 `--out` has to be a new folder. It appears whole or not at all, and only you can read it.

@@ -1,3 +1,4 @@
+import ./events
 import ./helpers { office }
 
 // Gives each entry's date if it's settled, and otherwise what the clerk is told.
@@ -50,6 +51,12 @@ test "hiring comes before promotion, whichever row is first" {
   expect career(["7,promotion,25/1/2000,,", "7,hire,25/1/2000,,"]) == ["2000-01-25", "2000-01-25"]
 }
 
+// Returns a row for an event on 25 January. Leave ends that day, since it needs an end to be
+// covered.
+fn event_in(year: Int, event: Str) -> Text {
+  "7,{event},25/1/{year},{if events.is_leave(event) { "25/1/{year}" } else { "" }},"
+}
+
 test "each standard rule is applied" {
   (before, after) = each(
     ("birth", "hire"),
@@ -61,9 +68,8 @@ test "each standard rule is applied" {
     ("transfer", "retirement"),
     ("Leave/Sick", "retirement"),
   )
-  expect career(["7,{before},25/1/2000,,", "7,{after},25/1/1999,,"])[0]
-    .starts_with("no readings fit")
-  expect career(["7,{before},25/1/1999,,", "7,{after},25/1/2000,,"])[0] == "1999-01-25"
+  expect career([event_in(2000, before), event_in(1999, after)])[0].starts_with("no readings fit")
+  expect career([event_in(1999, before), event_in(2000, after)])[0] == "1999-01-25"
 }
 
 test "a rule holds whichever name it or the export uses for an event" {
@@ -76,7 +82,7 @@ test "a rule holds whichever name it or the export uses for an event" {
     ["leave", "leaves", "إجازة", "الإجازات"],
   )
   order = rules.parse("before,after\naward,{each(names)}")
-  expect career(["7,award,25/1/2000,,", "7,{each(names)},25/1/1999,,"], order)[0]
+  expect career(["7,award,25/1/2000,,", event_in(1999, each(names))], order)[0]
     == "no readings fit award before {names[0]} (rows 2 and 3)"
 }
 
@@ -213,7 +219,7 @@ test "no rule is accepted and then ignored" {
     return
   }
 
-  expect career(["7,{before},25/1/2000,,", "7,{after},25/1/{breaking_year},,"], order)[0]
+  expect career([event_in(2000, before), event_in(breaking_year, after)], order)[0]
     .starts_with("no readings fit")
 }
 

@@ -2,10 +2,11 @@
 import ./words
 
 // An event as the rules see it. `row` is its row's number, for the clerk.
-pub data Event { name: Text, is_leave: Bool, row: Int }
+pub data Event { name: Text, is_period_of_leave: Bool, row: Int }
 
 pub fn Event.is_called(self, name: Str) -> Bool {
-  @name == name or (@is_leave and name == "leave") or (@name == "rehire" and name == "hire")
+  if name == "leave" { return @is_period_of_leave }
+  @name == name or (@name == "rehire" and name == "hire")
 }
 
 // Returns the name by which rules know an event.

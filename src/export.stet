@@ -117,12 +117,12 @@ pub fn Export.events(self, rows: [Int]) -> List<Event> {
   claim result.size == rows.size
   claim every index, at in rows {
     result[index].name == events.name(@event(@rows[at]))
-      and result[index].is_leave == @is_leave(@rows[at])
+      and result[index].is_period_of_leave == @is_period_of_leave(@rows[at])
   }
 
   rows.map(at => Event {
     name: events.name(@event(@rows[at])),
-    is_leave: @is_leave(@rows[at]),
+    is_period_of_leave: @is_period_of_leave(@rows[at]),
     row: @rows[at].number,
   })
 }
@@ -130,6 +130,12 @@ pub fn Export.events(self, rows: [Int]) -> List<Event> {
 pub fn Export.event(self, row: Row) -> Str { row.cell(@event_column) }
 
 pub fn Export.is_leave(self, row: Row) -> Bool { events.is_leave(@event(row)) }
+
+// Leave with no end may be no period at all, such as an encashment, which can follow a retirement.
+pub fn Export.is_period_of_leave(self, row: Row) -> Bool {
+  end = @date_cells(row, :end)
+  not (words.is_blank(end.text) and words.is_blank(end.decision)) and @is_leave(row)
+}
 
 pub fn Export.duration(self, row: Row) -> Str { row.cell(@duration_column) }
 

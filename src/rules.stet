@@ -147,13 +147,13 @@ pub fn links(rules: [Rule], career: [Event]) -> List<Link> {
   }
 
   // Anything but a birth may have happened in the service before a rehire, or after it. An event
-  // that's leave as well is still ordered as leave.
+  // that's a period of leave as well is still ordered as leave.
   claim every link in result {
     (first, second) = (career[link.earlier], career[link.later])
     if first.name == "rehire" {
-      first.is_leave
+      first.is_period_of_leave
     } else if second.name == "rehire" {
-      second.is_leave or (first.name == "birth" and link.at_most is none)
+      second.is_period_of_leave or (first.name == "birth" and link.at_most is none)
     }
   }
 

@@ -21,6 +21,6 @@ test "a rule that makes no sense is refused" {
 }
 
 test "an event that's on both sides of a rule isn't linked to itself" {
-  sick = Event { name: "sick leave", is_leave: true, row: 2 }
+  sick = Event { name: "sick leave", is_period_of_leave: true, row: 2 }
   expect links(parse("before,after\nleave,sick leave"), [sick]).is_empty()
 }
