@@ -185,6 +185,24 @@ test "strangers who share a stand-in id don't settle each other's dates" with sc
   })
 }
 
+test "a promotion before a birth isn't settled, though there's no hire" with scenarios {
+  text = """
+    person,event,date
+    1,birth,20/06/1990
+    1,promotion,20/06/1980
+    2,birth,20/06/1992
+    2,transfer,5/5/12
+    3,hire,20/06/5
+    """
+  with_export(text, () => {
+    write_file("months.csv", months_of_1412)
+    expect run_command(command)
+      == CommandResult { exit_code: 1, stdout: "5 records: 2 settled, 3 for a clerk\n" }
+    expect listed() == ["2 date", "3 date", "6 date"]
+    expect output("records.csv").contains("2,transfer,5/5/12,2012-05-05,,settled")
+  })
+}
+
 test "the office's rules replace the standard ones" with scenarios {
   with_export("person,event,date\n7,hire,25/1/2000\n7,promotion,5/5/12\n", () => {
     write_file("rules.csv", "before,after\npromotion,hire\n")
