@@ -72,6 +72,16 @@ test "each standard rule is applied" {
   expect career([event_in(1999, before), event_in(2000, after)])[0] == "1999-01-25"
 }
 
+test "nothing is settled before a birth, whichever other rows the export has" {
+  event = each("hire", "rehire", "promotion", "transfer", "sick leave", "retirement")
+  var rows: List<Text> = [event_in(1990, "birth"), event_in(1980, event)]
+  for other in ["hire", "rehire", "retirement"] {
+    if each(false, true) { rows.push(event_in(2000, other)) }
+  }
+
+  expect career(rows.map(row => row[..]))[..2].all(told => told.contains(" fit "))
+}
+
 test "a rule holds whichever name it or the export uses for an event" {
   names = each(
     ["birth", "ميلاد", "الميلاد", "Birth"],
