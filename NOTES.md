@@ -12,8 +12,6 @@ SPEC.md is a brief, so these are guesses. Each could change which dates are sett
 5. **Which rules hold for someone who came back?** Nothing says which service an event belongs to, so
    few are applied to them (see below), and more of their dates go to a clerk. A hire that's exported
    twice has the same effect, so a promotion before it isn't reported. Should a repeat count once?
-10. **Should more be checked by the standard rules?** Leave may end after the retirement, and without
-    a hire in the export, a promotion may come before the birth. Both are settled.
 11. **Should a name that matches nothing be refused?** A column such as `atleast` or `end_date` is
     ignored, as is a rule about an event that no row has, so a typing slip drops evidence unnoticed.
 
@@ -44,6 +42,7 @@ SPEC.md is a brief, so these are guesses. Each could change which dates are sett
   A rule about `leave` covers every kind of leave, but not a row whose `end` and `end_decision` are
   both blank. A rule that names one kind, such as `leave encashment`, covers just the rows with that
   name, with or without an end.
+- The standard rules put birth before every other standard event. Leave may end after a retirement.
 - `hiring` counts as `hire`. The standard events have Arabic names too: ميلاد, تعيين, إعادة تعيين,
   ترقية, نقل, تقاعد and إجازة. They hold in the rules as well, with or without ال, and with ه for ة.
 - README.md's words for a rehire count wherever they are in a name, in the rules too. That includes

@@ -7,3 +7,7 @@ hire,retirement,,
 promotion,retirement,,
 transfer,retirement,,
 leave,retirement,,
+birth,promotion,,
+birth,transfer,,
+birth,leave,,
+birth,retirement,,
