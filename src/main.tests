@@ -418,6 +418,18 @@ test "a rule that would never be applied is refused" with scenarios {
   })
 }
 
+const two_events = "person,event,date\n1,hire,20/06/2005\n1,promotion,20/06/2010\n"
+
+test "a misspelled heading in the rules is refused" with scenarios {
+  with_export(two_events, () => {
+    write_file("rules.csv", "before,after,atleast\nhire,promotion,1 year\n")
+    expect_refusal(
+      "{command} --rules rules.csv",
+      "rules.csv: row 1: the heading atleast isn't one of before, after, at_least, at_most, note",
+    )
+  })
+}
+
 test "earlier results are never replaced" with scenarios {
   with_export(small_export, () => {
     expect run_command(command).exit_code == 1
