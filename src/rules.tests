@@ -20,6 +20,33 @@ test "a rule that makes no sense is refused" {
   expect parse("before,after,at_least,at_most\n{row}") fails sheet.BadSheet { row: 2, message }
 }
 
+test "a heading with any one letter left out is refused by name" {
+  var headings: List<Text> = ["before", "after", "at_least", "at_most", "note"]
+  edit heading = headings[each(0..headings.size)]
+  at = each(0..heading.size)
+  slip = heading[..at] + heading[at + 1..]
+  heading = slip
+  _ = parse("{headings.join(",")}\nbirth,hire,1,2,3") catch problem {
+    expect problem.row == 1 and problem.message.contains("the heading {slip} isn't")
+    return
+  }
+
+  panic("{slip} was accepted")
+}
+
+test "a heading with no letters is refused, unless it's blank" {
+  expect parse("before,after,{each("-", "_", "#", "3")}\nbirth,hire,") fails sheet.BadSheet {
+    row: 1,
+    ..,
+  }
+}
+
+test "notes and columns with no heading change no rule" {
+  headings = each("note,", ", ", " Note ,NOTE", "\u{a0},note")
+  expect parse("Before,{headings},after,At Least\nbirth,1,2,hire,3")
+    == parse("before,after,at_least\nbirth,hire,3")
+}
+
 test "an event that's on both sides of a rule isn't linked to itself" {
   sick = Event { name: "sick leave", is_period_of_leave: true, row: 2 }
   expect links(parse("before,after\nleave,sick leave"), [sick]).is_empty()
