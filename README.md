@@ -56,6 +56,8 @@ a longer table means less work for the clerk.
 `leave` skips a row whose `end` and `end_decision` are both blank, such as a `leave encashment`.
 Without `--rules`, it uses [the standard ones](src/standard_rules.csv).
 
+A column of the rules that's headed `note`, or has no heading, is ignored. Any other is bad input.
+
 ## What it writes
 `--out` has to be a new folder. It appears whole or not at all, and only you can read it.
 

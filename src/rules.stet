@@ -15,9 +15,10 @@ pub fn standard() -> List<Rule> {
   parse(standard_file.utf8_lossy()) catch _ { panic("the standard rules are valid") }
 }
 
-// Reads a CSV file with the columns before and after, and perhaps at_least and at_most.
+// Reads a CSV file with the columns before and after, and perhaps at_least, at_most and note.
 pub fn parse(text: Str) -> List<Rule> {
   file = sheet.parse(text, "before")
+  file.allow_only(["before", "after", "at_least", "at_most", "note"])
   (before, after) = (file.column("before"), file.column("after"))
   (at_least, at_most) = (file.find_column("at_least"), file.find_column("at_most"))
   var rules = List<Rule>()

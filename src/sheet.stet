@@ -71,6 +71,17 @@ pub fn Sheet.column(self, name: Str) -> Int {
   @find_column(name) else fail @problem("there is no column called {name}")
 }
 
+// Refuses any heading but these or a blank one.
+pub fn Sheet.allow_only(self, names: [Text]) {
+  for heading in @headings {
+    if words.is_blank(heading) or names.any(name => words.key(name) == words.key(heading)) {
+      continue
+    }
+
+    fail @problem("the heading {heading.trim()} isn't one of {names.join(", ")}")
+  }
+}
+
 // A problem with the whole sheet is reported at its headings.
 pub fn Sheet.problem(self, message: Str) -> BadSheet { BadSheet { row: @heading_row, message } }
 
