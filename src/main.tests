@@ -430,6 +430,20 @@ test "a misspelled heading in the rules is refused" with scenarios {
   })
 }
 
+fn warning(row: Int, event: Str) -> Text {
+  "onecal: warning: rules.csv: row {row}: no row of the export has the event {event}\n"
+}
+
+test "a misspelled event in the rules gets a warning" with scenarios {
+  with_export(two_events, () => {
+    write_file("rules.csv", "before,after,note\nhire,promtion,typed in haste\nhire,retirement,\n")
+    expect run_command("{command} --rules rules.csv") == CommandResult {
+      stdout: "2 records: 2 settled, 0 for a clerk\n",
+      stderr: warning(2, "promtion"),
+    }
+  })
+}
+
 test "earlier results are never replaced" with scenarios {
   with_export(small_export, () => {
     expect run_command(command).exit_code == 1
