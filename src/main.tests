@@ -444,6 +444,45 @@ test "a misspelled event in the rules gets a warning" with scenarios {
   })
 }
 
+test "just the names that aren't standard and match no row get a warning" with scenarios {
+  known = [
+    "Birth", "hiring", "الترقية", "transfer", "Leaves", "retirement", "pay_rise", "Sick Leave",
+  ]
+  unknown = ["Hier", "pay_rises", "annual leave", "vacation", "إعارة"]
+  var rules_text = "before,after\nbirth,reinstated\n\n", expected = "", row = 4
+  for name in known[..] + unknown {
+    for pair in ["{name},award", "award,{name}"] {
+      rules_text += "{pair}\n"
+      if unknown.has(name) { expected += warning(row, name) }
+      row += 1
+    }
+  }
+
+  rules_text += "\"a\nb\",c\n"
+  expected += warning(row, `a\nb`) + warning(row, "c")
+  with_export("person,event,date\n1,award,5/5/12\n2,Pay Rise,25/1/2000\n,sick-leave,\n", () => {
+    write_file("rules.csv", rules_text)
+    expect run_command("{command} --rules rules.csv") == CommandResult {
+      exit_code: 1,
+      stdout: "3 records: 1 settled, 2 for a clerk\n",
+      stderr: expected,
+    }
+  })
+}
+
+test "a warning changes no result" with scenarios {
+  with_export("person,event,date\n7,hire,25/1/2000\n7,promotion,5/5/12\n8,hire,5/5/12\n", () => {
+    write_file("rules.csv", "before,after\nhire,promotion\n")
+    quiet = run_command("{command}2 --rules rules.csv")
+    write_file("rules.csv", "before,after\nhire,promotion\naward,hire\n")
+    expect run_command("{command} --rules rules.csv")
+      == CommandResult { ..quiet, stderr: warning(3, "award") }
+    for report in Report.all {
+      expect read_file("out2/{report.file_name}") == (read_file("out/{report.file_name}") else "")
+    }
+  })
+}
+
 test "earlier results are never replaced" with scenarios {
   with_export(small_export, () => {
     expect run_command(command).exit_code == 1
