@@ -12,8 +12,6 @@ SPEC.md is a brief, so these are guesses. Each could change which dates are sett
 5. **Which rules hold for someone who came back?** Nothing says which service an event belongs to, so
    few are applied to them (see below), and more of their dates go to a clerk. A hire that's exported
    twice has the same effect, so a promotion before it isn't reported. Should a repeat count once?
-11. **Should a name that matches nothing be refused?** A column such as `atleast` or `end_date` is
-    ignored, as is a rule about an event that no row has, so a typing slip drops evidence unnoticed.
 
 ## Rules that must always hold
 1. A lunar date is converted only through the office's table, and is never estimated.
@@ -52,6 +50,8 @@ SPEC.md is a brief, so these are guesses. Each could change which dates are sett
   them, except that a rule that puts their birth first still is, without its `at_most`. There a rule
   about `hire` covers a rehire too. With two births, not even that is applied.
 - A rule that names a rehire is refused, unless it puts birth first and has no `at_most`.
+- A rule with two events that no row has gets a warning for each. `vacation` isn't standard: in a rule
+  it's one kind of leave.
 - No rule is applied to a row that's nobody's. Other ids have to match exactly, apart from spaces
   around them, invisible marks and whether their digits are Arabic. So `a12`, `A12` and `A012` are
   three people.

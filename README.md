@@ -57,6 +57,8 @@ a longer table means less work for the clerk.
 Without `--rules`, it uses [the standard ones](src/standard_rules.csv).
 
 A column of the rules that's headed `note`, or has no heading, is ignored. Any other is bad input.
+If a rule names an event that isn't standard and that no row has, standard error gets a warning with
+the rule's row and that name. The results and the exit code stay the same.
 
 ## What it writes
 `--out` has to be a new folder. It appears whole or not at all, and only you can read it.

@@ -60,6 +60,10 @@ fn means_leave(word: Str) -> Bool {
 // These begin or end a life's or a career's other events.
 pub fn is_milestone(name: Str) -> Bool { name is "birth" | "hire" | "rehire" | "retirement" }
 
+pub fn is_standard(name: Str) -> Bool {
+  is_milestone(name) or name is "promotion" | "transfer" | "leave"
+}
+
 expect name(" Hiring") == "hire" and name("تعيين") == "hire" and name("Pay_Rise") == "pay rise"
 
 expect ["ميلاد", "إعادة تعيين", "ترقية", "نقل", "تقاعد"].map(arabic => name(arabic))

@@ -129,6 +129,13 @@ pub fn Export.events(self, rows: [Int]) -> List<Event> {
 
 pub fn Export.event(self, row: Row) -> Str { row.cell(@event_column) }
 
+// Gives the names by which rules know the export's events. Each spelling is only read once.
+pub fn Export.event_names(self) -> Set<Text> {
+  var spellings = Set<Text>()
+  for row in @rows { spellings.add(@event(row)) }
+  Set.of(spellings.map(spelling => events.name(spelling)))
+}
+
 pub fn Export.is_leave(self, row: Row) -> Bool { events.is_leave(@event(row)) }
 
 // Leave with no end may be no period at all, such as an encashment, which can follow a retirement.

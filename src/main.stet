@@ -54,13 +54,18 @@ fn convert(options: Options) -> Conversion {
     rules.standard()
   }
 
-  conversion.convert(
-    load(options.export, text => Export.parse(text)),
-    reader,
-    order,
-    options.calendar,
-  )
+  export = load(options.export, text => Export.parse(text))
+  if options.rules is some(file) {
+    // These are only warnings, since one file of rules serves many exports.
+    for event in rules.unmatched_events(order, export) {
+      warn("{file.path()}: row {event.row}: no row of the export has the event {event.typed}")
+    }
+  }
+
+  conversion.convert(export, reader, order, options.calendar)
 }
+
+fn warn(message: Str) { Log.line("onecal: warning: {system.unquoted_line(message)}") }
 
 // The folder appears whole or not at all. It has to be new, so that neither an input nor a list
 // that a clerk has worked on is ever replaced.

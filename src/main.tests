@@ -459,7 +459,7 @@ test "just the names that aren't standard and match no row get a warning" with s
   }
 
   rules_text += "\"a\nb\",c\n"
-  expected += warning(row, `a\nb`) + warning(row, "c")
+  expected += warning(row, `a\x0ab`) + warning(row, "c")
   with_export("person,event,date\n1,award,5/5/12\n2,Pay Rise,25/1/2000\n,sick-leave,\n", () => {
     write_file("rules.csv", rules_text)
     expect run_command("{command} --rules rules.csv") == CommandResult {

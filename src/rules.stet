@@ -1,5 +1,6 @@
 // Rules about the order of one person's events, such as hiring before promotion.
 import ./events { Event }
+import ./export { Export }
 import ./lengths { Length }
 import ./narrowing { Link }
 import ./sheet { Row }
@@ -7,7 +8,17 @@ import ./words
 
 // Each `before` event is from `at_least` to `at_most` days before each `after` event. `text` is the
 // rule in words, for the clerk.
-pub data Rule { before: Text, after: Text, at_least: Int, at_most: Int?, text: Text }
+pub data Rule {
+  before: Text,
+  after: Text,
+  at_least: Int,
+  at_most: Int?,
+  text: Text,
+  custom_events: List<CustomEvent> = [],
+}
+
+// An event that isn't standard, as it was typed in this row of the rules. It may be a slip.
+pub data CustomEvent { typed: Text, row: Int }
 
 const standard_file: [u8] = embed "standard_rules.csv"
 
@@ -34,6 +45,12 @@ pub fn parse(text: Str) -> List<Rule> {
       at_least: 0,
       at_most: none,
       text: "{first} before {second}",
+    }
+
+    for typed in [row.cell(before), row.cell(after)] {
+      if not events.is_standard(events.name(typed)) {
+        rule.custom_events.push(CustomEvent { typed: typed.trim(), row: row.number })
+      }
     }
 
     if length_in(row, at_least) is some(least) {
@@ -66,6 +83,14 @@ fn length_in(row: Row, column: Int?) -> Length? {
   length = lengths.parse(row.cell(column))
     else fail row.problem("expected a length such as 30 days or 18 years")
   length
+}
+
+// Returns the rules' custom events that no row of the export has.
+pub fn unmatched_events(rules: [Rule], export: Export) -> List<CustomEvent> {
+  custom = rules.flat_map(rule => rule.custom_events)
+  if custom.is_empty() { return [] }
+  names = export.event_names()
+  custom.filter(event => not names.has(events.name(event.typed)))
 }
 
 spec fn is_one_career(career: [Event]) -> Bool {
