@@ -107,6 +107,13 @@ test "the clerk is told what's wrong with each entry" with scenarios {
   })
 }
 
+test "a year of one digit isn't blamed on the range" with scenarios {
+  with_export("person,event,date\n3,hire,20/06/5\n", () => {
+    expect run_command(command).exit_code == 1
+    expect output("clerk.csv").ends_with("2,3,hire,date,'20/06/5,the text can't be read as a date,")
+  })
+}
+
 test "--year-first keeps a date open that would otherwise be settled" with scenarios {
   with_export("person,event,date\n7,hire,25/01/12 G\n", () => {
     expect run_command("{command}2").exit_code == 0
