@@ -37,6 +37,25 @@ test "a period with a part missing or unreadable goes to a clerk" {
   expect period("15/04/2012,,10") == ["2012-04-15", "no date is given"]
 }
 
+test "a date with no reading is unreadable just if its numbers have the wrong lengths" {
+  // Each number is a 1, and none of those years is in the range.
+  (a, b, c) = (each(1..=5), each(1..=5), each(1..=5))
+  text = [a, b, c].map(digits => 1.zero_pad(digits)).join("/")
+  year_first = each(false, true)
+  year_is_last = c is 2 | 4 and a <= 2
+  year_is_first = (a == 4 or (a == 2 and year_first)) and c <= 2
+  problem = if b <= 2 and (year_is_last or year_is_first) {
+    "neither calendar has such a date between --from and --to"
+  } else {
+    "the text can't be read as a date"
+  }
+
+  (from, to) = (helpers.date("2020-01-01"), helpers.date("2020-12-31"))
+  reader = Reader(helpers.table_of(1441, 1442), from, to, year_first)
+  export = Export.parse("person,event,date,end\n7,course,{text},{text}")
+  expect verdicts(convert(export, reader, [])) == [problem, problem]
+}
+
 fn career(rows: [Str], order: [Rule] = rules.standard()) -> List<Text> {
   text = "person,event,date,end,duration\n" + rows.join("\n")
   verdicts(convert(Export.parse(text), office(), order))
