@@ -28,7 +28,8 @@ SPEC.md is a brief, so these are guesses. Each could change which dates are sett
    the text has no readings.
 
 ## Other rules that a user would notice
-- A date with a month's name, or with a year of one or three digits, goes to a clerk.
+- A date with a month's name goes to a clerk as text that can't be read. So does one whose year
+  hasn't two or four digits, or whose day or month has more than two.
 - A Hijri date on the 30th of a month to which the table gives 29 days isn't a reading.
 - A Hijri reading beyond the table is bounded by months having 29 or 30 days. The range, a duration
   or a rule can rule it out by those bounds, but a weekday can't.

@@ -123,6 +123,11 @@ pub spec fn Reader.may_mean(self, date: Written, reading: Reading) -> Bool {
     and (is_year_last or is_year_first)
 }
 
+// Says that the numbers have the lengths of a year, a month and a day, in an order that's allowed.
+pub fn Reader.has_layout(self, date: Written) -> Bool {
+  not layouts(date, @short_year_may_lead).is_empty()
+}
+
 // Lists each real date that the numbers could stand for, unless it's surely outside the window.
 pub fn Reader.readings(self, date: Written) -> List<Reading> {
   claim every reading in result { reading.follows(@months) }

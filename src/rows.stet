@@ -121,7 +121,10 @@ fn text_readings(text: Str, reader: Reader) -> List<Reading> {
   }
 
   if words.is_blank(text) { fail Doubt.missing }
-  reader.readings(written.parse(text) else fail Doubt.unreadable)
+  date = written.parse(text) else fail Doubt.unreadable
+  found = reader.readings(date)
+  if found.is_empty() and not reader.has_layout(date) { fail Doubt.unreadable }
+  found
 }
 
 fn narrow_by_weekday(found: [Reading], recorded: Str) -> Entry {
