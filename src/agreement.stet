@@ -37,7 +37,7 @@ pub spec fn could_mean(reader: Reader, cells: DateCells, reading: Reading) -> Bo
 
 // Says that a clerk may choose this reading: it's one of the text's or the same day as one, or the
 // text has none, or the clerk overrules it.
-spec fn may_be_decided(reader: Reader, cells: DateCells, decided: Reading) -> Bool {
+pub spec fn may_be_decided(reader: Reader, cells: DateCells, decided: Reading) -> Bool {
   written.is_corrected(cells.decision)
     or (every reading: Reading { not is_reading_of(reader, cells.text, reading) })
     or any reading: Reading {
@@ -49,6 +49,18 @@ spec fn may_be_decided(reader: Reader, cells: DateCells, decided: Reading) -> Bo
 pub spec fn fits_cells(reader: Reader, cells: DateCells, reading: Reading) -> Bool {
   opaque
   could_mean(reader, cells, reading) and entry.may_fall_on(reading, Weekday.parse(cells.weekday))
+}
+
+pub proof fn stays_with_text(reader: Reader, cells: DateCells, own: Entry) {
+  require every reading in own.remaining { fits_cells(reader, cells, reading) }
+
+  claim if own.only_day() is some(day) { respects_text(reader, cells, day) }
+
+  if own.only_day() is not none {
+    prove could_mean(reader, cells, own.remaining[0]) by {
+      unfold fits_cells(reader, cells, own.remaining[0])
+    }
+  }
 }
 
 pub spec fn cells_of(export: Export, row: Row, index: Int) -> DateCells {

@@ -4,7 +4,7 @@ part rows, careers
 import time
 import ./agreement {
   are_read_from, cells_of, fits_cells, is_duration, is_readable, is_reading_of, obeys_duration,
-  obeys_rule, obeys_rules, respects_text, settled_date,
+  obeys_rule, obeys_rules, respects_text, may_be_decided, stays_with_text, settled_date,
 }
 import ./days { Day, Span }
 import ./entry { Doubt, Entry }
@@ -126,6 +126,20 @@ pub fn convert(
   narrow_careers(export, order, edit outcomes)
   spec narrowed = outcomes
   finish(export, reader.months, calendar, edit outcomes)
+  prove every at, outcome in outcomes {
+    are_read_from(reader, export, export.rows[at], outcome.entries)
+  }
+
+  prove every at, outcome in outcomes {
+    every index, own in outcome.entries {
+      if own.only_day() is some(day) {
+        respects_text(reader, cells_of(export, export.rows[at], index), day)
+      }
+    }
+  } by {
+    stays_with_text(reader, cells_of(export, export.rows[at], index), own)
+  }
+
   prove every truths: [Span] {
     every _, rows in export.careers() {
       if is_career_true(reader, export, rows, order, truths) {

@@ -108,11 +108,9 @@ fn read_entry(cells: DateCells, reader: Reader) -> Entry {
   is_accepted = meant.is_empty()
     or meant.any(reading => reading.is_same_day(decided))
     or written.is_corrected(cells.decision)
-  if is_accepted {
-    narrow_by_weekday([decided], cells.weekday)
-  } else {
-    Entry.against_decision(meant)
-  }
+  prove is_accepted == may_be_decided(reader, cells, decided)
+  if not is_accepted { return Entry.against_decision(meant) }
+  narrow_by_weekday([decided], cells.weekday)
 }
 
 fn text_readings(text: Str, reader: Reader) -> List<Reading> {
@@ -128,8 +126,15 @@ fn text_readings(text: Str, reader: Reader) -> List<Reading> {
 }
 
 fn narrow_by_weekday(found: [Reading], recorded: Str) -> Entry {
+  claim every reading: Reading {
+    result.remaining.has(reading)
+      == (found.has(reading) and entry.may_fall_on(reading, Weekday.parse(recorded)))
+  }
+
+  claim result.remaining.size > 0 or result.fault is not none
+
   weekday = Weekday.parse(recorded)
-  var entry = Entry(found, weekday)
-  if weekday is none and not words.is_blank(recorded) { entry.set_aside(:unknown_weekday) }
-  entry
+  var own = Entry(found, weekday)
+  if weekday is none and not words.is_blank(recorded) { own.set_aside(:unknown_weekday) }
+  own
 }
