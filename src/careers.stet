@@ -105,9 +105,16 @@ fn weigh_career(export: Export, rows: [Int], order: [Rule], outcomes: [Outcome])
     + rows.map(at => outcomes[at].entries.get(1) else Entry.without_readings(:missing))
 
   // A period's link is needed again, since what a rule says about its start bears on its end.
-  links = period_links(export, rows, outcomes) + rules.links(order, export.events(rows))
+  career = export.events(rows)
+  links = period_links(export, rows, outcomes) + rules.links(order, career)
   spec before = entries
   evidence.weigh(edit entries, links)
+
+  // Each rule is obeyed because its links are. Without this step, the proof is only found at times.
+  prove every rule in order { obeys_rule(rule, career, entries[..rows.size]) } by {
+    links_enforce(rule, career, links, entries)
+  }
+
   prove every truths: [Span] {
     if is_career_sound(export, rows, order, outcomes, truths) {
       every index, at in rows {
@@ -123,6 +130,15 @@ fn weigh_career(export: Export, rows: [Int], order: [Rule], outcomes: [Outcome])
   }
 
   entries
+}
+
+proof fn links_enforce(rule: Rule, career: [Event], links: [Link], entries: [Entry]) {
+  require career.size <= entries.size and rule.is_linked(career, links)
+  require every link in links {
+    link.is_among(entries.size) and evidence.is_obeyed(link, entries)
+  }
+
+  claim obeys_rule(rule, career, entries[..career.size])
 }
 
 fn period_links(export: Export, rows: [Int], outcomes: [Outcome]) -> List<Link> {

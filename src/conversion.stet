@@ -8,6 +8,7 @@ import ./agreement {
 }
 import ./days { Day, Span }
 import ./entry { Doubt, Entry }
+import ./events { Event }
 import ./evidence
 import ./export { DateCells, Export, Field }
 import ./leave { Piece }

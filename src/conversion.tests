@@ -1,4 +1,3 @@
-import ./events
 import ./helpers { office }
 
 // Gives each entry's date if it's settled, and otherwise what the clerk is told.
