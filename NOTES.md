@@ -1,18 +1,5 @@
 # Notes
 
-## Open questions
-SPEC.md is a brief, so these are guesses. Each could change which dates are settled.
-
-1. **Can a two-digit year come first?** The spec only swaps the day and the month, so in 05/03/12
-   the year is taken to be 12. An export that also writes it first needs `--year-first`.
-2. **Is 2019-03-04 always the 4th of March?** Not here: the day and the month may be in either
-   order wherever the year is. That costs a clerk some time, but settles nothing wrongly.
-3. **Does a stated number of days count both ends?** It does here, so the 1st to the 10th is 10 days.
-4. **Which evidence wins when it disagrees?** None does. The dates concerned go to a clerk.
-5. **Which rules hold for someone who came back?** Nothing says which service an event belongs to, so
-   few are applied to them (see below), and more of their dates go to a clerk. A hire that's exported
-   twice has the same effect, so a promotion before it isn't reported. Should a repeat count once?
-
 ## Rules that must always hold
 1. A lunar date is converted only through the office's table, and is never estimated.
 2. What the export said is never lost or changed.
@@ -28,6 +15,9 @@ SPEC.md is a brief, so these are guesses. Each could change which dates are sett
    the text has no readings.
 
 ## Other rules that a user would notice
+- A two-digit year comes last, so in 05/03/12 the year is 12, unless `--year-first` lets it come first
+  as well.
+- The day and the month may be in either order wherever the year is, so 2019-03-04 has two readings.
 - A date with a month's name goes to a clerk as text that can't be read. So does one whose year
   hasn't two or four digits, or whose day or month has more than two.
 - A Hijri date on the 30th of a month to which the table gives 29 days isn't a reading.
@@ -35,6 +25,7 @@ SPEC.md is a brief, so these are guesses. Each could change which dates are sett
   or a rule can rule it out by those bounds, but a weekday can't.
 - A table with a month missing, out of order, or not 29 or 30 days long is refused. So is one with a
   year of fewer than four digits.
+- A stated number of days counts both ends, so the 1st to the 10th is 10 days.
 - N months is anything from 29N - 1 to 31N + 1 days, and N years from 353N to 366N + 1, since they
   may be lunar or solar. That goes for rules as well as durations.
 - A rule compares the `date` of each pair of one person's matching events, and allows the same day.
@@ -49,13 +40,15 @@ SPEC.md is a brief, so these are guesses. Each could change which dates are sett
 - Someone with a rehire, two hires or two retirements has had several careers, even if the first hire
   isn't in the export. No rule that names a birth, a hire, a rehire or a retirement is applied to
   them, except that a rule that puts their birth first still is, without its `at_most`. There a rule
-  about `hire` covers a rehire too. With two births, not even that is applied.
+  about `hire` covers a rehire too. With two births, not even that is applied. A hire that's
+  exported twice counts as two, so a promotion before it isn't reported.
 - A rule that names a rehire is refused, unless it puts birth first and has no `at_most`.
 - A rule with two events that no row has gets a warning for each. `vacation` isn't standard: in a rule
   it's one kind of leave.
 - No rule is applied to a row that's nobody's. Other ids have to match exactly, apart from spaces
   around them, invisible marks and whether their digits are Arabic. So `a12`, `A12` and `A012` are
   three people.
+- When evidence disagrees, none of it wins, and the dates concerned go to a clerk.
 - A weekday that fits no reading, or can't be read, sends just that date to a clerk. A duration that
   fits no readings sends both of its dates, and one that can't be read sends the end. Such dates
   aren't used as evidence about others.
@@ -73,6 +66,8 @@ SPEC.md is a brief, so these are guesses. Each could change which dates are sett
 - Leave with no end goes to a clerk, even if it has a duration. So does leave that the table doesn't
   wholly cover and, with `--calendar hijri`, any date that it doesn't cover.
 - Days of leave are calendar days, weekends included.
+- The export's own columns are kept in records.csv, and are otherwise ignored. That includes a
+  misspelled one, such as `end_date`.
 - Cells may be separated by commas, semicolons, tabs or bars, and the results use commas. Empty rows
   are skipped. A row with too many or too few cells stops the run, as does a column in the export
   with the name of one that records.csv adds.

@@ -88,18 +88,18 @@ Proved, for every run that finishes:
   gives it. Beyond the table it has bounds, which hold the day that any longer table would give.
 - A date is settled only when one reading remains, which is a reading of its own text or of the
   clerk's decision, and never against its weekday.
-- A date is never settled on a day that its text can't mean, unless the clerk wrote `corrected` or
-  the text has no readings.
 - `converted_date` and `converted_end` spell that reading's day in the chosen calendar, and are blank
   if the date isn't settled. A day only gets the Hijri date that the table gives it.
+- A date is never settled on a day that its text can't mean, unless the clerk wrote `corrected` or
+  the text has no readings.
 - In the finished records, no settled period ends before it starts or goes against its duration, and
   no two of a person's settled `date`s break a rule that applies to them. Few rules apply to someone
   with a rehire, or with two rows for a birth, a hire or a retirement. NOTES.md says which.
-- Suppose that a person's dates, weekdays and durations are true, and they really did follow those
-  rules. Suppose too that the dates are within `--from` and `--to`, and that no two-digit year comes
-  first without `--year-first`. Then none of their true readings is ruled out, and none of their dates
-  is settled on a wrong day. That holds even if some of their dates can't be read, and whatever is
-  wrong in other people's rows.
+- Suppose that a person's dates, decisions, weekdays and durations are true, and they really did
+  follow those rules. Suppose too that the dates are within `--from` and `--to`, and that no two-digit
+  year comes first without `--year-first`. Then none of their true readings is ruled out, and none of
+  their dates is settled on a wrong day. That holds even if some of their dates can't be read, and
+  whatever is wrong in other people's rows.
 - Every settled record of leave has its pieces among the rows for leave.csv, and no other record has
   any. They follow one another from its first day to its last, and add up to exactly its number of
   days. Each is wholly inside Ramadan or wholly outside it, and there's no needless cut.
@@ -109,15 +109,18 @@ Proved, for every run that finishes:
 The proofs begin once the text has been understood, and end at the cells of each row that's written.
 These are only tested:
 - Reading the options and the CSV files, finding the columns, and writing the rows to the files.
-- Understanding the words: a date's numbers and mark, the word `corrected`, a weekday's name, how many days a duration or
-  a rule's gap may be, which ids are one person's, and what an event's name means. That includes
-  whether it's leave or a rehire.
+- Understanding the words: a date's numbers and mark, the word `corrected`, a weekday's name, how
+  many days a duration or a rule's gap may be, which ids are one person's or nobody's, and what an
+  event's name means. That includes whether it's leave or a rehire, and which rows a rule about
+  `leave` covers.
+- That a row that's nobody's never changes another row's answer. It's only proved to be grouped with
+  no other row.
 - That as much is settled as can be. The proofs would allow sending more to a clerk than is needed.
-- What readings.csv lists, and the problems and readings that clerk.csv gives.
+- What readings.csv lists, the problems and readings that clerk.csv gives, and the warnings.
 
 The tests include generated careers whose true dates are known, a comparison with trying every
 combination of readings, and crashes while saving.
 
-Nothing can detect a wrong weekday or duration that happens to fit a wrong reading.
+Nothing can detect a wrong weekday, duration or decision that happens to fit a wrong reading.
 
 A million rows took about 12 seconds and 800 MB of memory.
