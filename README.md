@@ -28,7 +28,7 @@ others of its own.
 | Column | What it holds |
 |-|-|
 | `person` | An id, which ties one person's rows together. Ignoring case and all but letters and digits, one that's empty, all zeros, `NA`, `none`, `null`, `unknown` or غير معروف is nobody's, and its row stands alone |
-| `event` | `birth`, `hire`, `promotion`, `transfer`, `retirement`, a name for leave or a rehire (see below), or anything else |
+| `event` | One of the standard events, `birth`, `hire`, `rehire`, `promotion`, `transfer`, `leave` and `retirement`, or any other name |
 | `date` | Three numbers, with the day and month in either order and a year of two or four digits. Arabic digits will do. `H`, `AH` or `هـ` marks Hijri, and `G`, `AD`, `CE` or `م` marks Gregorian |
 | `end` | The last day of leave, or of another period |
 | `weekday`, `end_weekday` | A name in English or Arabic |

@@ -3,8 +3,8 @@ part rows, careers
 
 import time
 import ./agreement {
-  are_read_from, cells_of, fits_cells, is_duration, is_readable, is_reading_of, obeys_duration,
-  obeys_rule, obeys_rules, respects_text, may_be_decided, stays_with_text, settled_date,
+  are_read_from, cells_of, fits_cells, is_duration, is_readable, is_reading_of, may_be_decided,
+  obeys_duration, obeys_rule, obeys_rules, respects_text, settled_date, stays_with_text,
 }
 import ./days { Day, Span }
 import ./entry { Doubt, Entry }
