@@ -1,10 +1,17 @@
 # Notes
 
+## Open question
+- Should rows that are nobody's count toward a source's dates that don't fit? They do, since they
+  show a wrong form as well as any others. So they can help to stop a run, or to let it go on. That's
+  taken to agree with rule 8, since a run that stops gives no answers, and one that finishes gives
+  the same ones.
+
 ## Rules that must always hold
 1. A lunar date is converted only through the office's table, and is never estimated.
 2. What the export said is never lost or changed.
 3. A date is settled only when one reading of it remains.
-4. The true reading of a date is never ruled out by evidence that is true.
+4. The true reading of a date is never ruled out by evidence that is true, which includes the forms
+   of its source.
 5. Settled dates never contradict a recorded weekday, a stated duration or a rule of order that
    applies to their person.
 6. Every settled record of leave is split. Nobody gains or loses a day by that, and each day is on
@@ -13,16 +20,20 @@
 8. A row that is nobody's never changes another row's answer.
 9. A date is never settled on a day that its text can't mean, unless the clerk wrote `corrected` or
    the text has no readings.
+10. A date whose source has forms is never settled on a reading that fits none of them, unless a
+    clerk decided it.
 
 ## Other rules that a user would notice
 - A two-digit year comes last, so in 05/03/12 the year is 12, unless `--year-first` lets it come first
-  as well.
-- The day and the month may be in either order wherever the year is, so 2019-03-04 has two readings.
+  as well. So does a `ymd` or `ydm` form, for all of its source's dates, whatever its `from` and `to`.
+  That also gives a clerk more readings to decide on without `corrected`.
+- The day and the month may be in either order wherever the year is, so 2019-03-04 has two readings
+  until its source or other evidence rules one out.
 - A date with a month's name goes to a clerk as text that can't be read. So does one whose year
   hasn't two or four digits, or whose day or month has more than two.
 - A Hijri date on the 30th of a month to which the table gives 29 days isn't a reading.
-- A Hijri reading beyond the table is bounded by months having 29 or 30 days. The range, a duration
-  or a rule can rule it out by those bounds, but a weekday can't.
+- A Hijri reading beyond the table is bounded by months having 29 or 30 days. The range, a form's
+  `from` and `to`, a duration or a rule can rule it out by those bounds, but a weekday can't.
 - A table with a month missing, out of order, or not 29 or 30 days long is refused. So is one with a
   year of fewer than four digits.
 - A stated number of days counts both ends, so the 1st to the 10th is 10 days.
@@ -57,7 +68,8 @@
 - Every decision, even a corrected one, is checked against the range, the weekday, the duration and
   the rules. `corrected` may be in any case, before or after the date, in brackets or after a comma.
 - A date whose decision isn't a reading is no evidence about others. readings.csv shows its text's
-  readings as ruled out by the decision, and clerk.csv offers them all, whatever the weekday.
+  readings as ruled out by the decision, and clerk.csv offers them all, whatever the weekday or the
+  source.
 - A Hijri reading beyond the table is the same day as no Gregorian date, so to put one in its place
   takes `corrected`.
 - In an event's name, anything but a letter ends a word, and a capital may begin one. It's leave if a
@@ -66,6 +78,18 @@
 - Leave with no end goes to a clerk, even if it has a duration. So does leave that the table doesn't
   wholly cover and, with `--calendar hijri`, any date that it doesn't cover.
 - Days of leave are calendar days, weekends included.
+- A source is applied before the weekday. So a reading that fits neither is shown as ruled out by the
+  source, and `no reading fits its source` is the problem whatever the weekday says.
+- The readings that a source ruled out are offered after the others, whatever the weekday. A date
+  that's only held back by a contradiction gets them too. One whose weekday or duration can't be read
+  doesn't, and nor does one that's beyond the table, since no evidence disagrees there.
+- Names of sources also ignore invisible marks, whether digits are Arabic, vowel marks and the hamza
+  on an alef. `pay roll`, `pay-roll` and `payroll` are three sources. Reasons and messages spell a
+  source as its first form does, and say `*` for the rows that it covers.
+- When forms stop a run, the message names every source with too many dates that don't fit. The
+  warnings about the other sources come first.
+- With `--sources`, an export with two `source` columns is refused. Without it, `source` is one of
+  the export's own columns.
 - The export's own columns are kept in records.csv, and are otherwise ignored. That includes a
   misspelled one, such as `end_date`.
 - Cells may be separated by commas, semicolons, tabs or bars, and the results use commas. Empty rows
