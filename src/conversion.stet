@@ -18,13 +18,14 @@ import ./narrowing { Link }
 import ./readings { Reader, Reading }
 import ./rules { Rule }
 import ./sheet { Row }
+import ./sources { Source }
 import ./truth {
   is_career_right, is_career_sound, is_career_true, is_right, is_row_sound, is_row_true, keeps_day,
   keeps_days, stays_right,
 }
 import ./weekdays { Weekday }
 import ./words
-import ./written { Calendar }
+import ./written { Calendar, Written }
 
 pub type Leave = not_leave | awaiting_dates | beyond_table | split(List<Piece>)
 

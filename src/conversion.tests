@@ -1,4 +1,4 @@
-import ./helpers { office }
+import ./helpers { office, office_with }
 
 // Gives each entry's date if it's settled, and otherwise what the clerk is told.
 fn verdicts(done: Conversion) -> List<Text> {
@@ -331,6 +331,83 @@ test "a corrected decision is still checked against the other evidence" {
     == "no readings fit the order of start and end (row 2)"
   expect decided("7,hire,25/1/2000,,2010-01-25 G corrected,\n7,promotion,25/1/2005,,,")[0]
     == "no readings fit hire before promotion (rows 2 and 3)"
+}
+
+fn sourced(forms: Str, rows: Str) -> List<Text> {
+  export = Export.parse("person,event,source,date,end,weekday,decision\n{rows}", has_sources: true)
+  verdicts(convert(export, office_with(forms), rules.standard()))
+}
+
+const fits_no_form = "no reading fits its source"
+
+test "a form picks out the reading in its calendar and order, for a date and its end" {
+  (form, text, settled) = each(
+    ("gregorian,dmy", "05/03/12", "2012-03-05"),
+    ("gregorian,mdy", "05/03/12", "2012-05-03"),
+    ("hijri,dmy", "05/03/12", "1991-09-15"),
+    ("hijri,mdy", "05/03/12", "1991-11-11"),
+    ("gregorian,ymd", "2012-05-03", "2012-05-03"),
+    ("gregorian,ydm", "2012-05-03", "2012-03-05"),
+    ("gregorian,mdy", "5/5/12", "2012-05-05"),
+    ("gregorian,dmy", "2012-05-05", fits_no_form),
+    ("gregorian,ymd", "5/5/2012", fits_no_form),
+    ("gregorian,dmy", "05/03/12 H", fits_no_form),
+  )
+  expect sourced("a,{form},,", "7,course,a,{text},{text},,") == [settled, settled]
+}
+
+test "a form includes its first and last days, and no others" {
+  (limits, told) = each(
+    ("1991-09-15,1991-09-15", "1991-09-15"),
+    ("1991-09-16,", fits_no_form),
+    (",1991-09-14", fits_no_form),
+  )
+  expect sourced("a,hijri,dmy,{limits}", "7,hire,a,05/03/12,,,") == [told]
+}
+
+test "beyond the table, a reading fits a form if its bounds allow one of the form's days" {
+  bounds = helpers.readings_of("25/01/1385")[0].place.span()
+  (first, last) = (bounds.first, bounds.last)
+  beyond = Doubt.beyond_table.text()
+  (from, to, told) = each(
+    (first - 9, first - 1, fits_no_form),
+    (first - 9, first, beyond),
+    (first + 1, first + 1, beyond),
+    (last, last + 9, beyond),
+    (last + 1, last + 9, fits_no_form),
+  )
+  form = "a,hijri,dmy,{days.gregorian_text(from)},{days.gregorian_text(to)}"
+  expect sourced(form, "7,birth,a,25/01/85,,,") == [told]
+}
+
+test "the other evidence chooses among the readings that fit a form" {
+  forms = "a,gregorian,dmy,,\na,hijri,dmy,,"
+  expect sourced(forms, "7,promotion,a,05/03/12,,,") == [several]
+  expect sourced(forms, "7,promotion,a,05/03/12,,Mon,") == ["2012-03-05"]
+  expect sourced(forms, "7,promotion,a,05/03/12,,Thu,") == ["no reading is a Thursday"]
+  expect sourced(forms, "7,promotion,a,05/03/12,,,\n7,hire,,25/1/2000,,,")[0] == "2012-03-05"
+}
+
+test "a date that fits no form is no evidence about others, whatever its weekday" {
+  rows = "7,hire,a,25/1/2000,,{each("", "Tue", "Wed", "?")},\n7,promotion,b,5/5/12,,,"
+  expect sourced("a,gregorian,mdy,,", rows) == [fits_no_form, several]
+}
+
+test "text that has no readings isn't blamed on its source" {
+  rows = "7,hire,a,{each("", "illegible", "31/2/12", "25/5/1912")},,,"
+  expect sourced("a,gregorian,mdy,,", rows) == sourced("", rows)
+}
+
+test "a decision is checked against everything but the source" {
+  (cells, told) = each(
+    ("05/03/12,,,2012-05-03 G", "2012-05-03"),
+    ("05/03/12,,,1412-05-03 H", "1991-11-11"),
+    ("05/25/12,,,2012-05-25 G", "2012-05-25"),
+    ("05/25/12,,,2012-05-26 G", not_a_reading),
+    ("05/25/12,,,2012-05-26 G corrected", "2012-05-26"),
+    ("05/03/12,,Mon,2012-05-03 G", "no reading is a Monday"),
+  )
+  expect sourced("a,gregorian,dmy,,", "7,hire,a,{cells}") == [told]
 }
 
 // Other ways to type the same cell, which nobody would read differently.

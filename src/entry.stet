@@ -8,6 +8,7 @@ pub type Doubt =
   | missing
   | unreadable
   | no_such_date
+  | fits_no_form
   | bad_decision
   | not_a_reading
   | unknown_weekday
@@ -64,6 +65,15 @@ pub fn Entry.without_readings(fault: Doubt) -> Entry {
 pub fn Entry.against_decision(found: [Reading]) -> Entry {
   ruled_out = found.map(reading => RuledOut { reading, reason: "it isn't the decision" })
   Entry { weekday: none, remaining: [], ruled_out, fault: :not_a_reading }
+}
+
+// Records the readings that fit none of the forms of the source with this name.
+pub fn Entry.add_misfits(edit self, misfits: [Reading], source: Str) {
+  claim @remaining == old @remaining and @fault == old @fault
+
+  for reading in misfits {
+    @ruled_out.push(RuledOut { reading, reason: "it fits no form of the source {source}" })
+  }
 }
 
 // The first fault that's found is the one that's reported.
@@ -123,6 +133,7 @@ pub fn Doubt.text(self) -> Text {
     :missing => "no date is given"
     :unreadable => "the text can't be read as a date"
     :no_such_date => "neither calendar has such a date between --from and --to"
+    :fits_no_form => "no reading fits its source"
     :bad_decision => "the decision isn't a date between --from and --to, such as 1445-09-25 H"
     :not_a_reading => "the decision isn't a reading of this date"
     :unknown_weekday => "the weekday can't be read"

@@ -20,11 +20,12 @@ pub type Export {
   person_column: Int,
   event_column: Int,
   duration_column: Int?,
+  source_column: Int?,
   date_columns: List<DateColumns>,  // one for each Field
 }
   claim every row in @rows { row.cells.size == @headings.size }
   claim 0 <= @person_column < @headings.size and 0 <= @event_column < @headings.size
-  claim is_within(@duration_column, @headings.size)
+  claim is_within(@duration_column, @headings.size) and is_within(@source_column, @headings.size)
   claim @date_columns.size == Field.all.size and every columns in @date_columns {
     is_within(columns.text, @headings.size)
       and is_within(columns.weekday, @headings.size)
@@ -35,7 +36,8 @@ spec fn is_within(column: Int?, count: Int) -> Bool {
   if column is some(at) { 0 <= at < count }
 }
 
-pub fn Export.parse(text: Str) -> Export {
+// Unless the office has described its sources, a `source` column is one of the export's own.
+pub fn Export.parse(text: Str, has_sources: Bool = false) -> Export {
   file = sheet.parse(text, "person")
   for name in added_columns {
     if file.find_column(name) is not none {
@@ -47,6 +49,7 @@ pub fn Export.parse(text: Str) -> Export {
   event_column = file.column("event")
   _ = file.column(Field.date.name)
   duration_column = file.find_column("duration")
+  source_column = if has_sources { file.find_column("source") } else { none }
   date_columns = Field.all.map(field => DateColumns {
     text: file.find_column(field.name),
     weekday: file.find_column(field.weekday_column),
@@ -59,6 +62,7 @@ pub fn Export.parse(text: Str) -> Export {
     person_column,
     event_column,
     duration_column,
+    source_column,
     date_columns,
   }
 }
@@ -147,7 +151,7 @@ pub fn Export.is_period_of_leave(self, row: Row) -> Bool {
 pub fn Export.duration(self, row: Row) -> Str { row.cell(@duration_column) }
 
 // What a row says about one of its dates, exactly as it was written.
-pub data DateCells { text: Str, weekday: Str, decision: Str }
+pub data DateCells { text: Str, weekday: Str, decision: Str, source: Str }
 
 pub fn Export.date_cells(self, row: Row, field: Field) -> DateCells {
   columns = @date_columns[Int(field)]
@@ -155,6 +159,7 @@ pub fn Export.date_cells(self, row: Row, field: Field) -> DateCells {
     text: row.cell(columns.text),
     weekday: row.cell(columns.weekday),
     decision: row.cell(columns.decision),
+    source: row.cell(@source_column),
   }
 }
 

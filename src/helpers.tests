@@ -2,6 +2,7 @@ import time
 import ./days { Day }
 import ./lunar
 import ./readings { Reader, Reading }
+import ./sources { Sources }
 import ./written
 
 pub fn date(text: Str) -> time.Date { time.Date.parse(text) else panic("{text} is no date") }
@@ -32,6 +33,12 @@ pub fn table_of(first_year: Int, last_year: Int) -> lunar.Table {
 // The table covers late 1979 to 2029, and the window begins 30 years earlier.
 pub fn office(short_year_may_lead: Bool = false) -> Reader {
   Reader(table_of(1400, 1450), date("1950-01-01"), date("2027-12-31"), short_year_may_lead)
+}
+
+// The same office, with these rows in its file of sources.
+pub fn office_with(forms: Str, short_year_may_lead: Bool = false) -> Reader {
+  sources = Sources.parse("source,calendar,order,from,to\n{forms}")
+  Reader(table_of(1400, 1450), date("1950-01-01"), date("2027-12-31"), short_year_may_lead, sources)
 }
 
 pub fn readings_of(text: Str) -> List<Reading> {

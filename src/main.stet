@@ -11,6 +11,7 @@ import ./readings { Reader }
 import ./reports { Report }
 import ./rules
 import ./sheet { BadSheet }
+import ./sources { Sources }
 import ./written { Calendar }
 
 // Converts a personnel export with mixed Hijri and Gregorian dates to one calendar.
@@ -21,6 +22,7 @@ data Options {
   to: time.Date,                    // no date in the export is after this one
   out: cli.File,                    // the folder to create for the results
   rules: cli.File?,                 // rules of order, as CSV, in place of the standard ones
+  sources: cli.File?,               // the forms in which each source writes its dates, as CSV
   calendar: Calendar = :gregorian,  // the calendar to convert to
   year_first: Bool,                 // a two-digit year may come first, as well as last
 } where from <= to, "--from is after --to"
@@ -47,14 +49,21 @@ fn load<T: Owned>(file: cli.File, parse: fn(Str) -> T fails BadSheet) -> T {
 
 fn convert(options: Options) -> Conversion {
   months = load(options.months, text => lunar.Table.parse(text))
-  reader = Reader(months, options.from, options.to, options.year_first)
+  sources = if options.sources is some(file) {
+    load(file, text => Sources.parse(text))
+  } else {
+    Sources()
+  }
+
+  reader = Reader(months, options.from, options.to, options.year_first, sources)
   order = if options.rules is some(file) {
     load(file, text => rules.parse(text))
   } else {
     rules.standard()
   }
 
-  export = load(options.export, text => Export.parse(text))
+  export =
+    load(options.export, text => Export.parse(text, has_sources: options.sources is not none))
   if options.rules is some(file) {
     // These are only warnings, since one file of rules serves many exports.
     for event in rules.unmatched_events(order, export) {

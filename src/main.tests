@@ -490,6 +490,79 @@ test "a warning changes no result" with scenarios {
   })
 }
 
+const months_of_1440 = "year,month,start\n1440,3,2018-11-09\n1440,4,2018-12-08\n1440,5,2019-01-07\n"
+
+const with_sources =
+  "export.csv --months months.csv --sources sources.csv --from 1950-01-01 --to 2026-12-31 --out out"
+
+fn run_with_sources(sources: Str, months: Str = months_of_1440) -> CommandResult {
+  write_file("months.csv", months)
+  write_file("sources.csv", sources)
+  run_command(with_sources)
+}
+
+fn converted_dates() -> List<Text> {
+  rows = csv.rows(read_file("out/records.csv") else panic("records.csv wasn't written"), ',')
+  rows[1..].map(cells => cells[cells.size - 3])
+}
+
+test "each row is read by the forms of its own source" with scenarios {
+  text = """
+    person,event,date,source
+    1,hire,2019-03-04,payroll
+    2,hire,04/03/40,Ledger
+    3,hire,04/03/19,branch
+    4,hire,04/03/2019,other
+    """
+  sources = "source,calendar,order\npayroll,gregorian,ymd\nledger,Hijri,DMY\nbranch,gregorian,mdy\n"
+  with_export(text, () => {
+    expect run_with_sources(sources)
+      == CommandResult { exit_code: 1, stdout: "4 records: 3 settled, 1 for a clerk\n" }
+    expect converted_dates() == ["2019-03-04", "2018-11-12", "2019-04-03", ""]
+    expect output("readings.csv")
+      .contains("2019-04-03 G,2019-04-03,Wednesday,ruled out,it fits no form of the source payroll")
+  })
+}
+
+test "a period from one source can settle a date from none" with scenarios {
+  text = """
+    person,event,date,end,source
+    1,annual leave,06/03/24,05/04/24,payroll
+    1,retirement,03/05/2024,,
+    """
+  months = "year,month,start\n1445,8,2024-02-11\n1445,9,2024-03-11\n1445,10,2024-04-10\n"
+  with_export(text, () => {
+    expect run_with_sources("source,calendar,order\npayroll,gregorian,dmy\n", months)
+      == CommandResult { stdout: "2 records: 2 settled, 0 for a clerk\n" }
+    expect converted_dates() == ["2024-03-06", "2024-05-03"]
+    expect output("leave.csv") == """
+      row,person,event,original_date,original_end,first,last,days,in_ramadan
+      2,1,annual leave,06/03/24,05/04/24,2024-03-06,2024-03-10,5,no
+      2,1,annual leave,06/03/24,05/04/24,2024-03-11,2024-04-05,26,yes
+      """
+  })
+}
+
+test "a bad form is refused by its row" with scenarios {
+  sources = """
+    source,calendar,order,from,to
+    payroll,gregorian,ymd,,
+    ledger,hijri,dmy,2016-10-01,2016-09-30
+    """
+  with_export("person,event,date,source\n1,hire,2019-03-04,payroll\n", () => {
+    write_file("sources.csv", sources)
+    expect_refusal(with_sources, "sources.csv: row 3: from is after to")
+  })
+}
+
+test "the source column only means something with --sources" with scenarios {
+  with_export("person,event,date,source,Source\n1,hire,25/03/2019,a,b\n", () => {
+    write_file("sources.csv", "source,calendar,order\na,hijri,dmy\n")
+    expect_refusal(with_sources, "export.csv: row 1: two columns are called source")
+    expect run_command(command) == CommandResult { stdout: "1 record: 1 settled, 0 for a clerk\n" }
+  })
+}
+
 test "earlier results are never replaced" with scenarios {
   with_export(small_export, () => {
     expect run_command(command).exit_code == 1

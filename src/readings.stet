@@ -2,6 +2,7 @@
 import time
 import ./days { Span }
 import ./lunar { Place }
+import ./sources { Sources }
 import ./written { Calendar, Number, Written }
 
 pub data Reading { calendar: Calendar, year: Int, month: Int, day: Int, place: Place }
@@ -62,6 +63,7 @@ pub type Reader {
   pub readonly months: lunar.Table,
   pub readonly window: Span,  // Every date is within this.
   pub readonly short_year_may_lead: Bool,
+  pub readonly sources: Sources,
   gregorian_years: Span,  // These only save trying centuries that are far from the window.
   hijri_years: Span?,
 }
@@ -82,16 +84,18 @@ pub fn Reader.new(
   from: time.Date,
   to: time.Date,
   short_year_may_lead: Bool = false,
+  take sources: Sources = Sources(),
 ) -> Reader {
   require from <= to
 
   claim result.window.first == time.epoch_day(from) and result.window.last == time.epoch_day(to)
   claim result.months == old months and result.short_year_may_lead == short_year_may_lead
+  claim identical(result.sources, old sources)
 
   window = Span { first: from.day_number(), last: to.day_number() }
   hijri_years = months.years_that_may_touch(window)
   gregorian_years = Span { first: from.year, last: to.year }
-  Reader { months, window, short_year_may_lead, gregorian_years, hijri_years }
+  Reader { months, window, short_year_may_lead, sources, gregorian_years, hijri_years }
 }
 
 spec fn may_be_year(number: Number, year: Int) -> Bool {

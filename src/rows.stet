@@ -98,13 +98,19 @@ fn read_entry(cells: DateCells, reader: Reader) -> Entry {
   claim result.remaining.size > 0 or result.fault is not none
 
   if words.is_blank(cells.decision) {
-    found = text_readings(cells.text, reader) catch doubt { return Entry.without_readings(doubt) }
-    return narrow_by_weekday(found, cells.weekday)
+    (date, found) = text_readings(cells.text, reader) catch doubt {
+      return Entry.without_readings(doubt)
+    }
+
+    source =
+      reader.sources.covering(cells.source) else return narrow_by_weekday(found, cells.weekday)
+    return narrow_by_source(found, date, source, cells.weekday)
   }
 
-  // A clerk's decision takes the place of the text, but the evidence still has to agree with it.
+  // A clerk's decision takes the place of the text, and isn't checked against the source. The other
+  // evidence still has to agree with it.
   decided = reader.decision(cells.decision) else return Entry.without_readings(:bad_decision)
-  meant = text_readings(cells.text, reader) catch _ { [] }
+  meant = text_readings(cells.text, reader).1 catch _ { [] }
   is_accepted = meant.is_empty()
     or meant.any(reading => reading.is_same_day(decided))
     or written.is_corrected(cells.decision)
@@ -113,16 +119,31 @@ fn read_entry(cells: DateCells, reader: Reader) -> Entry {
   narrow_by_weekday([decided], cells.weekday)
 }
 
-fn text_readings(text: Str, reader: Reader) -> List<Reading> {
+fn text_readings(text: Str, reader: Reader) -> (Written, List<Reading>) {
   claim every reading: Reading {
-    (succeeds and result.has(reading)) == is_reading_of(reader, text, reading)
+    (succeeds and result.1.has(reading)) == is_reading_of(reader, text, reading)
   }
+
+  claim if succeeds { written.parse(text) == result.0 }
 
   if words.is_blank(text) { fail Doubt.missing }
   date = written.parse(text) else fail Doubt.unreadable
   found = reader.readings(date)
   if found.is_empty() and not reader.has_layout(date) { fail Doubt.unreadable }
-  found
+  (date, found)
+}
+
+// Applies the source's forms, and then the weekday to the readings that fit one.
+fn narrow_by_source(found: [Reading], date: Written, source: Source, weekday: Str) -> Entry {
+  fitting = found.filter(reading => source.fits(date, reading))
+  var own = if fitting.is_empty() and not found.is_empty() {
+    Entry.without_readings(:fits_no_form)
+  } else {
+    narrow_by_weekday(fitting, weekday)
+  }
+
+  own.add_misfits(found.filter(reading => not source.fits(date, reading)), source.name)
+  own
 }
 
 fn narrow_by_weekday(found: [Reading], recorded: Str) -> Entry {

@@ -1,0 +1,91 @@
+// The forms in which each of the export's sources writes its dates.
+import ./days { Day }
+import ./readings { Reading }
+import ./sheet { Row }
+import ./words
+import ./written { Calendar, Written }
+
+pub type Order = dmy | mdy | ymd | ydm
+
+// A source wrote the days from `from` to `to`, including both, in this calendar and order.
+pub data Form { calendar: Calendar, order: Order, from: Day?, to: Day? }
+
+// Beyond the table only bounds are known, so this asks whether any day within them would do.
+fn Form.fits(self, date: Written, reading: Reading) -> Bool {
+  (year, month, day) = match @order {
+    :dmy => (date.third, date.second, date.first)
+    :mdy => (date.third, date.first, date.second)
+    :ymd => (date.first, date.second, date.third)
+    :ydm => (date.first, date.third, date.second)
+  }
+
+  span = reading.place.span()
+  if @from is some(first) and span.last < first { return false }
+  if @to is some(last) and span.first > last { return false }
+  reading.calendar == @calendar
+    and year.digits is 2 | 4
+    and year.value == (if year.digits == 2 { reading.year % 100 } else { reading.year })
+    and (month.digits <= 2 and month.value == reading.month)
+    and (day.digits <= 2 and day.value == reading.day)
+}
+
+// `name` is as it was typed in `row`, which has the source's first form.
+pub data Source { name: Text, row: Int, forms: List<Form> = [] }
+
+pub fn Source.fits(self, date: Written, reading: Reading) -> Bool {
+  @forms.any(form => form.fits(date, reading))
+}
+
+// The keys are the names as `words.normalize` spells them.
+pub type Sources { pub readonly listed: Map<Text, Source> = Map() }
+
+const all_others = "*"
+
+// Without a file of sources, none is listed.
+pub fn Sources.new() -> Sources { Sources {} }
+
+// Reads a CSV file with the columns source, calendar and order, and perhaps from, to and note.
+pub fn Sources.parse(text: Str) -> Sources {
+  file = sheet.parse(text, "source")
+  file.allow_only(["source", "calendar", "order", "from", "to", "note"])
+  (source, calendar, order) = (file.column("source"), file.column("calendar"), file.column("order"))
+  (from, to) = (file.find_column("from"), file.find_column("to"))
+  var listed = Map<Text, Source>()
+  for row in file.rows {
+    key = words.normalize(row.cell(source))
+    if key.is_empty() {
+      fail row.problem("expected the name of a source, or {all_others}")
+    }
+
+    form = Form {
+      calendar: Calendar.from_name(words.normalize(row.cell(calendar)))
+        else fail row.problem("expected the calendar gregorian or hijri"),
+      order: Order.from_name(words.normalize(row.cell(order)))
+        else fail row.problem("expected the order dmy, mdy, ymd or ydm"),
+      from: day_in(row, from),
+      to: day_in(row, to),
+    }
+
+    if form.from is some(first) and form.to is some(last) and first > last {
+      fail row.problem("from is after to")
+    }
+
+    named = Source { name: row.cell(source).trim(), row: row.number }
+    listed.get_or_insert(key, named).forms.push(form)
+  }
+
+  Sources { listed }
+}
+
+fn day_in(row: Row, column: Int?) -> Day? {
+  if words.is_blank(row.cell(column)) { return none }
+  day = days.parse_gregorian(words.normalize(row.cell(column)))
+    else fail row.problem("expected a Gregorian day such as 2016-10-01")
+  day
+}
+
+// Returns the source whose forms apply to a row with this in its `source` column.
+pub fn Sources.covering(self, name: Str) -> read Source? {
+  if @listed.is_empty() { return none }
+  @listed.get(words.normalize(name)) else @listed.get(all_others)
+}
