@@ -13,23 +13,25 @@ import ./weekdays { Weekday }
 import ./words
 import ./written
 
-pub spec fn is_reading_of(reader: Reader, text: Str, reading: Reading) -> Bool {
-  not words.is_blank(text) and written.parse(text) is some(date) and reader.may_mean(date, reading)
+pub spec fn is_reading_of(reader: Reader, cells: DateCells, reading: Reading) -> Bool {
+  not words.is_blank(cells.text)
+    and written.parse(cells.text) is some(date)
+    and reader.may_mean(date, cells.source, reading)
 }
 
 // Says that the text can mean this day, or has no readings, or was overruled on purpose.
 pub spec fn respects_text(reader: Reader, cells: DateCells, day: Day) -> Bool {
   written.is_corrected(cells.decision)
-    or (every reading: Reading { not is_reading_of(reader, cells.text, reading) })
+    or (every reading: Reading { not is_reading_of(reader, cells, reading) })
     or any reading: Reading {
-      is_reading_of(reader, cells.text, reading) and reading.place == :on(day)
+      is_reading_of(reader, cells, reading) and reading.place == :on(day)
     }
 }
 
 // Says that the cells could mean this reading. A clerk's decision takes the place of the text.
 pub spec fn could_mean(reader: Reader, cells: DateCells, reading: Reading) -> Bool {
   if words.is_blank(cells.decision) {
-    is_reading_of(reader, cells.text, reading)
+    is_reading_of(reader, cells, reading)
   } else {
     reader.is_decided(cells.decision, reading) and may_be_decided(reader, cells, reading)
   }
@@ -39,9 +41,9 @@ pub spec fn could_mean(reader: Reader, cells: DateCells, reading: Reading) -> Bo
 // text has none, or the clerk overrules it.
 pub spec fn may_be_decided(reader: Reader, cells: DateCells, decided: Reading) -> Bool {
   written.is_corrected(cells.decision)
-    or (every reading: Reading { not is_reading_of(reader, cells.text, reading) })
+    or (every reading: Reading { not is_reading_of(reader, cells, reading) })
     or any reading: Reading {
-      is_reading_of(reader, cells.text, reading) and reading.is_same_day(decided)
+      is_reading_of(reader, cells, reading) and reading.is_same_day(decided)
     }
 }
 

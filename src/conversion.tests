@@ -348,6 +348,8 @@ test "a form picks out the reading in its calendar and order, for a date and its
     ("hijri,mdy", "05/03/12", "1991-11-11"),
     ("gregorian,ymd", "2012-05-03", "2012-05-03"),
     ("gregorian,ydm", "2012-05-03", "2012-03-05"),
+    ("gregorian,ymd", "05/03/12", "2005-03-12"),
+    ("hijri,ydm", "12/05/03", "1991-09-15"),
     ("gregorian,mdy", "5/5/12", "2012-05-05"),
     ("gregorian,dmy", "2012-05-05", fits_no_form),
     ("gregorian,ymd", "5/5/2012", fits_no_form),
@@ -408,6 +410,17 @@ test "a decision is checked against everything but the source" {
     ("05/03/12,,Mon,2012-05-03 G", "no reading is a Monday"),
   )
   expect sourced("a,gregorian,dmy,,", "7,hire,a,{cells}") == [told]
+}
+
+test "a decision may put a two-digit year first just if its source has such a form" {
+  rows = "7,hire,a,05/03/12,,,2005-12-03 G\n8,hire,b,05/03/12,,,2005-12-03 G"
+  expect sourced("a,gregorian,ymd,,\nb,gregorian,dmy,,", rows) == ["2005-12-03", not_a_reading]
+}
+
+test "--year-first doesn't overrule a source" {
+  export = Export.parse("person,event,date\n7,hire,05/03/12", has_sources: true)
+  reader = office_with("*,gregorian,dmy,,", short_year_may_lead: true)
+  expect verdicts(convert(export, reader, [])) == ["2012-03-05"]
 }
 
 // Other ways to type the same cell, which nobody would read differently.

@@ -42,5 +42,5 @@ pub fn office_with(forms: Str, short_year_may_lead: Bool = false) -> Reader {
 }
 
 pub fn readings_of(text: Str) -> List<Reading> {
-  office().readings(written.parse(text) else panic("{text} is no date"))
+  office().readings(written.parse(text) else panic("{text} is no date"), source: "")
 }

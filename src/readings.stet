@@ -115,11 +115,18 @@ pub spec fn Reader.admits(self, reading: Reading) -> Bool {
   reading.is_real(@months) and reading.place.span().overlaps(@window)
 }
 
-// Says that someone who meant this reading could have written this date.
-pub spec fn Reader.may_mean(self, date: Written, reading: Reading) -> Bool {
+// Says that a two-digit year may come first, in a row with this in its `source` column.
+fn Reader.lets_short_year_lead(self, source: Str) -> Bool {
+  @short_year_may_lead
+    or (@sources.covering(source) is some(own) and own.forms.any(form => form.order.is_year_first))
+}
+
+// Says that someone who meant this reading could have written this date. The source's forms are
+// applied later, and here only say whether a two-digit year may come first.
+pub spec fn Reader.may_mean(self, date: Written, source: Str, reading: Reading) -> Bool {
   is_year_last =
     may_be_year(date.third, reading.year) and may_be_day_and_month(date.first, date.second, reading)
-  is_year_first = (date.first.digits == 4 or @short_year_may_lead)
+  is_year_first = (date.first.digits == 4 or @lets_short_year_lead(source))
     and may_be_year(date.first, reading.year)
     and may_be_day_and_month(date.second, date.third, reading)
   @admits(reading)
@@ -128,25 +135,25 @@ pub spec fn Reader.may_mean(self, date: Written, reading: Reading) -> Bool {
 }
 
 // Says that the numbers have the lengths of a year, a month and a day, in an order that's allowed.
-pub fn Reader.has_layout(self, date: Written) -> Bool {
-  not layouts(date, @short_year_may_lead).is_empty()
+pub fn Reader.has_layout(self, date: Written, source: Str) -> Bool {
+  not layouts(date, @lets_short_year_lead(source)).is_empty()
 }
 
 // Lists each real date that the numbers could stand for, unless it's surely outside the window.
-pub fn Reader.readings(self, date: Written) -> List<Reading> {
+pub fn Reader.readings(self, date: Written, source: Str) -> List<Reading> {
   claim every reading in result { reading.follows(@months) }
 
   // No reading is made up, and none is left out.
-  claim every reading in result { @may_mean(date, reading) }
+  claim every reading in result { @may_mean(date, source, reading) }
   claim every reading: Reading {
-    if @may_mean(date, reading) { result.has(reading) }
+    if @may_mean(date, source, reading) { result.has(reading) }
   }
 
   // A reading that was listed twice would never be settled.
   claim is_distinct(result)
 
   var found = List<Reading>()
-  choices = layouts(date, @short_year_may_lead)
+  choices = layouts(date, @lets_short_year_lead(source))
   if date.calendar != :hijri { @add_readings(:gregorian, choices, edit found) }
   if date.calendar != :gregorian { @add_readings(:hijri, choices, edit found) }
   found

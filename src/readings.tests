@@ -1,7 +1,8 @@
-import ./helpers { date, day, office, readings_of, table_of }
+import ./helpers { date, day, office, office_with, readings_of, table_of }
 
-fn Reader.list(self, text: Str) -> Text {
-  @readings(written.parse(text) else return "unreadable").map(reading => reading.text()).join(", ")
+fn Reader.list(self, text: Str, source: Str = "") -> Text {
+  parsed = written.parse(text) else return "unreadable"
+  @readings(parsed, source).map(reading => reading.text()).join(", ")
 }
 
 test "both calendars and both orders are tried" {
@@ -41,6 +42,14 @@ test "a two-digit year comes first only on request" {
   expect office(short_year_may_lead: true).list("35/01/25") == "1435-01-25 H"
 }
 
+test "a form that puts the year first is like --year-first, for its own source alone" {
+  (order, text) = (each("ymd", "ydm"), each("35/01/25", "05/03/12", "5/3/2012"))
+  reader =
+    office_with("a,gregorian,dmy,,\na,gregorian,{order},,1960-01-01\nb,hijri,dmy,,\nb,hijri,mdy,,")
+  expect reader.list(text, "a") == office(short_year_may_lead: true).list(text)
+  expect reader.list(text, each("b", "c", "")) == office().list(text)
+}
+
 test "a Hijri reading that the table doesn't reach is still a reading" {
   found = readings_of("25/01/85")
   expect found[0].place == :on(day("1985-01-25"))
@@ -70,7 +79,7 @@ test "however a day is written, it's among the readings" {
 
     year_text = if is_short { (year % 100).zero_pad(2) } else { "{year}" }
     text = if day_leads { "{number}/{month}/{year_text}" } else { "{month}/{number}/{year_text}" }
-    found = reader.readings(written.parse(text) else panic("that's a date"))
+    found = reader.readings(written.parse(text) else panic("that's a date"), source: "")
     expect found.count(reading => reading.place == :on(today)) == 1
   }
 }

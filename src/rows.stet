@@ -98,7 +98,7 @@ fn read_entry(cells: DateCells, reader: Reader) -> Entry {
   claim result.remaining.size > 0 or result.fault is not none
 
   if words.is_blank(cells.decision) {
-    (date, found) = text_readings(cells.text, reader) catch doubt {
+    (date, found) = text_readings(cells, reader) catch doubt {
       return Entry.without_readings(doubt)
     }
 
@@ -110,7 +110,7 @@ fn read_entry(cells: DateCells, reader: Reader) -> Entry {
   // A clerk's decision takes the place of the text, and isn't checked against the source. The other
   // evidence still has to agree with it.
   decided = reader.decision(cells.decision) else return Entry.without_readings(:bad_decision)
-  meant = text_readings(cells.text, reader).1 catch _ { [] }
+  meant = text_readings(cells, reader).1 catch _ { [] }
   is_accepted = meant.is_empty()
     or meant.any(reading => reading.is_same_day(decided))
     or written.is_corrected(cells.decision)
@@ -119,17 +119,17 @@ fn read_entry(cells: DateCells, reader: Reader) -> Entry {
   narrow_by_weekday([decided], cells.weekday)
 }
 
-fn text_readings(text: Str, reader: Reader) -> (Written, List<Reading>) {
+fn text_readings(cells: DateCells, reader: Reader) -> (Written, List<Reading>) {
   claim every reading: Reading {
-    (succeeds and result.1.has(reading)) == is_reading_of(reader, text, reading)
+    (succeeds and result.1.has(reading)) == is_reading_of(reader, cells, reading)
   }
 
-  claim if succeeds { written.parse(text) == result.0 }
+  claim if succeeds { written.parse(cells.text) == result.0 }
 
-  if words.is_blank(text) { fail Doubt.missing }
-  date = written.parse(text) else fail Doubt.unreadable
-  found = reader.readings(date)
-  if found.is_empty() and not reader.has_layout(date) { fail Doubt.unreadable }
+  if words.is_blank(cells.text) { fail Doubt.missing }
+  date = written.parse(cells.text) else fail Doubt.unreadable
+  found = reader.readings(date, cells.source)
+  if found.is_empty() and not reader.has_layout(date, cells.source) { fail Doubt.unreadable }
   (date, found)
 }
 

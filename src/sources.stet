@@ -5,7 +5,12 @@ import ./sheet { Row }
 import ./words
 import ./written { Calendar, Written }
 
-pub type Order = dmy | mdy | ymd | ydm
+pub table Order | is_year_first: Bool {
+  dmy           | false
+  mdy           | false
+  ymd           | true
+  ydm           | true
+}
 
 // A source wrote the days from `from` to `to`, including both, in this calendar and order.
 pub data Form { calendar: Calendar, order: Order, from: Day?, to: Day? }
