@@ -21,7 +21,7 @@ pub type Doubt =
 
 pub type Verdict = settled(Day) | doubtful(Doubt)
 
-pub data RuledOut { reading: Reading, reason: Text }
+pub data RuledOut { reading: Reading, reason: Text, is_by_source: Bool = false }
 
 pub type Entry {
   pub readonly weekday: Weekday?,
@@ -72,7 +72,8 @@ pub fn Entry.add_misfits(edit self, misfits: [Reading], source: Str) {
   claim @remaining == old @remaining and @fault == old @fault
 
   for reading in misfits {
-    @ruled_out.push(RuledOut { reading, reason: "it fits no form of the source {source}" })
+    reason = "it fits no form of the source {source}"
+    @ruled_out.push(RuledOut { reading, reason, is_by_source: true })
   }
 }
 

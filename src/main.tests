@@ -543,6 +543,43 @@ test "a period from one source can settle a date from none" with scenarios {
   })
 }
 
+test "the readings that a source ruled out are offered just when evidence disagrees"
+    with scenarios {
+  text = """
+    person,event,date,weekday,end,duration,source
+    1,hire,03/25/2020,Mon,,,a
+    2,hire,03/04/2020,Sun,,,a
+    3,course,03/04/2020,,05/04/2020,9,a
+    4,hire,03/04/2020,,,,a
+    4,promotion,25/03/2020,,,,a
+    4,transfer,01/02/21,Mon,,,b
+    5,hire,01/02/21,,,,b
+    6,hire,03/04/2020,?,,,a
+    7,course,03/04/2020,,05/04/2020,long,a
+    8,birth,03/04/1385,,,,b
+    """
+  sources = "source,calendar,order\na,gregorian,dmy\nb,gregorian,dmy\nb,hijri,dmy\n"
+  with_export(text, () => {
+    expect run_with_sources(sources, helpers.table_text(1400, 1450)).exit_code == 1
+    both = "2020-04-03 G (Friday); 2020-03-04 G (Wednesday)"
+    (duration, rule) = ("the duration of 9 (row 4)", "hire before promotion (rows 5 and 6)")
+    expect output("clerk.csv") == """
+      row,person,event,field,original,problem,readings
+      2,1,hire,date,'03/25/2020,no reading fits its source,2020-03-25 G (Wednesday)
+      3,2,hire,date,'03/04/2020,no reading is a Sunday,{both}
+      4,3,course,date,'03/04/2020,no readings fit {duration},{both}
+      4,3,course,end,'05/04/2020,no readings fit {duration},2020-04-05 G (Sunday); 2020-05-04 G (Monday)
+      5,4,hire,date,'03/04/2020,no readings fit {rule},{both}
+      6,4,promotion,date,'25/03/2020,no readings fit {rule},2020-03-25 G (Wednesday)
+      7,4,transfer,date,'01/02/21,held back until other dates fit {rule},2021-02-01 G (Monday); 2021-01-02 G (Saturday); 1421-01-02 H (Friday 2000-04-07)
+      8,5,hire,date,'01/02/21,several readings remain,2021-02-01 G (Monday); 1421-02-01 H (Saturday 2000-05-06)
+      9,6,hire,date,'03/04/2020,the weekday can't be read,2020-04-03 G (Friday)
+      10,7,course,end,'05/04/2020,the duration can't be read,2020-04-05 G (Sunday)
+      11,8,birth,date,'03/04/1385,the table of months doesn't reach this date,1385-04-03 H (beyond the table)
+      """
+  })
+}
+
 test "a bad form is refused by its row" with scenarios {
   sources = """
     source,calendar,order,from,to

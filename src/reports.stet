@@ -178,10 +178,13 @@ fn clerk_rows(done: Conversion, at: Int) -> List<List<Text>> {
   rows
 }
 
-// If the weekday or the decision has ruled out every reading, it may be that which is wrong.
+// If the source, the weekday or the decision has ruled out every reading, it may be that which is
+// wrong. So may the source if a duration or the rules can't be met.
 fn choices(entry: Entry) -> Text {
   readings = if entry.remaining.is_empty() {
     entry.ruled_out.map(out => out.reading)
+  } else if entry.fault is some(:contradicts(_) | :held_up(_)) {
+    entry.remaining + entry.ruled_out.filter(out => out.is_by_source).map(out => out.reading)
   } else {
     entry.remaining
   }
