@@ -150,6 +150,8 @@ pub fn Export.is_period_of_leave(self, row: Row) -> Bool {
 
 pub fn Export.duration(self, row: Row) -> Str { row.cell(@duration_column) }
 
+pub fn Export.source(self, row: Row) -> Str { row.cell(@source_column) }
+
 // What a row says about one of its dates, exactly as it was written.
 pub data DateCells { text: Str, weekday: Str, decision: Str, source: Str }
 
@@ -159,7 +161,7 @@ pub fn Export.date_cells(self, row: Row, field: Field) -> DateCells {
     text: row.cell(columns.text),
     weekday: row.cell(columns.weekday),
     decision: row.cell(columns.decision),
-    source: row.cell(@source_column),
+    source: @source(row),
   }
 }
 

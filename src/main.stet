@@ -12,6 +12,7 @@ import ./reports { Report }
 import ./rules
 import ./sheet { BadSheet }
 import ./sources { Sources }
+import ./tallies
 import ./written { Calendar }
 
 // Converts a personnel export with mixed Hijri and Gregorian dates to one calendar.
@@ -71,7 +72,28 @@ fn convert(options: Options) -> Conversion {
     }
   }
 
+  if options.sources is some(file) { check_sources(file, export, reader) }
   conversion.convert(export, reader, order, options.calendar)
+}
+
+// The warnings come even if the run stops, since a misspelled source may be why `*` doesn't fit.
+fn check_sources(file: cli.File, export: Export, reader: Reader) {
+  var refusals = List<Text>()
+  for tally in tallies.count(export, reader) {
+    source = tally.source
+    misfits = "dates that fit none of its forms: {tally.misfits} of {tally.dates}"
+    if tally.has_too_many_misfits() {
+      refusals.push("the source {source.name} has too many {misfits}")
+    } else if tally.misfits > 0 {
+      warn("{file.path()}: the source {source.name} has {misfits}")
+    } else if tally.rows == 0 and not source.is_for_all_others() {
+      warn("{file.path()}: row {source.row}: no row of the export has the source {source.name}")
+    }
+  }
+
+  if not refusals.is_empty() {
+    fail BadInput { message: "{file.path()}: {refusals.join("; ")}" }
+  }
 }
 
 fn warn(message: Str) { Log.line("onecal: warning: {system.unquoted_line(message)}") }

@@ -580,6 +580,129 @@ test "the readings that a source ruled out are offered just when evidence disagr
   })
 }
 
+fn unused_warning(row: Int, source: Str) -> Text {
+  "onecal: warning: sources.csv: row {row}: no row of the export has the source {source}\n"
+}
+
+fn misfit_warning(source: Str, counts: Str) -> Text {
+  "onecal: warning: sources.csv: the source {source} has dates that fit none of its forms: {counts}\n"
+}
+
+test "* covers an export that has no source column" with scenarios {
+  with_export("person,event,date,weekday\n1,hire,19/03/04,Monday\n2,hire,98/11/05,\n", () => {
+    expect run_with_sources("source,calendar,order\n*,gregorian,ymd\narchive,hijri,dmy\n")
+      == CommandResult {
+        stdout: "2 records: 2 settled, 0 for a clerk\n",
+        stderr: unused_warning(3, "archive"),
+      }
+
+    expect converted_dates() == ["2019-03-04", "1998-11-05"]
+  })
+}
+
+test "each source that no row has gets one warning, unless it's *" with scenarios {
+  sources = "source,calendar,order\n*,hijri,dmy\nOld,hijri,dmy\na,hijri,dmy\nold,hijri,mdy\n"
+  with_export("person,event,date,source\n1,hire,illegible, A\n", () => {
+    expect run_with_sources(sources).stderr == unused_warning(3, "Old")
+  })
+}
+
+test "a source may have changed its calendar" with scenarios {
+  text = """
+    person,event,date,source
+    1,hire,05/06/12,ledger
+    2,hire,05/06/19,ledger
+    3,hire,01/10/2016,ledger
+    4,hire,30/09/2016,ledger
+    """
+  sources = """
+    source,calendar,order,from,to,note
+    ledger,hijri,dmy,,2016-09-30,
+    ledger,gregorian,dmy,2016-10-01,,after the change
+    """
+  with_export(text, () => {
+    expect run_with_sources(sources, months_of_1412 + "1412,7,1992-01-06\n") == CommandResult {
+      exit_code: 1,
+      stdout: "4 records: 2 settled, 2 for a clerk\n",
+      stderr: misfit_warning("ledger", "1 of 4"),
+    }
+
+    expect converted_dates() == ["1991-12-12", "", "2016-10-01", ""]
+  })
+}
+
+const payroll_is_dmy = "source,calendar,order\npayroll,gregorian,dmy\n"
+
+test "dates that go against their source go to the clerk, with one warning" with scenarios {
+  text = """
+    person,event,date,weekday,source
+    1,hire,03/25/2020,,payroll
+    1,promotion,03/04/2020,,
+    2,hire,03/04/2020,Wednesday,payroll
+    3,hire,03/04/2020,Friday,payroll
+    4,hire,20/03/1440 H,,payroll
+    """
+  with_export(text, () => {
+    expect run_with_sources(payroll_is_dmy) == CommandResult {
+      exit_code: 1,
+      stdout: "5 records: 1 settled, 4 for a clerk\n",
+      stderr: misfit_warning("payroll", "2 of 4"),
+    }
+
+    expect converted_dates() == ["", "", "", "2020-04-03", ""]
+    expect output("clerk.csv")
+      .contains("no reading is a Wednesday,2020-04-03 G (Friday); 2020-03-04 G (Wednesday)\n")
+  })
+}
+
+test "a clerk may choose what the source ruled out, and the warning stays" with scenarios {
+  text = """
+    person,event,date,weekday,source,decision
+    1,hire,03/25/2020,,payroll,2020-03-25 G
+    1,promotion,03/04/2020,,,
+    2,hire,03/04/2020,Wednesday,payroll,2020-03-04 G
+    """
+  with_export(text, () => {
+    expect run_with_sources(payroll_is_dmy) == CommandResult {
+      stdout: "3 records: 3 settled, 0 for a clerk\n",
+      stderr: misfit_warning("payroll", "1 of 2"),
+    }
+
+    expect converted_dates() == ["2020-03-25", "2020-04-03", "2020-03-04"]
+  })
+}
+
+// Returns a row for each of this many people, whose date can only have its month first.
+fn month_first_rows(count: Int, source: Str) -> Text {
+  List.filled_by(count, at => "{at + 1},hire,03/{at + 13}/2020,{source}\n").join("")
+}
+
+test "a form that's wrong stops the run" with scenarios {
+  rows = month_first_rows(10, "payroll") + "11,hire,03/04/2020,payroll\n"
+  with_export("person,event,date,source\n{rows}", () => {
+    write_file("sources.csv", payroll_is_dmy)
+    write_file("months.csv", months_of_1440)
+    expect_refusal(
+      with_sources,
+      "sources.csv: the source payroll has too many dates that fit none of its forms: 10 of 11",
+    )
+  })
+}
+
+test "each source is judged by itself, with * as one, and all are reported" with scenarios {
+  rows =
+    [("a", 11), ("b", 9), ("", 5), ("cc", 5)].map(((name, count)) => month_first_rows(count, name))
+  sources = "source,calendar,order\na,hijri,dmy\nb,hijri,dmy\nc,gregorian,mdy\n*,hijri,dmy\n"
+  with_export("person,event,date,source\n{rows.join("")}", () => {
+    too_many = "has too many dates that fit none of its forms"
+    refusal = "sources.csv: the source a {too_many}: 11 of 11; the source * {too_many}: 10 of 10"
+    expect run_with_sources(sources) == CommandResult {
+      exit_code: 2,
+      stderr: misfit_warning("b", "9 of 9") + unused_warning(4, "c") + "onecal: {refusal}\n",
+    }
+  })
+}
+
 test "a bad form is refused by its row" with scenarios {
   sources = """
     source,calendar,order,from,to

@@ -37,6 +37,8 @@ fn Form.fits(self, date: Written, reading: Reading) -> Bool {
 // `name` is as it was typed in `row`, which has the source's first form.
 pub data Source { name: Text, row: Int, forms: List<Form> = [] }
 
+pub fn Source.is_for_all_others(self) -> Bool { words.normalize(@name) == all_others }
+
 pub fn Source.fits(self, date: Written, reading: Reading) -> Bool {
   @forms.any(form => form.fits(date, reading))
 }
