@@ -1,4 +1,5 @@
 import ./helpers { office, office_with }
+import ./sources { Order, Sources }
 
 // Gives each entry's date if it's settled, and otherwise what the clerk is told.
 fn verdicts(done: Conversion) -> List<Text> {
@@ -627,4 +628,68 @@ test "a return to service is never settled wrongly" (
     found = helpers.readings_of(export.date_cells(export.rows[at], :date).text)
     expect listed.size == found.size and found.all(reading => listed.has(reading))
   }
+}
+
+type Margin = Int where 0 <= it <= 40
+
+// A form that begins and ends near a day, or has no such limit.
+data Habit { calendar: Calendar, order: Order, days_before: Margin?, days_after: Margin? }
+
+fn Habit.row(self, around: Day) -> Text {
+  from = if @days_before is some(count) { days.gregorian_text(around - count) } else { "" }
+  to = if @days_after is some(count) { days.gregorian_text(around + count) } else { "" }
+  "a,{@calendar.name},{@order.name},{from},{to}\n"
+}
+
+fn Habit.write(self, year: Int, month: Int, day: Int, is_short: Bool) -> Text {
+  year_text = if is_short { (year % 100).zero_pad(2) } else { "{year}" }
+  @order.name.char_list()
+    .map(letter => match letter {
+      'y' => year_text
+      'm' => month.zero_pad(2)
+      else => day.zero_pad(2)
+    })
+    .join("/")
+}
+
+// The model writes each reading in each form, where the program takes the text apart.
+test "a source's true forms keep the true reading, and just those that they could have written" (
+  offset: Offset,
+  used: Habit,
+  others: [(Habit, Offset); 2],
+  is_short: Bool,
+  has_short_table: Bool,
+) {
+  months = helpers.table_of(1400, 1450)
+  real = helpers.day("1995-01-01") + offset
+  solar = time.Date.from_day_number(real)
+  hijri = months.date_on(real) else panic("the table covers it")
+  text = match used.calendar {
+    :gregorian => used.write(solar.year, solar.month, solar.day, is_short)
+    :hijri => used.write(hijri.year, hijri.month, hijri.day, is_short)
+  }
+
+  habits =
+    others.map(((habit, after)) => (habit, helpers.day("1995-01-01") + after)) + [(used, real)]
+  forms = habits.map(((habit, around)) => habit.row(around)).join("")
+  supplied = if has_short_table { helpers.table_of(1420, 1425) } else { months }
+  (from, to) = (helpers.date("1950-01-01"), helpers.date("2027-12-31"))
+  reader =
+    Reader(supplied, from, to, sources: Sources.parse("source,calendar,order,from,to\n{forms}"))
+  export = Export.parse("person,event,date,source\n7,hire,{text},a", has_sources: true)
+  own = convert(export, reader, []).outcomes[0].entries[0]
+  expect own.remaining.any(left => left.place.span().first <= real <= left.place.span().last)
+
+  date = written.parse(text) else panic("that's a date")
+  found = Reader(supplied, from, to, short_year_may_lead: true).readings(date, source: "")
+  expect own.remaining == found.filter(reading => habits.any(((habit, around)) => {
+    limits = Span {
+      first: around - (habit.days_before else 100_000),
+      last: around + (habit.days_after else 100_000),
+    }
+
+    reading.calendar == habit.calendar
+      and habit.write(reading.year, reading.month, reading.day, is_short) == text
+      and reading.place.span().overlaps(limits)
+  }))
 }
