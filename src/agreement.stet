@@ -28,10 +28,27 @@ pub spec fn respects_text(reader: Reader, cells: DateCells, day: Day) -> Bool {
     }
 }
 
-// Says that the cells could mean this reading. A clerk's decision takes the place of the text.
+// Says that the reading fits one of the forms of the cells' source, if that has any.
+pub spec fn fits_source(reader: Reader, cells: DateCells, reading: Reading) -> Bool {
+  if reader.sources.covering(cells.source) is some(source) {
+    written.parse(cells.text) is some(date) and source.allows(date, reading)
+  }
+}
+
+// Says that the text has a reading on this day that fits its source, or that a clerk decided it.
+pub spec fn respects_source(reader: Reader, cells: DateCells, day: Day) -> Bool {
+  not words.is_blank(cells.decision) or any reading: Reading {
+    is_reading_of(reader, cells, reading)
+      and fits_source(reader, cells, reading)
+      and reading.place == :on(day)
+  }
+}
+
+// Says that the cells could mean this reading. A clerk's decision takes the place of the text, and
+// of its source.
 pub spec fn could_mean(reader: Reader, cells: DateCells, reading: Reading) -> Bool {
   if words.is_blank(cells.decision) {
-    is_reading_of(reader, cells, reading)
+    is_reading_of(reader, cells, reading) and fits_source(reader, cells, reading)
   } else {
     reader.is_decided(cells.decision, reading) and may_be_decided(reader, cells, reading)
   }
@@ -57,6 +74,7 @@ pub proof fn stays_with_text(reader: Reader, cells: DateCells, own: Entry) {
   require every reading in own.remaining { fits_cells(reader, cells, reading) }
 
   claim if own.only_day() is some(day) { respects_text(reader, cells, day) }
+  claim if own.only_day() is some(day) { respects_source(reader, cells, day) }
 
   if own.only_day() is not none {
     prove could_mean(reader, cells, own.remaining[0]) by {

@@ -4,7 +4,8 @@ part rows, careers
 import time
 import ./agreement {
   are_read_from, cells_of, fits_cells, is_duration, is_readable, is_reading_of, may_be_decided,
-  obeys_duration, obeys_rule, obeys_rules, respects_text, settled_date, stays_with_text,
+  obeys_duration, obeys_rule, obeys_rules, respects_source, respects_text, settled_date,
+  stays_with_text,
 }
 import ./days { Day, Span }
 import ./entry { Doubt, Entry }
@@ -109,12 +110,23 @@ pub fn convert(
     }
   }
 
+  // A date whose source has forms is never settled on a reading that fits none of them, unless a
+  // clerk decided it.
+  claim every at, outcome in result.outcomes {
+    every index, own in outcome.entries {
+      if own.only_day() is some(day) {
+        respects_source(reader, cells_of(result.export, result.export.rows[at], index), day)
+      }
+    }
+  }
+
   claim every _, rows in result.export.careers() {
     obeys_rules(result.export, rows, order, result.outcomes)
   }
 
-  // If what's recorded about a person is true, no true reading of theirs is ruled out and no date
-  // of theirs is settled wrongly, whatever mistakes there are in other people's rows.
+  // If what's recorded about a person is true, and so are their sources' forms, no true reading of
+  // theirs is ruled out and no date of theirs is settled wrongly, whatever mistakes there are in
+  // other people's rows.
   claim every truths: [Span] {
     every _, rows in result.export.careers() {
       if is_career_true(reader, result.export, rows, order, truths) {
@@ -136,6 +148,7 @@ pub fn convert(
     every index, own in outcome.entries {
       if own.only_day() is some(day) {
         respects_text(reader, cells_of(export, export.rows[at], index), day)
+          and respects_source(reader, cells_of(export, export.rows[at], index), day)
       }
     }
   } by {

@@ -2,7 +2,7 @@
 import time
 import ./days { Span }
 import ./lunar { Place }
-import ./sources { Sources }
+import ./sources { Order, Sources }
 import ./written { Calendar, Number, Written }
 
 pub data Reading { calendar: Calendar, year: Int, month: Int, day: Int, place: Place }
@@ -110,6 +110,21 @@ spec fn may_be_day_and_month(a: Number, b: Number, reading: Reading) -> Bool {
       or (a.value == reading.month and b.value == reading.day))
 }
 
+// Says that the date's numbers are this reading's, in this order.
+pub spec fn Reading.is_written_as(self, date: Written, order: Order) -> Bool {
+  (a, b, c) = (date.first, date.second, date.third)
+  match order {
+    :dmy => is_number(a, @day) and is_number(b, @month) and may_be_year(c, @year)
+    :mdy => is_number(a, @month) and is_number(b, @day) and may_be_year(c, @year)
+    :ymd => may_be_year(a, @year) and is_number(b, @month) and is_number(c, @day)
+    :ydm => may_be_year(a, @year) and is_number(b, @day) and is_number(c, @month)
+  }
+}
+
+spec fn is_number(number: Number, day_or_month: Int) -> Bool {
+  number.digits <= 2 and number.value == day_or_month
+}
+
 // Says that the reading is a real date that isn't surely outside the window.
 pub spec fn Reader.admits(self, reading: Reading) -> Bool {
   reading.is_real(@months) and reading.place.span().overlaps(@window)
@@ -117,6 +132,11 @@ pub spec fn Reader.admits(self, reading: Reading) -> Bool {
 
 // Says that a two-digit year may come first, in a row with this in its `source` column.
 fn Reader.lets_short_year_lead(self, source: Str) -> Bool {
+  claim result
+    == (@short_year_may_lead
+      or (@sources.covering(source) is some(own)
+        and any form in own.forms { form.order is :ymd | :ydm }))
+
   @short_year_may_lead
     or (@sources.covering(source) is some(own) and own.forms.any(form => form.order.is_year_first))
 }
@@ -147,6 +167,16 @@ pub fn Reader.readings(self, date: Written, source: Str) -> List<Reading> {
   claim every reading in result { @may_mean(date, source, reading) }
   claim every reading: Reading {
     if @may_mean(date, source, reading) { result.has(reading) }
+  }
+
+  // Nor is one that the source could have written so, whichever of its forms it used.
+  claim every reading: Reading {
+    if @sources.covering(source) is some(own)
+        and own.allows(date, reading)
+        and @admits(reading)
+        and (date.calendar is none or date.calendar == reading.calendar) {
+      result.has(reading)
+    }
   }
 
   // A reading that was listed twice would never be settled.

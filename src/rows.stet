@@ -135,6 +135,15 @@ fn text_readings(cells: DateCells, reader: Reader) -> (Written, List<Reading>) {
 
 // Applies the source's forms, and then the weekday to the readings that fit one.
 fn narrow_by_source(found: [Reading], date: Written, source: Source, weekday: Str) -> Entry {
+  claim every reading: Reading {
+    result.remaining.has(reading)
+      == (found.has(reading)
+        and source.allows(date, reading)
+        and entry.may_fall_on(reading, Weekday.parse(weekday)))
+  }
+
+  claim result.remaining.size > 0 or result.fault is not none
+
   fitting = found.filter(reading => source.fits(date, reading))
   var own = if fitting.is_empty() and not found.is_empty() {
     Entry.without_readings(:fits_no_form)

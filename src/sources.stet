@@ -1,5 +1,6 @@
 // The forms in which each of the export's sources writes its dates.
 import ./days { Day }
+import ./narrowing { may_be_on }
 import ./readings { Reading }
 import ./sheet { Row }
 import ./words
@@ -14,9 +15,27 @@ pub table Order | is_year_first: Bool {
 
 // A source wrote the days from `from` to `to`, including both, in this calendar and order.
 pub data Form { calendar: Calendar, order: Order, from: Day?, to: Day? }
+  where are_in_order(from, to)
+
+fn are_in_order(from: Day?, to: Day?) -> Bool {
+  if from is some(first) and to is some(last) { first <= last } else { true }
+}
+
+spec fn Form.includes(self, day: Int) -> Bool {
+  (if @from is some(first) { first <= day }) and if @to is some(last) { day <= last }
+}
+
+// Says that someone who kept to this form, and meant this reading, could have written this date.
+spec fn Form.allows(self, date: Written, reading: Reading) -> Bool {
+  reading.calendar == @calendar
+    and reading.is_written_as(date, @order)
+    and any day: Int { may_be_on(reading, day) and @includes(day) }
+}
 
 // Beyond the table only bounds are known, so this asks whether any day within them would do.
 fn Form.fits(self, date: Written, reading: Reading) -> Bool {
+  claim result == @allows(date, reading)
+
   (year, month, day) = match @order {
     :dmy => (date.third, date.second, date.first)
     :mdy => (date.third, date.first, date.second)
@@ -27,6 +46,8 @@ fn Form.fits(self, date: Written, reading: Reading) -> Bool {
   span = reading.place.span()
   if @from is some(first) and span.last < first { return false }
   if @to is some(last) and span.first > last { return false }
+  spec shared_day: Int = if @from is some(first) { max(first, span.first) } else { span.first }
+  prove may_be_on(reading, shared_day) and @includes(shared_day)
   reading.calendar == @calendar
     and year.digits is 2 | 4
     and year.value == (if year.digits == 2 { reading.year % 100 } else { reading.year })
@@ -39,7 +60,13 @@ pub data Source { name: Text, row: Int, forms: List<Form> = [] }
 
 pub fn Source.is_for_all_others(self) -> Bool { words.normalize(@name) == all_others }
 
+pub spec fn Source.allows(self, date: Written, reading: Reading) -> Bool {
+  any form in @forms { form.allows(date, reading) }
+}
+
 pub fn Source.fits(self, date: Written, reading: Reading) -> Bool {
+  claim result == @allows(date, reading)
+
   @forms.any(form => form.fits(date, reading))
 }
 
@@ -64,19 +91,13 @@ pub fn Sources.parse(text: Str) -> Sources {
       fail row.problem("expected the name of a source, or {all_others}")
     }
 
-    form = Form {
-      calendar: Calendar.from_name(words.normalize(row.cell(calendar)))
-        else fail row.problem("expected the calendar gregorian or hijri"),
-      order: Order.from_name(words.normalize(row.cell(order)))
-        else fail row.problem("expected the order dmy, mdy, ymd or ydm"),
-      from: day_in(row, from),
-      to: day_in(row, to),
-    }
-
-    if form.from is some(first) and form.to is some(last) and first > last {
-      fail row.problem("from is after to")
-    }
-
+    its_calendar = Calendar.from_name(words.normalize(row.cell(calendar)))
+      else fail row.problem("expected the calendar gregorian or hijri")
+    its_order = Order.from_name(words.normalize(row.cell(order)))
+      else fail row.problem("expected the order dmy, mdy, ymd or ydm")
+    (first, last) = (day_in(row, from), day_in(row, to))
+    if not are_in_order(first, last) { fail row.problem("from is after to") }
+    form = Form { calendar: its_calendar, order: its_order, from: first, to: last }
     named = Source { name: row.cell(source).trim(), row: row.number }
     listed.get_or_insert(key, named).forms.push(form)
   }

@@ -20,7 +20,8 @@ spec fn is_duration_true(export: Export, row: Row, truth: Span) -> Bool {
   }
 }
 
-// Says that the row's dates, weekdays and duration are true, apart from those that make no sense.
+// Says that the row's dates, weekdays and duration are true, and that its source kept to its forms,
+// apart from dates that make no sense by those.
 pub spec fn is_row_true(reader: Reader, export: Export, row: Row, truth: Span) -> Bool {
   is_duration_true(export, row, truth) and every index in 0..2 {
     cells = cells_of(export, row, index)
