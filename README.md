@@ -1,14 +1,15 @@
 # Two Calendars Into One
 
 `onecal` moves personnel records with mixed Hijri and Gregorian dates into one calendar. It lists
-what each date could mean, and narrows that by weekdays, durations and the order of events. It
-splits leave at the boundaries of Ramadan, and lists what it can't settle for a clerk.
+what each date could mean, and narrows that by how its source writes dates, and by weekdays,
+durations and the order of events. It splits leave at the boundaries of Ramadan, and lists what it
+can't settle for a clerk.
 
     stet build -o tmp/onecal
     tmp/onecal example/export.csv --months example/months.csv --rules example/rules.csv \
-      --from 1950-01-01 --to 2026-12-31 --out tmp/results
+      --sources example/sources.csv --from 1950-01-01 --to 2026-12-31 --out tmp/results
 
-That prints `9 records: 8 settled, 1 for a clerk`. The example's table of months is made up, so
+That prints `12 records: 11 settled, 1 for a clerk`. The example's table of months is made up, so
 don't use it for real records.
 
 `--from` and `--to` say between which days every date in the export lies, births and planned leave
@@ -20,7 +21,7 @@ The exit code is 0 if everything is settled, 1 if the results include work for a
 input, and 3 if the results couldn't be saved.
 
 ## What it reads
-All three files are CSV in UTF-8, with a row of headings.
+All four files are CSV in UTF-8, with a row of headings.
 
 **The export** has a row for each event. It needs the first three of these columns, and may have
 others of its own.
@@ -34,6 +35,7 @@ others of its own.
 | `weekday`, `end_weekday` | A name in English or Arabic |
 | `duration` | `30`, `30 days`, `2 weeks`, `6 months` or `3 years`, counting both the first day and the last |
 | `decision`, `end_decision` | A clerk's answer, such as `2022-03-02 G` or `1443-07-29 H` |
+| `source` | With `--sources`, the system or ledger that the row's date and end came from |
 
 An event is leave or a rehire if its name has one of these words:
 
@@ -60,6 +62,33 @@ A column of the rules that's headed `note`, or has no heading, is ignored. Any o
 If a rule names an event that isn't standard and that no row has, standard error gets a warning with
 the rule's row and that name. The results and the exit code stay the same.
 
+**The sources** are optional, and have a row for each form in which a source writes its dates, as in
+[the example](example/sources.csv). Headings are checked as in the rules. Case and surrounding spaces
+are ignored, in the export's sources too.
+
+| Column | What it holds |
+|-|-|
+| `source` | Its name. `*` covers every row whose source is unlisted, blank or has no column. Without `*`, those rows may have any form |
+| `calendar` | `gregorian` or `hijri` |
+| `order` | `dmy`, `mdy`, `ymd` or `ydm`. A source with a `ymd` or `ydm` form is read as if `--year-first` were given |
+| `from`, `to` | Optional. The first and last days that were written in this form, in Gregorian, such as `2016-10-01`. Blank means no limit |
+| `note` | Optional, and ignored |
+
+A reading fits a form if it's in that calendar, the text gives it in that order, and its own day is
+within `from` and `to`. Beyond the table, it's enough that its bounds allow such a day. A reading that
+fits none of its source's forms is ruled out, whatever mark the text has. If that leaves none, the
+clerk's list says `no reading fits its source`. Then, and whenever a weekday, a duration or the rules
+can't be met, the list also offers the readings that the source ruled out.
+
+A wrong form would settle many dates wrongly. So each source's dates and ends that have readings are
+counted, decided or not, with `*` as one source. If ten or more fit none of its forms, and that's more
+than one in twenty, the run stops as bad input. Otherwise, if any don't fit, the source gets a
+warning with both counts. A source other than `*` that no row has gets a warning too.
+
+**A stray date that happens to fit a form can still be settled wrongly,** with no warning. If someone
+typed `03/04/2020` for 4 March in a `dmy` source, it's settled on 3 April, unless other evidence
+disagrees.
+
 ## What it writes
 `--out` has to be a new folder. It appears whole or not at all, and only you can read it.
 
@@ -79,7 +108,8 @@ or duration that was wrong. Then the command is run again. One answer often sett
 
 A decision has to be one of the readings of that date's text, or the same day in the other calendar
 by the table. Any other goes back to the clerk. To overrule the text on purpose, add the word
-`corrected`, as in `2022-01-26 G corrected`. Text that has no readings doesn't need the word.
+`corrected`, as in `2022-01-26 G corrected`. Text that has no readings doesn't need the word. Nor does a
+reading that the source ruled out, since a decision isn't checked against the source.
 
 ## What's proved, and what's tested
 Proved, for every run that finishes:
@@ -92,14 +122,17 @@ Proved, for every run that finishes:
   if the date isn't settled. A day only gets the Hijri date that the table gives it.
 - A date is never settled on a day that its text can't mean, unless the clerk wrote `corrected` or
   the text has no readings.
+- A date whose source has forms is never settled on a reading that fits none of them, unless a clerk
+  decided it.
 - In the finished records, no settled period ends before it starts or goes against its duration, and
   no two of a person's settled `date`s break a rule that applies to them. Few rules apply to someone
   with a rehire, or with two rows for a birth, a hire or a retirement. NOTES.md says which.
 - Suppose that a person's dates, decisions, weekdays and durations are true, and they really did
-  follow those rules. Suppose too that the dates are within `--from` and `--to`, and that no two-digit
-  year comes first without `--year-first`. Then none of their true readings is ruled out, and none of
-  their dates is settled on a wrong day. That holds even if some of their dates can't be read, and
-  whatever is wrong in other people's rows.
+  follow those rules. Suppose too that the dates are within `--from` and `--to`, that each one whose
+  source has forms was written in one of them, and that no other has a two-digit year first without
+  `--year-first`. Then none of their true readings is ruled out, and none of their dates is settled on
+  a wrong day. That holds even if some of their dates can't be read, and whatever is wrong in other
+  people's rows.
 - Every settled record of leave has its pieces among the rows for leave.csv, and no other record has
   any. They follow one another from its first day to its last, and add up to exactly its number of
   days. Each is wholly inside Ramadan or wholly outside it, and there's no needless cut.
@@ -113,6 +146,8 @@ These are only tested:
   many days a duration or a rule's gap may be, which ids are one person's or nobody's, and what an
   event's name means. That includes whether it's leave or a rehire, and which rows a rule about
   `leave` covers.
+- Which source's forms apply to a row, counting the dates that fit none, and stopping the run for
+  too many.
 - That a row that's nobody's never changes another row's answer. It's only proved to be grouped with
   no other row.
 - That as much is settled as can be. The proofs would allow sending more to a clerk than is needed.
@@ -123,4 +158,4 @@ combination of readings, and crashes while saving.
 
 Nothing can detect a wrong weekday, duration or decision that happens to fit a wrong reading.
 
-A million rows took about 12 seconds and 800 MB of memory.
+A million rows took about 12 seconds and 800 MB of memory, or 14 seconds and 900 MB with `--sources`.
