@@ -1,10 +1,10 @@
 # Notes
 
-## Open question
-- Should rows that are nobody's count toward a source's dates that don't fit? They do, since they
-  show a wrong form as well as any others. So they can help to stop a run, or to let it go on. That's
-  taken to agree with rule 8, since a run that stops gives no answers, and one that finishes gives
-  the same ones.
+## Open questions
+- Should `--fill-ends` work out an end from months or years? It doesn't, since they may be lunar or
+  solar, and may end on the anniversary or the day before. To pick one day would break rule 3.
+- Should an `end_weekday` choose among the readings of the start, when the end is to be filled in? It
+  doesn't, since such a row is to wait for a clerk. It's only checked once the end is worked out.
 
 ## Rules that must always hold
 1. A lunar date is converted only through the office's table, and is never estimated.
@@ -21,7 +21,9 @@
 9. A date is never settled on a day that its text can't mean, unless the clerk wrote `corrected` or
    the text has no readings.
 10. A date whose source has forms is never settled on a reading that fits none of them, unless a
-    clerk decided it.
+    clerk decided it, or it's an end that was filled in.
+11. An end that was written or decided is never replaced, even if it can't be read.
+12. Without `--fill-ends`, no end is filled in, and the option costs no time.
 
 ## Other rules that a user would notice
 - A two-digit year comes last, so in 05/03/12 the year is 12, unless `--year-first` lets it come first
@@ -41,8 +43,9 @@
   may be lunar or solar. That goes for rules as well as durations.
 - A rule compares the `date` of each pair of one person's matching events, and allows the same day.
   A rule about `leave` covers every kind of leave, but not a row whose `end` and `end_decision` are
-  both blank. A rule that names one kind, such as `leave encashment`, covers just the rows with that
-  name, with or without an end.
+  both blank. With `--fill-ends` it covers that too if its `duration` isn't blank, even if no end can
+  be worked out. A rule that names one kind, such as `leave encashment`, covers just the rows with
+  that name, with or without an end.
 - The standard rules put birth before every other standard event. Leave may end after a retirement.
 - `hiring` counts as `hire`. The standard events have Arabic names too: ميلاد, تعيين, إعادة تعيين,
   ترقية, نقل, تقاعد and إجازة. They hold in the rules as well, with or without ال, and with ه for ة.
@@ -75,8 +78,17 @@
 - In an event's name, anything but a letter ends a word, and a capital may begin one. It's leave if a
   word ends in `leave` or `vacation`, singular or plural, or has إجازة or إجازات in it. So
   `Leave/Sick`, `sickleave` and `Summer Vacations` are leave, but `leaver` isn't.
-- Leave with no end goes to a clerk, even if it has a duration. So does leave that the table doesn't
-  wholly cover and, with `--calendar hijri`, any date that it doesn't cover.
+- Leave with no end goes to a clerk, even if it has a duration, unless `--fill-ends` fills one in. So
+  does leave that the table doesn't wholly cover and, with `--calendar hijri`, any date that it
+  doesn't cover.
+- With `--fill-ends`, any row that has a duration, and whose `end` and `end_decision` are both blank,
+  gets its end once its start is settled. Until then the end is on the clerk's list too, with no
+  readings. It stays there if the duration isn't one or more days or weeks, or if it would fall after
+  `--to`.
+- An end that's filled in is no evidence about its start. If it goes against its `end_weekday`, just
+  the end goes to a clerk. It's in neither of its source's counts.
+- readings.csv gives an end that's filled in as a Gregorian reading, whatever the calendar of its
+  start. With `--calendar hijri`, a start that's certain but is before the table still gives an end.
 - Days of leave are calendar days, weekends included.
 - A source is applied before the weekday. So a reading that fits neither is shown as ruled out by the
   source, and `no reading fits its source` is the problem whatever the weekday says.
@@ -86,6 +98,8 @@
 - Names of sources also ignore invisible marks, whether digits are Arabic, vowel marks and the hamza
   on an alef. `pay roll`, `pay-roll` and `payroll` are three sources. Reasons and messages spell a
   source as its first form does, and say `*` for the rows that it covers.
+- Rows that are nobody's count toward a source's dates that don't fit, so they can help to stop a
+  run, or to let it go on. Rule 8 is about the answers of a run that finishes.
 - When forms stop a run, the message names every source with too many dates that don't fit. The
   warnings about the other sources come first.
 - With `--sources`, an export with two `source` columns is refused. Without it, `source` is one of
