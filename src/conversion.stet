@@ -1,5 +1,5 @@
 // Works out what each row of the export comes to.
-part rows, careers
+part rows, careers, ends
 
 import time
 import ./agreement {
@@ -139,6 +139,7 @@ pub fn convert(
   spec as_read = outcomes
   narrow_careers(export, order, edit outcomes)
   spec narrowed = outcomes
+  if export.fills_ends { fill_ends(export, reader, edit outcomes) }
   finish(export, reader.months, calendar, edit outcomes)
   prove every at, outcome in outcomes {
     are_read_from(reader, export, export.rows[at], outcome.entries)

@@ -424,6 +424,84 @@ test "--year-first doesn't overrule a source" {
   expect verdicts(convert(export, reader, [])) == ["2012-03-05"]
 }
 
+fn filled(rows: Str, calendar: Calendar = :gregorian) -> List<Text> {
+  text = "person,event,date,weekday,duration,end,end_weekday,end_decision\n{rows}"
+  verdicts(convert(Export.parse(text, fills_ends: true), office(), rules.standard(), calendar))
+}
+
+test "an end is filled in by counting both the first day and the last" {
+  (duration, last) = each(
+    ("1", "2024-02-25"),
+    ("5 days", "2024-02-29"),
+    ("1 week", "2024-03-02"),
+    ("٢٠ يوماً", "2024-03-15"),
+  )
+  (event, start) = (each("sick leave", "course"), each("25/02/2024", "15/08/1445"))
+  blank = each("", " ", "\u{a0}\u{200f}")
+  expect filled("7,{event},{start},,{duration},{blank},,{blank}") == ["2024-02-25", last]
+}
+
+test "a duration that gives no one last day leaves the end to a clerk" {
+  (duration, doubt): (Str, Doubt) = each(
+    ("", :missing),
+    ("long", :unknown_duration),
+    ("-3", :unknown_duration),
+    ("0", :no_exact_end),
+    ("0 weeks", :no_exact_end),
+    ("0 months", :no_exact_end),
+    ("1 month", :no_exact_end),
+    ("2 years", :no_exact_end),
+    ("3660000 weeks", :end_too_late),
+  )
+  expect filled("7,leave,25/02/2024,,{duration},,,") == ["2024-02-25", doubt.text()]
+}
+
+test "a row with no duration isn't given an end" {
+  expect filled("7,hire,25/02/2024,,,,,") == ["2024-02-25"]
+}
+
+test "an end that was written or decided is never replaced" {
+  (end, decision) = each(
+    (each("illegible", "-", "31/02/2024", "15/03/2024", "16/03/2024", "15/03/2042"), ""),
+    ("", each("?", "corrected", "2024-03-15 G", "2024-03-16 G")),
+  )
+  text = "person,event,date,duration,end,end_decision\n7,leave,25/02/2024,20,{end},{decision}"
+  expect convert(Export.parse(text, fills_ends: true), office(), []).outcomes
+    == convert(Export.parse(text), office(), []).outcomes
+}
+
+test "an end waits for a start that's in any doubt" {
+  start = each("03/04/2024,", "illegible,", ",", "25/02/2024,Mon", "25/02/2024,?", "25/01/1385,")
+  expect filled("7,course,{start},10,,,")[1] == Doubt.awaiting_start.text()
+  expect filled("7,promotion,25/02/2024,,10,,,\n7,hire,25/03/2024,,,,,")[1]
+    == Doubt.awaiting_start.text()
+}
+
+test "an end is filled in from a start that other evidence settles" {
+  expect filled("7,course,03/04/2024,Wed,10,,,") == ["2024-04-03", "2024-04-12"]
+  expect filled("7,promotion,03/04/2024,,10,,,\n7,hire,25/03/2024,,,,,")[1] == "2024-04-12"
+}
+
+test "an end that's filled in is checked against its weekday, which says nothing of the start" {
+  (weekday, told) = each(
+    ("Fri", "2024-03-15"),
+    ("Sat", "no reading is a Saturday"),
+    ("?", "the weekday can't be read"),
+  )
+  expect filled("7,leave,25/02/2024,,20,,{weekday},") == ["2024-02-25", told]
+  expect filled("7,leave,03/04/2024,,10,,Fri,") == [several, Doubt.awaiting_start.text()]
+}
+
+test "in Hijri, an end that's filled in needs the table as a written one does" {
+  (start, duration, end) = each(
+    ("21/11/1979", 2, "22/11/1979"),
+    ("20/11/1979", 2, "21/11/1979"),
+    ("22/11/1979", 2, "23/11/1979"),
+  )
+  expect filled("7,leave,{start},,{duration},,,", :hijri)
+    == filled("7,leave,{start},,{duration},{end},,", :hijri)
+}
+
 // Other ways to type the same cell, which nobody would read differently.
 type Retyping = spaces | no_break_spaces | direction_marks | arabic_digits | persian_digits
 

@@ -14,6 +14,9 @@ pub type Doubt =
   | unknown_weekday
   | wrong_weekday(Weekday)
   | unknown_duration
+  | no_exact_end
+  | awaiting_start
+  | end_too_late
   | contradicts(evidence: Text)
   | held_up(evidence: Text)  // by a contradiction between other dates to which it's linked
   | several_readings
@@ -140,6 +143,9 @@ pub fn Doubt.text(self) -> Text {
     :unknown_weekday => "the weekday can't be read"
     :wrong_weekday(weekday) => "no reading is a {weekday.title}"
     :unknown_duration => "the duration can't be read"
+    :no_exact_end => "an end can only be filled in from one or more days or weeks"
+    :awaiting_start => "the end can't be filled in until the start is settled"
+    :end_too_late => "the duration would put the end after --to"
     :contradicts(evidence) => "no readings fit {evidence}"
     :held_up(evidence) => "held back until other dates fit {evidence}"
     :several_readings => "several readings remain"

@@ -17,6 +17,7 @@ data DateColumns { text: Int?, weekday: Int?, decision: Int? }
 pub type Export {
   pub readonly headings: List<Text>,
   pub readonly rows: List<Row>,
+  pub readonly fills_ends: Bool,  // A duration stands in for an end that's missing.
   person_column: Int,
   event_column: Int,
   duration_column: Int?,
@@ -37,7 +38,7 @@ spec fn is_within(column: Int?, count: Int) -> Bool {
 }
 
 // Unless the office has described its sources, a `source` column is one of the export's own.
-pub fn Export.parse(text: Str, has_sources: Bool = false) -> Export {
+pub fn Export.parse(text: Str, has_sources: Bool = false, fills_ends: Bool = false) -> Export {
   file = sheet.parse(text, "person")
   for name in added_columns {
     if file.find_column(name) is not none {
@@ -59,6 +60,7 @@ pub fn Export.parse(text: Str, has_sources: Bool = false) -> Export {
   Export {
     headings: file.headings,
     rows: file.rows,
+    fills_ends,
     person_column,
     event_column,
     duration_column,
@@ -143,9 +145,16 @@ pub fn Export.event_names(self) -> Set<Text> {
 pub fn Export.is_leave(self, row: Row) -> Bool { events.is_leave(@event(row)) }
 
 // Leave with no end may be no period at all, such as an encashment, which can follow a retirement.
-pub fn Export.is_period_of_leave(self, row: Row) -> Bool {
+pub fn Export.is_period_of_leave(self, row: Row) -> Bool { @gives_end(row) and @is_leave(row) }
+
+// Says that an end was written or decided, whether or not it can be read.
+fn Export.gives_end(self, row: Row) -> Bool {
   end = @date_cells(row, :end)
-  not (words.is_blank(end.text) and words.is_blank(end.decision)) and @is_leave(row)
+  not (words.is_blank(end.text) and words.is_blank(end.decision))
+}
+
+pub fn Export.has_end_to_fill(self, row: Row) -> Bool {
+  @fills_ends and not words.is_blank(@duration(row)) and not @gives_end(row)
 }
 
 pub fn Export.duration(self, row: Row) -> Str { row.cell(@duration_column) }

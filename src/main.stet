@@ -26,6 +26,7 @@ data Options {
   sources: cli.File?,               // the forms in which each source writes its dates, as CSV
   calendar: Calendar = :gregorian,  // the calendar to convert to
   year_first: Bool,                 // a two-digit year may come first, as well as last
+  fill_ends: Bool,                  // work out a missing end from its start and its duration
 } where from <= to, "--from is after --to"
 
 Options is cli.Cli {
@@ -63,8 +64,8 @@ fn convert(options: Options) -> Conversion {
     rules.standard()
   }
 
-  export =
-    load(options.export, text => Export.parse(text, has_sources: options.sources is not none))
+  has_sources = options.sources is not none
+  export = load(options.export, text => Export.parse(text, has_sources, options.fill_ends))
   if options.rules is some(file) {
     // These are only warnings, since one file of rules serves many exports.
     for event in rules.unmatched_events(order, export) {

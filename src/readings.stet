@@ -1,6 +1,6 @@
 // Lists everything that a written date could mean.
 import time
-import ./days { Span }
+import ./days { Day, Span }
 import ./lunar { Place }
 import ./sources { Order, Sources }
 import ./written { Calendar, Number, Written }
@@ -56,6 +56,17 @@ pub fn Reading.of(
   }
 
   Reading { calendar, year, month, day, place }
+}
+
+pub fn Reading.gregorian(day: Day) -> Reading {
+  date = time.Date.from_day_number(day)
+  Reading {
+    calendar: :gregorian,
+    year: date.year,
+    month: date.month,
+    day: date.day,
+    place: :on(day),
+  }
 }
 
 // What's known of all the dates in an export.
