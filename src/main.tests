@@ -770,6 +770,31 @@ test "--fill-ends gives each period its end, and leave is split as usual" with s
   })
 }
 
+test "an end that's filled in is listed with its duration, and no other date is" with scenarios {
+  text = """
+    person,event,date,end,end_weekday,duration
+    1,leave,29/09/1445,,, 2 weeks
+    2,course,25/02/2024,27/02/2024,,3
+    3,course,25/02/2024,,Mon,3
+    4,course,25/02/2024,,,1 month
+    """
+  with_export(text, () => {
+    _ = run_in_1445(filling)
+    expect output("readings.csv") == """
+      row,person,event,field,original,reading,gregorian,weekday,status,reason
+      2,1,leave,date,'29/09/1445,1445-09-29 H,2024-04-08,Monday,settled,
+      2,1,leave,end,,2024-04-21 G,2024-04-21,Sunday,settled,it's filled in from the start and the duration of 2 weeks
+      3,2,course,date,'25/02/2024,2024-02-25 G,2024-02-25,Sunday,settled,
+      3,2,course,end,'27/02/2024,2024-02-27 G,2024-02-27,Tuesday,settled,
+      4,3,course,date,'25/02/2024,2024-02-25 G,2024-02-25,Sunday,settled,
+      4,3,course,end,,2024-02-27 G,2024-02-27,Tuesday,ruled out,it isn't a Monday
+      5,4,course,date,'25/02/2024,2024-02-25 G,2024-02-25,Sunday,settled,
+      """
+    expect output("clerk.csv")
+      .contains("4,3,course,end,,no reading is a Monday,2024-02-27 G (Tuesday)")
+  })
+}
+
 test "without --fill-ends, no end is filled in" with scenarios {
   with_export(without_ends, () => {
     expect run_in_1445(filling.replace(" --fill-ends", ""))

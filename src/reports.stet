@@ -143,14 +143,22 @@ fn reading_rows(done: Conversion, at: Int) -> List<List<Text>> {
   var rows = List<List<Text>>()
   for index, entry in done.outcomes[at].entries {
     about = entry_cells(done, at, Field.all[index])
+    origin = origin_of(done, at, Field.all[index])
     status = if entry.verdict() is :settled(_) { "settled" } else { "possible" }
-    for reading in entry.remaining { rows.push(about + reading_cells(reading, status, "")) }
+    for reading in entry.remaining { rows.push(about + reading_cells(reading, status, origin)) }
     for out in entry.ruled_out {
       rows.push(about + reading_cells(out.reading, "ruled out", out.reason))
     }
   }
 
   rows
+}
+
+// Says where a reading came from, if nobody wrote it.
+fn origin_of(done: Conversion, at: Int, field: Field) -> Text {
+  row = done.export.rows[at]
+  if field != :end or not done.export.has_end_to_fill(row) { return "" }
+  "it's filled in from the start and the duration of {done.export.duration(row).trim()}"
 }
 
 fn reading_cells(reading: Reading, status: Str, reason: Str) -> List<Text> {
