@@ -492,6 +492,18 @@ test "an end that's filled in is checked against its weekday, which says nothing
   expect filled("7,leave,03/04/2024,,10,,Fri,") == [several, Doubt.awaiting_start.text()]
 }
 
+test "when ends are filled in, a rule about leave covers just the leave that has a duration too" {
+  (event, duration) =
+    (each("leave", "leave encashment", "course"), each("", " ", "10", "2 months", "?"))
+  found = filled("7,retirement,03/04/2020,,,,,\n7,{event},25/03/2020,,{duration},,,")
+  expect found[0] == if event == "course" or duration is "" | " " { several } else { "2020-04-03" }
+}
+
+test "leave may be filled in to end after a retirement" {
+  expect filled("7,leave,25/03/2020,,30,,,\n7,retirement,26/03/2020,,,,,")
+    == ["2020-03-25", "2020-04-23", "2020-03-26"]
+}
+
 test "in Hijri, an end that's filled in needs the table as a written one does" {
   (start, duration, end) = each(
     ("21/11/1979", 2, "22/11/1979"),

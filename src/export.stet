@@ -145,7 +145,9 @@ pub fn Export.event_names(self) -> Set<Text> {
 pub fn Export.is_leave(self, row: Row) -> Bool { events.is_leave(@event(row)) }
 
 // Leave with no end may be no period at all, such as an encashment, which can follow a retirement.
-pub fn Export.is_period_of_leave(self, row: Row) -> Bool { @gives_end(row) and @is_leave(row) }
+pub fn Export.is_period_of_leave(self, row: Row) -> Bool {
+  (@gives_end(row) or @has_end_to_fill(row)) and @is_leave(row)
+}
 
 // Says that an end was written or decided, whether or not it can be read.
 fn Export.gives_end(self, row: Row) -> Bool {

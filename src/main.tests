@@ -821,6 +821,18 @@ test "an end is filled in once its start is decided" with scenarios {
   })
 }
 
+test "a rule about leave can settle the start that an end is filled in from" with scenarios {
+  with_export(
+    "person,event,date,duration\n1,hire,20/03/2024,\n1,annual leave,03/04/2024,10\n",
+    () => {
+      expect run_in_1445(filling)
+        == CommandResult { stdout: "2 records: 2 settled, 0 for a clerk\n" }
+      expect converted_dates() == ["2024-03-20", "2024-04-03"]
+      expect converted_ends() == ["", "2024-04-12"]
+    },
+  )
+}
+
 test "an end that was given, or can't be worked out, stays with the clerk" with scenarios {
   text = """
     person,event,date,end,duration,end_decision
