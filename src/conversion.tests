@@ -666,6 +666,47 @@ test "a career that's recorded truthfully is never settled wrongly" (
   }
 }
 
+// Leave that begins some days after the hiring, and whose end isn't written.
+data Absence { after: Offset, days_away: DaysAway, start: Style }
+
+// The model is a run without the option, in which each end is illegible. The rules cover such leave
+// too, and its end is evidence about nothing.
+test "each settled start gets its true end if that's in the range, and no end narrows a start" (
+  hired: Offset,
+  style: Style,
+  absences: [Absence; 4],
+  spare_days: DaysAway,
+) {
+  months = helpers.table_of(1400, 1450)
+  hiring = helpers.day("1990-01-01") + hired
+  var text = "person,event,date,weekday,end,duration\n7,hire,{style.write(hiring, months)},,\n"
+  var latest = hiring
+  for absence in absences {
+    text += "7,leave,{absence.start.write(hiring + absence.after, months)},END,{absence.days_away}\n"
+    latest = max(latest, hiring + absence.after)
+  }
+
+  to = latest + spare_days - 1
+  reader = Reader(months, helpers.date("1950-01-01"), time.Date.from_day_number(to))
+  done = convert(Export.parse(text.replace("END", ""), fills_ends: true), reader, rules.standard())
+  model = convert(Export.parse(text.replace("END", "illegible")), reader, rules.standard())
+  expect done.outcomes.map(own => own.entries[0]) == model.outcomes.map(own => own.entries[0])
+
+  for at, absence in absences {
+    outcome = done.outcomes[at + 1]
+    last = hiring + absence.after + absence.days_away - 1
+    if outcome.entries[0].verdict() is :doubtful(_) {
+      expect outcome.entries[1].verdict() == :doubtful(:awaiting_start)
+    } else if last > to {
+      expect outcome.entries[1].verdict() == :doubtful(:end_too_late)
+    } else {
+      expect outcome.entries[1].verdict() == :settled(last)
+      expect outcome.leave is :split(pieces)
+        and pieces.sum(piece => piece.days()) == absence.days_away
+    }
+  }
+}
+
 // What an office may call a return to service, after the "re".
 type Return =
   | hire

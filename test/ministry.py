@@ -1,7 +1,8 @@
 #!/usr/bin/env python3
 """Converts a large made-up export whose true dates are known, and checks the results against them.
 
-It does that twice: with dates in any form, and with dates from three sources that keep to theirs.
+It does that with dates in any form, then with dates from three sources that keep to theirs, and then
+with one of those sources leaving its ends to be filled in.
 The argument, if any, is the number of people. Each has ten rows.
 """
 import csv
@@ -59,7 +60,7 @@ def scrambled(real, source):
     return [text, rng.choice([WEEKDAYS[real.weekday()], ""])]
 
 
-def career(person, pick_source):
+def career(person, pick_source, writes_no_ends):
     """Yields each row, with its true date and end."""
     def event(name, real):
         source = pick_source()
@@ -76,6 +77,8 @@ def career(person, pick_source):
         last = first + timedelta(days - 1)
         source = pick_source()
         period = [*scrambled(first, source), *scrambled(last, source), days]
+        if source == writes_no_ends:
+            period[2] = ""
         yield [person, "annual leave", *period, source], first, last
 
 
@@ -84,9 +87,9 @@ def read(name):
         return list(csv.reader(file))[1:]
 
 
-def share_settled(pick_source, more_options=""):
+def share_settled(pick_source, more_options="", writes_no_ends=None):
     """Converts a new export, checks every result, and returns the share that was settled."""
-    truth = [row for person in range(PEOPLE) for row in career(person, pick_source)]
+    truth = [row for person in range(PEOPLE) for row in career(person, pick_source, writes_no_ends)]
     rng.shuffle(truth)
     with open("export.csv", "w", newline="") as file:
         writer = csv.writer(file)
@@ -101,8 +104,13 @@ def share_settled(pick_source, more_options=""):
     print(f"took {time.monotonic() - began:.1f} s")
 
     records, clerk, pieces = read("records.csv"), read("clerk.csv"), defaultdict(list)
-    assert {problem for *_, problem, _ in clerk} == {"several readings remain"}
     listed = {(int(row), field) for row, _, _, field, *_ in clerk}
+    for row, _, _, field, original, problem, _ in clerk:
+        if field == "end" and not original:
+            assert problem == "the end can't be filled in until the start is settled", row
+            assert (int(row), "date") in listed, row
+        else:
+            assert problem == "several readings remain", row
     for row, *_, first, last, days, in_ramadan in read("leave.csv"):
         start = date.fromisoformat(first)
         assert start + timedelta(int(days) - 1) == date.fromisoformat(last)
@@ -129,3 +137,7 @@ with open("sources.csv", "w") as file:
     file.write(SOURCES)
 names = ["payroll", "ledger", "branch"]
 assert share_settled(lambda: rng.choice(names), "--sources sources.csv") > 0.99
+
+# Fewer are settled here. A two-digit year may fit both of the ledger's forms, and there's no longer
+# an end to choose between them.
+assert share_settled(lambda: rng.choice(names), "--sources sources.csv --fill-ends", "ledger") > 0.97
