@@ -94,6 +94,41 @@ pub spec fn are_read_from(reader: Reader, export: Export, row: Row, entries: [En
   }
 }
 
+// Says that ends are being filled in, and that this row has a duration, but no end that was written
+// or decided.
+pub spec fn lacks_end(export: Export, row: Row) -> Bool {
+  end = cells_of(export, row, 1)
+  export.fills_ends
+    and not words.is_blank(export.duration(row))
+    and words.is_blank(end.text)
+    and words.is_blank(end.decision)
+}
+
+pub spec fn is_filled(export: Export, row: Row, index: Int) -> Bool {
+  index == 1 and lacks_end(export, row)
+}
+
+// Says that the row's duration is an exact number of days, that counting them from `first` ends on
+// `last`, and that neither the range nor the end's weekday speaks against that.
+pub spec fn is_counted_end(
+  reader: Reader,
+  export: Export,
+  row: Row,
+  first: Day,
+  last: Day,
+) -> Bool {
+  weekday = cells_of(export, row, 1).weekday
+  lengths.parse(export.duration(row)) is some(length)
+    and length.shortest == last - first + 1
+    and length.longest == last - first + 1
+    and first <= last <= reader.window.last
+    and if Weekday.parse(weekday) is some(recorded) {
+      Weekday.on(last) == recorded
+    } else {
+      words.is_blank(weekday)
+    }
+}
+
 // Says that a period from `first` to `last` is in order, and lasts as long as is stated.
 pub spec fn fits_duration(stated: Str, first: Int, last: Int) -> Bool {
   first <= last

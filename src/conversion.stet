@@ -3,9 +3,9 @@ part rows, careers, ends
 
 import time
 import ./agreement {
-  are_read_from, cells_of, fits_cells, is_duration, is_readable, is_reading_of, may_be_decided,
-  obeys_duration, obeys_rule, obeys_rules, respects_source, respects_text, settled_date,
-  stays_with_text,
+  are_read_from, cells_of, fits_cells, is_counted_end, is_duration, is_filled, lacks_end,
+  is_readable, is_reading_of, may_be_decided, obeys_duration, obeys_rule, obeys_rules,
+  respects_source, respects_text, settled_date, stays_with_text,
 }
 import ./days { Day, Span }
 import ./entry { Doubt, Entry }
@@ -96,8 +96,23 @@ pub fn convert(
     and result.months == reader.months
     and result.calendar == calendar
 
+  // Every date has only readings of its own cells, but for an end that's filled in. So an end that
+  // was written or decided is never replaced, even if it can't be read.
   claim every at, outcome in result.outcomes {
-    are_read_from(reader, result.export, result.export.rows[at], outcome.entries)
+    every index, own in outcome.entries {
+      row = result.export.rows[at]
+      is_filled(result.export, row, index) or every reading in own.remaining {
+        fits_cells(reader, cells_of(result.export, row, index), reading)
+      }
+    }
+  }
+
+  // An end is filled in just when its start is certain and its duration gives one day, and then on
+  // that day.
+  claim every at, outcome in result.outcomes {
+    if lacks_end(result.export, result.export.rows[at]) {
+      is_filled_in(reader, result.export, result.export.rows[at], calendar, outcome.entries)
+    }
   }
 
   // A date is never settled on a day that its text can't mean, unless the clerk wrote "corrected"
@@ -111,10 +126,11 @@ pub fn convert(
   }
 
   // A date whose source has forms is never settled on a reading that fits none of them, unless a
-  // clerk decided it.
+  // clerk decided it or it's an end that was filled in.
   claim every at, outcome in result.outcomes {
     every index, own in outcome.entries {
-      if own.only_day() is some(day) {
+      if own.only_day() is some(day)
+          and not is_filled(result.export, result.export.rows[at], index) {
         respects_source(reader, cells_of(result.export, result.export.rows[at], index), day)
       }
     }
@@ -139,21 +155,22 @@ pub fn convert(
   spec as_read = outcomes
   narrow_careers(export, order, edit outcomes)
   spec narrowed = outcomes
-  if export.fills_ends { fill_ends(export, reader, edit outcomes) }
+  fill_ends(export, reader, edit outcomes)
+  spec filled = outcomes
   finish(export, reader.months, calendar, edit outcomes)
   prove every at, outcome in outcomes {
-    are_read_from(reader, export, export.rows[at], outcome.entries)
-  }
-
-  prove every at, outcome in outcomes {
-    every index, own in outcome.entries {
-      if own.only_day() is some(day) {
-        respects_text(reader, cells_of(export, export.rows[at], index), day)
-          and respects_source(reader, cells_of(export, export.rows[at], index), day)
-      }
-    }
+    follows_cells(reader, export, export.rows[at], calendar, outcome.entries)
   } by {
-    stays_with_text(reader, cells_of(export, export.rows[at], index), own)
+    stays_with_cells(
+      reader,
+      export,
+      export.rows[at],
+      calendar,
+      as_read[at].entries,
+      narrowed[at].entries,
+      filled[at].entries,
+      outcome.entries,
+    )
   }
 
   prove every truths: [Span] {
@@ -169,6 +186,7 @@ pub fn convert(
     } by {
       spec row = export.rows[at]
       stays_right(reader, export, row, as_read[at].entries, narrowed[at].entries, truths[at])
+      fills_rightly(reader, export, row, narrowed[at].entries, filled[at].entries, truths[at])
     }
   }
 
@@ -190,6 +208,10 @@ fn finish(export: Export, months: lunar.Table, calendar: Calendar, edit outcomes
 
   claim are_consistent(export, outcomes) and only_narrow(old outcomes, outcomes)
   claim every at, outcome in outcomes { outcome.has_readings_of((old outcomes)[at]) }
+  claim every at, outcome in outcomes {
+    keeps_convertible((old outcomes)[at].entries, outcome.entries, months, calendar)
+  }
+
   claim every at in 0..outcomes.size {
     settled_date(outcomes, at) is none
       or settled_date(outcomes, at) == settled_date(old outcomes, at)
@@ -221,9 +243,31 @@ spec fn Outcome.has_readings_of(self, other: Outcome) -> Bool {
     and every index, own in @entries { own.remaining == other.entries[index].remaining }
 }
 
+spec fn is_convertible(day: Day, months: lunar.Table, calendar: Calendar) -> Bool {
+  calendar == :gregorian or months.covers(day)
+}
+
+// Says that just the settled dates that the calendar can't name have been set aside.
+spec fn keeps_convertible(
+  before: [Entry],
+  after: [Entry],
+  months: lunar.Table,
+  calendar: Calendar,
+) -> Bool {
+  after.size == before.size and every index, own in after {
+    own.remaining == before[index].remaining
+      and if before[index].only_day() is some(day) and is_convertible(day, months, calendar) {
+        own.only_day() == day
+      } else {
+        own.only_day() is none
+      }
+  }
+}
+
 // A Gregorian date may be certain, and still have no Hijri date in the table.
 fn set_aside_unconvertible(edit entries: List<Entry>, months: lunar.Table) {
   claim entries.size == (old entries).size and are_covered(entries, months)
+  claim keeps_convertible(old entries, entries, months, :hijri)
   claim every at, entry in entries {
     entry.remaining == (old entries)[at].remaining and entry.narrows((old entries)[at])
   }
