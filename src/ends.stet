@@ -149,10 +149,4 @@ proof fn fills_rightly(
   require only_fills(reader, export, row, before, after)
 
   claim is_right(reader, export, row, after, real)
-
-  if lacks_end(export, row) {
-    prove every reading: Reading { not fits_cells(reader, cells_of(export, row, 1), reading) } by {
-      unfold fits_cells(reader, cells_of(export, row, 1), reading)
-    }
-  }
 }
