@@ -17,6 +17,16 @@ included. They decide which centuries a two-digit year could be in, so if in dou
 a range that's too narrow can rule out the true reading. The results are in Gregorian, unless you
 add `--calendar hijri`. Add `--year-first` if a two-digit year may come first as well as last.
 
+Add `--fill-ends` if some periods have only a start and a duration. A row that has a duration, and
+whose `end` and `end_decision` are both blank, then gets its end once its start is settled, so 20 days
+from 2024-02-25 end on 2024-03-15. An end stays with the clerk if the duration is in months or years,
+is zero or can't be read, or if the end would fall after `--to` or goes against its `end_weekday`.
+
+**`--fill-ends` takes every such duration as time away, even on a `leave encashment`.** Days that were
+only paid out are then split as leave, and the rules about `leave` apply to the row, which can get
+another date settled wrongly, with no warning. So look for such rows first, and move their durations
+to a column of your own.
+
 The exit code is 0 if everything is settled, 1 if the results include work for a clerk, 2 for bad
 input, and 3 if the results couldn't be saved.
 
@@ -55,8 +65,9 @@ a longer table means less work for the clerk.
 
 **The rules** have `before` and `after`, and perhaps `at_least` and `at_most`, as in
 `birth,hire,15 years,70 years`. They compare each event's `date`, and never its `end`. A rule about
-`leave` skips a row whose `end` and `end_decision` are both blank, such as a `leave encashment`.
-Without `--rules`, it uses [the standard ones](src/standard_rules.csv).
+`leave` skips a row whose `end` and `end_decision` are both blank, such as a `leave encashment`, unless
+it has a duration and `--fill-ends` is given. Without `--rules`, it uses
+[the standard ones](src/standard_rules.csv).
 
 A column of the rules that's headed `note`, or has no heading, is ignored. Any other is bad input.
 If a rule names an event that isn't standard and that no row has, standard error gets a warning with
@@ -84,6 +95,7 @@ A wrong form would settle many dates wrongly. So each source's dates and ends th
 counted, decided or not, with `*` as one source. If ten or more fit none of its forms, and that's more
 than one in twenty, the run stops as bad input. Otherwise, if any don't fit, the source gets a
 warning with both counts. A source other than `*` that no row has gets a warning too.
+Nobody wrote an end that's filled in, so the forms don't apply to it, and it isn't counted.
 
 **A stray date that happens to fit a form can still be settled wrongly,** with no warning. If someone
 typed `03/04/2020` for 4 March in a `dmy` source, it's settled on 3 April, unless other evidence
@@ -96,7 +108,7 @@ disagrees.
 |-|-|
 | records.csv | Each row as it was, followed by `converted_date`, `converted_end` and `conversion`, which is `settled` or `needs clerk` |
 | leave.csv | The pieces of each settled period of leave, with their days and whether they're in Ramadan |
-| readings.csv | Each reading of each date, and what ruled it out |
+| readings.csv | Each reading of each date, and what ruled it out. An end that was filled in has its duration as the reason |
 | clerk.csv | Each entry that needs a clerk, with the problem and the readings to choose from |
 
 The last two are for spreadsheets, so an original may have a `'` before it, to stop it from being
@@ -105,6 +117,7 @@ shown as some date. The first two are exact, and are for importing.
 To answer, a clerk copies a reading into the export, without the part in brackets: into `decision` if
 the list's `field` is `date`, and into `end_decision` if it's `end`. Or the clerk corrects the weekday
 or duration that was wrong. Then the command is run again. One answer often settles several dates.
+An end that's waiting to be filled in needs no answer of its own.
 
 A decision has to be one of the readings of that date's text, or the same day in the other calendar
 by the table. Any other goes back to the clerk. To overrule the text on purpose, add the word
@@ -117,13 +130,19 @@ Proved, for every run that finishes:
   none is left out. A Gregorian reading has its own day, and a Hijri one the day that the table
   gives it. Beyond the table it has bounds, which hold the day that any longer table would give.
 - A date is settled only when one reading remains, which is a reading of its own text or of the
-  clerk's decision, and never against its weekday.
+  clerk's decision, or an end that's filled in, and never against its weekday.
+- An end is only filled in with `--fill-ends`, and in a row with a duration whose `end` and
+  `end_decision` are both blank. So one that was written or decided is never replaced, even if it
+  can't be read.
+- Such an end is only settled if one reading of its start remains, and the duration is an exact number
+  of days. It's the last of those days, and isn't after `--to`. Every such end of a settled start is
+  settled, unless its `end_weekday` disagrees or can't be read, or `--calendar hijri` can't name it.
 - `converted_date` and `converted_end` spell that reading's day in the chosen calendar, and are blank
   if the date isn't settled. A day only gets the Hijri date that the table gives it.
 - A date is never settled on a day that its text can't mean, unless the clerk wrote `corrected` or
   the text has no readings.
 - A date whose source has forms is never settled on a reading that fits none of them, unless a clerk
-  decided it.
+  decided it, or it's an end that was filled in.
 - In the finished records, no settled period ends before it starts or goes against its duration, and
   no two of a person's settled `date`s break a rule that applies to them. Few rules apply to someone
   with a rehire, or with two rows for a birth, a hire or a retirement. NOTES.md says which.
@@ -150,6 +169,7 @@ These are only tested:
   too many.
 - That a row that's nobody's never changes another row's answer. It's only proved to be grouped with
   no other row.
+- That an end that's to be filled in never chooses among the readings of its start.
 - That as much is settled as can be. The proofs would allow sending more to a clerk than is needed.
 - What readings.csv lists, the problems and readings that clerk.csv gives, and the warnings.
 
