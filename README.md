@@ -126,19 +126,21 @@ reading that the source ruled out, since a decision isn't checked against the so
 
 ## What's proved, and what's tested
 Proved, for every run that finishes:
-- A date's readings are exactly the real dates in the range that its three numbers could mean, and
-  none is left out. A Gregorian reading has its own day, and a Hijri one the day that the table
-  gives it. Beyond the table it has bounds, which hold the day that any longer table would give.
-- A date is settled only when one reading remains, which is a reading of its own text or of the
-  clerk's decision, or an end that's filled in, and never against its weekday.
+- A date's readings are exactly the real dates in the range that its three numbers could mean. A
+  two-digit year is taken to come last, unless `--year-first` or its source lets it come first too.
+- A Gregorian reading has its own day, and a Hijri one the day that the table gives it. Beyond the
+  table it has an earliest and a latest day, and no longer table could put it outside those.
+- A date is settled only when one reading remains, and never against its weekday. That reading comes
+  from its own text or the clerk's decision, unless it's an end that was filled in.
 - An end is only filled in with `--fill-ends`, and in a row with a duration whose `end` and
-  `end_decision` are both blank. So one that was written or decided is never replaced, even if it
-  can't be read.
-- Such an end is only settled if one reading of its start remains, and the duration is an exact number
-  of days. It's the last of those days, and isn't after `--to`. Every such end of a settled start is
-  settled, unless its `end_weekday` disagrees or can't be read, or `--calendar hijri` can't name it.
-- `converted_date` and `converted_end` spell that reading's day in the chosen calendar, and are blank
-  if the date isn't settled. A day only gets the Hijri date that the table gives it.
+  `end_decision` are both blank. So an end in either of those columns is never replaced, even if it
+  can't be read. One under another heading, such as `end_date`, isn't seen at all.
+- A filled end is the last day of its duration, counted from the one reading that remains of its
+  start. The duration has to be an exact number of days, and the end can't be after `--to`.
+- Whenever a settled start gives such an end, the end is settled too, unless its `end_weekday`
+  disagrees or can't be read, or `--calendar hijri` needs a month that the table doesn't have.
+- `converted_date` and `converted_end` have the settled day in the chosen calendar, and are blank if
+  the date isn't settled. A day only gets the Hijri date that the table gives it.
 - A date is never settled on a day that its text can't mean, unless the clerk wrote `corrected` or
   the text has no readings.
 - A date whose source has forms is never settled on a reading that fits none of them, unless a clerk
@@ -146,36 +148,43 @@ Proved, for every run that finishes:
 - In the finished records, no settled period ends before it starts or goes against its duration, and
   no two of a person's settled `date`s break a rule that applies to them. Few rules apply to someone
   with a rehire, or with two rows for a birth, a hire or a retirement. NOTES.md says which.
-- Suppose that a person's dates, decisions, weekdays and durations are true, and they really did
-  follow those rules. Suppose too that the dates are within `--from` and `--to`, that each one whose
-  source has forms was written in one of them, and that no other has a two-digit year first without
-  `--year-first`. Then none of their true readings is ruled out, and none of their dates is settled on
-  a wrong day. That holds even if some of their dates can't be read, and whatever is wrong in other
-  people's rows.
+- True evidence never rules out a person's true reading, or settles a date of theirs on a wrong day.
+  That holds even if some of their dates can't be read, and whatever is wrong in rows with other ids.
+  The evidence is true if:
+  - the dates, decisions, weekdays and durations in the rows with their id are right, and those rows
+    really did follow the rules that apply to them
+  - the table starts each month on the same day as whoever wrote the dates did
+  - every date is within `--from` and `--to`
+  - each date was written in one of its source's forms or, if there are none, has no two-digit year
+    first without `--year-first`
 - Every settled record of leave has its pieces among the rows for leave.csv, and no other record has
   any. They follow one another from its first day to its last, and add up to exactly its number of
   days. Each is wholly inside Ramadan or wholly outside it, and there's no needless cut.
 - Each record begins with the cells of its original row, unchanged, and is marked `settled` just
   when the clerk's list has nothing about it.
 
-The proofs begin once the text has been understood, and end at the cells of each row that's written.
-These are only tested:
+The proofs don't cover understanding the text that's read, or saving the results. These are only
+tested:
 - Reading the options and the CSV files, finding the columns, and writing the rows to the files.
-- Understanding the words: a date's numbers and mark, the word `corrected`, a weekday's name, how
-  many days a duration or a rule's gap may be, which ids are one person's or nobody's, and what an
-  event's name means. That includes whether it's leave or a rehire, and which rows a rule about
-  `leave` covers.
+- Understanding a cell: whether it's blank, a date's numbers and mark, the word `corrected`, a
+  weekday's name, how many days a duration or a rule's gap may be, and which ids are one person's or
+  nobody's.
+- What an event's name means: whether it's leave or a rehire, and which rows a rule about `leave`
+  covers.
 - Which source's forms apply to a row, counting the dates that fit none, and stopping the run for
   too many.
 - That a row that's nobody's never changes another row's answer. It's only proved to be grouped with
   no other row.
 - That an end that's to be filled in never chooses among the readings of its start.
 - That as much is settled as can be. The proofs would allow sending more to a clerk than is needed.
-- What readings.csv lists, the problems and readings that clerk.csv gives, and the warnings.
+- The person, the event and the original text beside each piece in leave.csv.
+- What readings.csv and clerk.csv say about each entry, and the warnings.
 
 The tests include generated careers whose true dates are known, a comparison with trying every
 combination of readings, and crashes while saving.
 
-Nothing can detect a wrong weekday, duration or decision that happens to fit a wrong reading.
+Nothing can detect a wrong weekday, duration or decision that happens to fit a wrong reading. A month
+that starts a day off in the table can do the same harm: a true weekday then rules out the true
+reading, and may settle the date on another.
 
 A million rows took about 12 seconds and 800 MB of memory, or 14 seconds and 900 MB with `--sources`.
