@@ -79,3 +79,97 @@ none gets a warning unless it says so.
     but a rule's doesn't: the 21st to the 30th fails `at_least` 10 days.
 11. **Should the same row twice get a warning?** Leave that's exported twice is in leave.csv twice. A
     hire that's exported twice lets a promotion six years before it be settled.
+
+## 2027-01-08, at cadddeb
+The code is the same as in the review above, so its bugs stand. I looked where it didn't, and found
+three more. I tried these on the built program:
+- 68,899 generated rows against a separate model, comparing each converted date, each reading and its
+  status in readings.csv, and the choices in clerk.csv. They had rules with gaps, short tables, all
+  four orders, `--year-first`, several careers and some wrong evidence, but no decisions. All agreed.
+- A clerk's slips, Arabic that's stored in other letters, and likely slips in the rules and sources.
+- 20,000 rows with quotes, line breaks and odd characters in their cells, under all four separators.
+  Every cell was kept exactly, and clerk.csv had the right row numbers.
+- Odd and repeated options, odd paths, and a run that was killed while saving and then run again.
+- 300 rules on 200,000 rows (1 s), and a million doubtful rows with `--year-first` (6 s, 1 GB).
+
+The cases below use `--from 1950-01-01 --to 2026-12-31`, the standard rules, and a table with
+`1412,5,1991-11-08` and `1412,6,1991-12-08`, unless they say otherwise.
+
+### Bugs, worst first
+**1. A rehire that looks just like README.md's word is missed, and a date is settled 20 years out.**
+The third event has the Persian and Urdu ی (U+06CC) twice, in place of ي (U+064A).
+
+    person,event,date
+    1,hire,20/06/1985
+    1,retirement,20/06/2005
+    1,إعادة تعیین,20/06/2007
+    1,promotion,5/5/12
+
+- Right: the promotion goes to a clerk, as it does with ي, since it may be 2012-05-05. README.md warns
+  about other names, and says to look through them first. But inside a word these two letters are
+  drawn alike, so whoever looks will see the listed name.
+- Seen: `4 records: 4 settled, 0 for a clerk`, exit 0 and no warning, with the promotion on 1991-11-12.
+
+**2. After a slip in a decision, the clerk has no readings to choose from.**
+
+    person,event,date,decision
+    1,hire,02/03/2022,2022-03-02 H
+    2,hire,02/03/2022,2032-03-02 G
+    3,hire,02/03/2022,2022-03-02
+    4,hire,02/03/2022,2023-03-02 G
+
+- Right: clerk.csv offers `2022-03-02 G` and `2022-02-03 G` for each, and readings.csv lists them.
+  NOTES.md says so of a date whose decision isn't a reading, and README.md says that the list has
+  "the readings to choose from", which the clerk is to copy.
+- Seen: only person 4 gets that. The other three are on the list with `readings` empty, and aren't in
+  readings.csv at all. The same goes for `end_decision`, and for a reading copied with its brackets.
+
+**3. readings.csv leaves out the readings that a decision ruled out.**
+
+    person,event,date,decision
+    1,hire,5/5/12,2012-05-05 G
+    2,hire,25/01/2022,2022-01-26 G corrected
+
+- Right: `1412-05-05 H` and `2022-01-25 G` are listed as ruled out by the decision. README.md says that
+  the file has "each reading of each date, and what ruled it out".
+- Seen: each date has one line, `settled`, with no reason. So the file gives 2022-01-26 as the only
+  reading of `25/01/2022`, with no sign that a clerk overruled the text. records.csv is right.
+
+### For the owner to decide
+I don't count these as bugs, since the documents allow them or leave them open. I saw each one, and
+none gets a warning. The numbers go on from the list above.
+
+12. **Should a rule compare every pair, when both of its events come more than once?** Take the rule
+    `secondment,return`, a secondment on 20/06/2005 with a return on 26/06/2006, and another on `5/5/12`
+    with a return on 21/05/2013. The second is settled in 1991, to put it before the first return.
+    NOTES.md says "each pair", but README.md's description of the rules doesn't.
+13. **Should a cell that holds whole rows get a warning?** If two rows in a row have a bare `"` as a
+    ditto mark in a `note` column, the second becomes part of the first one's note, and gets no
+    record. Three rows gave `2 records: 2 settled`. That's valid CSV, and it happens with tabs too.
+14. **Should the names that fall to `*` be listed?** With `المالية,hijri,dmy` and `*,gregorian,dmy`,
+    `5/5/12` is settled in 1991 from `المالية`, but in 2012 from `الماليه`, or from the first spelling
+    stored as joined shapes. A standard event's name may differ in both of those ways.
+15. **Should a form that lies wholly outside the range be refused?** It's natural to give a ledger's
+    change in Hijri: `ledger,hijri,dmy,,1437-12-29` and `ledger,gregorian,dmy,1438-01-01,`. Those are
+    taken as Gregorian days, so the Hijri form never applies, and `5/5/12` is settled in 2012.
+16. **Should a second hire count if its name says more?** In bug 1, `hire (contract)`, `hire.` or
+    `تعيين بعقد` as the third event settles the promotion in 1991.
+17. **Should dates outside the range bring a warning that it's too narrow?** A planned retirement on
+    `15/07/1450` goes to a clerk as out of range, while `15/07/50` in the next row is settled in 1950.
+    That was with the example's table.
+18. **Should the 30th of a 29-day month go to a clerk?** A writer may use it for the month's last day.
+    With `1412,7,1992-01-06` added to the table, `30/06/12` is settled in 2012, and readings.csv
+    doesn't show that a Hijri reading was dropped.
+19. **Should the clerk be offered what a weekday ruled out, as with a source?** After a hire on
+    20/06/2000, a promotion on `5/5/12` with a wrong Tuesday is offered only the day in 1991, and not
+    2012-05-05, which fits the rule. And `15/06/20` with a wrong Friday is blamed on the table, with
+    only `1420-06-15 H` offered.
+20. **Should a second `--rules` be refused?** Only the last is read. With `hire,promotion` in the
+    first file, a promotion five years before its hire is settled.
+21. **Should a rule's gap need a unit?** `birth,hire,18` means 18 days, and lets a hire at the age of
+    one be settled.
+22. **Does the export have stand-in dates, or cancelled leave?** An end of `31/12/99`, for "still
+    open", is settled on 1999-12-31 after a start in 1995. A `leave cancelled` with both of its dates
+    is split in leave.csv as time away, where the table covers it.
+23. **Should a summary that can't be printed change the exit code?** With standard output on a full
+    device, the code is 101, which README.md doesn't list.
