@@ -172,6 +172,33 @@ test "a promotion after a reappointment isn't forced into the first career" with
   })
 }
 
+test "a rehire is seen with letters joined to it, after capitals and in Persian letters"
+    with scenarios {
+  returns = [
+    "قرار بإعادة تعيين",
+    "استقالة وإعادة تعيين",
+    "إعادة تعيينه",
+    "HRRehire",
+    "إعادة تع\u{6cc}\u{6cc}ن",
+    "تع\u{6cc}\u{6cc}ن",
+    "pre-hire",
+  ]
+  var text = "person,event,date\n"
+  for at, event in returns {
+    id = at + 1
+    text += "{id},hire,20/06/1985\n{id},retirement,20/06/2005\n"
+    text += "{id},{event},20/06/2007\n{id},promotion,5/5/12\n"
+  }
+
+  with_export(text, () => {
+    write_file("months.csv", months_of_1412)
+    expect run_command(command.replace("2027", "2026"))
+      == CommandResult { exit_code: 1, stdout: "28 records: 22 settled, 6 for a clerk\n" }
+    expect listed() == ["5 date", "9 date", "13 date", "17 date", "21 date", "25 date"]
+    expect output("records.csv").ends_with("7,promotion,5/5/12,1991-11-12,,settled")
+  })
+}
+
 test "strangers who share a stand-in id don't settle each other's dates" with scenarios {
   text = """
     person,event,date
