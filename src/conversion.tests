@@ -543,6 +543,30 @@ test "no cell means anything else for being typed another way" {
     == ["2011-05-05", "2012-04-03", "2012-04-14", "2012-03-05", "2012-05-05"]
 }
 
+test "no name means anything else for having the Persian yeh or kaf" {
+  text = """
+    person,event,date,weekday,source
+    7,تعيين,25/1/2000,,
+    7,ترقية,5/5/12,,
+    7,تكليف,6/6/12,,
+    8,ميلاد,25/1/1992,,
+    8,تقاعد,25/1/2005,,
+    8,إعادة تعيين,25/1/2007,,
+    8,ترقية,5/5/12,,
+    9,course,5/3/2012,يوم الخميس,
+    9,course,5/3/2012,,مكتب المالية
+    غير معروف,تقاعد,25/1/2005,,
+    غير معروف,ترقية,5/5/12,,
+    """
+  retyped = text.replace("ي", each("ي", "\u{6cc}")).replace("ك", each("ك", "\u{6a9}"))
+  order = rules.standard() + rules.parse("before,after\nتكليف,تعيين")
+  reader = office_with("مكتب المالية,gregorian,dmy,,")
+  found = verdicts(convert(Export.parse(retyped, has_sources: true), reader, order))
+  expect found[..3] == ["2000-01-25", "2012-05-05", "1991-12-14"]
+  expect found[3..7] == ["1992-01-25", "2005-01-25", "2007-01-25", "2012-05-05"]
+  expect found[7..] == ["2012-05-03", "2012-03-05", "2005-01-25", several]
+}
+
 test "ids that a reader could tell apart are different people's" {
   other = each("a12", "A012", "A 12", "A-12", "A21")
   expect career(["A12,hire,25/1/2000,,", "{other},promotion,5/5/12,,"])[1] == several

@@ -20,6 +20,11 @@ test "a source has a form for each of its rows, however they're typed" {
   }
 }
 
+test "a source is one source whichever yeh and kaf its forms are typed with" {
+  sources = Sources.parse("{headings}\n\u{6a9}\u{6cc}ان,hijri,dmy,,,\nكيان,hijri,mdy,,,")
+  expect sources.covering(each("كيان", "\u{6a9}\u{6cc}ان"))?.forms.size == 2
+}
+
 test "only * covers a source that's unlisted or blank" {
   other = each("branch", "pay roll", "pay-roll", "", " ", "*")
   text = "source,calendar,order\npayroll,gregorian,ymd\n"
