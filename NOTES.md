@@ -1,6 +1,8 @@
 # Notes
 
 ## Open questions
+- Should a word be found inside a run of capitals, as in `HRREHIRE`? It isn't, since nothing shows
+  where it begins. If any capital could begin one, `PRE-HIRE` would be a rehire and `LEAVER` leave.
 - Should `--fill-ends` work out an end from months or years? It doesn't, since they may be lunar or
   solar, and may end on the anniversary or the day before. To pick one day would break rule 3.
 - Should an `end_weekday` choose among the readings of the start, when the end is to be filled in? It
@@ -50,7 +52,11 @@
 - `hiring` counts as `hire`. The standard events have Arabic names too: ميلاد, تعيين, إعادة تعيين,
   ترقية, نقل, تقاعد and إجازة. They hold in the rules as well, with or without ال, and with ه for ة.
 - README.md's words for a rehire count wherever they are in a name, in the rules too. That includes
-  `not eligible for rehire`, which only means that fewer rules are applied.
+  `not eligible for rehire`, which only means that fewer rules are applied. An English one has to be
+  a whole word, so `pre-hire` and `store hire` aren't rehires. إعادة and تعيين may each have anything
+  joined before or after it, but no other word between them.
+- In the name of an event, a source or a weekday, and in an id that's nobody's, the Persian ی and ک
+  count as ي and ك.
 - Someone with a rehire, two hires or two retirements has had several careers, even if the first hire
   isn't in the export. No rule that names a birth, a hire, a rehire or a retirement is applied to
   them, except that a rule that puts their birth first still is, without its `at_most`. There a rule
@@ -75,9 +81,10 @@
   source.
 - A Hijri reading beyond the table is the same day as no Gregorian date, so to put one in its place
   takes `corrected`.
-- In an event's name, anything but a letter ends a word, and a capital may begin one. It's leave if a
-  word ends in `leave` or `vacation`, singular or plural, or has إجازة or إجازات in it. So
-  `Leave/Sick`, `sickleave` and `Summer Vacations` are leave, but `leaver` isn't.
+- In an event's name, anything but a letter ends a word, and a capital may begin one. After another
+  capital it only does so if a small letter follows, as in `HRRehire`.
+- An event is leave if a word ends in `leave` or `vacation`, singular or plural, or has إجازة or
+  إجازات in it. So `Leave/Sick`, `sickleave` and `Summer Vacations` are leave, but `leaver` isn't.
 - Leave with no end goes to a clerk, even if it has a duration, unless `--fill-ends` fills one in. So
   does leave that the table doesn't wholly cover and, with `--calendar hijri`, any date that it
   doesn't cover.

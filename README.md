@@ -54,9 +54,12 @@ An event is leave or a rehire if its name has one of these words:
 | Leave | `leave`, `leaves`, `vacation`, `vacations`, إجازة, إجازات |
 | A rehire | `rehire`, `rehires`, `rehired`, `rehiring`, `reappointment`, `reappointed`, `reinstatement`, `reinstated`, `reemployment`, `reemployed`, إعادة تعيين. Each may have a hyphen, as in `re-hire` |
 
-No list can be complete. Under any other name, such as `holiday` or `recall`, leave isn't split, and
-a return to service can get a date settled wrongly, with no warning. So look through the export's
-names first, and add one of these words where it's needed.
+A capital may begin a word, as in `SickLeave` or `HRRehire`. The Arabic words count whatever is joined
+before or after them, and in any name the Persian ی and ک count as ي and ك.
+
+No list can be complete. Under any other name, such as `holiday`, `recall` or `HRREHIRE`, leave isn't
+split, and a return to service can get a date settled wrongly, with no warning. So look through the
+export's names first, and add one of these words where it's needed.
 
 **The table of months** has `year`, `month` and `start`, as in `1445,9,2024-03-11`. It lists every
 month in order, and its last row only says where the month before it ends. A Hijri reading that the

@@ -38,7 +38,12 @@ fn means_rehire(word: Str) -> Bool {
   word is "rehire" | "rehires" | "rehired" | "rehiring"
     or word is "reappointment" | "reappointed" | "reinstatement" | "reinstated"
     or word is "reemployment" | "reemployed"
-    or word is "اعادةتعيين" | "اعادهتعيين" | "اعادةالتعيين" | "اعادهالتعيين"
+    or means_rehire_in_arabic(word)
+}
+
+// Arabic joins its article and prepositions to the front of a word, and its pronouns to the end.
+fn means_rehire_in_arabic(word: Str) -> Bool {
+  ["اعادة", "اعاده"].any(again => word.cut_text(again).1 is some(rest) and rest.contains("تعيين"))
 }
 
 // Any event with a word for leave in its name is leave, such as "Leave/Sick" or "إجازة مرضية".

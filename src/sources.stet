@@ -70,7 +70,7 @@ pub fn Source.fits(self, date: Written, reading: Reading) -> Bool {
   @forms.any(form => form.fits(date, reading))
 }
 
-// The keys are the names as `words.normalize` spells them.
+// The keys are the names as `words.spelling` has them.
 pub type Sources { pub readonly listed: Map<Text, Source> = Map() }
 
 const all_others = "*"
@@ -86,7 +86,7 @@ pub fn Sources.parse(text: Str) -> Sources {
   (from, to) = (file.find_column("from"), file.find_column("to"))
   var listed = Map<Text, Source>()
   for row in file.rows {
-    key = words.normalize(row.cell(source))
+    key = words.spelling(row.cell(source))
     if key.is_empty() {
       fail row.problem("expected the name of a source, or {all_others}")
     }
@@ -115,5 +115,5 @@ fn day_in(row: Row, column: Int?) -> Day? {
 // Returns the source whose forms apply to a row with this in its `source` column.
 pub fn Sources.covering(self, name: Str) -> read Source? {
   if @listed.is_empty() { return none }
-  @listed.get(words.normalize(name)) else @listed.get(all_others)
+  @listed.get(words.spelling(name)) else @listed.get(all_others)
 }

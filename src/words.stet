@@ -38,16 +38,23 @@ pub fn normalize(text: Str) -> Text {
 
 pub fn is_blank(text: Str) -> Bool { normalize(text).is_empty() }
 
+// Like `normalize`, but also with Arabic's yeh and kaf for Persian's, which look the same in a
+// word.
+pub fn spelling(name: Str) -> Text {
+  plain = normalize(name)
+  if name.is_ascii() { plain } else { plain.replace("\u{6cc}", "ي").replace("\u{6a9}", "ك") }
+}
+
 // Older systems store a letter for each joined shape of an Arabic one, which this puts back. It
 // isn't for numbers, since it would also make a digit of a footnote's mark.
-fn normalize_name(name: Str) -> Text { normalize(unicode.nfkc(name)) }
+fn normalize_name(name: Str) -> Text { spelling(unicode.nfkc(name)) }
 
 // Returns a key by which names are compared, so that "Sick_Leave" is the same as "sick leave".
 pub fn key(name: Str) -> Text {
   normalize_name(name).replace("_", " ").replace("-", " ").words().list().join(" ")
 }
 
-// Returns just the letters and digits, as `normalize` spells them, so that "N/A" is "na".
+// Returns just the letters and digits, as `spelling` has them, so that "N/A" is "na".
 pub fn letters_and_digits(text: Str) -> Text {
   var kept = ""
   for letter in text.chars {
@@ -57,9 +64,14 @@ pub fn letters_and_digits(text: Str) -> Text {
   normalize_name(kept)
 }
 
-// Returns the two ways to divide a name into words, as `normalize` spells them. Anything but a
-// letter ends a word, and in the second a capital begins one, as in "SickLeave".
-pub fn divisions(name: Str) -> List<List<Text>> { [divide(name), divide(spaced_at_capitals(name))] }
+// Returns the ways to divide a name into words, as `spelling` has them. Anything but a letter ends
+// a word. A capital may begin one, as in "SickLeave" and "HRRehire", but needn't, as in "LEAVEs".
+pub fn divisions(name: Str) -> List<List<Text>> {
+  var spacings: List<Text> = [name]
+  spacings.push_unique(spaced_at_capitals(name, even_after_capitals: false))
+  spacings.push_unique(spaced_at_capitals(name, even_after_capitals: true))
+  spacings.map(spaced => divide(spaced))
+}
 
 fn divide(name: Str) -> List<Text> {
   plain = normalize_name(name)
@@ -71,10 +83,17 @@ fn divide(name: Str) -> List<Text> {
   found
 }
 
-fn spaced_at_capitals(name: Str) -> Text {
+// After another capital, it takes a small letter next to show that a word begins. Otherwise
+// "PRE-HIRE" would be a rehire.
+fn spaced_at_capitals(name: Str, even_after_capitals: Bool) -> Text {
   var spaced = "", previous = ' '
-  for letter in name.chars {
-    if previous is 'a'..='z' and letter is 'A'..='Z' { spaced.push(' ') }
+  for (at, letter) in unicode.char_indices(name) {
+    if letter is 'A'..='Z' and previous != ' ' {
+      begins_word = not unicode.is_upper(previous)
+        or (even_after_capitals and name.get(at + 1) is some('a'..='z'))
+      if begins_word { spaced.push(' ') }
+    }
+
     spaced.push_char(letter)
     previous = letter
   }
