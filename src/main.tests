@@ -742,6 +742,42 @@ test "a bad form is refused by its row" with scenarios {
   })
 }
 
+const must_be_gregorian = "must be a Gregorian day, in the year 1600 or later"
+
+test "a form whose limit is in Hijri is refused" with scenarios {
+  sources = """
+    source,calendar,order,from,to
+    ledger,hijri,dmy,,1437-12-29
+    ledger,gregorian,dmy,1438-01-01,
+    """
+  with_export("person,event,date,source\n1,hire,5/5/12,ledger\n", () => {
+    write_file("months.csv", months_of_1412)
+    write_file("sources.csv", sources)
+    expect_refusal(with_sources, "sources.csv: row 2: to {must_be_gregorian}")
+  })
+}
+
+fn run_in_range(from: Str, to: Str) -> CommandResult {
+  run_in_1445("export.csv --months months.csv --from {from} --to {to} --out out")
+}
+
+test "a range in Hijri is refused" with scenarios {
+  with_export("person,event,date\n1,hire,15/09/1445\n", () => {
+    refused = run_in_range("1400-01-01", "1448-12-29")
+    expect refused.exit_code == 2 and refused.stdout == ""
+    expect refused.stderr.contains("--to {must_be_gregorian}")
+    expect read_file("out/records.csv") is none
+  })
+}
+
+test "an early --from only widens the range" with scenarios {
+  with_export("person,event,date\n1,hire,20/06/2005\n", () => {
+    expect run_in_range("1400-01-01", "2026-12-31")
+      == CommandResult { stdout: "1 record: 1 settled, 0 for a clerk\n" }
+    expect converted_dates() == ["2005-06-20"]
+  })
+}
+
 test "the source column only means something with --sources" with scenarios {
   with_export("person,event,date,source,Source\n1,hire,25/03/2019,a,b\n", () => {
     write_file("sources.csv", "source,calendar,order\na,hijri,dmy\n")
