@@ -778,6 +778,35 @@ test "an early --from only widens the range" with scenarios {
   })
 }
 
+// Gives `run` days on both sides of 1600, to use as the limit that a message would call `named`.
+fn check_limit(named: Str, run: fn(Str) -> CommandResult) {
+  year = each(1, 622, 1356, 1448, 1599, 1600, 2016, 9999)
+  with_export("person,event,date\n", () => {
+    ran = run("{year.zero_pad(4)}-{each("01-01", "12-31")}")
+    if year < 1600 {
+      expect ran.exit_code == 2 and ran.stderr.contains("{named} {must_be_gregorian}")
+      expect read_file("out/records.csv") is none
+    } else {
+      expect ran == CommandResult { stdout: "0 records: 0 settled, 0 for a clerk\n" }
+    }
+  })
+}
+
+test "--to is refused just if it's before 1600, whatever --from is" with scenarios {
+  from = each("0001-01-01", "1600-01-01")
+  check_limit("--to", to => run_in_range(from, to))
+}
+
+test "a form's limit is refused just if it's before 1600, whatever its other one is"
+    with scenarios {
+  (column, limits) =
+    each(("from", each("DAY,", "DAY,9999-12-31")), ("to", each(",DAY", "1600-01-01,DAY")))
+  form = "*,{each("hijri", "gregorian")},dmy,{limits}"
+  check_limit("sources.csv: row 2: {column}", day => {
+    run_with_sources("source,calendar,order,from,to\n{form.replace("DAY", day)}\n")
+  })
+}
+
 test "the source column only means something with --sources" with scenarios {
   with_export("person,event,date,source,Source\n1,hire,25/03/2019,a,b\n", () => {
     write_file("sources.csv", "source,calendar,order\na,hijri,dmy\n")
