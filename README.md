@@ -13,9 +13,10 @@ That prints `12 records: 11 settled, 1 for a clerk`. The example's table of mont
 don't use it for real records.
 
 `--from` and `--to` say between which days every date in the export lies, births and planned leave
-included. They decide which centuries a two-digit year could be in, so if in doubt make them wider:
-a range that's too narrow can rule out the true reading. The results are in Gregorian, unless you
-add `--calendar hijri`. Add `--year-first` if a two-digit year may come first as well as last.
+included. Both are always Gregorian, and a `--to` before the year 1600 is bad input. They decide which
+centuries a two-digit year could be in, so if in doubt make them wider: a range that's too narrow can
+rule out the true reading. The results are in Gregorian, unless you add `--calendar hijri`. Add
+`--year-first` if a two-digit year may come first as well as last.
 
 Add `--fill-ends` if some periods have only a start and a duration. A row that has a duration, and
 whose `end` and `end_decision` are both blank, then gets its end once its start is settled, so 20 days
@@ -85,7 +86,7 @@ are ignored, in the export's sources too.
 | `source` | Its name. `*` covers every row whose source is unlisted, blank or has no column. Without `*`, those rows may have any form |
 | `calendar` | `gregorian` or `hijri` |
 | `order` | `dmy`, `mdy`, `ymd` or `ydm`. A source with a `ymd` or `ydm` form is read as if `--year-first` were given |
-| `from`, `to` | Optional. The first and last days that were written in this form, in Gregorian, such as `2016-10-01`. Blank means no limit |
+| `from`, `to` | Optional. The first and last days that were written in this form, in Gregorian, such as `2016-10-01`. One before the year 1600 is bad input. Blank means no limit |
 | `note` | Optional, and ignored |
 
 A reading fits a form if it's in that calendar, the text gives it in that order, and its own day is

@@ -8,6 +8,11 @@ pub data Span { first: Int, last: Int } where first <= last
 
 pub fn Span.overlaps(self, other: Span) -> Bool { @first <= other.last and other.first <= @last }
 
+// A date that rules out the readings beyond it. An earlier one is surely Hijri, and would rule out
+// the wrong ones.
+pub type Limit = time.Date
+  where it.year >= 1600, "must be a Gregorian day, in the year 1600 or later"
+
 pub fn gregorian_text(day: Day) -> Text { "{time.Date.from_day_number(day)}" }
 
 pub fn parse_gregorian(text: Str) -> Day? { (try time.Date.parse(text)).day_number() }

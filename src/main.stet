@@ -5,6 +5,7 @@ import io
 import system
 import time
 import ./conversion { Conversion }
+import ./days
 import ./export { Export }
 import ./lunar
 import ./readings { Reader }
@@ -19,8 +20,8 @@ import ./written { Calendar }
 data Options {
   export: cli.File,                 // the records, as CSV
   months: cli.File,                 // the office's table of lunar month starts, as CSV
-  from: time.Date,                  // no date in the export is before this one, such as 1950-01-01
-  to: time.Date,                    // no date in the export is after this one
+  from: time.Date,                  // no date is before this Gregorian day, such as 1950-01-01
+  to: days.Limit,                   // no date is after this Gregorian day
   out: cli.File,                    // the folder to create for the results
   rules: cli.File?,                 // rules of order, as CSV, in place of the standard ones
   sources: cli.File?,               // the forms in which each source writes its dates, as CSV

@@ -763,9 +763,8 @@ fn run_in_range(from: Str, to: Str) -> CommandResult {
 
 test "a range in Hijri is refused" with scenarios {
   with_export("person,event,date\n1,hire,15/09/1445\n", () => {
-    refused = run_in_range("1400-01-01", "1448-12-29")
-    expect refused.exit_code == 2 and refused.stdout == ""
-    expect refused.stderr.contains("--to {must_be_gregorian}")
+    expect run_in_range("1400-01-01", "1448-12-29")
+      == CommandResult { exit_code: 2, stderr: "onecal: --to: {must_be_gregorian} (see --help)\n" }
     expect read_file("out/records.csv") is none
   })
 }
@@ -794,7 +793,7 @@ fn check_limit(named: Str, run: fn(Str) -> CommandResult) {
 
 test "--to is refused just if it's before 1600, whatever --from is" with scenarios {
   from = each("0001-01-01", "1600-01-01")
-  check_limit("--to", to => run_in_range(from, to))
+  check_limit("--to:", to => run_in_range(from, to))
 }
 
 test "a form's limit is refused just if it's before 1600, whatever its other one is"

@@ -1,4 +1,5 @@
 // The forms in which each of the export's sources writes its dates.
+import time
 import ./days { Day }
 import ./narrowing { may_be_on }
 import ./readings { Reading }
@@ -95,7 +96,7 @@ pub fn Sources.parse(text: Str) -> Sources {
       else fail row.problem("expected the calendar gregorian or hijri")
     its_order = Order.from_name(words.normalize(row.cell(order)))
       else fail row.problem("expected the order dmy, mdy, ymd or ydm")
-    (first, last) = (day_in(row, from), day_in(row, to))
+    (first, last) = (limit_in(row, from, "from"), limit_in(row, to, "to"))
     if not are_in_order(first, last) { fail row.problem("from is after to") }
     form = Form { calendar: its_calendar, order: its_order, from: first, to: last }
     named = Source { name: row.cell(source).trim(), row: row.number }
@@ -105,11 +106,13 @@ pub fn Sources.parse(text: Str) -> Sources {
   Sources { listed }
 }
 
-fn day_in(row: Row, column: Int?) -> Day? {
+fn limit_in(row: Row, column: Int?, heading: Str) -> Day? {
   if words.is_blank(row.cell(column)) { return none }
-  day = days.parse_gregorian(words.normalize(row.cell(column)))
+  date = time.Date.parse(words.normalize(row.cell(column)))
     else fail row.problem("expected a Gregorian day such as 2016-10-01")
-  day
+  limit = days.Limit.of(date)
+    else fail row.problem("{heading} must be a Gregorian day, in the year 1600 or later")
+  limit.day_number()
 }
 
 // Returns the source whose forms apply to a row with this in its `source` column.
