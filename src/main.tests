@@ -999,6 +999,28 @@ test "an end beyond the table is filled in, though its leave can't be split" wit
   })
 }
 
+test "--fill-ends refuses an export whose ends may be under another heading" with scenarios {
+  text = "person,event,date,End Date,duration\n1,annual leave,25/02/2024,05/03/2024,20\n"
+  with_export(text, () => {
+    write_file("months.csv", months_of_1445)
+    expect_refusal(
+      filling,
+      "export.csv: row 1: --fill-ends would ignore the column End Date, so rename it end, or add an empty end column",
+    )
+  })
+}
+
+test "--fill-ends takes no other column for the end" with scenarios {
+  text = """
+    person,event,date,duration,end_weekday,gender,weekend
+    1,annual leave,25/02/2024,20,Friday,F,included
+    """
+  with_export(text, () => {
+    expect run_in_1445(filling) == CommandResult { stdout: "1 record: 1 settled, 0 for a clerk\n" }
+    expect converted_ends() == ["2024-03-15"]
+  })
+}
+
 test "earlier results are never replaced" with scenarios {
   with_export(small_export, () => {
     expect run_command(command).exit_code == 1
