@@ -1,8 +1,9 @@
 # Notes
 
 ## Open questions
-- Should a word be found inside a run of capitals, as in `HRREHIRE`? It isn't, since nothing shows
-  where it begins. If any capital could begin one, `PRE-HIRE` would be a rehire and `LEAVER` leave.
+- Should a word be found inside a run of capitals, as in `HRREHIRE` or the heading `ENDDATE`? It
+  isn't, since nothing shows where it begins or ends. If any capital could begin one, `PRE-HIRE` would
+  be a rehire, `LEAVER` would be leave, and `GENDER` would stop `--fill-ends`.
 - Should `--fill-ends` work out an end from months or years? It doesn't, since they may be lunar or
   solar, and may end on the anniversary or the day before. To pick one day would break rule 3.
 - Should an `end_weekday` choose among the readings of the start, when the end is to be filled in? It
@@ -112,7 +113,9 @@
 - With `--sources`, an export with two `source` columns is refused. Without it, `source` is one of
   the export's own columns.
 - The export's own columns are kept in records.csv, and are otherwise ignored. That includes a
-  misspelled one, such as `end_date`.
+  misspelled one, such as `end_date`, unless `--fill-ends` refuses it. For that, a heading is divided
+  into words as an event's name is, so `weekend` and `ENDDATE` don't have the word `end`. The message
+  gives the first heading that does.
 - Cells may be separated by commas, semicolons, tabs or bars, and the results use commas. Empty rows
   are skipped. A row with too many or too few cells stops the run, as does a column in the export
   with the name of one that records.csv adds.

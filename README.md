@@ -23,6 +23,11 @@ whose `end` and `end_decision` are both blank, then gets its end once its start 
 from 2024-02-25 end on 2024-03-15. An end stays with the clerk if the duration is in months or years,
 is zero or can't be read, or if the end would fall after `--to` or goes against its `end_weekday`.
 
+With `--fill-ends`, an export that has no `end` column is bad input if one of its own columns has the
+word `end` in its heading, as `End Date`, `end_date` and `LeaveEnd` do. Rename that column `end`, or
+add an empty `end` column. **Ends under other headings, such as `until`, still go unseen,** and are
+overruled by the duration with no warning.
+
 **`--fill-ends` takes every such duration as time away, even on a `leave encashment`.** Days that were
 only paid out are then split as leave, and the rules about `leave` apply to the row, which can get
 another date settled wrongly, with no warning. So look for such rows first, and move their durations
@@ -138,7 +143,7 @@ Proved, for every run that finishes:
   from its own text or the clerk's decision, unless it's an end that was filled in.
 - An end is only filled in with `--fill-ends`, and in a row with a duration whose `end` and
   `end_decision` are both blank. So an end in either of those columns is never replaced, even if it
-  can't be read. One under another heading, such as `end_date`, isn't seen at all.
+  can't be read. One under another heading, such as `until`, isn't seen at all.
 - A filled end is the last day of its duration, counted from the one reading that remains of its
   start. The duration has to be an exact number of days, and the end can't be after `--to`.
 - Whenever a settled start gives such an end, the end is settled too, unless its `end_weekday`
@@ -169,7 +174,8 @@ Proved, for every run that finishes:
 
 The proofs don't cover understanding the text that's read, or saving the results. These are only
 tested:
-- Reading the options and the CSV files, finding the columns, and writing the rows to the files.
+- Reading the options and the CSV files, finding the columns, and writing the rows to the files. That
+  includes refusing a limit before 1600, or a heading with the word `end`.
 - Understanding a cell: whether it's blank, a date's numbers and mark, the word `corrected`, a
   weekday's name, how many days a duration or a rule's gap may be, and which ids are one person's or
   nobody's.

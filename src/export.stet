@@ -1,6 +1,6 @@
 // The personnel export, which has a row for each event in someone's career.
 import ./events { Event }
-import ./sheet { Row }
+import ./sheet { Row, Sheet }
 import ./words
 
 // A row has a date, and an end too if its event is a period.
@@ -57,6 +57,8 @@ pub fn Export.parse(text: Str, has_sources: Bool = false, fills_ends: Bool = fal
     decision: file.find_column(field.decision_column),
   })
 
+  if fills_ends { check_for_unseen_ends(file, date_columns[Int(Field.end)]) }
+
   Export {
     headings: file.headings,
     rows: file.rows,
@@ -66,6 +68,18 @@ pub fn Export.parse(text: Str, has_sources: Bool = false, fills_ends: Bool = fal
     duration_column,
     source_column,
     date_columns,
+  }
+}
+
+// An end that's filled in would overrule one that's written under a heading such as "End Date".
+fn check_for_unseen_ends(file: Sheet, end: DateColumns) {
+  if end.text is not none { return }
+  for at, heading in file.headings {
+    is_own = end.weekday != at and end.decision != at
+    if is_own and words.divisions(heading).any(found => found.has("end")) {
+      advice = "rename it end, or add an empty end column"
+      fail file.problem("--fill-ends would ignore the column {heading.trim()}, so {advice}")
+    }
   }
 }
 
