@@ -370,6 +370,29 @@ test "a vacation is split, or else goes to the clerk" with scenarios {
   })
 }
 
+test "leave with one letter before the word is split, or else goes to the clerk" with scenarios {
+  text = """
+    person,event,date,end
+    1,SLeave,25/02/2024,20/03/2024
+    2,ALeave,25/02/2024,20/03/2024
+    3,SLEAVE,20/06/2023,25/06/2023
+    4,AVacation,20/06/2023,25/06/2023
+    5,leaver,20/06/2023,25/06/2023
+    """
+  with_export(text, () => {
+    expect run_in_1445(command)
+      == CommandResult { exit_code: 1, stdout: "5 records: 3 settled, 2 for a clerk\n" }
+    expect listed() == ["4 date", "5 date"]
+    expect output("leave.csv") == """
+      row,person,event,original_date,original_end,first,last,days,in_ramadan
+      2,1,SLeave,25/02/2024,20/03/2024,2024-02-25,2024-03-10,15,no
+      2,1,SLeave,25/02/2024,20/03/2024,2024-03-11,2024-03-20,10,yes
+      3,2,ALeave,25/02/2024,20/03/2024,2024-02-25,2024-03-10,15,no
+      3,2,ALeave,25/02/2024,20/03/2024,2024-03-11,2024-03-20,10,yes
+      """
+  })
+}
+
 test "the records can be in Hijri, as far as the table reaches" with scenarios {
   with_export("person,event,date,end\n1,leave,25/8/1445,25/3/2024\n1,birth,25/1/1970,\n", () => {
     expect run_command("{command} --calendar hijri").exit_code == 1
