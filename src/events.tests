@@ -36,6 +36,17 @@ test "a word in capitals isn't cut up" {
   expect not is_leave(each("LEAVER", "HRLeaver", "VACATIONER"))
 }
 
+type SmallLetter = u8 where 'a' <= it <= 'z'
+
+test "any word that ends in a word for leave is leave" (letters: List<SmallLetter>) {
+  for count in 0..=letters.size {
+    for ending in leave_words {
+      word = letters[..count].map(letter => "{Char(letter)}").join("") + ending
+      expect is_leave(word) and is_leave(word.upper_ascii()) and is_leave("paid {word} (2)")
+    }
+  }
+}
+
 type ArabicLetter = Int where 0x627 <= it <= 0x63a or 0x641 <= it <= 0x64a
 
 fn spelled(letters: [ArabicLetter]) -> Text {
