@@ -85,7 +85,8 @@
 - In an event's name, anything but a letter ends a word, and a capital may begin one. After another
   capital it only does so if a small letter follows, as in `HRRehire`.
 - An event is leave if a word ends in `leave` or `vacation`, singular or plural, or has إجازة or
-  إجازات in it. So `Leave/Sick`, `sickleave` and `Summer Vacations` are leave, but `leaver` isn't.
+  إجازات in it. So `Leave/Sick`, `SLEAVE`, `Summer Vacations` and even `cleave` are leave, but
+  `leaver` isn't.
 - Leave with no end goes to a clerk, even if it has a duration, unless `--fill-ends` fills one in. So
   does leave that the table doesn't wholly cover and, with `--calendar hijri`, any date that it
   doesn't cover.

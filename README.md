@@ -60,8 +60,9 @@ An event is leave or a rehire if its name has one of these words:
 | Leave | `leave`, `leaves`, `vacation`, `vacations`, إجازة, إجازات |
 | A rehire | `rehire`, `rehires`, `rehired`, `rehiring`, `reappointment`, `reappointed`, `reinstatement`, `reinstated`, `reemployment`, `reemployed`, إعادة تعيين. Each may have a hyphen, as in `re-hire` |
 
-A capital may begin a word, as in `SickLeave` or `HRRehire`. The Arabic words count whatever is joined
-before or after them, and in any name the Persian ی and ک count as ي and ك.
+A capital may begin a word, as in `HRRehire`, and an English word for leave may be the end of a longer
+one, as in `SLEAVE`. The Arabic words count whatever is joined before or after them, and in any name
+the Persian ی and ک count as ي and ك.
 
 No list can be complete. Under any other name, such as `holiday`, `recall` or `HRREHIRE`, leave isn't
 split, and a return to service can get a date settled wrongly, with no warning. So look through the

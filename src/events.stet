@@ -51,14 +51,11 @@ pub fn is_leave(event: Str) -> Bool {
   words.divisions(event).any(found => found.any(word => means_leave(word)))
 }
 
-// English puts the kind of leave first, as in "sickleave", though one letter is no kind. Arabic
-// puts it last, and joins its prepositions to the front.
+// English puts the kind of leave first, as in "sickleave" or "SLEAVE". Arabic puts it last, and
+// joins its prepositions to the front.
 fn means_leave(word: Str) -> Bool {
   singular = word.trim_suffix("s")
-  if (singular.strip_suffix("leave") else singular.strip_suffix("vacation")) is some(kind) {
-    return kind.size != 1
-  }
-
+  if singular.ends_with("leave") or singular.ends_with("vacation") { return true }
   word.contains("اجازة") or word.contains("اجازه") or word.contains("اجازات")
 }
 
@@ -113,7 +110,7 @@ test "a capital letter can set a word for leave apart" {
 test "leave is found in the plural, and when the space beside it is left out" {
   space = each(" ", "")
   word = each("leave", "leaves", "vacation", "vacations")
-  english = "{each("sick", "annual", "academic", "mat")}{space}{word}"
+  english = "{each("sick", "annual", "academic", "mat", "c")}{space}{word}"
   expect is_leave(english) and is_leave(english.upper_ascii()) and is_leave("{english} (paid)")
 
   // The last of these is in the letters that older systems store, one for each joined shape.
@@ -124,5 +121,5 @@ test "leave is found in the plural, and when the space beside it is left out" {
 test "leave isn't found inside another word" {
   expect not is_leave(each("leavers", "إنجازات", "مجازاة"))
   expect not is_leave(each("vacationer", "vacancy", "evacuation", "vocation"))
-  expect not is_leave(each("", "leaver", "SchoolLeaver", "LEAVER/early", "cleave", "lea ve"))
+  expect not is_leave(each("", "leaver", "SchoolLeaver", "LEAVER/early", "lea ve"))
 }
