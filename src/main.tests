@@ -297,6 +297,74 @@ test "a decision that's no reading leaves the clerk all of the text's readings" 
   })
 }
 
+test "a decision doesn't hide the text's readings" with scenarios {
+  text = """
+    person,event,date,end,decision,end_decision
+    1,hire,02/03/2022,,2022-03-02,
+    2,hire,02/03/2022,,2022-03-02 H,
+    3,hire,02/03/2022,,2032-03-02 G,
+    4,course,25/01/2022,02/03/2022,,2022-03-02
+    5,hire,5/5/12,,2012-05-05 G,
+    6,hire,5/5/12,,1991-11-12 G,
+    7,hire,25/01/2022,,2022-01-26 G corrected,
+    """
+  with_export(text, () => {
+    write_file("months.csv", months_of_1412)
+    expect run_command(command.replace("2027", "2026"))
+      == CommandResult { exit_code: 1, stdout: "7 records: 3 settled, 4 for a clerk\n" }
+
+    problem = "the decision isn't a date between --from and --to, such as 1445-09-25 H"
+    both = "2022-03-02 G (Wednesday); 2022-02-03 G (Thursday)"
+    expect output("clerk.csv") == """
+      row,person,event,field,original,problem,readings
+      2,1,hire,date,'02/03/2022,{problem},{both}
+      3,2,hire,date,'02/03/2022,{problem},{both}
+      4,3,hire,date,'02/03/2022,{problem},{both}
+      5,4,course,end,'02/03/2022,{problem},{both}
+      """
+
+    overruled = "ruled out,it isn't the decision"
+    march = "'02/03/2022,2022-03-02 G,2022-03-02,Wednesday,{overruled}"
+    february = "'02/03/2022,2022-02-03 G,2022-02-03,Thursday,{overruled}"
+    expect output("readings.csv") == """
+      row,person,event,field,original,reading,gregorian,weekday,status,reason
+      2,1,hire,date,{march}
+      2,1,hire,date,{february}
+      3,2,hire,date,{march}
+      3,2,hire,date,{february}
+      4,3,hire,date,{march}
+      4,3,hire,date,{february}
+      5,4,course,date,'25/01/2022,2022-01-25 G,2022-01-25,Tuesday,settled,
+      5,4,course,end,{march}
+      5,4,course,end,{february}
+      6,5,hire,date,'5/5/12,2012-05-05 G,2012-05-05,Saturday,settled,
+      6,5,hire,date,'5/5/12,1412-05-05 H,1991-11-12,Tuesday,{overruled}
+      7,6,hire,date,'5/5/12,1991-11-12 G,1991-11-12,Tuesday,settled,
+      7,6,hire,date,'5/5/12,2012-05-05 G,2012-05-05,Saturday,{overruled}
+      8,7,hire,date,'25/01/2022,2022-01-26 G,2022-01-26,Wednesday,settled,
+      8,7,hire,date,'25/01/2022,2022-01-25 G,2022-01-25,Tuesday,{overruled}
+      """
+  })
+}
+
+test "a decision that other evidence goes against is all that the clerk is offered" with scenarios {
+  text = """
+    person,event,date,weekday,end,decision
+    1,hire,5/5/12,Wed,,2012-05-05 G
+    2,course,5/5/12,,25/1/2012,2012-05-05 G
+    """
+  with_export(text, () => {
+    expect run_command(command).exit_code == 1
+    problem = "no readings fit the order of start and end (row 3)"
+    expect output("clerk.csv") == """
+      row,person,event,field,original,problem,readings
+      2,1,hire,date,'5/5/12,no reading is a Wednesday,2012-05-05 G (Saturday)
+      3,2,course,date,'5/5/12,{problem},2012-05-05 G (Saturday)
+      3,2,course,end,'25/1/2012,{problem},2012-01-25 G (Wednesday)
+      """
+  })
+}
+
 test "leave is split at Ramadan, or else goes to the clerk" with scenarios {
   text = """
     person,event,date,end,duration
