@@ -19,6 +19,13 @@ pub spec fn is_reading_of(reader: Reader, cells: DateCells, reading: Reading) ->
     and reader.may_mean(date, cells.source, reading)
 }
 
+// Says that the entry lists each day that the text can mean.
+pub spec fn lists_text(reader: Reader, cells: DateCells, own: Entry) -> Bool {
+  every reading: Reading {
+    if is_reading_of(reader, cells, reading) { own.lists(reading) }
+  }
+}
+
 // Says that the text can mean this day, or has no readings, or was overruled on purpose.
 pub spec fn respects_text(reader: Reader, cells: DateCells, day: Day) -> Bool {
   written.is_corrected(cells.decision)

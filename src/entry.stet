@@ -96,6 +96,12 @@ pub fn Entry.keep_only(edit self, kept: [Reading], others: [RuledOut]) {
   @ruled_out.extend(others)
 }
 
+// Says that a reading on this one's day remains, or is among those that were ruled out.
+pub spec fn Entry.lists(self, reading: Reading) -> Bool {
+  (any left in @remaining { reading.is_same_day(left) })
+    or any out in @ruled_out { reading.is_same_day(out.reading) }
+}
+
 // Says that no reading has been added since `before`, and no fault forgotten.
 pub spec fn Entry.narrows(self, before: Entry) -> Bool {
   (before.fault is none or @fault is not none)

@@ -97,6 +97,9 @@ fn read_entry(cells: DateCells, reader: Reader) -> Entry {
 
   claim result.remaining.size > 0 or result.fault is not none
 
+  // Whatever the decision is, it hides no day that the text can mean.
+  claim lists_text(reader, cells, result)
+
   if words.is_blank(cells.decision) {
     (date, found) = text_readings(cells, reader) catch doubt {
       return Entry.without_readings(doubt)
