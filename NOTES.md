@@ -27,6 +27,7 @@
     clerk decided it, or it's an end that was filled in.
 11. An end that was written or decided is never replaced, even if it can't be read.
 12. Without `--fill-ends`, no end is filled in, and the option costs no time.
+13. No decision makes a day that the text could mean vanish from readings.csv.
 
 ## Other rules that a user would notice
 - A two-digit year comes last, so in 05/03/12 the year is 12, unless `--year-first` lets it come first
@@ -77,9 +78,12 @@
   even one that looks certain. The list names the two rows at which it showed.
 - Every decision, even a corrected one, is checked against the range, the weekday, the duration and
   the rules. `corrected` may be in any case, before or after the date, in brackets or after a comma.
-- A date whose decision isn't a reading is no evidence about others. readings.csv shows its text's
-  readings as ruled out by the decision, and clerk.csv offers them all, whatever the weekday or the
-  source.
+- A date whose decision can't be read, is out of range or isn't a reading is no evidence about others.
+  clerk.csv offers all of its text's readings, whatever the weekday or the source. If a decision is
+  accepted, and other evidence then goes against it, just the decided day is offered.
+- readings.csv lists an accepted decision once, in the calendar that the clerk used. The text's
+  readings on any other day are shown as ruled out by the decision, whatever the weekday or the
+  source. If the decision is refused, they all are.
 - A Hijri reading beyond the table is the same day as no Gregorian date, so to put one in its place
   takes `corrected`.
 - In an event's name, anything but a letter ends a word, and a capital may begin one. After another

@@ -134,6 +134,9 @@ by the table. Any other goes back to the clerk. To overrule the text on purpose,
 `corrected`, as in `2022-01-26 G corrected`. Text that has no readings doesn't need the word. Nor does a
 reading that the source ruled out, since a decision isn't checked against the source.
 
+Whatever the decision is, readings.csv still lists the text's readings, with those on any other day
+ruled out by it. If it can't be read, is out of range or isn't a reading, clerk.csv offers them all.
+
 ## What's proved, and what's tested
 Proved, for every run that finishes:
 - A date's readings are exactly the real dates in the range that its three numbers could mean. A

@@ -24,7 +24,10 @@ pub type Doubt =
 
 pub type Verdict = settled(Day) | doubtful(Doubt)
 
-pub data RuledOut { reading: Reading, reason: Text, is_by_source: Bool = false }
+// What ruled a reading out. The evidence is a weekday, a duration or a rule.
+pub type Cause = evidence | source | decision
+
+pub data RuledOut { reading: Reading, reason: Text, cause: Cause = :evidence }
 
 pub type Entry {
   pub readonly weekday: Weekday?,
@@ -64,19 +67,28 @@ pub fn Entry.without_readings(fault: Doubt) -> Entry {
   Entry { weekday: none, remaining: [], fault }
 }
 
-// Returns the entry for a text that has these readings, and a decision that's none of them.
-pub fn Entry.against_decision(found: [Reading]) -> Entry {
-  ruled_out = found.map(reading => RuledOut { reading, reason: "it isn't the decision" })
-  Entry { weekday: none, remaining: [], ruled_out, fault: :not_a_reading }
+// Records the readings of a text that a clerk's decision takes the place of.
+pub fn Entry.add_overruled(edit self, overruled: [Reading]) {
+  claim @remaining == old @remaining and @fault == old @fault
+  claim every reading: Reading {
+    if (old self).lists(reading) or overruled.has(reading) { @lists(reading) }
+  }
+
+  for reading in overruled {
+    @ruled_out.push(RuledOut { reading, reason: "it isn't the decision", cause: :decision })
+  }
 }
 
 // Records the readings that fit none of the forms of the source with this name.
 pub fn Entry.add_misfits(edit self, misfits: [Reading], source: Str) {
   claim @remaining == old @remaining and @fault == old @fault
+  claim every reading: Reading {
+    if (old self).lists(reading) or misfits.has(reading) { @lists(reading) }
+  }
 
   for reading in misfits {
     reason = "it fits no form of the source {source}"
-    @ruled_out.push(RuledOut { reading, reason, is_by_source: true })
+    @ruled_out.push(RuledOut { reading, reason, cause: :source })
   }
 }
 

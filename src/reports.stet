@@ -187,12 +187,15 @@ fn clerk_rows(done: Conversion, at: Int) -> List<List<Text>> {
 }
 
 // If the source, the weekday or the decision has ruled out every reading, it may be that which is
-// wrong. So may the source if a duration or the rules can't be met.
+// wrong. So may the source if a duration or the rules can't be met. What a decision overruled is
+// only offered if that decision was refused.
 fn choices(entry: Entry) -> Text {
-  readings = if entry.remaining.is_empty() {
+  readings = if entry.fault is some(:bad_decision | :not_a_reading) {
     entry.ruled_out.map(out => out.reading)
+  } else if entry.remaining.is_empty() {
+    entry.ruled_out.filter(out => out.cause != :decision).map(out => out.reading)
   } else if entry.fault is some(:contradicts(_) | :held_up(_)) {
-    entry.remaining + entry.ruled_out.filter(out => out.is_by_source).map(out => out.reading)
+    entry.remaining + entry.ruled_out.filter(out => out.cause == :source).map(out => out.reading)
   } else {
     entry.remaining
   }

@@ -110,16 +110,29 @@ fn read_entry(cells: DateCells, reader: Reader) -> Entry {
     return narrow_by_source(found, date, source, cells.weekday)
   }
 
-  // A clerk's decision takes the place of the text, and isn't checked against the source. The other
-  // evidence still has to agree with it.
-  decided = reader.decision(cells.decision) else return Entry.without_readings(:bad_decision)
   meant = text_readings(cells, reader).1 catch _ { [] }
+  decided = reader.decision(cells.decision) else return refuse_decision(meant, :bad_decision)
   is_accepted = meant.is_empty()
     or meant.any(reading => reading.is_same_day(decided))
     or written.is_corrected(cells.decision)
   prove is_accepted == may_be_decided(reader, cells, decided)
-  if not is_accepted { return Entry.against_decision(meant) }
-  narrow_by_weekday([decided], cells.weekday)
+  if not is_accepted { return refuse_decision(meant, :not_a_reading) }
+
+  // A clerk's decision takes the place of the text, and isn't checked against the source. The other
+  // evidence still has to agree with it.
+  var own = narrow_by_weekday([decided], cells.weekday)
+  own.add_overruled(meant.filter(reading => not reading.is_same_day(decided)))
+  own
+}
+
+// Returns the entry for a text that has these readings, and a decision that's none of them.
+fn refuse_decision(meant: [Reading], fault: Doubt) -> Entry {
+  claim result.remaining.is_empty() and result.fault is not none
+  claim every reading in meant { result.lists(reading) }
+
+  var own = Entry.without_readings(fault)
+  own.add_overruled(meant)
+  own
 }
 
 fn text_readings(cells: DateCells, reader: Reader) -> (Written, List<Reading>) {
@@ -146,6 +159,7 @@ fn narrow_by_source(found: [Reading], date: Written, source: Source, weekday: St
   }
 
   claim result.remaining.size > 0 or result.fault is not none
+  claim every reading in found { result.lists(reading) }
 
   fitting = found.filter(reading => source.fits(date, reading))
   var own = if fitting.is_empty() and not found.is_empty() {
@@ -165,6 +179,7 @@ fn narrow_by_weekday(found: [Reading], recorded: Str) -> Entry {
   }
 
   claim result.remaining.size > 0 or result.fault is not none
+  claim every reading in found { result.lists(reading) }
 
   weekday = Weekday.parse(recorded)
   var own = Entry(found, weekday)
