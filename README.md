@@ -156,6 +156,8 @@ Proved, for every run that finishes:
   the date isn't settled. A day only gets the Hijri date that the table gives it.
 - A date is never settled on a day that its text can't mean, unless the clerk wrote `corrected` or
   the text has no readings.
+- Whatever was decided, each day that a date's text can mean has a reading that remains or is listed
+  as ruled out, and readings.csv is given as many lines as those readings.
 - A date whose source has forms is never settled on a reading that fits none of them, unless a clerk
   decided it, or it's an end that was filled in.
 - In the finished records, no settled period ends before it starts or goes against its duration, and
@@ -192,7 +194,7 @@ tested:
 - That an end that's to be filled in never chooses among the readings of its start.
 - That as much is settled as can be. The proofs would allow sending more to a clerk than is needed.
 - The person, the event and the original text beside each piece in leave.csv.
-- What readings.csv and clerk.csv say about each entry, and the warnings.
+- What the lines of readings.csv and clerk.csv say, that no day is listed twice, and the warnings.
 
 The tests include generated careers whose true dates are known, a comparison with trying every
 combination of readings, and crashes while saving.

@@ -94,10 +94,12 @@ pub spec fn cells_of(export: Export, row: Row, index: Int) -> DateCells {
   export.date_cells(row, if index == 0 { :date } else { :end })
 }
 
-// Says that each of a row's entries has only readings of its own cells.
+// Says that each of a row's entries has only readings of its own cells, and lists all its text's.
 pub spec fn are_read_from(reader: Reader, export: Export, row: Row, entries: [Entry]) -> Bool {
   every index, own in entries {
-    every reading in own.remaining { fits_cells(reader, cells_of(export, row, index), reading) }
+    cells = cells_of(export, row, index)
+    lists_text(reader, cells, own)
+      and every reading in own.remaining { fits_cells(reader, cells, reading) }
   }
 }
 

@@ -107,6 +107,13 @@ pub fn convert(
     }
   }
 
+  // Whatever was decided, each day that a text can mean remains or is listed as ruled out.
+  claim every at, outcome in result.outcomes {
+    every index, own in outcome.entries {
+      lists_text(reader, cells_of(result.export, result.export.rows[at], index), own)
+    }
+  }
+
   // An end is filled in just when its start is certain and its duration gives one day, and then on
   // that day.
   claim every at, outcome in result.outcomes {

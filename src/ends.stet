@@ -102,7 +102,8 @@ spec fn follows_cells(
   (if lacks_end(export, row) { is_filled_in(reader, export, row, calendar, entries) })
     and every index, own in entries {
       cells = cells_of(export, row, index)
-      (if own.only_day() is some(day) { respects_text(reader, cells, day) })
+      lists_text(reader, cells, own)
+        and (if own.only_day() is some(day) { respects_text(reader, cells, day) })
         and (is_filled(export, row, index)
           or ((every reading in own.remaining { fits_cells(reader, cells, reading) })
             and if own.only_day() is some(day) { respects_source(reader, cells, day) }))
@@ -124,6 +125,7 @@ proof fn stays_with_cells(
     and every index, own in narrowed { own.narrows(as_read[index]) }
   require only_fills(reader, export, row, narrowed, filled)
   require keeps_convertible(filled, finished, reader.months, calendar)
+  require every index, own in finished { own.narrows(filled[index]) }
 
   claim follows_cells(reader, export, row, calendar, finished)
 

@@ -95,14 +95,19 @@ pub fn Entry.add_misfits(edit self, misfits: [Reading], source: Str) {
 // The first fault that's found is the one that's reported.
 pub fn Entry.set_aside(edit self, take fault: Doubt) {
   claim @fault is not none and @remaining == old @remaining and @weekday == old @weekday
+  claim @ruled_out == old @ruled_out
 
   if @fault is none { @fault = fault }
 }
 
 pub fn Entry.keep_only(edit self, kept: [Reading], others: [RuledOut]) {
   proved require every reading in kept { @remaining.has(reading) }
+  proved require every reading in @remaining {
+    kept.has(reading) or any out in others { out.reading == reading }
+  }
 
   claim @remaining == kept and @fault == old @fault and @weekday == old @weekday
+  claim @lists_all_of(old self)
 
   @remaining = kept
   @ruled_out.extend(others)
@@ -114,10 +119,17 @@ pub spec fn Entry.lists(self, reading: Reading) -> Bool {
     or any out in @ruled_out { reading.is_same_day(out.reading) }
 }
 
-// Says that no reading has been added since `before`, and no fault forgotten.
+pub spec fn Entry.lists_all_of(self, other: Entry) -> Bool {
+  every reading: Reading {
+    if other.lists(reading) { @lists(reading) }
+  }
+}
+
+// Says that no reading has been added since `before`, and no fault or reading forgotten.
 pub spec fn Entry.narrows(self, before: Entry) -> Bool {
   (before.fault is none or @fault is not none)
-    and every reading in @remaining { before.remaining.has(reading) }
+    and (every reading in @remaining { before.remaining.has(reading) })
+    and @lists_all_of(before)
 }
 
 // The day of the one reading that remains, if there's just one and nothing speaks against it.

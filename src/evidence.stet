@@ -41,7 +41,11 @@ pub fn weigh(edit entries: List<Entry>, links: [Link]) {
   removals = narrowing.narrow(edit dates, usable)
   blamed = contradictions(entries, usable, removals)
   var ruled_out = List.filled(entries.size, List<RuledOut>())
-  for removal in removals {
+  for at, removal in removals {
+    invariant every done in removals[..at] {
+      done.date < ruled_out.size and any out in ruled_out[done.date] { out.reading == done.reading }
+    }
+
     reason = "it doesn't fit {usable[removal.link].reason}"
     ruled_out[removal.date].push(RuledOut { reading: removal.reading, reason })
   }

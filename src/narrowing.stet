@@ -76,12 +76,22 @@ pub spec fn only_removes(before: [List<Reading>], after: [List<Reading>]) -> Boo
 // `link` is the position of the link that the reading didn't fit.
 pub data Removal { date: Size, reading: Reading, link: Size }
 
+// Says that each reading from `before` is still there, or else is among the removals.
+spec fn accounts_for(before: [List<Reading>], after: [List<Reading>], removals: [Removal]) -> Bool {
+  after.size == before.size and every at in 0..after.size {
+    every reading in before[at] {
+      after[at].has(reading)
+        or any removal in removals { removal.date == at and removal.reading == reading }
+    }
+  }
+}
+
 // `dates` has each date's readings. This returns what was removed, in order. If the links
 // contradict each other, every date that's joined to the contradiction is left with no readings.
 pub fn narrow(edit dates: List<List<Reading>>, links: [Link]) -> List<Removal> {
   require every link in links { link.is_among(dates.size) }
 
-  claim only_removes(old dates, dates)
+  claim only_removes(old dates, dates) and accounts_for(old dates, dates, result)
   claim every link in links { link.is_met(dates) }
 
   // Evidence that's true never rules out a true reading.
@@ -93,7 +103,7 @@ pub fn narrow(edit dates: List<List<Reading>>, links: [Link]) -> List<Removal> {
 
   var removals = List<Removal>()
   loop {
-    invariant only_removes(old dates, dates)
+    invariant only_removes(old dates, dates) and accounts_for(old dates, dates, removals)
     invariant every truth: [Int] {
       if every link in links { link.is_true(truth, old dates) } {
         keeps_truth(truth, old dates, dates)
@@ -102,7 +112,7 @@ pub fn narrow(edit dates: List<List<Reading>>, links: [Link]) -> List<Removal> {
 
     var changed = false
     for at, link in links {
-      invariant only_removes(old dates, dates)
+      invariant only_removes(old dates, dates) and accounts_for(old dates, dates, removals)
       invariant if not changed {
         every done in links[..at] { done.is_met(dates) }
       }
@@ -131,7 +141,8 @@ fn prune(
 ) -> Bool {
   proved require link.is_among(dates.size) and (date == link.earlier or date == link.later)
 
-  claim only_removes(old dates, dates)
+  claim only_removes(old dates, dates) and accounts_for(old dates, dates, removals)
+  claim every removal in old removals { removals.has(removal) }
   claim if not result { dates == old dates }
   claim if not result {
     every reading in dates[date] { link.supports(date, reading, dates[link.other_end(date)]) }
@@ -143,7 +154,12 @@ fn prune(
 
   others = dates[link.other_end(date)]
   if dates[date].all(reading => link.supports(date, reading, others)) { return false }
-  for reading in dates[date] {
+  for at, reading in dates[date] {
+    invariant every done in dates[date][..at] {
+      link.supports(date, done, others)
+        or any removal in removals { removal.date == date and removal.reading == done }
+    }
+
     if not link.supports(date, reading, others) {
       removals.push(Removal { date, reading, link: position })
     }

@@ -140,6 +140,9 @@ fn entry_cells(done: Conversion, at: Int, field: Field) -> List<Text> {
 }
 
 fn reading_rows(done: Conversion, at: Int) -> List<List<Text>> {
+  // There's a line for each reading, whether it remains or was ruled out.
+  claim result.size == done.outcomes[at].entries.sum(own => own.remaining.size + own.ruled_out.size)
+
   var rows = List<List<Text>>()
   for index, entry in done.outcomes[at].entries {
     about = entry_cells(done, at, Field.all[index])
