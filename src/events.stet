@@ -11,7 +11,7 @@ pub fn Event.is_called(self, name: Str) -> Bool {
 
 // Returns the name by which rules know an event.
 pub fn name(event: Str) -> Text {
-  if words.divisions(event).any(has_rehire) { return "rehire" }
+  if words.any_division(event, has_rehire) { return "rehire" }
 
   key = words.key(event)
 
@@ -48,7 +48,7 @@ fn means_rehire_in_arabic(word: Str) -> Bool {
 
 // Any event with a word for leave in its name is leave, such as "Leave/Sick" or "إجازة مرضية".
 pub fn is_leave(event: Str) -> Bool {
-  words.divisions(event).any(found => found.any(word => means_leave(word)))
+  words.any_division(event, found => found.any(word => means_leave(word)))
 }
 
 // English puts the kind of leave first, as in "sickleave" or "SLEAVE". Arabic puts it last, and

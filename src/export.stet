@@ -76,7 +76,7 @@ fn check_for_unseen_ends(file: Sheet, end: DateColumns) {
   if end.text is not none { return }
   for at, heading in file.headings {
     is_own = end.weekday != at and end.decision != at
-    if is_own and words.divisions(heading).any(found => found.has("end")) {
+    if is_own and words.any_division(heading, found => found.has("end")) {
       advice = "rename it end, or add an empty end column"
       fail file.problem("--fill-ends would ignore the column {heading.trim()}, so {advice}")
     }

@@ -64,13 +64,15 @@ pub fn letters_and_digits(text: Str) -> Text {
   normalize_name(kept)
 }
 
-// Returns the ways to divide a name into words, as `spelling` has them. Anything but a letter ends
-// a word. A capital may begin one, as in "SickLeave" and "HRRehire", but needn't, as in "LEAVEs".
-pub fn divisions(name: Str) -> List<List<Text>> {
-  var spacings: List<Text> = [name]
-  spacings.push_unique(spaced_at_capitals(name, even_after_capitals: false))
-  spacings.push_unique(spaced_at_capitals(name, even_after_capitals: true))
-  spacings.map(spaced => divide(spaced))
+// Says that some way of dividing a name into words passes. They're as `spelling` has them. Anything
+// but a letter ends a word. A capital may begin one, as in "SickLeave" and "HRRehire", but needn't,
+// as in "LEAVEs".
+pub fn any_division(name: Str, passes: fn(List<Text>) -> Bool) -> Bool {
+  if passes(divide(name)) { return true }
+  some_spaces = spaced_at_capitals(name, even_after_capitals: false)
+  if some_spaces != name and passes(divide(some_spaces)) { return true }
+  all_spaces = spaced_at_capitals(name, even_after_capitals: true)
+  all_spaces != some_spaces and passes(divide(all_spaces))
 }
 
 fn divide(name: Str) -> List<Text> {
