@@ -4,10 +4,6 @@
 - Should a word be found inside a run of capitals, as in `HRREHIRE` or the heading `ENDDATE`? It
   isn't, since nothing shows where it begins or ends. If any capital could begin one, `PRE-HIRE` would
   be a rehire, `LEAVER` would be leave, and `GENDER` would stop `--fill-ends`.
-- Should `--fill-ends` work out an end from months or years? It doesn't, since they may be lunar or
-  solar, and may end on the anniversary or the day before. To pick one day would break rule 3.
-- Should an `end_weekday` choose among the readings of the start, when the end is to be filled in? It
-  doesn't, since such a row is to wait for a clerk. It's only checked once the end is worked out.
 
 ## Rules that must always hold
 1. A lunar date is converted only through the office's table, and is never estimated.
@@ -27,7 +23,8 @@
     clerk decided it, or it's an end that was filled in.
 11. An end that was written or decided is never replaced, even if it can't be read.
 12. Without `--fill-ends`, no end is filled in, and the option costs no time.
-13. No decision makes a day that the text could mean vanish from readings.csv.
+13. A listed word for a rehire or for leave is found in a name in all the ways given below.
+14. No decision makes a day that the text could mean vanish from readings.csv.
 
 ## Other rules that a user would notice
 - A two-digit year comes last, so in 05/03/12 the year is 12, unless `--year-first` lets it come first
@@ -42,6 +39,7 @@
   `from` and `to`, a duration or a rule can rule it out by those bounds, but a weekday can't.
 - A table with a month missing, out of order, or not 29 or 30 days long is refused. So is one with a
   year of fewer than four digits.
+- `--from` may be in any year, since an early one only widens the range.
 - A stated number of days counts both ends, so the 1st to the 10th is 10 days.
 - N months is anything from 29N - 1 to 31N + 1 days, and N years from 353N to 366N + 1, since they
   may be lunar or solar. That goes for rules as well as durations.
@@ -58,7 +56,7 @@
   a whole word, so `pre-hire` and `store hire` aren't rehires. إعادة and تعيين may each have anything
   joined before or after it, but no other word between them.
 - In the name of an event, a source or a weekday, and in an id that's nobody's, the Persian ی and ک
-  count as ي and ك.
+  count as ي and ك. A duration that has one can't be read.
 - Someone with a rehire, two hires or two retirements has had several careers, even if the first hire
   isn't in the export. No rule that names a birth, a hire, a rehire or a retirement is applied to
   them, except that a rule that puts their birth first still is, without its `at_most`. There a rule
@@ -97,9 +95,10 @@
 - With `--fill-ends`, any row that has a duration, and whose `end` and `end_decision` are both blank,
   gets its end once its start is settled. Until then the end is on the clerk's list too, with no
   readings. It stays there if the duration isn't one or more days or weeks, or if it would fall after
-  `--to`.
-- An end that's filled in is no evidence about its start. If it goes against its `end_weekday`, just
-  the end goes to a clerk. It's in neither of its source's counts.
+  `--to`. The owner has confirmed that months and years give no end.
+- An end that's filled in is no evidence about its start, and the owner has confirmed that its
+  `end_weekday` isn't either. If it goes against that weekday, just the end goes to a clerk. It's in
+  neither of its source's counts.
 - readings.csv gives an end that's filled in as a Gregorian reading, whatever the calendar of its
   start. With `--calendar hijri`, a start that's certain but is before the table still gives an end.
 - Days of leave are calendar days, weekends included.
