@@ -1,5 +1,3 @@
-import arrays
-
 // Each of README.md's English words for a rehire is "re" and one of these.
 const after_re: List<Text> = [
   "hire", "hires", "hired", "hiring", "appointment", "appointed", "instatement", "instated",
@@ -59,7 +57,7 @@ fn spelled(letters: [ArabicLetter]) -> Text {
 }
 
 test "an Arabic word is found whatever is joined to it" (joined: [List<ArabicLetter>; 4]) {
-  [a, b, c, d] = arrays.map(joined, letters => spelled(letters))
+  (a, b, c, d) = (spelled(joined[0]), spelled(joined[1]), spelled(joined[2]), spelled(joined[3]))
   for again in ["إعادة", "اعاده"] {
     for space in [" ", "-", ""] {
       expect name("{a}{again}{space}تعيين{d}") == "rehire"
