@@ -156,8 +156,8 @@ Proved, for every run that finishes:
   the date isn't settled. A day only gets the Hijri date that the table gives it.
 - A date is never settled on a day that its text can't mean, unless the clerk wrote `corrected` or
   the text has no readings.
-- Whatever was decided, each day that a date's text can mean has a reading that remains or is listed
-  as ruled out, and readings.csv is given as many lines as those readings.
+- Whatever was decided, each day that a date's text can mean has a reading that remains or is kept as
+  ruled out. Each record has as many rows for readings.csv as it has readings of those two kinds.
 - A date whose source has forms is never settled on a reading that fits none of them, unless a clerk
   decided it, or it's an end that was filled in.
 - In the finished records, no settled period ends before it starts or goes against its duration, and
