@@ -4,6 +4,9 @@
 - Should a word be found inside a run of capitals, as in `HRREHIRE` or the heading `ENDDATE`? It
   isn't, since nothing shows where it begins or ends. If any capital could begin one, `PRE-HIRE` would
   be a rehire, `LEAVER` would be leave, and `GENDER` would stop `--fill-ends`.
+- Should a `start` before 1600 in the table of months be refused, as a limit is? It isn't. Starts in
+  Hijri soon give a month of the wrong length, but a table of just `1445,9,1445-09-01` and
+  `1445,10,1445-10-01` passes. With an early `--from`, its dates are settled in the Gregorian 1445.
 
 ## Rules that must always hold
 1. A lunar date is converted only through the office's table, and is never estimated.
