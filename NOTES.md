@@ -1,12 +1,7 @@
 # Notes
 
 ## Open questions
-- Should a word be found inside a run of capitals, as in `HRREHIRE` or the heading `ENDDATE`? It
-  isn't, since nothing shows where it begins or ends. If any capital could begin one, `PRE-HIRE` would
-  be a rehire, `LEAVER` would be leave, and `GENDER` would stop `--fill-ends`.
-- Should a `start` before 1600 in the table of months be refused, as a limit is? It isn't. Starts in
-  Hijri soon give a month of the wrong length, but a table of just `1445,9,1445-09-01` and
-  `1445,10,1445-10-01` passes. With an early `--from`, its dates are settled in the Gregorian 1445.
+None.
 
 ## Rules that must always hold
 1. A lunar date is converted only through the office's table, and is never estimated.
@@ -41,7 +36,8 @@
 - A Hijri reading beyond the table is bounded by months having 29 or 30 days. The range, a form's
   `from` and `to`, a duration or a rule can rule it out by those bounds, but a weekday can't.
 - A table with a month missing, out of order, or not 29 or 30 days long is refused. So is one with a
-  year of fewer than four digits.
+  year of fewer than four digits. A start before 1600 isn't, so a very short table whose starts are
+  in Hijri is accepted.
 - `--from` may be in any year, since an early one only widens the range.
 - A stated number of days counts both ends, so the 1st to the 10th is 10 days.
 - N months is anything from 29N - 1 to 31N + 1 days, and N years from 353N to 366N + 1, since they
@@ -88,7 +84,7 @@
 - A Hijri reading beyond the table is the same day as no Gregorian date, so to put one in its place
   takes `corrected`.
 - In an event's name, anything but a letter ends a word, and a capital may begin one. After another
-  capital it only does so if a small letter follows, as in `HRRehire`.
+  capital it only does so if a small letter follows, as in `HRRehire`. So `HRREHIRE` goes unseen.
 - An event is leave if a word ends in `leave` or `vacation`, singular or plural, or has إجازة or
   إجازات in it. So `Leave/Sick`, `SLEAVE`, `Summer Vacations` and even `cleave` are leave, but
   `leaver` isn't.
