@@ -26,6 +26,12 @@ pub fn table_text(first_year: Int, last_year: Int) -> Text {
   text
 }
 
+// Tables of just a few months. By the first, 5/5/12 is in November 1991 if it's Hijri.
+pub const months_of_1412 = "year,month,start\n1412,5,1991-11-08\n1412,6,1991-12-08\n"
+
+pub const months_of_1445 =
+  "year,month,start\n1445,8,2024-02-11\n1445,9,2024-03-11\n1445,10,2024-04-10\n"
+
 pub fn table_of(first_year: Int, last_year: Int) -> lunar.Table {
   lunar.Table.parse(table_text(first_year, last_year))
 }

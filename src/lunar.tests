@@ -1,9 +1,7 @@
-import ./helpers { day, table_of }
-
-const short_table = "year,month,start\n1445,8,2024-02-11\n1445,9,2024-03-11\n1445,10,2024-04-10\n"
+import ./helpers { day, months_of_1445, table_of }
 
 test "dates are converted both ways by the table" {
-  months = Table.parse(short_table)
+  months = Table.parse(months_of_1445)
   expect months.place(Date { year: 1445, month: 9, day: 30 }) == :on(day("2024-04-09"))
   expect months.place(Date { year: 1445, month: 8, day: 30 }) is none
   expect months.date_on(day("2024-03-10")) == Date { year: 1445, month: 8, day: 29 }
@@ -12,7 +10,7 @@ test "dates are converted both ways by the table" {
 }
 
 test "the last row only closes the table" {
-  expect Table.parse(short_table).place(Date { year: 1445, month: 10, day: 1 })
+  expect Table.parse(months_of_1445).place(Date { year: 1445, month: 10, day: 1 })
     is some(:beyond_table(_))
 }
 
@@ -38,7 +36,7 @@ test "a table with a slip in it is refused" {
     ("2024-03-11", "2024-03-10", "the month above would have 28 days, and not 29 or 30"),
     ("2024-03-11", "2024-03-13", "the month above would have 31 days, and not 29 or 30"),
   )
-  expect Table.parse(short_table.replace(right, wrong)) fails sheet.BadSheet { row: 3, message }
+  expect Table.parse(months_of_1445.replace(right, wrong)) fails sheet.BadSheet { row: 3, message }
 }
 
 expect Table.parse("year,month,start\n1445,8,2024-02-11\n") fails sheet.BadSheet { row: 1, .. }

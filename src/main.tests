@@ -1,12 +1,21 @@
 // These tests run the real main on a simulated machine.
 import csv
 import server/scenarios { CommandResult, check_all_or_nothing, read_file, run_command, write_file }
-import ./helpers
+import ./helpers { months_of_1412, months_of_1445 }
 
-const command = "export.csv --months months.csv --from 1950-01-01 --to 2027-12-31 --out out"
+// Returns the arguments that convert export.csv by months.csv, with any other `options`.
+fn command(
+  options: Str = "",
+  from: Str = "1950-01-01",
+  to: Str = "2026-12-31",
+  months: Str = "months.csv",
+  out: Str = "out",
+) -> Text {
+  "export.csv --months {months} --from {from} --to {to} --out {out} {options}"
+}
 
-fn with_export(text: Str, scene: fn()) {
-  months = helpers.table_text(1400, 1450)
+// Runs `scene` on a machine that has this text in export.csv, and `months` in months.csv.
+fn with_export(text: Str, months: Str = helpers.table_text(1400, 1450), scene: fn()) {
   scenarios.run(
     main,
     autostart: false,
@@ -22,6 +31,26 @@ fn output(name: Str) -> Text {
   csv.rows(text, ',').map(cells => cells.join(",")).join("\n")
 }
 
+// Returns the cells under one of a result's headings.
+fn column(name: Str, heading: Str) -> List<Text> {
+  rows = csv.rows(read_file("out/{name}") else panic("{name} wasn't written"), ',')
+  at = rows[0].find(heading) else panic("{name} has no column called {heading}")
+  rows[1..].map(cells => cells[at])
+}
+
+// Gives the row and the field of each entry on the clerk's list.
+fn listed() -> List<Text> {
+  fields = column("clerk.csv", "field")
+  var entries = List<Text>()
+  for at, row in column("clerk.csv", "row") { entries.push("{row} {fields[at]}") }
+  entries
+}
+
+fn expect_refusal(arguments: Str, message: Str) {
+  expect run_command(arguments) == CommandResult { exit_code: 2, stderr: "onecal: {message}\n" }
+  expect read_file("out/records.csv") is none
+}
+
 const small_export = """
   person,event,date,weekday
   7,hire,05/03/12 G,Thu
@@ -31,7 +60,7 @@ const small_export = """
 
 test "every row becomes a record, with its date if that's settled" with scenarios {
   with_export(small_export, () => {
-    expect run_command(command)
+    expect run_command(command())
       == CommandResult { exit_code: 1, stdout: "3 records: 2 settled, 1 for a clerk\n" }
     expect output("records.csv") == """
       person,event,date,weekday,converted_date,converted_end,conversion
@@ -44,7 +73,7 @@ test "every row becomes a record, with its date if that's settled" with scenario
 
 test "every reading is listed, with what became of it" with scenarios {
   with_export(small_export + "\n10,birth,25/1/1385,", () => {
-    _ = run_command(command)
+    _ = run_command(command())
     expect output("readings.csv") == """
       row,person,event,field,original,reading,gregorian,weekday,status,reason
       2,7,hire,date,'05/03/12 G,2012-05-03 G,2012-05-03,Thursday,settled,
@@ -64,7 +93,7 @@ test "a period's readings are listed under their own field, settled or not" with
     2,course,25/1/2012,26/1/2012,9
     """
   with_export(text, () => {
-    _ = run_command(command)
+    _ = run_command(command())
     misfit = "ruled out,it doesn't fit the duration of 3 (row 2)"
     expect output("readings.csv") == """
       row,person,event,field,original,reading,gregorian,weekday,status,reason
@@ -93,7 +122,7 @@ test "the clerk is told what's wrong with each entry" with scenarios {
     8,hire,25/9/1445,,,
     """
   with_export(text, () => {
-    _ = run_command(command)
+    _ = run_command(command())
     expect output("clerk.csv") == """
       row,person,event,field,original,problem,readings
       2,1,hire,date,'5/5/12,several readings remain,2012-05-05 G (Saturday); 1412-05-05 H (Wednesday 1991-11-13)
@@ -109,15 +138,15 @@ test "the clerk is told what's wrong with each entry" with scenarios {
 
 test "a year of one digit isn't blamed on the range" with scenarios {
   with_export("person,event,date\n3,hire,20/06/5\n", () => {
-    expect run_command(command).exit_code == 1
+    expect run_command(command()).exit_code == 1
     expect output("clerk.csv").ends_with("2,3,hire,date,'20/06/5,the text can't be read as a date,")
   })
 }
 
 test "--year-first keeps a date open that would otherwise be settled" with scenarios {
   with_export("person,event,date\n7,hire,25/01/12 G\n", () => {
-    expect run_command("{command}2").exit_code == 0
-    expect run_command("{command} --year-first").exit_code == 1
+    expect run_command(command(out: "out2")).exit_code == 0
+    expect run_command(command("--year-first")).exit_code == 1
     expect output("clerk.csv")
       .ends_with("2012-01-25 G (Wednesday); 2025-01-12 G (Sunday); 2025-12-01 G (Monday)")
   })
@@ -132,7 +161,7 @@ test "the standard rules settle a promotion after a hire, but not after a rehire
     2,promotion,03/09/2010
     """
   with_export(text, () => {
-    expect run_command(command).exit_code == 1
+    expect run_command(command()).exit_code == 1
     expect output("records.csv") == """
       person,event,date,converted_date,converted_end,conversion
       1,hire,20/06/2010,2010-06-20,,settled
@@ -141,15 +170,6 @@ test "the standard rules settle a promotion after a hire, but not after a rehire
       2,promotion,03/09/2010,,,needs clerk
       """
   })
-}
-
-// By this table, 5/5/12 is in November 1991 if it's Hijri.
-const months_of_1412 = "year,month,start\n1412,5,1991-11-08\n1412,6,1991-12-08\n"
-
-// Gives the row and the field of each entry on the clerk's list.
-fn listed() -> List<Text> {
-  rows = csv.rows(read_file("out/clerk.csv") else panic("clerk.csv wasn't written"), ',')
-  rows[1..].map(cells => "{cells[0]} {cells[3]}")
 }
 
 test "a promotion after a reappointment isn't forced into the first career" with scenarios {
@@ -164,9 +184,8 @@ test "a promotion after a reappointment isn't forced into the first career" with
     2,Re-instated (contract),20/06/2007
     2,promotion,5/5/12
     """
-  with_export(text, () => {
-    write_file("months.csv", months_of_1412)
-    expect run_command(command)
+  with_export(text, months_of_1412, () => {
+    expect run_command(command())
       == CommandResult { exit_code: 1, stdout: "8 records: 6 settled, 2 for a clerk\n" }
     expect listed() == ["5 date", "9 date"]
   })
@@ -190,9 +209,8 @@ test "a rehire is seen with letters joined to it, after capitals and in Persian 
     text += "{id},{event},20/06/2007\n{id},promotion,5/5/12\n"
   }
 
-  with_export(text, () => {
-    write_file("months.csv", months_of_1412)
-    expect run_command(command.replace("2027", "2026"))
+  with_export(text, months_of_1412, () => {
+    expect run_command(command())
       == CommandResult { exit_code: 1, stdout: "28 records: 22 settled, 6 for a clerk\n" }
     expect listed() == ["5 date", "9 date", "13 date", "17 date", "21 date", "25 date"]
     expect output("records.csv").ends_with("7,promotion,5/5/12,1991-11-12,,settled")
@@ -211,9 +229,8 @@ test "strangers who share a stand-in id don't settle each other's dates" with sc
     100,retirement,20/06/2005
     100,promotion,5/5/12
     """
-  with_export(text, () => {
-    write_file("months.csv", months_of_1412)
-    expect run_command(command)
+  with_export(text, months_of_1412, () => {
+    expect run_command(command())
       == CommandResult { exit_code: 1, stdout: "8 records: 5 settled, 3 for a clerk\n" }
     expect listed() == ["3 date", "5 date", "7 date"]
   })
@@ -228,9 +245,8 @@ test "a promotion before a birth isn't settled, though there's no hire" with sce
     2,transfer,5/5/12
     3,hire,20/06/5
     """
-  with_export(text, () => {
-    write_file("months.csv", months_of_1412)
-    expect run_command(command)
+  with_export(text, months_of_1412, () => {
+    expect run_command(command())
       == CommandResult { exit_code: 1, stdout: "5 records: 2 settled, 3 for a clerk\n" }
     expect listed() == ["2 date", "3 date", "6 date"]
     expect output("records.csv").contains("2,transfer,5/5/12,2012-05-05,,settled")
@@ -240,7 +256,7 @@ test "a promotion before a birth isn't settled, though there's no hire" with sce
 test "the office's rules replace the standard ones" with scenarios {
   with_export("person,event,date\n7,hire,25/1/2000\n7,promotion,5/5/12\n", () => {
     write_file("rules.csv", "before,after\npromotion,hire\n")
-    expect run_command("{command} --rules rules.csv").exit_code == 0
+    expect run_command(command("--rules rules.csv")).exit_code == 0
     expect output("records.csv").ends_with("7,promotion,5/5/12,1991-11-13,,settled")
     expect output("readings.csv")
       .ends_with("ruled out,it doesn't fit promotion before hire (rows 3 and 2)")
@@ -265,9 +281,8 @@ test "an answer in the wrong cell goes back to the clerk" with scenarios {
     1443,9,2022-04-02
     1443,10,2022-05-02
     """
-  with_export(text, () => {
-    write_file("months.csv", months)
-    expect run_command(command)
+  with_export(text, months, () => {
+    expect run_command(command())
       == CommandResult { exit_code: 1, stdout: "6 records: 4 settled, 2 for a clerk\n" }
     expect output("clerk.csv") == """
       row,person,event,field,original,problem,readings
@@ -289,7 +304,7 @@ test "an answer in the wrong cell goes back to the clerk" with scenarios {
 
 test "a decision that's no reading leaves the clerk all of the text's readings" with scenarios {
   with_export("person,event,date,weekday,decision\n1,hire,5/5/12,Sat,2012-05-06 G\n", () => {
-    expect run_command(command).exit_code == 1
+    expect run_command(command()).exit_code == 1
     expect output("clerk.csv").ends_with(
       "isn't a reading of this date,2012-05-05 G (Saturday); 1412-05-05 H (Wednesday 1991-11-13)"
     )
@@ -308,9 +323,8 @@ test "a decision doesn't hide the text's readings" with scenarios {
     6,hire,5/5/12,,1991-11-12 G,
     7,hire,25/01/2022,,2022-01-26 G corrected,
     """
-  with_export(text, () => {
-    write_file("months.csv", months_of_1412)
-    expect run_command(command.replace("2027", "2026"))
+  with_export(text, months_of_1412, () => {
+    expect run_command(command())
       == CommandResult { exit_code: 1, stdout: "7 records: 3 settled, 4 for a clerk\n" }
 
     problem = "the decision isn't a date between --from and --to, such as 1445-09-25 H"
@@ -354,7 +368,7 @@ test "a decision that other evidence goes against is all that the clerk is offer
     2,course,5/5/12,,25/1/2012,2012-05-05 G
     """
   with_export(text, () => {
-    expect run_command(command).exit_code == 1
+    expect run_command(command()).exit_code == 1
     problem = "no readings fit the order of start and end (row 3)"
     expect output("clerk.csv") == """
       row,person,event,field,original,problem,readings
@@ -374,7 +388,7 @@ test "leave is split at Ramadan, or else goes to the clerk" with scenarios {
     4,leave,25/1/1970,26/1/1970,
     """
   with_export(text, () => {
-    expect run_command(command).stdout == "4 records: 2 settled, 2 for a clerk\n"
+    expect run_command(command()).stdout == "4 records: 2 settled, 2 for a clerk\n"
     expect output("leave.csv") == """
       row,person,event,original_date,original_end,first,last,days,in_ramadan
       2,1,annual leave,25/8/1445,15/4/2024,2024-03-06,2024-03-10,5,no
@@ -393,7 +407,7 @@ test "leave is split however its name is written" with scenarios {
   event =
     each("Leave/Sick", "leave: sick", "leave(annual)", "sickleave", "Annual Leaves", "إجازات سنوية")
   with_export("person,event,date,end\n1,{event},25/08/1445,25/09/1445\n", () => {
-    expect run_command(command).exit_code == 0
+    expect run_command(command()).exit_code == 0
     expect output("leave.csv") == """
       row,person,event,original_date,original_end,first,last,days,in_ramadan
       2,1,{event},25/08/1445,25/09/1445,2024-03-06,2024-03-10,5,no
@@ -411,9 +425,8 @@ test "a leave encashment doesn't settle a retirement" with scenarios {
     2,annual leave,25/03/2020,26/03/2020
     """
   months = "year,month,start\n1441,7,2020-02-25\n1441,8,2020-03-26\n1441,9,2020-04-24\n"
-  with_export(text, () => {
-    write_file("months.csv", months)
-    expect run_command(command)
+  with_export(text, months, () => {
+    expect run_command(command())
       == CommandResult { exit_code: 1, stdout: "4 records: 2 settled, 2 for a clerk\n" }
     expect listed() == ["2 date", "3 end"]
   })
@@ -425,10 +438,8 @@ test "a vacation is split, or else goes to the clerk" with scenarios {
     1,vacation,25/08/1445,25/09/1445
     2,Summer Vacation,20/06/2023,25/06/2023
     """
-  months = "year,month,start\n1445,8,2024-02-11\n1445,9,2024-03-11\n1445,10,2024-04-10\n"
-  with_export(text, () => {
-    write_file("months.csv", months)
-    expect run_command(command)
+  with_export(text, months_of_1445, () => {
+    expect run_command(command())
       == CommandResult { exit_code: 1, stdout: "2 records: 1 settled, 1 for a clerk\n" }
     expect output("leave.csv") == """
       row,person,event,original_date,original_end,first,last,days,in_ramadan
@@ -447,8 +458,8 @@ test "leave with one letter before the word is split, or else goes to the clerk"
     4,AVacation,20/06/2023,25/06/2023
     5,leaver,20/06/2023,25/06/2023
     """
-  with_export(text, () => {
-    expect run_in_1445(command)
+  with_export(text, months_of_1445, () => {
+    expect run_command(command())
       == CommandResult { exit_code: 1, stdout: "5 records: 3 settled, 2 for a clerk\n" }
     expect listed() == ["4 date", "5 date"]
     expect output("leave.csv") == """
@@ -463,7 +474,7 @@ test "leave with one letter before the word is split, or else goes to the clerk"
 
 test "the records can be in Hijri, as far as the table reaches" with scenarios {
   with_export("person,event,date,end\n1,leave,25/8/1445,25/3/2024\n1,birth,25/1/1970,\n", () => {
-    expect run_command("{command} --calendar hijri").exit_code == 1
+    expect run_command(command("--calendar hijri")).exit_code == 1
     expect output("records.csv") == """
       person,event,date,end,converted_date,converted_end,conversion
       1,leave,25/8/1445,25/3/2024,1445-08-25,1445-09-15,settled
@@ -488,7 +499,7 @@ test "the original text is kept, whatever it is" (cells: List<(Text, Text, Text)
   var writer = csv.Writer.for_programs(',')
   for row in rows { writer.write_row(row) }
   with_export(writer.take_text(), () => {
-    expect run_command(command).exit_code == 1
+    expect run_command(command()).exit_code == 1
     records = csv.rows(read_file("out/records.csv") else "", ',')
     expect records.map(record => copy record[..4]) == rows
   })
@@ -496,40 +507,36 @@ test "the original text is kept, whatever it is" (cells: List<(Text, Text, Text)
 
 test "a table pasted into a cell doesn't get the export refused" with scenarios {
   with_export("person,event,date\n7,=1,\"a\nb\"\n7,,\"\t\n\t\n\t\n\ta\"\n", () => {
-    expect run_command(command)
+    expect run_command(command())
       == CommandResult { exit_code: 1, stdout: "2 records: 0 settled, 2 for a clerk\n" }
   })
 }
 
 test "an export with no rows has nothing for a clerk" with scenarios {
   with_export("person,event,date\n", () => {
-    expect run_command(command) == CommandResult { stdout: "0 records: 0 settled, 0 for a clerk\n" }
+    expect run_command(command())
+      == CommandResult { stdout: "0 records: 0 settled, 0 for a clerk\n" }
   })
-}
-
-fn expect_refusal(arguments: Str, message: Str) {
-  expect run_command(arguments) == CommandResult { exit_code: 2, stderr: "onecal: {message}\n" }
-  expect read_file("out/records.csv") is none
 }
 
 test "bad input is refused, and nothing is written" with scenarios {
   with_export("person,date\n", () => {
-    expect_refusal(command, "export.csv: row 1: there is no column called event")
+    expect_refusal(command(), "export.csv: row 1: there is no column called event")
     write_file("export.csv", "person,event,date,conversion\n")
     expect_refusal(
-      command,
+      command(),
       "export.csv: row 1: the output needs the column name conversion for itself",
     )
-    expect_refusal(command.replace("months.csv", "x"), "x: no such file or folder")
-    backwards = run_command(command.replace("1950", "2050"))
+    expect_refusal(command(months: "x"), "x: no such file or folder")
+    backwards = run_command(command(from: "2050-01-01"))
     expect backwards.exit_code == 2 and backwards.stderr.contains("--from is after --to")
   })
 }
 
 test "a table whose years have lost their century is refused" with scenarios {
-  with_export("person,event,date\n7,birth,25/01/85\n", () => {
-    write_file("months.csv", "year,month,start\n45,8,2024-02-11\n45,9,2024-03-11\n")
-    expect_refusal(command, "months.csv: row 2: expected the year in full, such as 1445")
+  months = "year,month,start\n45,8,2024-02-11\n45,9,2024-03-11\n"
+  with_export("person,event,date\n7,birth,25/01/85\n", months, () => {
+    expect_refusal(command(), "months.csv: row 2: expected the year in full, such as 1445")
   })
 }
 
@@ -537,7 +544,7 @@ test "a rule that would never be applied is refused" with scenarios {
   with_export("person,event,date\n7,retirement,25/01/2010\n7,rehire,25/01/2005\n", () => {
     write_file("rules.csv", "before,after\nretirement,rehire\n")
     expect_refusal(
-      "{command} --rules rules.csv",
+      command("--rules rules.csv"),
       "rules.csv: row 2: only a birth can be put before a rehire, with no at_most, and nothing after",
     )
   })
@@ -549,7 +556,7 @@ test "a misspelled heading in the rules is refused" with scenarios {
   with_export(two_events, () => {
     write_file("rules.csv", "before,after,atleast\nhire,promotion,1 year\n")
     expect_refusal(
-      "{command} --rules rules.csv",
+      command("--rules rules.csv"),
       "rules.csv: row 1: the heading atleast isn't one of before, after, at_least, at_most, note",
     )
   })
@@ -562,7 +569,7 @@ fn warning(row: Int, event: Str) -> Text {
 test "a misspelled event in the rules gets a warning" with scenarios {
   with_export(two_events, () => {
     write_file("rules.csv", "before,after,note\nhire,promtion,typed in haste\nhire,retirement,\n")
-    expect run_command("{command} --rules rules.csv") == CommandResult {
+    expect run_command(command("--rules rules.csv")) == CommandResult {
       stdout: "2 records: 2 settled, 0 for a clerk\n",
       stderr: warning(2, "promtion"),
     }
@@ -587,7 +594,7 @@ test "just the names that aren't standard and match no row get a warning" with s
   expected += warning(row, `a\x0ab`) + warning(row, "c")
   with_export("person,event,date\n1,award,5/5/12\n2,Pay Rise,25/1/2000\n,sick-leave,\n", () => {
     write_file("rules.csv", rules_text)
-    expect run_command("{command} --rules rules.csv") == CommandResult {
+    expect run_command(command("--rules rules.csv")) == CommandResult {
       exit_code: 1,
       stdout: "3 records: 1 settled, 2 for a clerk\n",
       stderr: expected,
@@ -598,9 +605,9 @@ test "just the names that aren't standard and match no row get a warning" with s
 test "a warning changes no result" with scenarios {
   with_export("person,event,date\n7,hire,25/1/2000\n7,promotion,5/5/12\n8,hire,5/5/12\n", () => {
     write_file("rules.csv", "before,after\nhire,promotion\n")
-    quiet = run_command("{command}2 --rules rules.csv")
+    quiet = run_command(command("--rules rules.csv", out: "out2"))
     write_file("rules.csv", "before,after\nhire,promotion\naward,hire\n")
-    expect run_command("{command} --rules rules.csv")
+    expect run_command(command("--rules rules.csv"))
       == CommandResult { ..quiet, stderr: warning(3, "award") }
     for report in Report.all {
       expect read_file("out2/{report.file_name}") == (read_file("out/{report.file_name}") else "")
@@ -609,20 +616,6 @@ test "a warning changes no result" with scenarios {
 }
 
 const months_of_1440 = "year,month,start\n1440,3,2018-11-09\n1440,4,2018-12-08\n1440,5,2019-01-07\n"
-
-const with_sources =
-  "export.csv --months months.csv --sources sources.csv --from 1950-01-01 --to 2026-12-31 --out out"
-
-fn run_with_sources(sources: Str, months: Str = months_of_1440) -> CommandResult {
-  write_file("months.csv", months)
-  write_file("sources.csv", sources)
-  run_command(with_sources)
-}
-
-fn converted_dates() -> List<Text> {
-  rows = csv.rows(read_file("out/records.csv") else panic("records.csv wasn't written"), ',')
-  rows[1..].map(cells => cells[cells.size - 3])
-}
 
 test "each row is read by the forms of its own source" with scenarios {
   text = """
@@ -633,10 +626,11 @@ test "each row is read by the forms of its own source" with scenarios {
     4,hire,04/03/2019,other
     """
   sources = "source,calendar,order\npayroll,gregorian,ymd\nledger,Hijri,DMY\nbranch,gregorian,mdy\n"
-  with_export(text, () => {
-    expect run_with_sources(sources)
+  with_export(text, months_of_1440, () => {
+    write_file("sources.csv", sources)
+    expect run_command(command("--sources sources.csv"))
       == CommandResult { exit_code: 1, stdout: "4 records: 3 settled, 1 for a clerk\n" }
-    expect converted_dates() == ["2019-03-04", "2018-11-12", "2019-04-03", ""]
+    expect column("records.csv", "converted_date") == ["2019-03-04", "2018-11-12", "2019-04-03", ""]
     expect output("readings.csv")
       .contains("2019-04-03 G,2019-04-03,Wednesday,ruled out,it fits no form of the source payroll")
   })
@@ -648,11 +642,11 @@ test "a period from one source can settle a date from none" with scenarios {
     1,annual leave,06/03/24,05/04/24,payroll
     1,retirement,03/05/2024,,
     """
-  months = "year,month,start\n1445,8,2024-02-11\n1445,9,2024-03-11\n1445,10,2024-04-10\n"
-  with_export(text, () => {
-    expect run_with_sources("source,calendar,order\npayroll,gregorian,dmy\n", months)
+  with_export(text, months_of_1445, () => {
+    write_file("sources.csv", "source,calendar,order\npayroll,gregorian,dmy\n")
+    expect run_command(command("--sources sources.csv"))
       == CommandResult { stdout: "2 records: 2 settled, 0 for a clerk\n" }
-    expect converted_dates() == ["2024-03-06", "2024-05-03"]
+    expect column("records.csv", "converted_date") == ["2024-03-06", "2024-05-03"]
     expect output("leave.csv") == """
       row,person,event,original_date,original_end,first,last,days,in_ramadan
       2,1,annual leave,06/03/24,05/04/24,2024-03-06,2024-03-10,5,no
@@ -678,7 +672,8 @@ test "the readings that a source ruled out are offered just when evidence disagr
     """
   sources = "source,calendar,order\na,gregorian,dmy\nb,gregorian,dmy\nb,hijri,dmy\n"
   with_export(text, () => {
-    expect run_with_sources(sources, helpers.table_text(1400, 1450)).exit_code == 1
+    write_file("sources.csv", sources)
+    expect run_command(command("--sources sources.csv")).exit_code == 1
     both = "2020-04-03 G (Friday); 2020-03-04 G (Wednesday)"
     (duration, rule) = ("the duration of 9 (row 4)", "hire before promotion (rows 5 and 6)")
     expect output("clerk.csv") == """
@@ -707,21 +702,23 @@ fn misfit_warning(source: Str, counts: Str) -> Text {
 }
 
 test "* covers an export that has no source column" with scenarios {
-  with_export("person,event,date,weekday\n1,hire,19/03/04,Monday\n2,hire,98/11/05,\n", () => {
-    expect run_with_sources("source,calendar,order\n*,gregorian,ymd\narchive,hijri,dmy\n")
-      == CommandResult {
-        stdout: "2 records: 2 settled, 0 for a clerk\n",
-        stderr: unused_warning(3, "archive"),
-      }
+  text = "person,event,date,weekday\n1,hire,19/03/04,Monday\n2,hire,98/11/05,\n"
+  with_export(text, months_of_1440, () => {
+    write_file("sources.csv", "source,calendar,order\n*,gregorian,ymd\narchive,hijri,dmy\n")
+    expect run_command(command("--sources sources.csv")) == CommandResult {
+      stdout: "2 records: 2 settled, 0 for a clerk\n",
+      stderr: unused_warning(3, "archive"),
+    }
 
-    expect converted_dates() == ["2019-03-04", "1998-11-05"]
+    expect column("records.csv", "converted_date") == ["2019-03-04", "1998-11-05"]
   })
 }
 
 test "each source that no row has gets one warning, unless it's *" with scenarios {
   sources = "source,calendar,order\n*,hijri,dmy\nOld,hijri,dmy\na,hijri,dmy\nold,hijri,mdy\n"
-  with_export("person,event,date,source\n1,hire,illegible, A\n", () => {
-    expect run_with_sources(sources).stderr == unused_warning(3, "Old")
+  with_export("person,event,date,source\n1,hire,illegible, A\n", months_of_1440, () => {
+    write_file("sources.csv", sources)
+    expect run_command(command("--sources sources.csv")).stderr == unused_warning(3, "Old")
   })
 }
 
@@ -738,14 +735,16 @@ test "a source may have changed its calendar" with scenarios {
     ledger,hijri,dmy,,2016-09-30,
     ledger,gregorian,dmy,2016-10-01,,after the change
     """
-  with_export(text, () => {
-    expect run_with_sources(sources, months_of_1412 + "1412,7,1992-01-06\n") == CommandResult {
+  months = months_of_1412 + "1412,7,1992-01-06\n"
+  with_export(text, months, () => {
+    write_file("sources.csv", sources)
+    expect run_command(command("--sources sources.csv")) == CommandResult {
       exit_code: 1,
       stdout: "4 records: 2 settled, 2 for a clerk\n",
       stderr: misfit_warning("ledger", "1 of 4"),
     }
 
-    expect converted_dates() == ["1991-12-12", "", "2016-10-01", ""]
+    expect column("records.csv", "converted_date") == ["1991-12-12", "", "2016-10-01", ""]
   })
 }
 
@@ -760,14 +759,15 @@ test "dates that go against their source go to the clerk, with one warning" with
     3,hire,03/04/2020,Friday,payroll
     4,hire,20/03/1440 H,,payroll
     """
-  with_export(text, () => {
-    expect run_with_sources(payroll_is_dmy) == CommandResult {
+  with_export(text, months_of_1440, () => {
+    write_file("sources.csv", payroll_is_dmy)
+    expect run_command(command("--sources sources.csv")) == CommandResult {
       exit_code: 1,
       stdout: "5 records: 1 settled, 4 for a clerk\n",
       stderr: misfit_warning("payroll", "2 of 4"),
     }
 
-    expect converted_dates() == ["", "", "", "2020-04-03", ""]
+    expect column("records.csv", "converted_date") == ["", "", "", "2020-04-03", ""]
     expect output("clerk.csv")
       .contains("no reading is a Wednesday,2020-04-03 G (Friday); 2020-03-04 G (Wednesday)\n")
   })
@@ -780,13 +780,14 @@ test "a clerk may choose what the source ruled out, and the warning stays" with 
     1,promotion,03/04/2020,,,
     2,hire,03/04/2020,Wednesday,payroll,2020-03-04 G
     """
-  with_export(text, () => {
-    expect run_with_sources(payroll_is_dmy) == CommandResult {
+  with_export(text, months_of_1440, () => {
+    write_file("sources.csv", payroll_is_dmy)
+    expect run_command(command("--sources sources.csv")) == CommandResult {
       stdout: "3 records: 3 settled, 0 for a clerk\n",
       stderr: misfit_warning("payroll", "1 of 2"),
     }
 
-    expect converted_dates() == ["2020-03-25", "2020-04-03", "2020-03-04"]
+    expect column("records.csv", "converted_date") == ["2020-03-25", "2020-04-03", "2020-03-04"]
   })
 }
 
@@ -797,11 +798,10 @@ fn month_first_rows(count: Int, source: Str) -> Text {
 
 test "a form that's wrong stops the run" with scenarios {
   rows = month_first_rows(10, "payroll") + "11,hire,03/04/2020,payroll\n"
-  with_export("person,event,date,source\n{rows}", () => {
+  with_export("person,event,date,source\n{rows}", months_of_1440, () => {
     write_file("sources.csv", payroll_is_dmy)
-    write_file("months.csv", months_of_1440)
     expect_refusal(
-      with_sources,
+      command("--sources sources.csv"),
       "sources.csv: the source payroll has too many dates that fit none of its forms: 10 of 11",
     )
   })
@@ -811,10 +811,11 @@ test "each source is judged by itself, with * as one, and all are reported" with
   rows =
     [("a", 11), ("b", 9), ("", 5), ("cc", 5)].map(((name, count)) => month_first_rows(count, name))
   sources = "source,calendar,order\na,hijri,dmy\nb,hijri,dmy\nc,gregorian,mdy\n*,hijri,dmy\n"
-  with_export("person,event,date,source\n{rows.join("")}", () => {
+  with_export("person,event,date,source\n{rows.join("")}", months_of_1440, () => {
     too_many = "has too many dates that fit none of its forms"
     refusal = "sources.csv: the source a {too_many}: 11 of 11; the source * {too_many}: 10 of 10"
-    expect run_with_sources(sources) == CommandResult {
+    write_file("sources.csv", sources)
+    expect run_command(command("--sources sources.csv")) == CommandResult {
       exit_code: 2,
       stderr: misfit_warning("b", "9 of 9") + unused_warning(4, "c") + "onecal: {refusal}\n",
     }
@@ -829,7 +830,7 @@ test "a bad form is refused by its row" with scenarios {
     """
   with_export("person,event,date,source\n1,hire,2019-03-04,payroll\n", () => {
     write_file("sources.csv", sources)
-    expect_refusal(with_sources, "sources.csv: row 3: from is after to")
+    expect_refusal(command("--sources sources.csv"), "sources.csv: row 3: from is after to")
   })
 }
 
@@ -841,90 +842,76 @@ test "a form whose limit is in Hijri is refused" with scenarios {
     ledger,hijri,dmy,,1437-12-29
     ledger,gregorian,dmy,1438-01-01,
     """
-  with_export("person,event,date,source\n1,hire,5/5/12,ledger\n", () => {
-    write_file("months.csv", months_of_1412)
+  with_export("person,event,date,source\n1,hire,5/5/12,ledger\n", months_of_1412, () => {
     write_file("sources.csv", sources)
-    expect_refusal(with_sources, "sources.csv: row 2: to {must_be_gregorian}")
+    expect_refusal(command("--sources sources.csv"), "sources.csv: row 2: to {must_be_gregorian}")
   })
 }
 
-fn run_in_range(from: Str, to: Str) -> CommandResult {
-  run_in_1445("export.csv --months months.csv --from {from} --to {to} --out out")
-}
-
 test "a range in Hijri is refused" with scenarios {
-  with_export("person,event,date\n1,hire,15/09/1445\n", () => {
-    expect run_in_range("1400-01-01", "1448-12-29")
+  with_export("person,event,date\n1,hire,15/09/1445\n", months_of_1445, () => {
+    expect run_command(command(from: "1400-01-01", to: "1448-12-29"))
       == CommandResult { exit_code: 2, stderr: "onecal: --to: {must_be_gregorian} (see --help)\n" }
     expect read_file("out/records.csv") is none
   })
 }
 
 test "an early --from only widens the range" with scenarios {
-  with_export("person,event,date\n1,hire,20/06/2005\n", () => {
-    expect run_in_range("1400-01-01", "2026-12-31")
+  with_export("person,event,date\n1,hire,20/06/2005\n", months_of_1445, () => {
+    expect run_command(command(from: "1400-01-01"))
       == CommandResult { stdout: "1 record: 1 settled, 0 for a clerk\n" }
-    expect converted_dates() == ["2005-06-20"]
+    expect column("records.csv", "converted_date") == ["2005-06-20"]
   })
 }
 
-// Gives `run` days on both sides of 1600, to use as the limit that a message would call `named`.
-fn check_limit(named: Str, run: fn(Str) -> CommandResult) {
-  year = each(1, 622, 1356, 1448, 1599, 1600, 2016, 9999)
-  with_export("person,event,date\n", () => {
-    ran = run("{year.zero_pad(4)}-{each("01-01", "12-31")}")
-    if year < 1600 {
-      expect ran.exit_code == 2 and ran.stderr.contains("{named} {must_be_gregorian}")
-      expect read_file("out/records.csv") is none
-    } else {
-      expect ran == CommandResult { stdout: "0 records: 0 settled, 0 for a clerk\n" }
-    }
-  })
+// Gives each of some days on both sides of 1600.
+fn day_around_1600() -> Text {
+  "{each(1, 622, 1356, 1448, 1599, 1600, 2016, 9999).zero_pad(4)}-{each("01-01", "12-31")}"
+}
+
+// Checks a run on an empty export, in which `day` was the limit that a message would call `named`.
+fn check_limit(named: Str, day: Str, ran: CommandResult) {
+  if helpers.date(day).year < 1600 {
+    expect ran.exit_code == 2 and ran.stderr.contains("{named} {must_be_gregorian}")
+    expect read_file("out/records.csv") is none
+  } else {
+    expect ran == CommandResult { stdout: "0 records: 0 settled, 0 for a clerk\n" }
+  }
 }
 
 test "--to is refused just if it's before 1600, whatever --from is" with scenarios {
-  from = each("0001-01-01", "1600-01-01")
-  check_limit("--to:", to => run_in_range(from, to))
+  (from, to) = (each("0001-01-01", "1600-01-01"), day_around_1600())
+  with_export("person,event,date\n", months_of_1445, () => {
+    check_limit("--to:", to, run_command(command(from: from, to: to)))
+  })
 }
 
 test "a form's limit is refused just if it's before 1600, whatever its other one is"
     with scenarios {
-  (column, limits) =
-    each(("from", each("DAY,", "DAY,9999-12-31")), ("to", each(",DAY", "1600-01-01,DAY")))
-  form = "*,{each("hijri", "gregorian")},dmy,{limits}"
-  check_limit("sources.csv: row 2: {column}", day => {
-    run_with_sources("source,calendar,order,from,to\n{form.replace("DAY", day)}\n")
+  day = day_around_1600()
+  (named, limits) =
+    each(("from", each("{day},", "{day},9999-12-31")), ("to", each(",{day}", "1600-01-01,{day}")))
+  sources = "source,calendar,order,from,to\n*,{each("hijri", "gregorian")},dmy,{limits}\n"
+  with_export("person,event,date\n", months_of_1440, () => {
+    write_file("sources.csv", sources)
+    check_limit("sources.csv: row 2: {named}", day, run_command(command("--sources sources.csv")))
   })
 }
 
 test "the source column only means something with --sources" with scenarios {
   with_export("person,event,date,source,Source\n1,hire,25/03/2019,a,b\n", () => {
     write_file("sources.csv", "source,calendar,order\na,hijri,dmy\n")
-    expect_refusal(with_sources, "export.csv: row 1: two columns are called source")
-    expect run_command(command) == CommandResult { stdout: "1 record: 1 settled, 0 for a clerk\n" }
+    expect_refusal(
+      command("--sources sources.csv"),
+      "export.csv: row 1: two columns are called source",
+    )
+    expect run_command(command())
+      == CommandResult { stdout: "1 record: 1 settled, 0 for a clerk\n" }
   })
 }
 
-const filling =
-  "export.csv --months months.csv --from 1950-01-01 --to 2026-12-31 --out out --fill-ends"
-
-const months_of_1445 = """
-  year,month,start
-  1445,8,2024-02-11
-  1445,9,2024-03-11
-  1445,10,2024-04-10
-  1445,11,2024-05-09
-  """
-
-fn run_in_1445(arguments: Str) -> CommandResult {
-  write_file("months.csv", months_of_1445)
-  run_command(arguments)
-}
-
-fn converted_ends() -> List<Text> {
-  rows = csv.rows(read_file("out/records.csv") else panic("records.csv wasn't written"), ',')
-  rows[1..].map(cells => cells[cells.size - 2])
-}
+// This also has the month after Ramadan.
+const months_to_shawwal: Text = months_of_1445 + "1445,11,2024-05-09\n"
 
 const without_ends = """
   person,event,date,end,duration
@@ -934,8 +921,9 @@ const without_ends = """
   """
 
 test "--fill-ends gives each period its end, and leave is split as usual" with scenarios {
-  with_export(without_ends, () => {
-    expect run_in_1445(filling) == CommandResult { stdout: "3 records: 3 settled, 0 for a clerk\n" }
+  with_export(without_ends, months_to_shawwal, () => {
+    expect run_command(command("--fill-ends"))
+      == CommandResult { stdout: "3 records: 3 settled, 0 for a clerk\n" }
     expect output("records.csv") == """
       person,event,date,end,duration,converted_date,converted_end,conversion
       1,annual leave,25/02/2024,,20,2024-02-25,2024-03-15,settled
@@ -960,8 +948,8 @@ test "an end that's filled in is listed with its duration, and no other date is"
     3,course,25/02/2024,,Mon,3
     4,course,25/02/2024,,,1 month
     """
-  with_export(text, () => {
-    _ = run_in_1445(filling)
+  with_export(text, months_to_shawwal, () => {
+    _ = run_command(command("--fill-ends"))
     expect output("readings.csv") == """
       row,person,event,field,original,reading,gregorian,weekday,status,reason
       2,1,leave,date,'29/09/1445,1445-09-29 H,2024-04-08,Monday,settled,
@@ -978,8 +966,8 @@ test "an end that's filled in is listed with its duration, and no other date is"
 }
 
 test "without --fill-ends, no end is filled in" with scenarios {
-  with_export(without_ends, () => {
-    expect run_in_1445(filling.replace(" --fill-ends", ""))
+  with_export(without_ends, months_to_shawwal, () => {
+    expect run_command(command())
       == CommandResult { exit_code: 1, stdout: "3 records: 0 settled, 3 for a clerk\n" }
     expect output("clerk.csv").count(",end,,no date is given,") == 3
   })
@@ -991,10 +979,11 @@ test "an end is filled in once its start is decided" with scenarios {
     1,annual leave,03/04/2024,10 days,
     2,annual leave,03/04/2024,10 days,2024-04-03 G
     """
-  with_export(text, () => {
-    expect run_in_1445(filling)
+  with_export(text, months_to_shawwal, () => {
+    expect run_command(command("--fill-ends"))
       == CommandResult { exit_code: 1, stdout: "2 records: 1 settled, 1 for a clerk\n" }
-    expect converted_dates() == ["", "2024-04-03"] and converted_ends() == ["", "2024-04-12"]
+    expect column("records.csv", "converted_date") == ["", "2024-04-03"]
+    expect column("records.csv", "converted_end") == ["", "2024-04-12"]
     expect output("clerk.csv") == """
       row,person,event,field,original,problem,readings
       2,1,annual leave,date,'03/04/2024,several readings remain,2024-04-03 G (Wednesday); 2024-03-04 G (Monday)
@@ -1004,15 +993,13 @@ test "an end is filled in once its start is decided" with scenarios {
 }
 
 test "a rule about leave can settle the start that an end is filled in from" with scenarios {
-  with_export(
-    "person,event,date,duration\n1,hire,20/03/2024,\n1,annual leave,03/04/2024,10\n",
-    () => {
-      expect run_in_1445(filling)
-        == CommandResult { stdout: "2 records: 2 settled, 0 for a clerk\n" }
-      expect converted_dates() == ["2024-03-20", "2024-04-03"]
-      expect converted_ends() == ["", "2024-04-12"]
-    },
-  )
+  text = "person,event,date,duration\n1,hire,20/03/2024,\n1,annual leave,03/04/2024,10\n"
+  with_export(text, months_to_shawwal, () => {
+    expect run_command(command("--fill-ends"))
+      == CommandResult { stdout: "2 records: 2 settled, 0 for a clerk\n" }
+    expect column("records.csv", "converted_date") == ["2024-03-20", "2024-04-03"]
+    expect column("records.csv", "converted_end") == ["", "2024-04-12"]
+  })
 }
 
 test "an end that was given, or can't be worked out, stays with the clerk" with scenarios {
@@ -1025,10 +1012,10 @@ test "an end that was given, or can't be worked out, stays with the clerk" with 
     5,annual leave,25/02/2024,,0,
     6,annual leave,25/02/2024,,long,
     """
-  with_export(text, () => {
-    expect run_in_1445(filling)
+  with_export(text, months_to_shawwal, () => {
+    expect run_command(command("--fill-ends"))
       == CommandResult { exit_code: 1, stdout: "6 records: 0 settled, 6 for a clerk\n" }
-    expect converted_ends() == ["", "", "", "", "", ""]
+    expect column("records.csv", "converted_end") == ["", "", "", "", "", ""]
     expect output("clerk.csv").ends_with("""
       5,4,annual leave,end,,no date is given,
       6,5,annual leave,end,,an end can only be filled in from one or more days or weeks,
@@ -1038,11 +1025,13 @@ test "an end that was given, or can't be worked out, stays with the clerk" with 
 }
 
 test "a source's forms apply to the start, but not to an end that's filled in" with scenarios {
-  with_export("person,event,date,duration,source\n1,annual leave,05/09/45,30,ledger\n", () => {
+  text = "person,event,date,duration,source\n1,annual leave,05/09/45,30,ledger\n"
+  with_export(text, months_to_shawwal, () => {
     write_file("sources.csv", "source,calendar,order,from,to\nledger,hijri,dmy,,2024-03-20\n")
-    expect run_in_1445("{filling} --sources sources.csv --calendar hijri")
+    expect run_command(command("--fill-ends --sources sources.csv --calendar hijri"))
       == CommandResult { stdout: "1 record: 1 settled, 0 for a clerk\n" }
-    expect converted_dates() == ["1445-09-05"] and converted_ends() == ["1445-10-04"]
+    expect column("records.csv", "converted_date") == ["1445-09-05"]
+    expect column("records.csv", "converted_end") == ["1445-10-04"]
     expect output("leave.csv") == """
       row,person,event,original_date,original_end,first,last,days,in_ramadan
       2,1,annual leave,05/09/45,,1445-09-05,1445-09-30,26,yes
@@ -1053,10 +1042,11 @@ test "a source's forms apply to the start, but not to an end that's filled in" w
 
 test "an end that's filled in is in neither of its source's counts" with scenarios {
   text = "person,event,date,duration\n1,course,25/02/2024,3\n2,course,02/25/2024,3\n"
-  with_export(text, () => {
+  with_export(text, months_to_shawwal, () => {
     write_file("sources.csv", "source,calendar,order\n*,gregorian,dmy\n")
-    expect run_in_1445("{filling} --sources sources.csv").stderr == misfit_warning("*", "1 of 2")
-    expect converted_ends() == ["2024-02-27", ""]
+    expect run_command(command("--fill-ends --sources sources.csv")).stderr
+      == misfit_warning("*", "1 of 2")
+    expect column("records.csv", "converted_end") == ["2024-02-27", ""]
   })
 }
 
@@ -1067,11 +1057,11 @@ test "an end after --to goes to the clerk, and rules out no reading of the start
     2,annual leave,25/03/2024,8
     3,course,02/03/2024,40
     """
-  with_export(text, () => {
-    expect run_in_1445(filling.replace("2026-12-31", "2024-03-31"))
+  with_export(text, months_to_shawwal, () => {
+    expect run_command(command("--fill-ends", to: "2024-03-31"))
       == CommandResult { exit_code: 1, stdout: "3 records: 1 settled, 2 for a clerk\n" }
-    expect converted_dates() == ["2024-03-25", "2024-03-25", ""]
-    expect converted_ends() == ["2024-03-31", "", ""]
+    expect column("records.csv", "converted_date") == ["2024-03-25", "2024-03-25", ""]
+    expect column("records.csv", "converted_end") == ["2024-03-31", "", ""]
     expect output("clerk.csv") == """
       row,person,event,field,original,problem,readings
       3,2,annual leave,end,,the duration would put the end after --to,
@@ -1082,20 +1072,21 @@ test "an end after --to goes to the clerk, and rules out no reading of the start
 }
 
 test "an end beyond the table is filled in, though its leave can't be split" with scenarios {
-  with_export("person,event,date,duration\n1,leave,25/10/1445,30\n2,course,25/10/1445,30\n", () => {
-    expect run_in_1445(filling).stdout == "2 records: 1 settled, 1 for a clerk\n"
-    expect converted_ends() == ["2024-06-02", "2024-06-02"] and listed() == ["2 date"]
-    expect run_command("{filling.replace("--out out", "--out hijri")} --calendar hijri").stdout
+  text = "person,event,date,duration\n1,leave,25/10/1445,30\n2,course,25/10/1445,30\n"
+  with_export(text, months_to_shawwal, () => {
+    expect run_command(command("--fill-ends")).stdout == "2 records: 1 settled, 1 for a clerk\n"
+    expect column("records.csv", "converted_end") == ["2024-06-02", "2024-06-02"]
+    expect listed() == ["2 date"]
+    expect run_command(command("--fill-ends --calendar hijri", out: "hijri")).stdout
       == "2 records: 0 settled, 2 for a clerk\n"
   })
 }
 
 test "--fill-ends refuses an export whose ends may be under another heading" with scenarios {
   text = "person,event,date,End Date,duration\n1,annual leave,25/02/2024,05/03/2024,20\n"
-  with_export(text, () => {
-    write_file("months.csv", months_of_1445)
+  with_export(text, months_of_1445, () => {
     expect_refusal(
-      filling,
+      command("--fill-ends"),
       "export.csv: row 1: --fill-ends would ignore the column End Date, so rename it end, or add an empty end column",
     )
   })
@@ -1106,22 +1097,23 @@ test "--fill-ends takes no other column for the end" with scenarios {
     person,event,date,duration,end_weekday,gender,weekend
     1,annual leave,25/02/2024,20,Friday,F,included
     """
-  with_export(text, () => {
-    expect run_in_1445(filling) == CommandResult { stdout: "1 record: 1 settled, 0 for a clerk\n" }
-    expect converted_ends() == ["2024-03-15"]
+  with_export(text, months_to_shawwal, () => {
+    expect run_command(command("--fill-ends"))
+      == CommandResult { stdout: "1 record: 1 settled, 0 for a clerk\n" }
+    expect column("records.csv", "converted_end") == ["2024-03-15"]
   })
 }
 
 test "earlier results are never replaced" with scenarios {
   with_export(small_export, () => {
-    expect run_command(command).exit_code == 1
+    expect run_command(command()).exit_code == 1
     write_file("out/records.csv", "a clerk's work")
-    expect run_command(command)
+    expect run_command(command())
       == CommandResult { exit_code: 3, stderr: "onecal: can't create out: it already exists\n" }
     expect output("records.csv") == "a clerk's work"
   })
 }
 
 test "whatever fails, the results are all there or not there" with scenarios {
-  with_export("person,event,date\n8,hire,25/9/1445\n", () => check_all_or_nothing(command))
+  with_export("person,event,date\n8,hire,25/9/1445\n", () => check_all_or_nothing(command()))
 }
