@@ -1,40 +1,78 @@
+import csv
 import ./helpers { office, office_with }
 import ./sources { Order, Sources }
 
 // Gives each entry's date if it's settled, and otherwise what the clerk is told.
-fn verdicts(done: Conversion) -> List<Text> {
+fn verdicts_in(done: Conversion) -> List<Text> {
   done.outcomes.flat_map(outcome => outcome.entries).map(entry => match entry.verdict() {
     :settled(day) => days.gregorian_text(day)
     :doubtful(doubt) => doubt.text()
   })
 }
 
-fn period(cells: Str) -> List<Text> {
-  verdicts(convert(Export.parse("person,event,date,end,duration\n7,course,{cells}"), office(), []))
+// Converts an export of these rows, and gives its verdicts.
+fn verdicts(
+  rows: [List<Text>],
+  reader: Reader = office(),
+  order: [Rule] = rules.standard(),
+  fills_ends: Bool = false,
+  calendar: Calendar = :gregorian,
+) -> List<Text> {
+  verdicts_in(convert(export_of(rows, fills_ends), reader, order, calendar))
+}
+
+// Returns the cells of a row, for `export_of` or `verdicts`.
+fn row(
+  event: Str,
+  date: Str,
+  person: Str = "7",
+  weekday: Str = "",
+  end: Str = "",
+  end_weekday: Str = "",
+  duration: Str = "",
+  decision: Str = "",
+  end_decision: Str = "",
+  source: Str = "",
+) -> List<Text> {
+  [event, date, person, weekday, end, end_weekday, duration, decision, end_decision, source]
+}
+
+fn export_of(rows: [List<Text>], fills_ends: Bool = false) -> Export {
+  headings = "event,date,person,weekday,end,end_weekday,duration,decision,end_decision,source\n"
+  var writer = csv.Writer.for_programs(',')
+  for cells in rows { writer.write_row(cells) }
+  Export.parse(headings + writer.take_text(), has_sources: true, fills_ends: fills_ends)
 }
 
 test "a duration picks out the readings that are that far apart" {
-  expect period("03/04/2012,05/04/2012,3") == ["2012-04-03", "2012-04-05"]
-  expect period("03/04/2012,05/04/2012,62 days") == ["2012-03-04", "2012-05-04"]
-  expect period("03/04/2012,05/04/2012,2 months") == ["2012-03-04", "2012-05-04"]
-  expect period("25/02/2024,15/09/45,30") == ["2024-02-25", "2024-03-25"]
-  expect period("25/02/2024,25/02/2024,1") == ["2024-02-25", "2024-02-25"]
+  (start, end, duration, first, last) = each(
+    ("03/04/2012", "05/04/2012", "3", "2012-04-03", "2012-04-05"),
+    ("03/04/2012", "05/04/2012", "62 days", "2012-03-04", "2012-05-04"),
+    ("03/04/2012", "05/04/2012", "2 months", "2012-03-04", "2012-05-04"),
+    ("25/02/2024", "15/09/45", "30", "2024-02-25", "2024-03-25"),
+    ("25/02/2024", "25/02/2024", "1", "2024-02-25", "2024-02-25"),
+  )
+  expect verdicts([row("course", start, end: end, duration: duration)]) == [first, last]
 }
 
 test "a period doesn't end before it starts" {
-  expect period("25/06/2012,02/07/2012,") == ["2012-06-25", "2012-07-02"]
-  expect period("25/06/2012,24/06/2012,")[1] == "no readings fit the order of start and end (row 2)"
+  expect verdicts([row("course", "25/06/2012", end: "02/07/2012")]) == ["2012-06-25", "2012-07-02"]
+  expect verdicts([row("course", "25/06/2012", end: "24/06/2012")])[1]
+    == "no readings fit the order of start and end (row 2)"
 }
 
 test "a duration that fits no readings sends both ends to a clerk" {
   stated = each("0", "10", "12")
   problem = "no readings fit the duration of {stated} (row 2)"
-  expect period("15/04/2012,25/04/2012,{stated}") == [problem, problem]
+  expect verdicts([row("course", "15/04/2012", end: "25/04/2012", duration: stated)])
+    == [problem, problem]
 }
 
 test "a period with a part missing or unreadable goes to a clerk" {
-  expect period("15/04/2012,25/04/2012,ten") == ["2012-04-15", "the duration can't be read"]
-  expect period("15/04/2012,,10") == ["2012-04-15", "no date is given"]
+  expect verdicts([row("course", "15/04/2012", end: "25/04/2012", duration: "ten")])
+    == ["2012-04-15", "the duration can't be read"]
+  expect verdicts([row("course", "15/04/2012", duration: "10")])
+    == ["2012-04-15", "no date is given"]
 }
 
 test "a date with no reading is unreadable just if its numbers have the wrong lengths" {
@@ -52,28 +90,24 @@ test "a date with no reading is unreadable just if its numbers have the wrong le
 
   (from, to) = (helpers.date("2020-01-01"), helpers.date("2020-12-31"))
   reader = Reader(helpers.table_of(1441, 1442), from, to, year_first)
-  export = Export.parse("person,event,date,end\n7,course,{text},{text}")
-  expect verdicts(convert(export, reader, [])) == [problem, problem]
-}
-
-fn career(rows: [Str], order: [Rule] = rules.standard()) -> List<Text> {
-  text = "person,event,date,end,duration\n" + rows.join("\n")
-  verdicts(convert(Export.parse(text), office(), order))
+  expect verdicts([row("course", text, end: text)], reader) == [problem, problem]
 }
 
 const several = "several readings remain"
 
 test "hiring comes before promotion, whichever row is first" {
-  rows: List<Str> = ["7,promotion,5/5/12,,", "7,hire,25/1/2000,,"]
-  expect career(rows) == ["2012-05-05", "2000-01-25"]
-  expect career(rows.reversed()) == ["2000-01-25", "2012-05-05"]
-  expect career(["7,promotion,25/1/2000,,", "7,hire,25/1/2000,,"]) == ["2000-01-25", "2000-01-25"]
+  rows = [row("promotion", "5/5/12"), row("hire", "25/1/2000")]
+  expect verdicts(rows) == ["2012-05-05", "2000-01-25"]
+  expect verdicts(rows.reversed()) == ["2000-01-25", "2012-05-05"]
+  expect verdicts([row("promotion", "25/1/2000"), row("hire", "25/1/2000")])
+    == ["2000-01-25", "2000-01-25"]
 }
 
 // Returns a row for an event on 25 January. Leave ends that day, since it needs an end to be
 // covered.
-fn event_in(year: Int, event: Str) -> Text {
-  "7,{event},25/1/{year},{if events.is_leave(event) { "25/1/{year}" } else { "" }},"
+fn event_in(year: Int, event: Str) -> List<Text> {
+  date = "25/1/{year}"
+  row(event, date, end: if events.is_leave(event) { date } else { "" })
 }
 
 test "each standard rule is applied" {
@@ -87,18 +121,18 @@ test "each standard rule is applied" {
     ("transfer", "retirement"),
     ("Leave/Sick", "retirement"),
   )
-  expect career([event_in(2000, before), event_in(1999, after)])[0].starts_with("no readings fit")
-  expect career([event_in(1999, before), event_in(2000, after)])[0] == "1999-01-25"
+  expect verdicts([event_in(2000, before), event_in(1999, after)])[0].starts_with("no readings fit")
+  expect verdicts([event_in(1999, before), event_in(2000, after)])[0] == "1999-01-25"
 }
 
 test "nothing is settled before a birth, whichever other rows the export has" {
   event = each("hire", "rehire", "promotion", "transfer", "sick leave", "retirement")
-  var rows: List<Text> = [event_in(1990, "birth"), event_in(1980, event)]
+  var rows: List<List<Text>> = [event_in(1990, "birth"), event_in(1980, event)]
   for other in ["hire", "rehire", "retirement"] {
     if each(false, true) { rows.push(event_in(2000, other)) }
   }
 
-  expect career(rows.map(row => row[..]))[..2].all(told => told.contains(" fit "))
+  expect verdicts(rows)[..2].all(told => told.contains(" fit "))
 }
 
 test "a rule holds whichever name it or the export uses for an event" {
@@ -111,26 +145,30 @@ test "a rule holds whichever name it or the export uses for an event" {
     ["leave", "leaves", "إجازة", "الإجازات"],
   )
   order = rules.parse("before,after\naward,{each(names)}")
-  expect career(["7,award,25/1/2000,,", event_in(1999, each(names))], order)[0]
+  expect verdicts([row("award", "25/1/2000"), event_in(1999, each(names))], order: order)[0]
     == "no readings fit award before {names[0]} (rows 2 and 3)"
 }
 
 test "a rule about leave covers every kind, in Arabic too" {
   order = rules.parse("before,after\nتعيين,إجازة")
-  expect career(["7,تعيين,25/1/2000,,", "7,إجازة مرضية,20/1/1999,25/1/1999,"], order)[1]
-    == "no readings fit hire before leave (rows 2 and 3)"
+  rows = [row("تعيين", "25/1/2000"), row("إجازة مرضية", "20/1/1999", end: "25/1/1999")]
+  expect verdicts(rows, order: order)[1] == "no readings fit hire before leave (rows 2 and 3)"
 }
 
 test "a rule about leave covers just the rows that have an end or a decision about one" {
   event = each("leave", "إجازة", "leave encashment", "vacation pay")
   (end, decision) = (each("", " ", "25/1/2000", "illegible"), each("", "\u{a0}", "2000-01-25 G"))
   (rule, settled) = each(("leave,award", "2012-05-05"), ("award,leave", "1991-11-13"))
-  text = """
-    person,event,date,end,end_decision,end_weekday,duration
-    7,award,5/5/12,,,,
-    7,{event},25/1/2000,{end},{decision},{each(",", "Tue,", ",1")}
-    """
-  found = verdicts(convert(Export.parse(text), office(), rules.parse("before,after\n{rule}")))
+  (weekday, duration) = each(("", ""), ("Tue", ""), ("", "1"))
+  away = row(
+    event,
+    "25/1/2000",
+    end: end,
+    end_weekday: weekday,
+    duration: duration,
+    end_decision: decision,
+  )
+  found = verdicts([row("award", "5/5/12"), away], order: rules.parse("before,after\n{rule}"))
   if end is "" | " " and decision is "" | "\u{a0}" {
     expect found == [several, "2000-01-25", "no date is given"]
   } else {
@@ -140,102 +178,116 @@ test "a rule about leave covers just the rows that have an end or a decision abo
 
 test "a rule that names one kind of leave covers it even without an end" {
   order = rules.parse("before,after\nretirement,leave encashment")
-  expect career(["7,retirement,03/04/2020,,", "7,leave encashment,25/03/2020,,"], order)[0]
-    == "2020-03-04"
+  rows = [row("retirement", "03/04/2020"), row("leave encashment", "25/03/2020")]
+  expect verdicts(rows, order: order)[0] == "2020-03-04"
 }
 
 test "spaces around an id don't make it another person's" {
-  expect career([" 7,hire,25/1/2000,,", "7 ,promotion,5/5/12,,"])[1] == "2012-05-05"
+  rows = [row("hire", "25/1/2000", person: " 7"), row("promotion", "5/5/12", person: "7 ")]
+  expect verdicts(rows)[1] == "2012-05-05"
 }
 
 test "a rehire is the same person's, though its id was typed another way" {
   id = each("7\u{a0}", "\u{200f}7", "٧")
-  rows: List<Text> = [
-    "7,hire,25/1/1990,,",
-    "7,retirement,25/1/2005,,",
-    "{id},rehire,25/1/2007,,",
-    "7,promotion,5/5/12,,",
+  rows = [
+    row("hire", "25/1/1990"),
+    row("retirement", "25/1/2005"),
+    row("rehire", "25/1/2007", person: id),
+    row("promotion", "5/5/12"),
   ]
-  expect career(rows.map(row => row[..]))[3] == several
+  expect verdicts(rows)[3] == several
 }
 
 test "one person's dates say nothing about another's" {
-  expect career(["7,hire,25/1/2000,,", "8,promotion,5/5/12,,"])[1] == several
-  expect career([",hire,25/1/2000,,", ",promotion,5/5/12,,"])[1] == several
+  expect verdicts([row("hire", "25/1/2000"), row("promotion", "5/5/12", person: "8")])[1] == several
+  expect verdicts([row("hire", "25/1/2000", person: ""), row("promotion", "5/5/12", person: "")])[1]
+    == several
 }
 
 test "what a rule says about a start reaches the end" {
-  expect career(["7,hire,25/1/2000,,", "7,sick leave,20/5/12,24/5/12,5"])
-    == ["2000-01-25", "2012-05-20", "2012-05-24"]
+  rows = [row("hire", "25/1/2000"), row("sick leave", "20/5/12", end: "24/5/12", duration: "5")]
+  expect verdicts(rows) == ["2000-01-25", "2012-05-20", "2012-05-24"]
 }
 
 test "a rule's gap can rule out a reading beyond the table" {
-  rows: List<Str> = ["7,birth,25/1/85,,", "7,hire,25/1/2015,,"]
-  expect career(rows)[0] == several
-  expect career(rows, rules.parse("before,after,at_most\nbirth,hire,40 years"))[0] == "1985-01-25"
-  expect career(rows, rules.parse("before,after,at_least\nbirth,hire,40 years"))[0]
+  rows = [row("birth", "25/1/85"), row("hire", "25/1/2015")]
+  expect verdicts(rows)[0] == several
+  expect verdicts(rows, order: rules.parse("before,after,at_most\nbirth,hire,40 years"))[0]
+    == "1985-01-25"
+  expect verdicts(rows, order: rules.parse("before,after,at_least\nbirth,hire,40 years"))[0]
     == "the table of months doesn't reach this date"
 }
 
 test "a broken rule holds back the dates that are linked to it" {
   evidence = "hire before promotion (rows 2 and 3)"
-  expect career([
-    "7,hire,25/1/2000,,", "7,promotion,25/1/1999,,", "7,transfer,5/5/12,,", "7,award,25/1/2001,,",
-  ])
-    == [
-      "no readings fit {evidence}",
-      "no readings fit {evidence}",
-      "held back until other dates fit {evidence}",
-      "2001-01-25",
-    ]
+  rows = [
+    row("hire", "25/1/2000"),
+    row("promotion", "25/1/1999"),
+    row("transfer", "5/5/12"),
+    row("award", "25/1/2001"),
+  ]
+  expect verdicts(rows) == [
+    "no readings fit {evidence}",
+    "no readings fit {evidence}",
+    "held back until other dates fit {evidence}",
+    "2001-01-25",
+  ]
 }
 
 test "a wrong duration holds back only its own row" {
-  found = career(["7,hire,25/1/2000,,", "7,leave,20/5/12,24/5/12,6", "7,promotion,5/5/12,,"])
+  rows = [
+    row("hire", "25/1/2000"),
+    row("leave", "20/5/12", end: "24/5/12", duration: "6"),
+    row("promotion", "5/5/12"),
+  ]
+  found = verdicts(rows)
   expect found[0] == "2000-01-25" and found[3] == "2012-05-05"
 }
 
 test "someone who was hired twice isn't assumed to be promoted after both" {
-  expect career(["7,hire,25/1/1990,,", "7,promotion,5/5/12,,", "7,rehire,25/1/2000,,"])
-    == ["1990-01-25", several, "2000-01-25"]
+  rows = [row("hire", "25/1/1990"), row("promotion", "5/5/12"), row("rehire", "25/1/2000")]
+  expect verdicts(rows) == ["1990-01-25", several, "2000-01-25"]
 }
 
 test "a rehire means earlier service, even if the first hire isn't in the export" {
   rehire = each("rehire", "Re-hire", "rehired", "إعادة تعيين")
-  expect career(["7,{rehire},20/06/2010,,", "7,promotion,03/09/2010,,"]) == ["2010-06-20", several]
-  expect career(["7,{rehire},20/06/2010,,", "7,retirement,25/01/2005,,", "7,transfer,25/01/2012,,"])
-    == ["2010-06-20", "2005-01-25", "2012-01-25"]
+  expect verdicts([row(rehire, "20/06/2010"), row("promotion", "03/09/2010")])
+    == ["2010-06-20", several]
+  rows = [row(rehire, "20/06/2010"), row("retirement", "25/01/2005"), row("transfer", "25/01/2012")]
+  expect verdicts(rows) == ["2010-06-20", "2005-01-25", "2012-01-25"]
 }
 
 test "a promotion after a rehire isn't forced into the first career" {
   rehire = each("rehire (contract)", "re–hire", "إعادة التعيين")
-  rows: List<Text> = [
-    "7,hire,25/1/1990,,",
-    "7,retirement,25/1/2005,,",
-    "7,{rehire},25/1/2007,,",
-    "7,promotion,5/5/12,,",
+  rows = [
+    row("hire", "25/1/1990"),
+    row("retirement", "25/1/2005"),
+    row(rehire, "25/1/2007"),
+    row("promotion", "5/5/12"),
   ]
-  expect career(rows.map(row => row[..]))[3] == several
+  expect verdicts(rows)[3] == several
 }
 
 test "someone who came back was still born first, but may be of any age" {
   order = rules.parse("before,after,at_least,at_most\nbirth,hire,15 years,40 years")
-  expect career(["7,birth,25/1/1990,,", "7,rehire,5/5/12,,"], order)[1] == "2012-05-05"
-  expect career(["7,birth,25/1/1960,,", "7,rehire,25/1/2012,,"], order)
+  expect verdicts([row("birth", "25/1/1990"), row("rehire", "5/5/12")], order: order)[1]
+    == "2012-05-05"
+  expect verdicts([row("birth", "25/1/1960"), row("rehire", "25/1/2012")], order: order)
     == ["1960-01-25", "2012-01-25"]
-  expect career(["7,birth,25/1/1990,,", "7,birth,25/1/1960,,", "7,hire,5/5/12,,"], order)[2]
-    == several
+  rows = [row("birth", "25/1/1990"), row("birth", "25/1/1960"), row("hire", "5/5/12")]
+  expect verdicts(rows, order: order)[2] == several
 }
 
 test "a rule about a birth isn't applied to someone who has two" {
   order = rules.parse("before,after\nbirth,award")
-  expect career(["7,birth,25/1/2000,,", "7,birth,25/1/1960,,", "7,award,5/5/12,,"], order)[2]
-    == several
+  rows = [row("birth", "25/1/2000"), row("birth", "25/1/1960"), row("award", "5/5/12")]
+  expect verdicts(rows, order: order)[2] == several
 }
 
 test "a rule about a rehire isn't applied to a first hire" {
   order = [Rule { before: "retirement", after: "rehire", at_least: 0, at_most: none, text: "" }]
-  expect career(["7,hire,03/09/2010,,", "7,retirement,20/06/2010,,"], order)[0] == several
+  expect verdicts([row("hire", "03/09/2010"), row("retirement", "20/06/2010")], order: order)[0]
+    == several
 }
 
 test "no rule is accepted and then ignored" {
@@ -248,34 +300,33 @@ test "no rule is accepted and then ignored" {
     return
   }
 
-  expect career([event_in(2000, before), event_in(breaking_year, after)], order)[0]
+  expect verdicts([event_in(2000, before), event_in(breaking_year, after)], order: order)[0]
     .starts_with("no readings fit")
-}
-
-fn decided(rows: Str) -> List<Text> {
-  text = "person,event,date,weekday,decision,end_decision\n{rows}"
-  verdicts(convert(Export.parse(text), office(), rules.standard()))
 }
 
 const not_a_reading = "the decision isn't a reading of this date"
 
 test "a clerk's decision settles an entry, and through it others" {
-  expect decided("7,hire,5/5/11,,,\n7,promotion,5/5/12,,,") == [several, several]
-  expect decided("7,hire,5/5/11,,2011-05-05 G,\n7,promotion,5/5/12,,,")
+  expect verdicts([row("hire", "5/5/11"), row("promotion", "5/5/12")]) == [several, several]
+  expect verdicts([row("hire", "5/5/11", decision: "2011-05-05 G"), row("promotion", "5/5/12")])
     == ["2011-05-05", "2012-05-05"]
-  expect decided("7,leave,smudged,,1445-09-01 H,2024-04-03 G") == ["2024-03-11", "2024-04-03"]
+  expect verdicts([row("leave", "smudged", decision: "1445-09-01 H", end_decision: "2024-04-03 G")])
+    == ["2024-03-11", "2024-04-03"]
 }
 
 test "a decision about an end gives the row one" {
-  expect decided("7,course,25/1/2012,,,2012-01-30 G") == ["2012-01-25", "2012-01-30"]
+  expect verdicts([row("course", "25/1/2012", end_decision: "2012-01-30 G")])
+    == ["2012-01-25", "2012-01-30"]
 }
 
 test "a decision is checked like any other reading" {
-  expect decided("7,hire,5/5/12,Wed,2012-05-05 G,") == ["no reading is a Wednesday"]
-  expect decided("7,hire,5/5/85,,1385-05-05 H,") == ["the table of months doesn't reach this date"]
+  expect verdicts([row("hire", "5/5/12", weekday: "Wed", decision: "2012-05-05 G")])
+    == ["no reading is a Wednesday"]
+  expect verdicts([row("hire", "5/5/85", decision: "1385-05-05 H")])
+    == ["the table of months doesn't reach this date"]
 
   decision = each("2012-05-05", "05/05/2012 G", "12-05-05 G", "1412-05-05 G", "2012-13-05 G", "yes")
-  expect decided("7,hire,25/5/2012,,{decision},") == [Doubt.bad_decision.text()]
+  expect verdicts([row("hire", "25/5/2012", decision: decision)]) == [Doubt.bad_decision.text()]
 }
 
 test "a decision is accepted just if it's on a day that the text can mean" {
@@ -284,9 +335,11 @@ test "a decision is accepted just if it's on a day that the text can mean" {
   today = each(meant) + each(-1, 0, 1)
   hijri = office().months.date_on(today) else panic("the table covers it")
   decision = each("{days.gregorian_text(today)} G", "{hijri.text()} H")
-  (index, cells) = each((0, "5/3/12,,{decision},"), (1, ",5/3/12,,{decision}"))
-  export = Export.parse("person,event,date,end,decision,end_decision\n7,course,{cells}")
-  expect verdicts(convert(export, office(), []))[index]
+  (index, cells) = each(
+    (0, row("course", "5/3/12", decision: decision)),
+    (1, row("course", "", end: "5/3/12", end_decision: decision)),
+  )
+  expect verdicts([cells])[index]
     == if meant.has(today) { days.gregorian_text(today) } else { not_a_reading }
 }
 
@@ -299,44 +352,46 @@ test "the word corrected overrules the text, however it's added" {
     "2012-05-26G, {word}",
     "٢٠١٢-٠٥-٢٦ م\u{a0}{word}\u{200f}",
   )
-  expect decided("7,leave,25/5/2012,,\"{decision}\",\"{decision}\"") == ["2012-05-26", "2012-05-26"]
+  expect verdicts([row("leave", "25/5/2012", decision: decision, end_decision: decision)])
+    == ["2012-05-26", "2012-05-26"]
 }
 
 test "no other word overrules the text, and nor does that word alone" {
   decision = each("2012-05-26 G {each("uncorrected", "not corrected", "corrected?")}", "corrected")
-  expect decided("7,hire,25/5/2012,,{decision},") == [Doubt.bad_decision.text()]
+  expect verdicts([row("hire", "25/5/2012", decision: decision)]) == [Doubt.bad_decision.text()]
 }
 
 test "text that has no readings needs no word to overrule it" {
   text = each("", "illegible", "31/2/12", "20/06/5", "25/5/1912")
-  expect decided("7,hire,{text},,2012-05-26 G,") == ["2012-05-26"]
+  expect verdicts([row("hire", text, decision: "2012-05-26 G")]) == ["2012-05-26"]
 }
 
 test "a reading beyond the table is the same day as no Gregorian date" {
-  expect decided("7,hire,25/1/1385,,1965-05-26 G,") == [not_a_reading]
-  expect decided("7,hire,25/1/1385,,1385-01-26 H,") == [not_a_reading]
-  expect decided("7,hire,25/1/1385,,1965-05-26 G corrected,") == ["1965-05-26"]
+  expect verdicts([row("hire", "25/1/1385", decision: "1965-05-26 G")]) == [not_a_reading]
+  expect verdicts([row("hire", "25/1/1385", decision: "1385-01-26 H")]) == [not_a_reading]
+  expect verdicts([row("hire", "25/1/1385", decision: "1965-05-26 G corrected")]) == ["1965-05-26"]
 }
 
 test "a decision that isn't a reading is no evidence about others, and nor is its text" {
-  expect decided("7,hire,25/1/2000,,2000-01-26 G,\n7,promotion,5/5/12,,,")
+  expect verdicts([row("hire", "25/1/2000", decision: "2000-01-26 G"), row("promotion", "5/5/12")])
     == [not_a_reading, several]
-  expect decided("7,hire,25/1/2000,,2000-01-26 G corrected,\n7,promotion,5/5/12,,,")
-    == ["2000-01-26", "2012-05-05"]
+  rows = [row("hire", "25/1/2000", decision: "2000-01-26 G corrected"), row("promotion", "5/5/12")]
+  expect verdicts(rows) == ["2000-01-26", "2012-05-05"]
 }
 
 test "a corrected decision is still checked against the other evidence" {
-  expect decided("7,hire,25/5/2012,Fri,2012-05-26 G corrected,") == ["no reading is a Friday"]
-  expect decided("7,hire,25/5/2012,,1912-05-26 G corrected,") == [Doubt.bad_decision.text()]
-  expect decided("7,leave,25/5/2012,,2012-06-26 G corrected,2012-05-26 G")[0]
-    == "no readings fit the order of start and end (row 2)"
-  expect decided("7,hire,25/1/2000,,2010-01-25 G corrected,\n7,promotion,25/1/2005,,,")[0]
-    == "no readings fit hire before promotion (rows 2 and 3)"
-}
+  expect verdicts([row("hire", "25/5/2012", weekday: "Fri", decision: "2012-05-26 G corrected")])
+    == ["no reading is a Friday"]
+  expect verdicts([row("hire", "25/5/2012", decision: "1912-05-26 G corrected")])
+    == [Doubt.bad_decision.text()]
 
-fn sourced(forms: Str, rows: Str) -> List<Text> {
-  export = Export.parse("person,event,source,date,end,weekday,decision\n{rows}", has_sources: true)
-  verdicts(convert(export, office_with(forms), rules.standard()))
+  backwards =
+    row("leave", "25/5/2012", decision: "2012-06-26 G corrected", end_decision: "2012-05-26 G")
+  expect verdicts([backwards])[0] == "no readings fit the order of start and end (row 2)"
+
+  late_hire = row("hire", "25/1/2000", decision: "2010-01-25 G corrected")
+  expect verdicts([late_hire, row("promotion", "25/1/2005")])[0]
+    == "no readings fit hire before promotion (rows 2 and 3)"
 }
 
 const fits_no_form = "no reading fits its source"
@@ -356,7 +411,8 @@ test "a form picks out the reading in its calendar and order, for a date and its
     ("gregorian,ymd", "5/5/2012", fits_no_form),
     ("gregorian,dmy", "05/03/12 H", fits_no_form),
   )
-  expect sourced("a,{form},,", "7,course,a,{text},{text},,") == [settled, settled]
+  expect verdicts([row("course", text, end: text, source: "a")], office_with("a,{form},,"))
+    == [settled, settled]
 }
 
 test "a form includes its first and last days, and no others" {
@@ -365,7 +421,8 @@ test "a form includes its first and last days, and no others" {
     ("1991-09-16,", fits_no_form),
     (",1991-09-14", fits_no_form),
   )
-  expect sourced("a,hijri,dmy,{limits}", "7,hire,a,05/03/12,,,") == [told]
+  expect verdicts([row("hire", "05/03/12", source: "a")], office_with("a,hijri,dmy,{limits}"))
+    == [told]
 }
 
 test "beyond the table, a reading fits a form if its bounds allow one of the form's days" {
@@ -380,53 +437,54 @@ test "beyond the table, a reading fits a form if its bounds allow one of the for
     (last + 1, last + 9, fits_no_form),
   )
   form = "a,hijri,dmy,{days.gregorian_text(from)},{days.gregorian_text(to)}"
-  expect sourced(form, "7,birth,a,25/01/85,,,") == [told]
+  expect verdicts([row("birth", "25/01/85", source: "a")], office_with(form)) == [told]
 }
 
 test "the other evidence chooses among the readings that fit a form" {
-  forms = "a,gregorian,dmy,,\na,hijri,dmy,,"
-  expect sourced(forms, "7,promotion,a,05/03/12,,,") == [several]
-  expect sourced(forms, "7,promotion,a,05/03/12,,Mon,") == ["2012-03-05"]
-  expect sourced(forms, "7,promotion,a,05/03/12,,Thu,") == ["no reading is a Thursday"]
-  expect sourced(forms, "7,promotion,a,05/03/12,,,\n7,hire,,25/1/2000,,,")[0] == "2012-03-05"
+  reader = office_with("a,gregorian,dmy,,\na,hijri,dmy,,")
+  (weekday, told) = each(("", several), ("Mon", "2012-03-05"), ("Thu", "no reading is a Thursday"))
+  expect verdicts([row("promotion", "05/03/12", weekday: weekday, source: "a")], reader) == [told]
+
+  rows = [row("promotion", "05/03/12", source: "a"), row("hire", "25/1/2000")]
+  expect verdicts(rows, reader)[0] == "2012-03-05"
 }
 
 test "a date that fits no form is no evidence about others, whatever its weekday" {
-  rows = "7,hire,a,25/1/2000,,{each("", "Tue", "Wed", "?")},\n7,promotion,b,5/5/12,,,"
-  expect sourced("a,gregorian,mdy,,", rows) == [fits_no_form, several]
+  hire = row("hire", "25/1/2000", weekday: each("", "Tue", "Wed", "?"), source: "a")
+  rows = [hire, row("promotion", "5/5/12", source: "b")]
+  expect verdicts(rows, office_with("a,gregorian,mdy,,")) == [fits_no_form, several]
 }
 
 test "text that has no readings isn't blamed on its source" {
-  rows = "7,hire,a,{each("", "illegible", "31/2/12", "25/5/1912")},,,"
-  expect sourced("a,gregorian,mdy,,", rows) == sourced("", rows)
+  rows = [row("hire", each("", "illegible", "31/2/12", "25/5/1912"), source: "a")]
+  expect verdicts(rows, office_with("a,gregorian,mdy,,")) == verdicts(rows)
 }
 
 test "a decision is checked against everything but the source" {
-  (cells, told) = each(
-    ("05/03/12,,,2012-05-03 G", "2012-05-03"),
-    ("05/03/12,,,1412-05-03 H", "1991-11-11"),
-    ("05/25/12,,,2012-05-25 G", "2012-05-25"),
-    ("05/25/12,,,2012-05-26 G", not_a_reading),
-    ("05/25/12,,,2012-05-26 G corrected", "2012-05-26"),
-    ("05/03/12,,Mon,2012-05-03 G", "no reading is a Monday"),
+  (text, weekday, decision, told) = each(
+    ("05/03/12", "", "2012-05-03 G", "2012-05-03"),
+    ("05/03/12", "", "1412-05-03 H", "1991-11-11"),
+    ("05/25/12", "", "2012-05-25 G", "2012-05-25"),
+    ("05/25/12", "", "2012-05-26 G", not_a_reading),
+    ("05/25/12", "", "2012-05-26 G corrected", "2012-05-26"),
+    ("05/03/12", "Mon", "2012-05-03 G", "no reading is a Monday"),
   )
-  expect sourced("a,gregorian,dmy,,", "7,hire,a,{cells}") == [told]
+  hire = row("hire", text, weekday: weekday, decision: decision, source: "a")
+  expect verdicts([hire], office_with("a,gregorian,dmy,,")) == [told]
 }
 
 test "a decision may put a two-digit year first just if its source has such a form" {
-  rows = "7,hire,a,05/03/12,,,2005-12-03 G\n8,hire,b,05/03/12,,,2005-12-03 G"
-  expect sourced("a,gregorian,ymd,,\nb,gregorian,dmy,,", rows) == ["2005-12-03", not_a_reading]
+  rows = [
+    row("hire", "05/03/12", decision: "2005-12-03 G", source: "a"),
+    row("hire", "05/03/12", person: "8", decision: "2005-12-03 G", source: "b"),
+  ]
+  reader = office_with("a,gregorian,ymd,,\nb,gregorian,dmy,,")
+  expect verdicts(rows, reader) == ["2005-12-03", not_a_reading]
 }
 
 test "--year-first doesn't overrule a source" {
-  export = Export.parse("person,event,date\n7,hire,05/03/12", has_sources: true)
   reader = office_with("*,gregorian,dmy,,", short_year_may_lead: true)
-  expect verdicts(convert(export, reader, [])) == ["2012-03-05"]
-}
-
-fn filled(rows: Str, calendar: Calendar = :gregorian) -> List<Text> {
-  text = "person,event,date,weekday,duration,end,end_weekday,end_decision\n{rows}"
-  verdicts(convert(Export.parse(text, fills_ends: true), office(), rules.standard(), calendar))
+  expect verdicts([row("hire", "05/03/12")], reader) == ["2012-03-05"]
 }
 
 test "an end is filled in by counting both the first day and the last" {
@@ -438,7 +496,8 @@ test "an end is filled in by counting both the first day and the last" {
   )
   (event, start) = (each("sick leave", "course"), each("25/02/2024", "15/08/1445"))
   blank = each("", " ", "\u{a0}\u{200f}")
-  expect filled("7,{event},{start},,{duration},{blank},,{blank}") == ["2024-02-25", last]
+  rows = [row(event, start, end: blank, duration: duration, end_decision: blank)]
+  expect verdicts(rows, fills_ends: true) == ["2024-02-25", last]
 }
 
 test "a duration that gives no one last day leaves the end to a clerk" {
@@ -453,11 +512,12 @@ test "a duration that gives no one last day leaves the end to a clerk" {
     ("2 years", :no_exact_end),
     ("3660000 weeks", :end_too_late),
   )
-  expect filled("7,leave,25/02/2024,,{duration},,,") == ["2024-02-25", doubt.text()]
+  expect verdicts([row("leave", "25/02/2024", duration: duration)], fills_ends: true)
+    == ["2024-02-25", doubt.text()]
 }
 
 test "a row with no duration isn't given an end" {
-  expect filled("7,hire,25/02/2024,,,,,") == ["2024-02-25"]
+  expect verdicts([row("hire", "25/02/2024")], fills_ends: true) == ["2024-02-25"]
 }
 
 test "an end that was written or decided is never replaced" {
@@ -465,21 +525,31 @@ test "an end that was written or decided is never replaced" {
     (each("illegible", "-", "31/02/2024", "15/03/2024", "16/03/2024", "15/03/2042"), ""),
     ("", each("?", "corrected", "2024-03-15 G", "2024-03-16 G")),
   )
-  text = "person,event,date,duration,end,end_decision\n7,leave,25/02/2024,20,{end},{decision}"
-  expect convert(Export.parse(text, fills_ends: true), office(), []).outcomes
-    == convert(Export.parse(text), office(), []).outcomes
+  rows = [row("leave", "25/02/2024", end: end, duration: "20", end_decision: decision)]
+  expect convert(export_of(rows, fills_ends: true), office(), []).outcomes
+    == convert(export_of(rows), office(), []).outcomes
 }
 
 test "an end waits for a start that's in any doubt" {
-  start = each("03/04/2024,", "illegible,", ",", "25/02/2024,Mon", "25/02/2024,?", "25/01/1385,")
-  expect filled("7,course,{start},10,,,")[1] == Doubt.awaiting_start.text()
-  expect filled("7,promotion,25/02/2024,,10,,,\n7,hire,25/03/2024,,,,,")[1]
+  (start, weekday) = each(
+    ("03/04/2024", ""),
+    ("illegible", ""),
+    ("", ""),
+    ("25/02/2024", "Mon"),
+    ("25/02/2024", "?"),
+    ("25/01/1385", ""),
+  )
+  expect verdicts([row("course", start, weekday: weekday, duration: "10")], fills_ends: true)[1]
     == Doubt.awaiting_start.text()
+  rows = [row("promotion", "25/02/2024", duration: "10"), row("hire", "25/03/2024")]
+  expect verdicts(rows, fills_ends: true)[1] == Doubt.awaiting_start.text()
 }
 
 test "an end is filled in from a start that other evidence settles" {
-  expect filled("7,course,03/04/2024,Wed,10,,,") == ["2024-04-03", "2024-04-12"]
-  expect filled("7,promotion,03/04/2024,,10,,,\n7,hire,25/03/2024,,,,,")[1] == "2024-04-12"
+  expect verdicts([row("course", "03/04/2024", weekday: "Wed", duration: "10")], fills_ends: true)
+    == ["2024-04-03", "2024-04-12"]
+  rows = [row("promotion", "03/04/2024", duration: "10"), row("hire", "25/03/2024")]
+  expect verdicts(rows, fills_ends: true)[1] == "2024-04-12"
 }
 
 test "an end that's filled in is checked against its weekday, which says nothing of the start" {
@@ -488,30 +558,31 @@ test "an end that's filled in is checked against its weekday, which says nothing
     ("Sat", "no reading is a Saturday"),
     ("?", "the weekday can't be read"),
   )
-  expect filled("7,leave,25/02/2024,,20,,{weekday},") == ["2024-02-25", told]
-  expect filled("7,leave,03/04/2024,,10,,Fri,") == [several, Doubt.awaiting_start.text()]
+  certain = row("leave", "25/02/2024", end_weekday: weekday, duration: "20")
+  expect verdicts([certain], fills_ends: true) == ["2024-02-25", told]
+
+  doubtful = row("leave", "03/04/2024", end_weekday: "Fri", duration: "10")
+  expect verdicts([doubtful], fills_ends: true) == [several, Doubt.awaiting_start.text()]
 }
 
 test "when ends are filled in, a rule about leave covers just the leave that has a duration too" {
   (event, duration) =
     (each("leave", "leave encashment", "course"), each("", " ", "10", "2 months", "?"))
-  found = filled("7,retirement,03/04/2020,,,,,\n7,{event},25/03/2020,,{duration},,,")
+  rows = [row("retirement", "03/04/2020"), row(event, "25/03/2020", duration: duration)]
+  found = verdicts(rows, fills_ends: true)
   expect found[0] == if event == "course" or duration is "" | " " { several } else { "2020-04-03" }
 }
 
 test "leave may be filled in to end after a retirement" {
-  expect filled("7,leave,25/03/2020,,30,,,\n7,retirement,26/03/2020,,,,,")
-    == ["2020-03-25", "2020-04-23", "2020-03-26"]
+  rows = [row("leave", "25/03/2020", duration: "30"), row("retirement", "26/03/2020")]
+  expect verdicts(rows, fills_ends: true) == ["2020-03-25", "2020-04-23", "2020-03-26"]
 }
 
 test "in Hijri, an end that's filled in needs the table as a written one does" {
-  (start, duration, end) = each(
-    ("21/11/1979", 2, "22/11/1979"),
-    ("20/11/1979", 2, "21/11/1979"),
-    ("22/11/1979", 2, "23/11/1979"),
-  )
-  expect filled("7,leave,{start},,{duration},,,", :hijri)
-    == filled("7,leave,{start},,{duration},{end},,", :hijri)
+  (start, end) =
+    each(("21/11/1979", "22/11/1979"), ("20/11/1979", "21/11/1979"), ("22/11/1979", "23/11/1979"))
+  expect verdicts([row("leave", start, duration: "2")], fills_ends: true, calendar: :hijri)
+    == verdicts([row("leave", start, end: end, duration: "2")], fills_ends: true, calendar: :hijri)
 }
 
 // Other ways to type the same cell, which nobody would read differently.
@@ -539,7 +610,7 @@ test "no cell means anything else for being typed another way" {
   edit cell = rows[each(0..rows.size)][each(0..7)]
   cell = each(Retyping.all).apply(cell)
   text = rows.map(cells => cells.join(",")).join("\n")
-  expect verdicts(convert(Export.parse(text), office(), rules.standard()))
+  expect verdicts_in(convert(Export.parse(text), office(), rules.standard()))
     == ["2011-05-05", "2012-04-03", "2012-04-14", "2012-03-05", "2012-05-05"]
 }
 
@@ -561,7 +632,7 @@ test "no name means anything else for having the Persian yeh or kaf" {
   retyped = text.replace("ي", each("ي", "\u{6cc}")).replace("ك", each("ك", "\u{6a9}"))
   order = rules.standard() + rules.parse("before,after\nتكليف,تعيين")
   reader = office_with("مكتب المالية,gregorian,dmy,,")
-  found = verdicts(convert(Export.parse(retyped, has_sources: true), reader, order))
+  found = verdicts_in(convert(Export.parse(retyped, has_sources: true), reader, order))
   expect found[..3] == ["2000-01-25", "2012-05-05", "1991-12-14"]
   expect found[3..7] == ["1992-01-25", "2005-01-25", "2007-01-25", "2012-05-05"]
   expect found[7..] == ["2012-05-03", "2012-03-05", "2005-01-25", several]
@@ -569,7 +640,8 @@ test "no name means anything else for having the Persian yeh or kaf" {
 
 test "ids that a reader could tell apart are different people's" {
   other = each("a12", "A012", "A 12", "A-12", "A21")
-  expect career(["A12,hire,25/1/2000,,", "{other},promotion,5/5/12,,"])[1] == several
+  rows = [row("hire", "25/1/2000", person: "A12"), row("promotion", "5/5/12", person: other)]
+  expect verdicts(rows)[1] == several
 }
 
 test "a stand-in id is nobody's, however it's typed" {
@@ -579,12 +651,14 @@ test "a stand-in id is nobody's, however it's typed" {
       + ["\u{fecf}\u{fef4}\u{feae} معروف"]
   )
   typed = each(Retyping.all).apply(id)
-  expect career(["{typed},retirement,20/06/2005,,", "{typed},promotion,5/5/12,,"])[1] == several
+  rows = [row("retirement", "20/06/2005", person: typed), row("promotion", "5/5/12", person: typed)]
+  expect verdicts(rows)[1] == several
 }
 
 test "an id that's only like a stand-in is somebody's" {
   id = each("100", "001", "٠٠٧", "O", "A0", "NA1", "Nan", "none 2", "معروف", "王")
-  expect career(["{id},retirement,20/06/2005,,", "{id},promotion,5/5/12,,"])[1] == "1991-11-13"
+  rows = [row("retirement", "20/06/2005", person: id), row("promotion", "5/5/12", person: id)]
+  expect verdicts(rows)[1] == "1991-11-13"
 }
 
 table Id   | text: Str | is_nobody: Bool {
