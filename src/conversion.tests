@@ -1,9 +1,13 @@
+// Helpers that convert a few rows in memory, for the tests here and in subjects/.
 import csv
 import ./helpers { office, office_with }
 import ./sources { Order, Sources }
 
+pub const several = "several readings remain"
+pub const not_a_reading = "the decision isn't a reading of this date"
+
 // Gives each entry's date if it's settled, and otherwise what the clerk is told.
-fn verdicts_in(done: Conversion) -> List<Text> {
+pub fn verdicts_in(done: Conversion) -> List<Text> {
   done.outcomes.flat_map(outcome => outcome.entries).map(entry => match entry.verdict() {
     :settled(day) => days.gregorian_text(day)
     :doubtful(doubt) => doubt.text()
@@ -11,7 +15,7 @@ fn verdicts_in(done: Conversion) -> List<Text> {
 }
 
 // Converts an export of these rows, and gives its verdicts.
-fn verdicts(
+pub fn verdicts(
   rows: [List<Text>],
   reader: Reader = office(),
   order: [Rule] = rules.standard(),
@@ -22,7 +26,7 @@ fn verdicts(
 }
 
 // Returns the cells of a row, for `export_of` or `verdicts`.
-fn row(
+pub fn row(
   event: Str,
   date: Str,
   person: Str = "7",
@@ -37,7 +41,7 @@ fn row(
   [event, date, person, weekday, end, end_weekday, duration, decision, end_decision, source]
 }
 
-fn export_of(rows: [List<Text>], fills_ends: Bool = false) -> Export {
+pub fn export_of(rows: [List<Text>], fills_ends: Bool = false) -> Export {
   headings = "event,date,person,weekday,end,end_weekday,duration,decision,end_decision,source\n"
   var writer = csv.Writer.for_programs(',')
   for cells in rows { writer.write_row(cells) }
@@ -92,8 +96,6 @@ test "a date with no reading is unreadable just if its numbers have the wrong le
   reader = Reader(helpers.table_of(1441, 1442), from, to, year_first)
   expect verdicts([row("course", text, end: text)], reader) == [problem, problem]
 }
-
-const several = "several readings remain"
 
 test "hiring comes before promotion, whichever row is first" {
   rows = [row("promotion", "5/5/12"), row("hire", "25/1/2000")]
@@ -302,96 +304,6 @@ test "no rule is accepted and then ignored" {
 
   expect verdicts([event_in(2000, before), event_in(breaking_year, after)], order: order)[0]
     .starts_with("no readings fit")
-}
-
-const not_a_reading = "the decision isn't a reading of this date"
-
-test "a clerk's decision settles an entry, and through it others" {
-  expect verdicts([row("hire", "5/5/11"), row("promotion", "5/5/12")]) == [several, several]
-  expect verdicts([row("hire", "5/5/11", decision: "2011-05-05 G"), row("promotion", "5/5/12")])
-    == ["2011-05-05", "2012-05-05"]
-  expect verdicts([row("leave", "smudged", decision: "1445-09-01 H", end_decision: "2024-04-03 G")])
-    == ["2024-03-11", "2024-04-03"]
-}
-
-test "a decision about an end gives the row one" {
-  expect verdicts([row("course", "25/1/2012", end_decision: "2012-01-30 G")])
-    == ["2012-01-25", "2012-01-30"]
-}
-
-test "a decision is checked like any other reading" {
-  expect verdicts([row("hire", "5/5/12", weekday: "Wed", decision: "2012-05-05 G")])
-    == ["no reading is a Wednesday"]
-  expect verdicts([row("hire", "5/5/85", decision: "1385-05-05 H")])
-    == ["the table of months doesn't reach this date"]
-
-  decision = each("2012-05-05", "05/05/2012 G", "12-05-05 G", "1412-05-05 G", "2012-13-05 G", "yes")
-  expect verdicts([row("hire", "25/5/2012", decision: decision)]) == [Doubt.bad_decision.text()]
-}
-
-test "a decision is accepted just if it's on a day that the text can mean" {
-  // These are 2012-03-05 G, 2012-05-03 G, 1412-03-05 H and 1412-05-03 H.
-  meant = ["2012-03-05", "2012-05-03", "1991-09-15", "1991-11-11"].map(text => helpers.day(text))
-  today = each(meant) + each(-1, 0, 1)
-  hijri = office().months.date_on(today) else panic("the table covers it")
-  decision = each("{days.gregorian_text(today)} G", "{hijri.text()} H")
-  (index, cells) = each(
-    (0, row("course", "5/3/12", decision: decision)),
-    (1, row("course", "", end: "5/3/12", end_decision: decision)),
-  )
-  expect verdicts([cells])[index]
-    == if meant.has(today) { days.gregorian_text(today) } else { not_a_reading }
-}
-
-test "the word corrected overrules the text, however it's added" {
-  word = each("corrected", "Corrected", "CORRECTED")
-  decision = each(
-    "2012-05-26 G {word}",
-    "{word} 2012-05-26 G",
-    "2012-05-26 G ({word})",
-    "2012-05-26G, {word}",
-    "٢٠١٢-٠٥-٢٦ م\u{a0}{word}\u{200f}",
-  )
-  expect verdicts([row("leave", "25/5/2012", decision: decision, end_decision: decision)])
-    == ["2012-05-26", "2012-05-26"]
-}
-
-test "no other word overrules the text, and nor does that word alone" {
-  decision = each("2012-05-26 G {each("uncorrected", "not corrected", "corrected?")}", "corrected")
-  expect verdicts([row("hire", "25/5/2012", decision: decision)]) == [Doubt.bad_decision.text()]
-}
-
-test "text that has no readings needs no word to overrule it" {
-  text = each("", "illegible", "31/2/12", "20/06/5", "25/5/1912")
-  expect verdicts([row("hire", text, decision: "2012-05-26 G")]) == ["2012-05-26"]
-}
-
-test "a reading beyond the table is the same day as no Gregorian date" {
-  expect verdicts([row("hire", "25/1/1385", decision: "1965-05-26 G")]) == [not_a_reading]
-  expect verdicts([row("hire", "25/1/1385", decision: "1385-01-26 H")]) == [not_a_reading]
-  expect verdicts([row("hire", "25/1/1385", decision: "1965-05-26 G corrected")]) == ["1965-05-26"]
-}
-
-test "a decision that isn't a reading is no evidence about others, and nor is its text" {
-  expect verdicts([row("hire", "25/1/2000", decision: "2000-01-26 G"), row("promotion", "5/5/12")])
-    == [not_a_reading, several]
-  rows = [row("hire", "25/1/2000", decision: "2000-01-26 G corrected"), row("promotion", "5/5/12")]
-  expect verdicts(rows) == ["2000-01-26", "2012-05-05"]
-}
-
-test "a corrected decision is still checked against the other evidence" {
-  expect verdicts([row("hire", "25/5/2012", weekday: "Fri", decision: "2012-05-26 G corrected")])
-    == ["no reading is a Friday"]
-  expect verdicts([row("hire", "25/5/2012", decision: "1912-05-26 G corrected")])
-    == [Doubt.bad_decision.text()]
-
-  backwards =
-    row("leave", "25/5/2012", decision: "2012-06-26 G corrected", end_decision: "2012-05-26 G")
-  expect verdicts([backwards])[0] == "no readings fit the order of start and end (row 2)"
-
-  late_hire = row("hire", "25/1/2000", decision: "2010-01-25 G corrected")
-  expect verdicts([late_hire, row("promotion", "25/1/2005")])[0]
-    == "no readings fit hire before promotion (rows 2 and 3)"
 }
 
 const fits_no_form = "no reading fits its source"
@@ -698,10 +610,10 @@ test "a row that's nobody's never changes another row's answer" (lines: [Line; 8
 }
 
 // How a clerk happened to write a date.
-data Style { is_hijri: Bool, is_short: Bool, month_leads: Bool, has_weekday: Bool }
+pub data Style { is_hijri: Bool, is_short: Bool, month_leads: Bool, has_weekday: Bool }
 
 // Returns the cells for a date and its weekday.
-fn Style.write(self, today: Day, months: lunar.Table) -> Text {
+pub fn Style.write(self, today: Day, months: lunar.Table) -> Text {
   solar = time.Date.from_day_number(today)
   hijri = months.date_on(today) else panic("the table covers every career")
   (year, month, day): (Int, Int, Int) = if @is_hijri {
@@ -716,8 +628,8 @@ fn Style.write(self, today: Day, months: lunar.Table) -> Text {
   "{numbers}/{year_text},{if @has_weekday { names[solar.weekday() - 1] } else { "" }}"
 }
 
-type Offset = Int where 0 <= it <= 6000
-type DaysAway = Int where 1 <= it <= 400
+pub type Offset = Int where 0 <= it <= 6000
+pub type DaysAway = Int where 1 <= it <= 400
 
 // A promotion, or leave if it has `days_away`, some days after the hiring.
 data Step { after: Offset, days_away: DaysAway?, states_duration: Bool, start: Style, end: Style }

@@ -1,10 +1,11 @@
-// These tests run the real main on a simulated machine.
+// Helpers that run the real main on a simulated machine, and tests of the command as a whole. The
+// tests of each subject, such as decisions, are in subjects/.
 import csv
 import server/scenarios { CommandResult, check_all_or_nothing, read_file, run_command, write_file }
 import ./helpers { months_of_1412, months_of_1445 }
 
 // Returns the arguments that convert export.csv by months.csv, with any other `options`.
-fn command(
+pub fn command(
   options: Str = "",
   from: Str = "1950-01-01",
   to: Str = "2026-12-31",
@@ -15,7 +16,7 @@ fn command(
 }
 
 // Runs `scene` on a machine that has this text in export.csv, and `months` in months.csv.
-fn with_export(text: Str, months: Str = helpers.table_text(1400, 1450), scene: fn()) {
+pub fn with_export(text: Str, months: Str = helpers.table_text(1400, 1450), scene: fn()) {
   scenarios.run(
     main,
     autostart: false,
@@ -25,28 +26,28 @@ fn with_export(text: Str, months: Str = helpers.table_text(1400, 1450), scene: f
 }
 
 // Returns a result's cells with commas between them, and without the quotes that CSV may add.
-fn output(name: Str) -> Text {
+pub fn output(name: Str) -> Text {
   text = read_file("out/{name}") else panic("{name} wasn't written")
   expect text.starts_with("\u{feff}") == (name is "readings.csv" | "clerk.csv")
   csv.rows(text, ',').map(cells => cells.join(",")).join("\n")
 }
 
 // Returns the cells under one of a result's headings.
-fn column(name: Str, heading: Str) -> List<Text> {
+pub fn column(name: Str, heading: Str) -> List<Text> {
   rows = csv.rows(read_file("out/{name}") else panic("{name} wasn't written"), ',')
   at = rows[0].find(heading) else panic("{name} has no column called {heading}")
   rows[1..].map(cells => cells[at])
 }
 
 // Gives the row and the field of each entry on the clerk's list.
-fn listed() -> List<Text> {
+pub fn listed() -> List<Text> {
   fields = column("clerk.csv", "field")
   var entries = List<Text>()
   for at, row in column("clerk.csv", "row") { entries.push("{row} {fields[at]}") }
   entries
 }
 
-fn expect_refusal(arguments: Str, message: Str) {
+pub fn expect_refusal(arguments: Str, message: Str) {
   expect run_command(arguments) == CommandResult { exit_code: 2, stderr: "onecal: {message}\n" }
   expect read_file("out/records.csv") is none
 }
@@ -260,122 +261,6 @@ test "the office's rules replace the standard ones" with scenarios {
     expect output("records.csv").ends_with("7,promotion,5/5/12,1991-11-13,,settled")
     expect output("readings.csv")
       .ends_with("ruled out,it doesn't fit promotion before hire (rows 3 and 2)")
-  })
-}
-
-test "an answer in the wrong cell goes back to the clerk" with scenarios {
-  text = """
-    person,event,date,end,decision,end_decision
-    1,annual leave,25/01/2022,03/04/2022,2022-04-03 G,
-    2,annual leave,25/01/2022,03/04/2022,,2022-04-03 G
-    3,hire,02/03/2022,,1443-07-29 H,
-    4,hire,25/01/2022,,2022-01-26 G corrected,
-    5,hire,illegible,,2022-01-26 G,
-    6,hire,25/01/2022,,2022-01-26 G,
-    """
-  months = """
-    year,month,start
-    1443,6,2022-01-04
-    1443,7,2022-02-02
-    1443,8,2022-03-04
-    1443,9,2022-04-02
-    1443,10,2022-05-02
-    """
-  with_export(text, months, () => {
-    expect run_command(command())
-      == CommandResult { exit_code: 1, stdout: "6 records: 4 settled, 2 for a clerk\n" }
-    expect output("clerk.csv") == """
-      row,person,event,field,original,problem,readings
-      2,1,annual leave,date,'25/01/2022,the decision isn't a reading of this date,2022-01-25 G (Tuesday)
-      2,1,annual leave,end,'03/04/2022,several readings remain,2022-04-03 G (Sunday); 2022-03-04 G (Friday)
-      7,6,hire,date,'25/01/2022,the decision isn't a reading of this date,2022-01-25 G (Tuesday)
-      """
-    expect output("records.csv") == """
-      person,event,date,end,decision,end_decision,converted_date,converted_end,conversion
-      1,annual leave,25/01/2022,03/04/2022,2022-04-03 G,,,,needs clerk
-      2,annual leave,25/01/2022,03/04/2022,,2022-04-03 G,2022-01-25,2022-04-03,settled
-      3,hire,02/03/2022,,1443-07-29 H,,2022-03-02,,settled
-      4,hire,25/01/2022,,2022-01-26 G corrected,,2022-01-26,,settled
-      5,hire,illegible,,2022-01-26 G,,2022-01-26,,settled
-      6,hire,25/01/2022,,2022-01-26 G,,,,needs clerk
-      """
-  })
-}
-
-test "a decision that's no reading leaves the clerk all of the text's readings" with scenarios {
-  with_export("person,event,date,weekday,decision\n1,hire,5/5/12,Sat,2012-05-06 G\n", () => {
-    expect run_command(command()).exit_code == 1
-    expect output("clerk.csv").ends_with(
-      "isn't a reading of this date,2012-05-05 G (Saturday); 1412-05-05 H (Wednesday 1991-11-13)"
-    )
-    expect output("readings.csv").count("ruled out,it isn't the decision") == 2
-  })
-}
-
-test "a decision doesn't hide the text's readings" with scenarios {
-  text = """
-    person,event,date,end,decision,end_decision
-    1,hire,02/03/2022,,2022-03-02,
-    2,hire,02/03/2022,,2022-03-02 H,
-    3,hire,02/03/2022,,2032-03-02 G,
-    4,course,25/01/2022,02/03/2022,,2022-03-02
-    5,hire,5/5/12,,2012-05-05 G,
-    6,hire,5/5/12,,1991-11-12 G,
-    7,hire,25/01/2022,,2022-01-26 G corrected,
-    """
-  with_export(text, months_of_1412, () => {
-    expect run_command(command())
-      == CommandResult { exit_code: 1, stdout: "7 records: 3 settled, 4 for a clerk\n" }
-
-    problem = "the decision isn't a date between --from and --to, such as 1445-09-25 H"
-    both = "2022-03-02 G (Wednesday); 2022-02-03 G (Thursday)"
-    expect output("clerk.csv") == """
-      row,person,event,field,original,problem,readings
-      2,1,hire,date,'02/03/2022,{problem},{both}
-      3,2,hire,date,'02/03/2022,{problem},{both}
-      4,3,hire,date,'02/03/2022,{problem},{both}
-      5,4,course,end,'02/03/2022,{problem},{both}
-      """
-
-    overruled = "ruled out,it isn't the decision"
-    march = "'02/03/2022,2022-03-02 G,2022-03-02,Wednesday,{overruled}"
-    february = "'02/03/2022,2022-02-03 G,2022-02-03,Thursday,{overruled}"
-    expect output("readings.csv") == """
-      row,person,event,field,original,reading,gregorian,weekday,status,reason
-      2,1,hire,date,{march}
-      2,1,hire,date,{february}
-      3,2,hire,date,{march}
-      3,2,hire,date,{february}
-      4,3,hire,date,{march}
-      4,3,hire,date,{february}
-      5,4,course,date,'25/01/2022,2022-01-25 G,2022-01-25,Tuesday,settled,
-      5,4,course,end,{march}
-      5,4,course,end,{february}
-      6,5,hire,date,'5/5/12,2012-05-05 G,2012-05-05,Saturday,settled,
-      6,5,hire,date,'5/5/12,1412-05-05 H,1991-11-12,Tuesday,{overruled}
-      7,6,hire,date,'5/5/12,1991-11-12 G,1991-11-12,Tuesday,settled,
-      7,6,hire,date,'5/5/12,2012-05-05 G,2012-05-05,Saturday,{overruled}
-      8,7,hire,date,'25/01/2022,2022-01-26 G,2022-01-26,Wednesday,settled,
-      8,7,hire,date,'25/01/2022,2022-01-25 G,2022-01-25,Tuesday,{overruled}
-      """
-  })
-}
-
-test "a decision that other evidence goes against is all that the clerk is offered" with scenarios {
-  text = """
-    person,event,date,weekday,end,decision
-    1,hire,5/5/12,Wed,,2012-05-05 G
-    2,course,5/5/12,,25/1/2012,2012-05-05 G
-    """
-  with_export(text, () => {
-    expect run_command(command()).exit_code == 1
-    problem = "no readings fit the order of start and end (row 3)"
-    expect output("clerk.csv") == """
-      row,person,event,field,original,problem,readings
-      2,1,hire,date,'5/5/12,no reading is a Wednesday,2012-05-05 G (Saturday)
-      3,2,course,date,'5/5/12,{problem},2012-05-05 G (Saturday)
-      3,2,course,end,'25/1/2012,{problem},2012-01-25 G (Wednesday)
-      """
   })
 }
 
