@@ -1,7 +1,6 @@
 // Helpers that convert a few rows in memory, for the tests here and in subjects/.
 import csv
 import ./helpers { office, office_with }
-import ./sources { Order, Sources }
 
 pub const several = "several readings remain"
 pub const not_a_reading = "the decision isn't a reading of this date"
@@ -304,99 +303,6 @@ test "no rule is accepted and then ignored" {
 
   expect verdicts([event_in(2000, before), event_in(breaking_year, after)], order: order)[0]
     .starts_with("no readings fit")
-}
-
-const fits_no_form = "no reading fits its source"
-
-test "a form picks out the reading in its calendar and order, for a date and its end" {
-  (form, text, settled) = each(
-    ("gregorian,dmy", "05/03/12", "2012-03-05"),
-    ("gregorian,mdy", "05/03/12", "2012-05-03"),
-    ("hijri,dmy", "05/03/12", "1991-09-15"),
-    ("hijri,mdy", "05/03/12", "1991-11-11"),
-    ("gregorian,ymd", "2012-05-03", "2012-05-03"),
-    ("gregorian,ydm", "2012-05-03", "2012-03-05"),
-    ("gregorian,ymd", "05/03/12", "2005-03-12"),
-    ("hijri,ydm", "12/05/03", "1991-09-15"),
-    ("gregorian,mdy", "5/5/12", "2012-05-05"),
-    ("gregorian,dmy", "2012-05-05", fits_no_form),
-    ("gregorian,ymd", "5/5/2012", fits_no_form),
-    ("gregorian,dmy", "05/03/12 H", fits_no_form),
-  )
-  expect verdicts([row("course", text, end: text, source: "a")], office_with("a,{form},,"))
-    == [settled, settled]
-}
-
-test "a form includes its first and last days, and no others" {
-  (limits, told) = each(
-    ("1991-09-15,1991-09-15", "1991-09-15"),
-    ("1991-09-16,", fits_no_form),
-    (",1991-09-14", fits_no_form),
-  )
-  expect verdicts([row("hire", "05/03/12", source: "a")], office_with("a,hijri,dmy,{limits}"))
-    == [told]
-}
-
-test "beyond the table, a reading fits a form if its bounds allow one of the form's days" {
-  bounds = helpers.readings_of("25/01/1385")[0].place.span()
-  (first, last) = (bounds.first, bounds.last)
-  beyond = Doubt.beyond_table.text()
-  (from, to, told) = each(
-    (first - 9, first - 1, fits_no_form),
-    (first - 9, first, beyond),
-    (first + 1, first + 1, beyond),
-    (last, last + 9, beyond),
-    (last + 1, last + 9, fits_no_form),
-  )
-  form = "a,hijri,dmy,{days.gregorian_text(from)},{days.gregorian_text(to)}"
-  expect verdicts([row("birth", "25/01/85", source: "a")], office_with(form)) == [told]
-}
-
-test "the other evidence chooses among the readings that fit a form" {
-  reader = office_with("a,gregorian,dmy,,\na,hijri,dmy,,")
-  (weekday, told) = each(("", several), ("Mon", "2012-03-05"), ("Thu", "no reading is a Thursday"))
-  expect verdicts([row("promotion", "05/03/12", weekday: weekday, source: "a")], reader) == [told]
-
-  rows = [row("promotion", "05/03/12", source: "a"), row("hire", "25/1/2000")]
-  expect verdicts(rows, reader)[0] == "2012-03-05"
-}
-
-test "a date that fits no form is no evidence about others, whatever its weekday" {
-  hire = row("hire", "25/1/2000", weekday: each("", "Tue", "Wed", "?"), source: "a")
-  rows = [hire, row("promotion", "5/5/12", source: "b")]
-  expect verdicts(rows, office_with("a,gregorian,mdy,,")) == [fits_no_form, several]
-}
-
-test "text that has no readings isn't blamed on its source" {
-  rows = [row("hire", each("", "illegible", "31/2/12", "25/5/1912"), source: "a")]
-  expect verdicts(rows, office_with("a,gregorian,mdy,,")) == verdicts(rows)
-}
-
-test "a decision is checked against everything but the source" {
-  (text, weekday, decision, told) = each(
-    ("05/03/12", "", "2012-05-03 G", "2012-05-03"),
-    ("05/03/12", "", "1412-05-03 H", "1991-11-11"),
-    ("05/25/12", "", "2012-05-25 G", "2012-05-25"),
-    ("05/25/12", "", "2012-05-26 G", not_a_reading),
-    ("05/25/12", "", "2012-05-26 G corrected", "2012-05-26"),
-    ("05/03/12", "Mon", "2012-05-03 G", "no reading is a Monday"),
-  )
-  hire = row("hire", text, weekday: weekday, decision: decision, source: "a")
-  expect verdicts([hire], office_with("a,gregorian,dmy,,")) == [told]
-}
-
-test "a decision may put a two-digit year first just if its source has such a form" {
-  rows = [
-    row("hire", "05/03/12", decision: "2005-12-03 G", source: "a"),
-    row("hire", "05/03/12", person: "8", decision: "2005-12-03 G", source: "b"),
-  ]
-  reader = office_with("a,gregorian,ymd,,\nb,gregorian,dmy,,")
-  expect verdicts(rows, reader) == ["2005-12-03", not_a_reading]
-}
-
-test "--year-first doesn't overrule a source" {
-  reader = office_with("*,gregorian,dmy,,", short_year_may_lead: true)
-  expect verdicts([row("hire", "05/03/12")], reader) == ["2012-03-05"]
 }
 
 test "an end is filled in by counting both the first day and the last" {
@@ -769,68 +675,4 @@ test "a return to service is never settled wrongly" (
     found = helpers.readings_of(export.date_cells(export.rows[at], :date).text)
     expect listed.size == found.size and found.all(reading => listed.has(reading))
   }
-}
-
-type Margin = Int where 0 <= it <= 40
-
-// A form that begins and ends near a day, or has no such limit.
-data Habit { calendar: Calendar, order: Order, days_before: Margin?, days_after: Margin? }
-
-fn Habit.row(self, around: Day) -> Text {
-  from = if @days_before is some(count) { days.gregorian_text(around - count) } else { "" }
-  to = if @days_after is some(count) { days.gregorian_text(around + count) } else { "" }
-  "a,{@calendar.name},{@order.name},{from},{to}\n"
-}
-
-fn Habit.write(self, year: Int, month: Int, day: Int, is_short: Bool) -> Text {
-  year_text = if is_short { (year % 100).zero_pad(2) } else { "{year}" }
-  @order.name.char_list()
-    .map(letter => match letter {
-      'y' => year_text
-      'm' => month.zero_pad(2)
-      else => day.zero_pad(2)
-    })
-    .join("/")
-}
-
-// The model writes each reading in each form, where the program takes the text apart.
-test "a source's true forms keep the true reading, and just those that they could have written" (
-  offset: Offset,
-  used: Habit,
-  others: [(Habit, Offset); 2],
-  is_short: Bool,
-  has_short_table: Bool,
-) {
-  months = helpers.table_of(1400, 1450)
-  real = helpers.day("1995-01-01") + offset
-  solar = time.Date.from_day_number(real)
-  hijri = months.date_on(real) else panic("the table covers it")
-  text = match used.calendar {
-    :gregorian => used.write(solar.year, solar.month, solar.day, is_short)
-    :hijri => used.write(hijri.year, hijri.month, hijri.day, is_short)
-  }
-
-  habits =
-    others.map(((habit, after)) => (habit, helpers.day("1995-01-01") + after)) + [(used, real)]
-  forms = habits.map(((habit, around)) => habit.row(around)).join("")
-  supplied = if has_short_table { helpers.table_of(1420, 1425) } else { months }
-  (from, to) = (helpers.date("1950-01-01"), helpers.date("2027-12-31"))
-  reader =
-    Reader(supplied, from, to, sources: Sources.parse("source,calendar,order,from,to\n{forms}"))
-  export = Export.parse("person,event,date,source\n7,hire,{text},a", has_sources: true)
-  own = convert(export, reader, []).outcomes[0].entries[0]
-  expect own.remaining.any(left => left.place.span().first <= real <= left.place.span().last)
-
-  date = written.parse(text) else panic("that's a date")
-  found = Reader(supplied, from, to, short_year_may_lead: true).readings(date, source: "")
-  expect own.remaining == found.filter(reading => habits.any(((habit, around)) => {
-    limits = Span {
-      first: around - (habit.days_before else 100_000),
-      last: around + (habit.days_after else 100_000),
-    }
-
-    reading.calendar == habit.calendar
-      and habit.write(reading.year, reading.month, reading.day, is_short) == text
-      and reading.place.span().overlaps(limits)
-  }))
 }

@@ -29,6 +29,9 @@ pub fn table_text(first_year: Int, last_year: Int) -> Text {
 // Tables of just a few months. By the first, 5/5/12 is in November 1991 if it's Hijri.
 pub const months_of_1412 = "year,month,start\n1412,5,1991-11-08\n1412,6,1991-12-08\n"
 
+pub const months_of_1440 =
+  "year,month,start\n1440,3,2018-11-09\n1440,4,2018-12-08\n1440,5,2019-01-07\n"
+
 pub const months_of_1445 =
   "year,month,start\n1445,8,2024-02-11\n1445,9,2024-03-11\n1445,10,2024-04-10\n"
 

@@ -2,7 +2,7 @@
 // tests of each subject, such as decisions, are in subjects/.
 import csv
 import server/scenarios { CommandResult, check_all_or_nothing, read_file, run_command, write_file }
-import ./helpers { months_of_1412, months_of_1445 }
+import ./helpers { months_of_1412, months_of_1440, months_of_1445 }
 
 // Returns the arguments that convert export.csv by months.csv, with any other `options`.
 pub fn command(
@@ -500,225 +500,6 @@ test "a warning changes no result" with scenarios {
   })
 }
 
-const months_of_1440 = "year,month,start\n1440,3,2018-11-09\n1440,4,2018-12-08\n1440,5,2019-01-07\n"
-
-test "each row is read by the forms of its own source" with scenarios {
-  text = """
-    person,event,date,source
-    1,hire,2019-03-04,payroll
-    2,hire,04/03/40,Ledger
-    3,hire,04/03/19,branch
-    4,hire,04/03/2019,other
-    """
-  sources = "source,calendar,order\npayroll,gregorian,ymd\nledger,Hijri,DMY\nbranch,gregorian,mdy\n"
-  with_export(text, months_of_1440, () => {
-    write_file("sources.csv", sources)
-    expect run_command(command("--sources sources.csv"))
-      == CommandResult { exit_code: 1, stdout: "4 records: 3 settled, 1 for a clerk\n" }
-    expect column("records.csv", "converted_date") == ["2019-03-04", "2018-11-12", "2019-04-03", ""]
-    expect output("readings.csv")
-      .contains("2019-04-03 G,2019-04-03,Wednesday,ruled out,it fits no form of the source payroll")
-  })
-}
-
-test "a period from one source can settle a date from none" with scenarios {
-  text = """
-    person,event,date,end,source
-    1,annual leave,06/03/24,05/04/24,payroll
-    1,retirement,03/05/2024,,
-    """
-  with_export(text, months_of_1445, () => {
-    write_file("sources.csv", "source,calendar,order\npayroll,gregorian,dmy\n")
-    expect run_command(command("--sources sources.csv"))
-      == CommandResult { stdout: "2 records: 2 settled, 0 for a clerk\n" }
-    expect column("records.csv", "converted_date") == ["2024-03-06", "2024-05-03"]
-    expect output("leave.csv") == """
-      row,person,event,original_date,original_end,first,last,days,in_ramadan
-      2,1,annual leave,06/03/24,05/04/24,2024-03-06,2024-03-10,5,no
-      2,1,annual leave,06/03/24,05/04/24,2024-03-11,2024-04-05,26,yes
-      """
-  })
-}
-
-test "the readings that a source ruled out are offered just when evidence disagrees"
-    with scenarios {
-  text = """
-    person,event,date,weekday,end,duration,source
-    1,hire,03/25/2020,Mon,,,a
-    2,hire,03/04/2020,Sun,,,a
-    3,course,03/04/2020,,05/04/2020,9,a
-    4,hire,03/04/2020,,,,a
-    4,promotion,25/03/2020,,,,a
-    4,transfer,01/02/21,Mon,,,b
-    5,hire,01/02/21,,,,b
-    6,hire,03/04/2020,?,,,a
-    7,course,03/04/2020,,05/04/2020,long,a
-    8,birth,03/04/1385,,,,b
-    """
-  sources = "source,calendar,order\na,gregorian,dmy\nb,gregorian,dmy\nb,hijri,dmy\n"
-  with_export(text, () => {
-    write_file("sources.csv", sources)
-    expect run_command(command("--sources sources.csv")).exit_code == 1
-    both = "2020-04-03 G (Friday); 2020-03-04 G (Wednesday)"
-    (duration, rule) = ("the duration of 9 (row 4)", "hire before promotion (rows 5 and 6)")
-    expect output("clerk.csv") == """
-      row,person,event,field,original,problem,readings
-      2,1,hire,date,'03/25/2020,no reading fits its source,2020-03-25 G (Wednesday)
-      3,2,hire,date,'03/04/2020,no reading is a Sunday,{both}
-      4,3,course,date,'03/04/2020,no readings fit {duration},{both}
-      4,3,course,end,'05/04/2020,no readings fit {duration},2020-04-05 G (Sunday); 2020-05-04 G (Monday)
-      5,4,hire,date,'03/04/2020,no readings fit {rule},{both}
-      6,4,promotion,date,'25/03/2020,no readings fit {rule},2020-03-25 G (Wednesday)
-      7,4,transfer,date,'01/02/21,held back until other dates fit {rule},2021-02-01 G (Monday); 2021-01-02 G (Saturday); 1421-01-02 H (Friday 2000-04-07)
-      8,5,hire,date,'01/02/21,several readings remain,2021-02-01 G (Monday); 1421-02-01 H (Saturday 2000-05-06)
-      9,6,hire,date,'03/04/2020,the weekday can't be read,2020-04-03 G (Friday)
-      10,7,course,end,'05/04/2020,the duration can't be read,2020-04-05 G (Sunday)
-      11,8,birth,date,'03/04/1385,the table of months doesn't reach this date,1385-04-03 H (beyond the table)
-      """
-  })
-}
-
-fn unused_warning(row: Int, source: Str) -> Text {
-  "onecal: warning: sources.csv: row {row}: no row of the export has the source {source}\n"
-}
-
-fn misfit_warning(source: Str, counts: Str) -> Text {
-  "onecal: warning: sources.csv: the source {source} has dates that fit none of its forms: {counts}\n"
-}
-
-test "* covers an export that has no source column" with scenarios {
-  text = "person,event,date,weekday\n1,hire,19/03/04,Monday\n2,hire,98/11/05,\n"
-  with_export(text, months_of_1440, () => {
-    write_file("sources.csv", "source,calendar,order\n*,gregorian,ymd\narchive,hijri,dmy\n")
-    expect run_command(command("--sources sources.csv")) == CommandResult {
-      stdout: "2 records: 2 settled, 0 for a clerk\n",
-      stderr: unused_warning(3, "archive"),
-    }
-
-    expect column("records.csv", "converted_date") == ["2019-03-04", "1998-11-05"]
-  })
-}
-
-test "each source that no row has gets one warning, unless it's *" with scenarios {
-  sources = "source,calendar,order\n*,hijri,dmy\nOld,hijri,dmy\na,hijri,dmy\nold,hijri,mdy\n"
-  with_export("person,event,date,source\n1,hire,illegible, A\n", months_of_1440, () => {
-    write_file("sources.csv", sources)
-    expect run_command(command("--sources sources.csv")).stderr == unused_warning(3, "Old")
-  })
-}
-
-test "a source may have changed its calendar" with scenarios {
-  text = """
-    person,event,date,source
-    1,hire,05/06/12,ledger
-    2,hire,05/06/19,ledger
-    3,hire,01/10/2016,ledger
-    4,hire,30/09/2016,ledger
-    """
-  sources = """
-    source,calendar,order,from,to,note
-    ledger,hijri,dmy,,2016-09-30,
-    ledger,gregorian,dmy,2016-10-01,,after the change
-    """
-  months = months_of_1412 + "1412,7,1992-01-06\n"
-  with_export(text, months, () => {
-    write_file("sources.csv", sources)
-    expect run_command(command("--sources sources.csv")) == CommandResult {
-      exit_code: 1,
-      stdout: "4 records: 2 settled, 2 for a clerk\n",
-      stderr: misfit_warning("ledger", "1 of 4"),
-    }
-
-    expect column("records.csv", "converted_date") == ["1991-12-12", "", "2016-10-01", ""]
-  })
-}
-
-const payroll_is_dmy = "source,calendar,order\npayroll,gregorian,dmy\n"
-
-test "dates that go against their source go to the clerk, with one warning" with scenarios {
-  text = """
-    person,event,date,weekday,source
-    1,hire,03/25/2020,,payroll
-    1,promotion,03/04/2020,,
-    2,hire,03/04/2020,Wednesday,payroll
-    3,hire,03/04/2020,Friday,payroll
-    4,hire,20/03/1440 H,,payroll
-    """
-  with_export(text, months_of_1440, () => {
-    write_file("sources.csv", payroll_is_dmy)
-    expect run_command(command("--sources sources.csv")) == CommandResult {
-      exit_code: 1,
-      stdout: "5 records: 1 settled, 4 for a clerk\n",
-      stderr: misfit_warning("payroll", "2 of 4"),
-    }
-
-    expect column("records.csv", "converted_date") == ["", "", "", "2020-04-03", ""]
-    expect output("clerk.csv")
-      .contains("no reading is a Wednesday,2020-04-03 G (Friday); 2020-03-04 G (Wednesday)\n")
-  })
-}
-
-test "a clerk may choose what the source ruled out, and the warning stays" with scenarios {
-  text = """
-    person,event,date,weekday,source,decision
-    1,hire,03/25/2020,,payroll,2020-03-25 G
-    1,promotion,03/04/2020,,,
-    2,hire,03/04/2020,Wednesday,payroll,2020-03-04 G
-    """
-  with_export(text, months_of_1440, () => {
-    write_file("sources.csv", payroll_is_dmy)
-    expect run_command(command("--sources sources.csv")) == CommandResult {
-      stdout: "3 records: 3 settled, 0 for a clerk\n",
-      stderr: misfit_warning("payroll", "1 of 2"),
-    }
-
-    expect column("records.csv", "converted_date") == ["2020-03-25", "2020-04-03", "2020-03-04"]
-  })
-}
-
-// Returns a row for each of this many people, whose date can only have its month first.
-fn month_first_rows(count: Int, source: Str) -> Text {
-  List.filled_by(count, at => "{at + 1},hire,03/{at + 13}/2020,{source}\n").join("")
-}
-
-test "a form that's wrong stops the run" with scenarios {
-  rows = month_first_rows(10, "payroll") + "11,hire,03/04/2020,payroll\n"
-  with_export("person,event,date,source\n{rows}", months_of_1440, () => {
-    write_file("sources.csv", payroll_is_dmy)
-    expect_refusal(
-      command("--sources sources.csv"),
-      "sources.csv: the source payroll has too many dates that fit none of its forms: 10 of 11",
-    )
-  })
-}
-
-test "each source is judged by itself, with * as one, and all are reported" with scenarios {
-  rows =
-    [("a", 11), ("b", 9), ("", 5), ("cc", 5)].map(((name, count)) => month_first_rows(count, name))
-  sources = "source,calendar,order\na,hijri,dmy\nb,hijri,dmy\nc,gregorian,mdy\n*,hijri,dmy\n"
-  with_export("person,event,date,source\n{rows.join("")}", months_of_1440, () => {
-    too_many = "has too many dates that fit none of its forms"
-    refusal = "sources.csv: the source a {too_many}: 11 of 11; the source * {too_many}: 10 of 10"
-    write_file("sources.csv", sources)
-    expect run_command(command("--sources sources.csv")) == CommandResult {
-      exit_code: 2,
-      stderr: misfit_warning("b", "9 of 9") + unused_warning(4, "c") + "onecal: {refusal}\n",
-    }
-  })
-}
-
-test "a bad form is refused by its row" with scenarios {
-  sources = """
-    source,calendar,order,from,to
-    payroll,gregorian,ymd,,
-    ledger,hijri,dmy,2016-10-01,2016-09-30
-    """
-  with_export("person,event,date,source\n1,hire,2019-03-04,payroll\n", () => {
-    write_file("sources.csv", sources)
-    expect_refusal(command("--sources sources.csv"), "sources.csv: row 3: from is after to")
-  })
-}
-
 const must_be_gregorian = "must be a Gregorian day, in the year 1600 or later"
 
 test "a form whose limit is in Hijri is refused" with scenarios {
@@ -780,18 +561,6 @@ test "a form's limit is refused just if it's before 1600, whatever its other one
   with_export("person,event,date\n", months_of_1440, () => {
     write_file("sources.csv", sources)
     check_limit("sources.csv: row 2: {named}", day, run_command(command("--sources sources.csv")))
-  })
-}
-
-test "the source column only means something with --sources" with scenarios {
-  with_export("person,event,date,source,Source\n1,hire,25/03/2019,a,b\n", () => {
-    write_file("sources.csv", "source,calendar,order\na,hijri,dmy\n")
-    expect_refusal(
-      command("--sources sources.csv"),
-      "export.csv: row 1: two columns are called source",
-    )
-    expect run_command(command())
-      == CommandResult { stdout: "1 record: 1 settled, 0 for a clerk\n" }
   })
 }
 
@@ -922,16 +691,6 @@ test "a source's forms apply to the start, but not to an end that's filled in" w
       2,1,annual leave,05/09/45,,1445-09-05,1445-09-30,26,yes
       2,1,annual leave,05/09/45,,1445-10-01,1445-10-04,4,no
       """
-  })
-}
-
-test "an end that's filled in is in neither of its source's counts" with scenarios {
-  text = "person,event,date,duration\n1,course,25/02/2024,3\n2,course,02/25/2024,3\n"
-  with_export(text, months_to_shawwal, () => {
-    write_file("sources.csv", "source,calendar,order\n*,gregorian,dmy\n")
-    expect run_command(command("--fill-ends --sources sources.csv")).stderr
-      == misfit_warning("*", "1 of 2")
-    expect column("records.csv", "converted_end") == ["2024-02-27", ""]
   })
 }
 
