@@ -305,104 +305,6 @@ test "no rule is accepted and then ignored" {
     .starts_with("no readings fit")
 }
 
-test "an end is filled in by counting both the first day and the last" {
-  (duration, last) = each(
-    ("1", "2024-02-25"),
-    ("5 days", "2024-02-29"),
-    ("1 week", "2024-03-02"),
-    ("٢٠ يوماً", "2024-03-15"),
-  )
-  (event, start) = (each("sick leave", "course"), each("25/02/2024", "15/08/1445"))
-  blank = each("", " ", "\u{a0}\u{200f}")
-  rows = [row(event, start, end: blank, duration: duration, end_decision: blank)]
-  expect verdicts(rows, fills_ends: true) == ["2024-02-25", last]
-}
-
-test "a duration that gives no one last day leaves the end to a clerk" {
-  (duration, doubt): (Str, Doubt) = each(
-    ("", :missing),
-    ("long", :unknown_duration),
-    ("-3", :unknown_duration),
-    ("0", :no_exact_end),
-    ("0 weeks", :no_exact_end),
-    ("0 months", :no_exact_end),
-    ("1 month", :no_exact_end),
-    ("2 years", :no_exact_end),
-    ("3660000 weeks", :end_too_late),
-  )
-  expect verdicts([row("leave", "25/02/2024", duration: duration)], fills_ends: true)
-    == ["2024-02-25", doubt.text()]
-}
-
-test "a row with no duration isn't given an end" {
-  expect verdicts([row("hire", "25/02/2024")], fills_ends: true) == ["2024-02-25"]
-}
-
-test "an end that was written or decided is never replaced" {
-  (end, decision) = each(
-    (each("illegible", "-", "31/02/2024", "15/03/2024", "16/03/2024", "15/03/2042"), ""),
-    ("", each("?", "corrected", "2024-03-15 G", "2024-03-16 G")),
-  )
-  rows = [row("leave", "25/02/2024", end: end, duration: "20", end_decision: decision)]
-  expect convert(export_of(rows, fills_ends: true), office(), []).outcomes
-    == convert(export_of(rows), office(), []).outcomes
-}
-
-test "an end waits for a start that's in any doubt" {
-  (start, weekday) = each(
-    ("03/04/2024", ""),
-    ("illegible", ""),
-    ("", ""),
-    ("25/02/2024", "Mon"),
-    ("25/02/2024", "?"),
-    ("25/01/1385", ""),
-  )
-  expect verdicts([row("course", start, weekday: weekday, duration: "10")], fills_ends: true)[1]
-    == Doubt.awaiting_start.text()
-  rows = [row("promotion", "25/02/2024", duration: "10"), row("hire", "25/03/2024")]
-  expect verdicts(rows, fills_ends: true)[1] == Doubt.awaiting_start.text()
-}
-
-test "an end is filled in from a start that other evidence settles" {
-  expect verdicts([row("course", "03/04/2024", weekday: "Wed", duration: "10")], fills_ends: true)
-    == ["2024-04-03", "2024-04-12"]
-  rows = [row("promotion", "03/04/2024", duration: "10"), row("hire", "25/03/2024")]
-  expect verdicts(rows, fills_ends: true)[1] == "2024-04-12"
-}
-
-test "an end that's filled in is checked against its weekday, which says nothing of the start" {
-  (weekday, told) = each(
-    ("Fri", "2024-03-15"),
-    ("Sat", "no reading is a Saturday"),
-    ("?", "the weekday can't be read"),
-  )
-  certain = row("leave", "25/02/2024", end_weekday: weekday, duration: "20")
-  expect verdicts([certain], fills_ends: true) == ["2024-02-25", told]
-
-  doubtful = row("leave", "03/04/2024", end_weekday: "Fri", duration: "10")
-  expect verdicts([doubtful], fills_ends: true) == [several, Doubt.awaiting_start.text()]
-}
-
-test "when ends are filled in, a rule about leave covers just the leave that has a duration too" {
-  (event, duration) =
-    (each("leave", "leave encashment", "course"), each("", " ", "10", "2 months", "?"))
-  rows = [row("retirement", "03/04/2020"), row(event, "25/03/2020", duration: duration)]
-  found = verdicts(rows, fills_ends: true)
-  expect found[0] == if event == "course" or duration is "" | " " { several } else { "2020-04-03" }
-}
-
-test "leave may be filled in to end after a retirement" {
-  rows = [row("leave", "25/03/2020", duration: "30"), row("retirement", "26/03/2020")]
-  expect verdicts(rows, fills_ends: true) == ["2020-03-25", "2020-04-23", "2020-03-26"]
-}
-
-test "in Hijri, an end that's filled in needs the table as a written one does" {
-  (start, end) =
-    each(("21/11/1979", "22/11/1979"), ("20/11/1979", "21/11/1979"), ("22/11/1979", "23/11/1979"))
-  expect verdicts([row("leave", start, duration: "2")], fills_ends: true, calendar: :hijri)
-    == verdicts([row("leave", start, end: end, duration: "2")], fills_ends: true, calendar: :hijri)
-}
-
 // Other ways to type the same cell, which nobody would read differently.
 type Retyping = spaces | no_break_spaces | direction_marks | arabic_digits | persian_digits
 
@@ -578,47 +480,6 @@ test "a career that's recorded truthfully is never settled wrongly" (
 
     if outcome.leave is :split(pieces) {
       expect pieces.sum(piece => piece.days()) == steps[at - 1].days_away
-    }
-  }
-}
-
-// Leave that begins some days after the hiring, and whose end isn't written.
-data Absence { after: Offset, days_away: DaysAway, start: Style }
-
-// The model is a run without the option, in which each end is illegible. The rules cover such leave
-// too, and its end is evidence about nothing.
-test "each settled start gets its true end if that's in the range, and no end narrows a start" (
-  hired: Offset,
-  style: Style,
-  absences: [Absence; 4],
-  spare_days: DaysAway,
-) {
-  months = helpers.table_of(1400, 1450)
-  hiring = helpers.day("1990-01-01") + hired
-  var text = "person,event,date,weekday,end,duration\n7,hire,{style.write(hiring, months)},,\n"
-  var latest = hiring
-  for absence in absences {
-    text += "7,leave,{absence.start.write(hiring + absence.after, months)},END,{absence.days_away}\n"
-    latest = max(latest, hiring + absence.after)
-  }
-
-  to = latest + spare_days - 1
-  reader = Reader(months, helpers.date("1950-01-01"), time.Date.from_day_number(to))
-  done = convert(Export.parse(text.replace("END", ""), fills_ends: true), reader, rules.standard())
-  model = convert(Export.parse(text.replace("END", "illegible")), reader, rules.standard())
-  expect done.outcomes.map(own => own.entries[0]) == model.outcomes.map(own => own.entries[0])
-
-  for at, absence in absences {
-    outcome = done.outcomes[at + 1]
-    last = hiring + absence.after + absence.days_away - 1
-    if outcome.entries[0].verdict() is :doubtful(_) {
-      expect outcome.entries[1].verdict() == :doubtful(:awaiting_start)
-    } else if last > to {
-      expect outcome.entries[1].verdict() == :doubtful(:end_too_late)
-    } else {
-      expect outcome.entries[1].verdict() == :settled(last)
-      expect outcome.leave is :split(pieces)
-        and pieces.sum(piece => piece.days()) == absence.days_away
     }
   }
 }

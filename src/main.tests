@@ -564,190 +564,6 @@ test "a form's limit is refused just if it's before 1600, whatever its other one
   })
 }
 
-// This also has the month after Ramadan.
-const months_to_shawwal: Text = months_of_1445 + "1445,11,2024-05-09\n"
-
-const without_ends = """
-  person,event,date,end,duration
-  1,annual leave,25/02/2024,,20
-  2,sick leave,29/09/1445,,2 weeks
-  3,course,28/02/2024,,1
-  """
-
-test "--fill-ends gives each period its end, and leave is split as usual" with scenarios {
-  with_export(without_ends, months_to_shawwal, () => {
-    expect run_command(command("--fill-ends"))
-      == CommandResult { stdout: "3 records: 3 settled, 0 for a clerk\n" }
-    expect output("records.csv") == """
-      person,event,date,end,duration,converted_date,converted_end,conversion
-      1,annual leave,25/02/2024,,20,2024-02-25,2024-03-15,settled
-      2,sick leave,29/09/1445,,2 weeks,2024-04-08,2024-04-21,settled
-      3,course,28/02/2024,,1,2024-02-28,2024-02-28,settled
-      """
-    expect output("leave.csv") == """
-      row,person,event,original_date,original_end,first,last,days,in_ramadan
-      2,1,annual leave,25/02/2024,,2024-02-25,2024-03-10,15,no
-      2,1,annual leave,25/02/2024,,2024-03-11,2024-03-15,5,yes
-      3,2,sick leave,29/09/1445,,2024-04-08,2024-04-09,2,yes
-      3,2,sick leave,29/09/1445,,2024-04-10,2024-04-21,12,no
-      """
-  })
-}
-
-test "an end that's filled in is listed with its duration, and no other date is" with scenarios {
-  text = """
-    person,event,date,end,end_weekday,duration
-    1,leave,29/09/1445,,, 2 weeks
-    2,course,25/02/2024,27/02/2024,,3
-    3,course,25/02/2024,,Mon,3
-    4,course,25/02/2024,,,1 month
-    """
-  with_export(text, months_to_shawwal, () => {
-    _ = run_command(command("--fill-ends"))
-    expect output("readings.csv") == """
-      row,person,event,field,original,reading,gregorian,weekday,status,reason
-      2,1,leave,date,'29/09/1445,1445-09-29 H,2024-04-08,Monday,settled,
-      2,1,leave,end,,2024-04-21 G,2024-04-21,Sunday,settled,it's filled in from the start and the duration of 2 weeks
-      3,2,course,date,'25/02/2024,2024-02-25 G,2024-02-25,Sunday,settled,
-      3,2,course,end,'27/02/2024,2024-02-27 G,2024-02-27,Tuesday,settled,
-      4,3,course,date,'25/02/2024,2024-02-25 G,2024-02-25,Sunday,settled,
-      4,3,course,end,,2024-02-27 G,2024-02-27,Tuesday,ruled out,it isn't a Monday
-      5,4,course,date,'25/02/2024,2024-02-25 G,2024-02-25,Sunday,settled,
-      """
-    expect output("clerk.csv")
-      .contains("4,3,course,end,,no reading is a Monday,2024-02-27 G (Tuesday)")
-  })
-}
-
-test "without --fill-ends, no end is filled in" with scenarios {
-  with_export(without_ends, months_to_shawwal, () => {
-    expect run_command(command())
-      == CommandResult { exit_code: 1, stdout: "3 records: 0 settled, 3 for a clerk\n" }
-    expect output("clerk.csv").count(",end,,no date is given,") == 3
-  })
-}
-
-test "an end is filled in once its start is decided" with scenarios {
-  text = """
-    person,event,date,duration,decision
-    1,annual leave,03/04/2024,10 days,
-    2,annual leave,03/04/2024,10 days,2024-04-03 G
-    """
-  with_export(text, months_to_shawwal, () => {
-    expect run_command(command("--fill-ends"))
-      == CommandResult { exit_code: 1, stdout: "2 records: 1 settled, 1 for a clerk\n" }
-    expect column("records.csv", "converted_date") == ["", "2024-04-03"]
-    expect column("records.csv", "converted_end") == ["", "2024-04-12"]
-    expect output("clerk.csv") == """
-      row,person,event,field,original,problem,readings
-      2,1,annual leave,date,'03/04/2024,several readings remain,2024-04-03 G (Wednesday); 2024-03-04 G (Monday)
-      2,1,annual leave,end,,the end can't be filled in until the start is settled,
-      """
-  })
-}
-
-test "a rule about leave can settle the start that an end is filled in from" with scenarios {
-  text = "person,event,date,duration\n1,hire,20/03/2024,\n1,annual leave,03/04/2024,10\n"
-  with_export(text, months_to_shawwal, () => {
-    expect run_command(command("--fill-ends"))
-      == CommandResult { stdout: "2 records: 2 settled, 0 for a clerk\n" }
-    expect column("records.csv", "converted_date") == ["2024-03-20", "2024-04-03"]
-    expect column("records.csv", "converted_end") == ["", "2024-04-12"]
-  })
-}
-
-test "an end that was given, or can't be worked out, stays with the clerk" with scenarios {
-  text = """
-    person,event,date,end,duration,end_decision
-    1,annual leave,25/02/2024,illegible,20,
-    2,annual leave,25/02/2024,16/03/2024,20,
-    3,annual leave,25/02/2024,,20,2024-03-16 G
-    4,annual leave,25/02/2024,,,
-    5,annual leave,25/02/2024,,0,
-    6,annual leave,25/02/2024,,long,
-    """
-  with_export(text, months_to_shawwal, () => {
-    expect run_command(command("--fill-ends"))
-      == CommandResult { exit_code: 1, stdout: "6 records: 0 settled, 6 for a clerk\n" }
-    expect column("records.csv", "converted_end") == ["", "", "", "", "", ""]
-    expect output("clerk.csv").ends_with("""
-      5,4,annual leave,end,,no date is given,
-      6,5,annual leave,end,,an end can only be filled in from one or more days or weeks,
-      7,6,annual leave,end,,the duration can't be read,
-      """)
-  })
-}
-
-test "a source's forms apply to the start, but not to an end that's filled in" with scenarios {
-  text = "person,event,date,duration,source\n1,annual leave,05/09/45,30,ledger\n"
-  with_export(text, months_to_shawwal, () => {
-    write_file("sources.csv", "source,calendar,order,from,to\nledger,hijri,dmy,,2024-03-20\n")
-    expect run_command(command("--fill-ends --sources sources.csv --calendar hijri"))
-      == CommandResult { stdout: "1 record: 1 settled, 0 for a clerk\n" }
-    expect column("records.csv", "converted_date") == ["1445-09-05"]
-    expect column("records.csv", "converted_end") == ["1445-10-04"]
-    expect output("leave.csv") == """
-      row,person,event,original_date,original_end,first,last,days,in_ramadan
-      2,1,annual leave,05/09/45,,1445-09-05,1445-09-30,26,yes
-      2,1,annual leave,05/09/45,,1445-10-01,1445-10-04,4,no
-      """
-  })
-}
-
-test "an end after --to goes to the clerk, and rules out no reading of the start" with scenarios {
-  text = """
-    person,event,date,duration
-    1,annual leave,25/03/2024,7
-    2,annual leave,25/03/2024,8
-    3,course,02/03/2024,40
-    """
-  with_export(text, months_to_shawwal, () => {
-    expect run_command(command("--fill-ends", to: "2024-03-31"))
-      == CommandResult { exit_code: 1, stdout: "3 records: 1 settled, 2 for a clerk\n" }
-    expect column("records.csv", "converted_date") == ["2024-03-25", "2024-03-25", ""]
-    expect column("records.csv", "converted_end") == ["2024-03-31", "", ""]
-    expect output("clerk.csv") == """
-      row,person,event,field,original,problem,readings
-      3,2,annual leave,end,,the duration would put the end after --to,
-      4,3,course,date,'02/03/2024,several readings remain,2024-03-02 G (Saturday); 2024-02-03 G (Saturday)
-      4,3,course,end,,the end can't be filled in until the start is settled,
-      """
-  })
-}
-
-test "an end beyond the table is filled in, though its leave can't be split" with scenarios {
-  text = "person,event,date,duration\n1,leave,25/10/1445,30\n2,course,25/10/1445,30\n"
-  with_export(text, months_to_shawwal, () => {
-    expect run_command(command("--fill-ends")).stdout == "2 records: 1 settled, 1 for a clerk\n"
-    expect column("records.csv", "converted_end") == ["2024-06-02", "2024-06-02"]
-    expect listed() == ["2 date"]
-    expect run_command(command("--fill-ends --calendar hijri", out: "hijri")).stdout
-      == "2 records: 0 settled, 2 for a clerk\n"
-  })
-}
-
-test "--fill-ends refuses an export whose ends may be under another heading" with scenarios {
-  text = "person,event,date,End Date,duration\n1,annual leave,25/02/2024,05/03/2024,20\n"
-  with_export(text, months_of_1445, () => {
-    expect_refusal(
-      command("--fill-ends"),
-      "export.csv: row 1: --fill-ends would ignore the column End Date, so rename it end, or add an empty end column",
-    )
-  })
-}
-
-test "--fill-ends takes no other column for the end" with scenarios {
-  text = """
-    person,event,date,duration,end_weekday,gender,weekend
-    1,annual leave,25/02/2024,20,Friday,F,included
-    """
-  with_export(text, months_to_shawwal, () => {
-    expect run_command(command("--fill-ends"))
-      == CommandResult { stdout: "1 record: 1 settled, 0 for a clerk\n" }
-    expect column("records.csv", "converted_end") == ["2024-03-15"]
-  })
-}
-
 test "earlier results are never replaced" with scenarios {
   with_export(small_export, () => {
     expect run_command(command()).exit_code == 1
