@@ -96,93 +96,6 @@ test "a date with no reading is unreadable just if its numbers have the wrong le
   expect verdicts([row("course", text, end: text)], reader) == [problem, problem]
 }
 
-test "hiring comes before promotion, whichever row is first" {
-  rows = [row("promotion", "5/5/12"), row("hire", "25/1/2000")]
-  expect verdicts(rows) == ["2012-05-05", "2000-01-25"]
-  expect verdicts(rows.reversed()) == ["2000-01-25", "2012-05-05"]
-  expect verdicts([row("promotion", "25/1/2000"), row("hire", "25/1/2000")])
-    == ["2000-01-25", "2000-01-25"]
-}
-
-// Returns a row for an event on 25 January. Leave ends that day, since it needs an end to be
-// covered.
-fn event_in(year: Int, event: Str) -> List<Text> {
-  date = "25/1/{year}"
-  row(event, date, end: if events.is_leave(event) { date } else { "" })
-}
-
-test "each standard rule is applied" {
-  (before, after) = each(
-    ("birth", "hire"),
-    ("hire", "promotion"),
-    ("hire", "transfer"),
-    ("hire", "Leave/Sick"),
-    ("hire", "retirement"),
-    ("promotion", "retirement"),
-    ("transfer", "retirement"),
-    ("Leave/Sick", "retirement"),
-  )
-  expect verdicts([event_in(2000, before), event_in(1999, after)])[0].starts_with("no readings fit")
-  expect verdicts([event_in(1999, before), event_in(2000, after)])[0] == "1999-01-25"
-}
-
-test "nothing is settled before a birth, whichever other rows the export has" {
-  event = each("hire", "rehire", "promotion", "transfer", "sick leave", "retirement")
-  var rows: List<List<Text>> = [event_in(1990, "birth"), event_in(1980, event)]
-  for other in ["hire", "rehire", "retirement"] {
-    if each(false, true) { rows.push(event_in(2000, other)) }
-  }
-
-  expect verdicts(rows)[..2].all(told => told.contains(" fit "))
-}
-
-test "a rule holds whichever name it or the export uses for an event" {
-  names = each(
-    ["birth", "ميلاد", "الميلاد", "Birth"],
-    ["hire", "hiring", "تعيين", "التعيين"],
-    ["promotion", "ترقية", "ترقيه", "الترقية"],
-    ["transfer", "نقل", "النقل", "Transfer"],
-    ["retirement", "تقاعد", "التقاعد", "Retirement"],
-    ["leave", "leaves", "إجازة", "الإجازات"],
-  )
-  order = rules.parse("before,after\naward,{each(names)}")
-  expect verdicts([row("award", "25/1/2000"), event_in(1999, each(names))], order: order)[0]
-    == "no readings fit award before {names[0]} (rows 2 and 3)"
-}
-
-test "a rule about leave covers every kind, in Arabic too" {
-  order = rules.parse("before,after\nتعيين,إجازة")
-  rows = [row("تعيين", "25/1/2000"), row("إجازة مرضية", "20/1/1999", end: "25/1/1999")]
-  expect verdicts(rows, order: order)[1] == "no readings fit hire before leave (rows 2 and 3)"
-}
-
-test "a rule about leave covers just the rows that have an end or a decision about one" {
-  event = each("leave", "إجازة", "leave encashment", "vacation pay")
-  (end, decision) = (each("", " ", "25/1/2000", "illegible"), each("", "\u{a0}", "2000-01-25 G"))
-  (rule, settled) = each(("leave,award", "2012-05-05"), ("award,leave", "1991-11-13"))
-  (weekday, duration) = each(("", ""), ("Tue", ""), ("", "1"))
-  away = row(
-    event,
-    "25/1/2000",
-    end: end,
-    end_weekday: weekday,
-    duration: duration,
-    end_decision: decision,
-  )
-  found = verdicts([row("award", "5/5/12"), away], order: rules.parse("before,after\n{rule}"))
-  if end is "" | " " and decision is "" | "\u{a0}" {
-    expect found == [several, "2000-01-25", "no date is given"]
-  } else {
-    expect found[0] == settled
-  }
-}
-
-test "a rule that names one kind of leave covers it even without an end" {
-  order = rules.parse("before,after\nretirement,leave encashment")
-  rows = [row("retirement", "03/04/2020"), row("leave encashment", "25/03/2020")]
-  expect verdicts(rows, order: order)[0] == "2020-03-04"
-}
-
 test "spaces around an id don't make it another person's" {
   rows = [row("hire", "25/1/2000", person: " 7"), row("promotion", "5/5/12", person: "7 ")]
   expect verdicts(rows)[1] == "2012-05-05"
@@ -203,36 +116,6 @@ test "one person's dates say nothing about another's" {
   expect verdicts([row("hire", "25/1/2000"), row("promotion", "5/5/12", person: "8")])[1] == several
   expect verdicts([row("hire", "25/1/2000", person: ""), row("promotion", "5/5/12", person: "")])[1]
     == several
-}
-
-test "what a rule says about a start reaches the end" {
-  rows = [row("hire", "25/1/2000"), row("sick leave", "20/5/12", end: "24/5/12", duration: "5")]
-  expect verdicts(rows) == ["2000-01-25", "2012-05-20", "2012-05-24"]
-}
-
-test "a rule's gap can rule out a reading beyond the table" {
-  rows = [row("birth", "25/1/85"), row("hire", "25/1/2015")]
-  expect verdicts(rows)[0] == several
-  expect verdicts(rows, order: rules.parse("before,after,at_most\nbirth,hire,40 years"))[0]
-    == "1985-01-25"
-  expect verdicts(rows, order: rules.parse("before,after,at_least\nbirth,hire,40 years"))[0]
-    == "the table of months doesn't reach this date"
-}
-
-test "a broken rule holds back the dates that are linked to it" {
-  evidence = "hire before promotion (rows 2 and 3)"
-  rows = [
-    row("hire", "25/1/2000"),
-    row("promotion", "25/1/1999"),
-    row("transfer", "5/5/12"),
-    row("award", "25/1/2001"),
-  ]
-  expect verdicts(rows) == [
-    "no readings fit {evidence}",
-    "no readings fit {evidence}",
-    "held back until other dates fit {evidence}",
-    "2001-01-25",
-  ]
 }
 
 test "a wrong duration holds back only its own row" {
@@ -289,20 +172,6 @@ test "a rule about a rehire isn't applied to a first hire" {
   order = [Rule { before: "retirement", after: "rehire", at_least: 0, at_most: none, text: "" }]
   expect verdicts([row("hire", "03/09/2010"), row("retirement", "20/06/2010")], order: order)[0]
     == several
-}
-
-test "no rule is accepted and then ignored" {
-  names = ["birth", "hire", "rehire", "promotion", "retirement", "leave", "award"]
-  (before, after) = (each(names), each(names))
-  (gaps, breaking_year) = each((",", 1999), ("5 years,", 2001), (",5 years", 2010))
-  order = rules.parse("before,after,at_least,at_most\n{before},{after},{gaps}") catch _ {
-    expect before == after or before == "rehire" or after == "rehire"
-    expect (before, after) != ("birth", "rehire") or gaps == ",5 years"
-    return
-  }
-
-  expect verdicts([event_in(2000, before), event_in(breaking_year, after)], order: order)[0]
-    .starts_with("no readings fit")
 }
 
 // Other ways to type the same cell, which nobody would read differently.

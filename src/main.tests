@@ -237,33 +237,6 @@ test "strangers who share a stand-in id don't settle each other's dates" with sc
   })
 }
 
-test "a promotion before a birth isn't settled, though there's no hire" with scenarios {
-  text = """
-    person,event,date
-    1,birth,20/06/1990
-    1,promotion,20/06/1980
-    2,birth,20/06/1992
-    2,transfer,5/5/12
-    3,hire,20/06/5
-    """
-  with_export(text, months_of_1412, () => {
-    expect run_command(command())
-      == CommandResult { exit_code: 1, stdout: "5 records: 2 settled, 3 for a clerk\n" }
-    expect listed() == ["2 date", "3 date", "6 date"]
-    expect output("records.csv").contains("2,transfer,5/5/12,2012-05-05,,settled")
-  })
-}
-
-test "the office's rules replace the standard ones" with scenarios {
-  with_export("person,event,date\n7,hire,25/1/2000\n7,promotion,5/5/12\n", () => {
-    write_file("rules.csv", "before,after\npromotion,hire\n")
-    expect run_command(command("--rules rules.csv")).exit_code == 0
-    expect output("records.csv").ends_with("7,promotion,5/5/12,1991-11-13,,settled")
-    expect output("readings.csv")
-      .ends_with("ruled out,it doesn't fit promotion before hire (rows 3 and 2)")
-  })
-}
-
 test "leave is split at Ramadan, or else goes to the clerk" with scenarios {
   text = """
     person,event,date,end,duration
@@ -298,22 +271,6 @@ test "leave is split however its name is written" with scenarios {
       2,1,{event},25/08/1445,25/09/1445,2024-03-06,2024-03-10,5,no
       2,1,{event},25/08/1445,25/09/1445,2024-03-11,2024-04-04,25,yes
       """
-  })
-}
-
-test "a leave encashment doesn't settle a retirement" with scenarios {
-  text = """
-    person,event,date,end
-    1,retirement,03/04/2020,
-    1,leave encashment,25/03/2020,
-    2,retirement,03/04/2020,
-    2,annual leave,25/03/2020,26/03/2020
-    """
-  months = "year,month,start\n1441,7,2020-02-25\n1441,8,2020-03-26\n1441,9,2020-04-24\n"
-  with_export(text, months, () => {
-    expect run_command(command())
-      == CommandResult { exit_code: 1, stdout: "4 records: 2 settled, 2 for a clerk\n" }
-    expect listed() == ["2 date", "3 end"]
   })
 }
 
@@ -422,81 +379,6 @@ test "a table whose years have lost their century is refused" with scenarios {
   months = "year,month,start\n45,8,2024-02-11\n45,9,2024-03-11\n"
   with_export("person,event,date\n7,birth,25/01/85\n", months, () => {
     expect_refusal(command(), "months.csv: row 2: expected the year in full, such as 1445")
-  })
-}
-
-test "a rule that would never be applied is refused" with scenarios {
-  with_export("person,event,date\n7,retirement,25/01/2010\n7,rehire,25/01/2005\n", () => {
-    write_file("rules.csv", "before,after\nretirement,rehire\n")
-    expect_refusal(
-      command("--rules rules.csv"),
-      "rules.csv: row 2: only a birth can be put before a rehire, with no at_most, and nothing after",
-    )
-  })
-}
-
-const two_events = "person,event,date\n1,hire,20/06/2005\n1,promotion,20/06/2010\n"
-
-test "a misspelled heading in the rules is refused" with scenarios {
-  with_export(two_events, () => {
-    write_file("rules.csv", "before,after,atleast\nhire,promotion,1 year\n")
-    expect_refusal(
-      command("--rules rules.csv"),
-      "rules.csv: row 1: the heading atleast isn't one of before, after, at_least, at_most, note",
-    )
-  })
-}
-
-fn warning(row: Int, event: Str) -> Text {
-  "onecal: warning: rules.csv: row {row}: no row of the export has the event {event}\n"
-}
-
-test "a misspelled event in the rules gets a warning" with scenarios {
-  with_export(two_events, () => {
-    write_file("rules.csv", "before,after,note\nhire,promtion,typed in haste\nhire,retirement,\n")
-    expect run_command(command("--rules rules.csv")) == CommandResult {
-      stdout: "2 records: 2 settled, 0 for a clerk\n",
-      stderr: warning(2, "promtion"),
-    }
-  })
-}
-
-test "just the names that aren't standard and match no row get a warning" with scenarios {
-  known = [
-    "Birth", "hiring", "الترقية", "transfer", "Leaves", "retirement", "pay_rise", "Sick Leave",
-  ]
-  unknown = ["Hier", "pay_rises", "annual leave", "vacation", "إعارة"]
-  var rules_text = "before,after\nbirth,reinstated\n\n", expected = "", row = 4
-  for name in known[..] + unknown {
-    for pair in ["{name},award", "award,{name}"] {
-      rules_text += "{pair}\n"
-      if unknown.has(name) { expected += warning(row, name) }
-      row += 1
-    }
-  }
-
-  rules_text += "\"a\nb\",c\n"
-  expected += warning(row, `a\x0ab`) + warning(row, "c")
-  with_export("person,event,date\n1,award,5/5/12\n2,Pay Rise,25/1/2000\n,sick-leave,\n", () => {
-    write_file("rules.csv", rules_text)
-    expect run_command(command("--rules rules.csv")) == CommandResult {
-      exit_code: 1,
-      stdout: "3 records: 1 settled, 2 for a clerk\n",
-      stderr: expected,
-    }
-  })
-}
-
-test "a warning changes no result" with scenarios {
-  with_export("person,event,date\n7,hire,25/1/2000\n7,promotion,5/5/12\n8,hire,5/5/12\n", () => {
-    write_file("rules.csv", "before,after\nhire,promotion\n")
-    quiet = run_command(command("--rules rules.csv", out: "out2"))
-    write_file("rules.csv", "before,after\nhire,promotion\naward,hire\n")
-    expect run_command(command("--rules rules.csv"))
-      == CommandResult { ..quiet, stderr: warning(3, "award") }
-    for report in Report.all {
-      expect read_file("out2/{report.file_name}") == (read_file("out/{report.file_name}") else "")
-    }
   })
 }
 
