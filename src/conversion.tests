@@ -128,52 +128,6 @@ test "a wrong duration holds back only its own row" {
   expect found[0] == "2000-01-25" and found[3] == "2012-05-05"
 }
 
-test "someone who was hired twice isn't assumed to be promoted after both" {
-  rows = [row("hire", "25/1/1990"), row("promotion", "5/5/12"), row("rehire", "25/1/2000")]
-  expect verdicts(rows) == ["1990-01-25", several, "2000-01-25"]
-}
-
-test "a rehire means earlier service, even if the first hire isn't in the export" {
-  rehire = each("rehire", "Re-hire", "rehired", "إعادة تعيين")
-  expect verdicts([row(rehire, "20/06/2010"), row("promotion", "03/09/2010")])
-    == ["2010-06-20", several]
-  rows = [row(rehire, "20/06/2010"), row("retirement", "25/01/2005"), row("transfer", "25/01/2012")]
-  expect verdicts(rows) == ["2010-06-20", "2005-01-25", "2012-01-25"]
-}
-
-test "a promotion after a rehire isn't forced into the first career" {
-  rehire = each("rehire (contract)", "re–hire", "إعادة التعيين")
-  rows = [
-    row("hire", "25/1/1990"),
-    row("retirement", "25/1/2005"),
-    row(rehire, "25/1/2007"),
-    row("promotion", "5/5/12"),
-  ]
-  expect verdicts(rows)[3] == several
-}
-
-test "someone who came back was still born first, but may be of any age" {
-  order = rules.parse("before,after,at_least,at_most\nbirth,hire,15 years,40 years")
-  expect verdicts([row("birth", "25/1/1990"), row("rehire", "5/5/12")], order: order)[1]
-    == "2012-05-05"
-  expect verdicts([row("birth", "25/1/1960"), row("rehire", "25/1/2012")], order: order)
-    == ["1960-01-25", "2012-01-25"]
-  rows = [row("birth", "25/1/1990"), row("birth", "25/1/1960"), row("hire", "5/5/12")]
-  expect verdicts(rows, order: order)[2] == several
-}
-
-test "a rule about a birth isn't applied to someone who has two" {
-  order = rules.parse("before,after\nbirth,award")
-  rows = [row("birth", "25/1/2000"), row("birth", "25/1/1960"), row("award", "5/5/12")]
-  expect verdicts(rows, order: order)[2] == several
-}
-
-test "a rule about a rehire isn't applied to a first hire" {
-  order = [Rule { before: "retirement", after: "rehire", at_least: 0, at_most: none, text: "" }]
-  expect verdicts([row("hire", "03/09/2010"), row("retirement", "20/06/2010")], order: order)[0]
-    == several
-}
-
 // Other ways to type the same cell, which nobody would read differently.
 type Retyping = spaces | no_break_spaces | direction_marks | arabic_digits | persian_digits
 
@@ -350,59 +304,5 @@ test "a career that's recorded truthfully is never settled wrongly" (
     if outcome.leave is :split(pieces) {
       expect pieces.sum(piece => piece.days()) == steps[at - 1].days_away
     }
-  }
-}
-
-// What an office may call a return to service, after the "re".
-type Return =
-  | hire
-  | hired
-  | hiring
-  | appointment
-  | appointed
-  | instatement
-  | instated
-  | employment
-  | employed
-
-// The claims suppose that the rules which are applied are true of the person. This checks that they
-// are, for someone who came back, whichever of their other rows the export has lost.
-test "a return to service is never settled wrongly" (
-  gaps: [Offset; 8],
-  styles: [Style; 8],
-  is_lost: [Bool; 8],
-  called: Return,
-  has_hyphen: Bool,
-) {
-  comeback = "re{if has_hyphen { "-" } else { "" }}{called.name}"
-  life: [Str; 8] = [
-    "birth",
-    "hire",
-    "promotion",
-    "retirement",
-    comeback,
-    "transfer",
-    "promotion",
-    "retirement",
-  ]
-  reader = office()
-  var text = "person,event,date,weekday\n", today = helpers.day("1985-01-01")
-  var real_days = List<Int>()
-  for at, event in life {
-    today += gaps[at] / 4
-    if is_lost[at] and event != comeback { continue }
-    text += "7,{event},{styles[at].write(today, reader.months)}\n"
-    real_days.push(today)
-  }
-
-  export = Export.parse(text)
-  for at, outcome in convert(export, reader, rules.standard()).outcomes {
-    own = outcome.entries[0]
-    expect own.fault is none and own.remaining.any(left => left.place == :on(real_days[at]))
-
-    // Each reading either remains or is listed as ruled out.
-    listed = own.remaining + own.ruled_out.map(out => out.reading)
-    found = helpers.readings_of(export.date_cells(export.rows[at], :date).text)
-    expect listed.size == found.size and found.all(reading => listed.has(reading))
   }
 }

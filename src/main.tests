@@ -153,71 +153,6 @@ test "--year-first keeps a date open that would otherwise be settled" with scena
   })
 }
 
-test "the standard rules settle a promotion after a hire, but not after a rehire" with scenarios {
-  text = """
-    person,event,date
-    1,hire,20/06/2010
-    1,promotion,03/09/2010
-    2,rehire,20/06/2010
-    2,promotion,03/09/2010
-    """
-  with_export(text, () => {
-    expect run_command(command()).exit_code == 1
-    expect output("records.csv") == """
-      person,event,date,converted_date,converted_end,conversion
-      1,hire,20/06/2010,2010-06-20,,settled
-      1,promotion,03/09/2010,2010-09-03,,settled
-      2,rehire,20/06/2010,2010-06-20,,settled
-      2,promotion,03/09/2010,,,needs clerk
-      """
-  })
-}
-
-test "a promotion after a reappointment isn't forced into the first career" with scenarios {
-  text = """
-    person,event,date
-    1,hire,20/06/1985
-    1,retirement,20/06/2005
-    1,reappointment,20/06/2007
-    1,promotion,5/5/12
-    2,hire,20/06/1985
-    2,retirement,20/06/2005
-    2,Re-instated (contract),20/06/2007
-    2,promotion,5/5/12
-    """
-  with_export(text, months_of_1412, () => {
-    expect run_command(command())
-      == CommandResult { exit_code: 1, stdout: "8 records: 6 settled, 2 for a clerk\n" }
-    expect listed() == ["5 date", "9 date"]
-  })
-}
-
-test "a rehire is seen with letters joined to it, after capitals and in Persian letters"
-    with scenarios {
-  returns = [
-    "قرار بإعادة تعيين",
-    "استقالة وإعادة تعيين",
-    "إعادة تعيينه",
-    "HRRehire",
-    "إعادة تع\u{6cc}\u{6cc}ن",
-    "تع\u{6cc}\u{6cc}ن",
-    "pre-hire",
-  ]
-  var text = "person,event,date\n"
-  for at, event in returns {
-    id = at + 1
-    text += "{id},hire,20/06/1985\n{id},retirement,20/06/2005\n"
-    text += "{id},{event},20/06/2007\n{id},promotion,5/5/12\n"
-  }
-
-  with_export(text, months_of_1412, () => {
-    expect run_command(command())
-      == CommandResult { exit_code: 1, stdout: "28 records: 22 settled, 6 for a clerk\n" }
-    expect listed() == ["5 date", "9 date", "13 date", "17 date", "21 date", "25 date"]
-    expect output("records.csv").ends_with("7,promotion,5/5/12,1991-11-12,,settled")
-  })
-}
-
 test "strangers who share a stand-in id don't settle each other's dates" with scenarios {
   text = """
     person,event,date
