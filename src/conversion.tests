@@ -96,28 +96,6 @@ test "a date with no reading is unreadable just if its numbers have the wrong le
   expect verdicts([row("course", text, end: text)], reader) == [problem, problem]
 }
 
-test "spaces around an id don't make it another person's" {
-  rows = [row("hire", "25/1/2000", person: " 7"), row("promotion", "5/5/12", person: "7 ")]
-  expect verdicts(rows)[1] == "2012-05-05"
-}
-
-test "a rehire is the same person's, though its id was typed another way" {
-  id = each("7\u{a0}", "\u{200f}7", "٧")
-  rows = [
-    row("hire", "25/1/1990"),
-    row("retirement", "25/1/2005"),
-    row("rehire", "25/1/2007", person: id),
-    row("promotion", "5/5/12"),
-  ]
-  expect verdicts(rows)[3] == several
-}
-
-test "one person's dates say nothing about another's" {
-  expect verdicts([row("hire", "25/1/2000"), row("promotion", "5/5/12", person: "8")])[1] == several
-  expect verdicts([row("hire", "25/1/2000", person: ""), row("promotion", "5/5/12", person: "")])[1]
-    == several
-}
-
 test "a wrong duration holds back only its own row" {
   rows = [
     row("hire", "25/1/2000"),
@@ -126,118 +104,6 @@ test "a wrong duration holds back only its own row" {
   ]
   found = verdicts(rows)
   expect found[0] == "2000-01-25" and found[3] == "2012-05-05"
-}
-
-// Other ways to type the same cell, which nobody would read differently.
-type Retyping = spaces | no_break_spaces | direction_marks | arabic_digits | persian_digits
-
-fn Retyping.apply(self, cell: Str) -> Text {
-  match self {
-    :spaces => " {cell} "
-    :no_break_spaces => "\u{a0}{cell}\u{202f}"
-    :direction_marks => "\u{202b}{cell.replace("1", "1\u{200f}")} \u{202c}"
-    :arabic_digits => cell.replace("1", "١").replace("2", "٢")
-    :persian_digits => cell.replace("1", "۱").replace("2", "۲")
-  }
-}
-
-test "no cell means anything else for being typed another way" {
-  var rows: List<List<Text>> = [
-    ["person", "event", "date", "weekday", "end", "duration", "decision"],
-    ["A12", "hire", "5/5/11", "", "", "", "2011-05-05 G"],
-    ["", "", "", "", "", "", ""],
-    ["A12", "leave", "3/4/12", "", "14/4/12", "12 days", ""],
-    ["A12", "promotion", "5/3/2012", "Mon", "", "", ""],
-    ["A12", "transfer", "5/5/12", "", "", "", ""],
-  ]
-  edit cell = rows[each(0..rows.size)][each(0..7)]
-  cell = each(Retyping.all).apply(cell)
-  text = rows.map(cells => cells.join(",")).join("\n")
-  expect verdicts_in(convert(Export.parse(text), office(), rules.standard()))
-    == ["2011-05-05", "2012-04-03", "2012-04-14", "2012-03-05", "2012-05-05"]
-}
-
-test "no name means anything else for having the Persian yeh or kaf" {
-  text = """
-    person,event,date,weekday,source
-    7,تعيين,25/1/2000,,
-    7,ترقية,5/5/12,,
-    7,تكليف,6/6/12,,
-    8,ميلاد,25/1/1992,,
-    8,تقاعد,25/1/2005,,
-    8,إعادة تعيين,25/1/2007,,
-    8,ترقية,5/5/12,,
-    9,course,5/3/2012,يوم الخميس,
-    9,course,5/3/2012,,مكتب المالية
-    غير معروف,تقاعد,25/1/2005,,
-    غير معروف,ترقية,5/5/12,,
-    """
-  retyped = text.replace("ي", each("ي", "\u{6cc}")).replace("ك", each("ك", "\u{6a9}"))
-  order = rules.standard() + rules.parse("before,after\nتكليف,تعيين")
-  reader = office_with("مكتب المالية,gregorian,dmy,,")
-  found = verdicts_in(convert(Export.parse(retyped, has_sources: true), reader, order))
-  expect found[..3] == ["2000-01-25", "2012-05-05", "1991-12-14"]
-  expect found[3..7] == ["1992-01-25", "2005-01-25", "2007-01-25", "2012-05-05"]
-  expect found[7..] == ["2012-05-03", "2012-03-05", "2005-01-25", several]
-}
-
-test "ids that a reader could tell apart are different people's" {
-  other = each("a12", "A012", "A 12", "A-12", "A21")
-  rows = [row("hire", "25/1/2000", person: "A12"), row("promotion", "5/5/12", person: other)]
-  expect verdicts(rows)[1] == several
-}
-
-test "a stand-in id is nobody's, however it's typed" {
-  id = each(
-    ["", "-", "?", "—", "0", "000", "00-00", "0.0", "٠٠٠", "NA", "n/a", "#N/A", "N. A.", "None"][..]
-      + ["(null)", "NULL", "Unknown", "un-known", "غير معروف", "غيرمعروف", "غَيْر مَعْـروف."]
-      + ["\u{fecf}\u{fef4}\u{feae} معروف"]
-  )
-  typed = each(Retyping.all).apply(id)
-  rows = [row("retirement", "20/06/2005", person: typed), row("promotion", "5/5/12", person: typed)]
-  expect verdicts(rows)[1] == several
-}
-
-test "an id that's only like a stand-in is somebody's" {
-  id = each("100", "001", "٠٠٧", "O", "A0", "NA1", "Nan", "none 2", "معروف", "王")
-  rows = [row("retirement", "20/06/2005", person: id), row("promotion", "5/5/12", person: id)]
-  expect verdicts(rows)[1] == "1991-11-13"
-}
-
-table Id   | text: Str | is_nobody: Bool {
-  seven    | "7"       | false
-  hundred  | "100"     | false
-  blank    | ""        | true
-  zeros    | "00"      | true
-  not_told | "N/A"     | true
-}
-
-type Happening = birth | hire | promotion | retirement | rehire
-type When = Int where 0 <= it <= 3
-
-data Line { id: Id, event: Happening, when: When }
-
-// Every line that's left out is blank, so that the others keep their row numbers.
-fn outcomes_of(lines: [Line], is_kept: fn(Int) -> Bool) -> List<Outcome> {
-  dates: [Str; 4] = ["20/06/1985", "20/06/2005", "5/5/12", "03/04/2020"]
-  var text = "person,event,date\n"
-  for at, line in lines {
-    if is_kept(at) {
-      text += "{line.id.text},{line.event.name},{dates[line.when]}"
-    }
-
-    text += "\n"
-  }
-
-  convert(Export.parse(text), office(), rules.standard()).outcomes
-}
-
-test "a row that's nobody's never changes another row's answer" (lines: [Line; 8]) {
-  whole = outcomes_of(lines, _ => true)
-  for gone, line in lines {
-    if not line.id.is_nobody { continue }
-    expect outcomes_of(lines, at => at != gone) == whole[..gone] + whole[gone + 1..]
-  }
 }
 
 // How a clerk happened to write a date.

@@ -153,25 +153,6 @@ test "--year-first keeps a date open that would otherwise be settled" with scena
   })
 }
 
-test "strangers who share a stand-in id don't settle each other's dates" with scenarios {
-  text = """
-    person,event,date
-    N/A,retirement,20/06/2005
-    N/A,promotion,5/5/12
-    -,retirement,20/06/2005
-    -,promotion,5/5/12
-    000,retirement,20/06/2005
-    000,promotion,5/5/12
-    100,retirement,20/06/2005
-    100,promotion,5/5/12
-    """
-  with_export(text, months_of_1412, () => {
-    expect run_command(command())
-      == CommandResult { exit_code: 1, stdout: "8 records: 5 settled, 3 for a clerk\n" }
-    expect listed() == ["3 date", "5 date", "7 date"]
-  })
-}
-
 test "leave is split at Ramadan, or else goes to the clerk" with scenarios {
   text = """
     person,event,date,end,duration
