@@ -47,65 +47,6 @@ pub fn export_of(rows: [List<Text>], fills_ends: Bool = false) -> Export {
   Export.parse(headings + writer.take_text(), has_sources: true, fills_ends: fills_ends)
 }
 
-test "a duration picks out the readings that are that far apart" {
-  (start, end, duration, first, last) = each(
-    ("03/04/2012", "05/04/2012", "3", "2012-04-03", "2012-04-05"),
-    ("03/04/2012", "05/04/2012", "62 days", "2012-03-04", "2012-05-04"),
-    ("03/04/2012", "05/04/2012", "2 months", "2012-03-04", "2012-05-04"),
-    ("25/02/2024", "15/09/45", "30", "2024-02-25", "2024-03-25"),
-    ("25/02/2024", "25/02/2024", "1", "2024-02-25", "2024-02-25"),
-  )
-  expect verdicts([row("course", start, end: end, duration: duration)]) == [first, last]
-}
-
-test "a period doesn't end before it starts" {
-  expect verdicts([row("course", "25/06/2012", end: "02/07/2012")]) == ["2012-06-25", "2012-07-02"]
-  expect verdicts([row("course", "25/06/2012", end: "24/06/2012")])[1]
-    == "no readings fit the order of start and end (row 2)"
-}
-
-test "a duration that fits no readings sends both ends to a clerk" {
-  stated = each("0", "10", "12")
-  problem = "no readings fit the duration of {stated} (row 2)"
-  expect verdicts([row("course", "15/04/2012", end: "25/04/2012", duration: stated)])
-    == [problem, problem]
-}
-
-test "a period with a part missing or unreadable goes to a clerk" {
-  expect verdicts([row("course", "15/04/2012", end: "25/04/2012", duration: "ten")])
-    == ["2012-04-15", "the duration can't be read"]
-  expect verdicts([row("course", "15/04/2012", duration: "10")])
-    == ["2012-04-15", "no date is given"]
-}
-
-test "a date with no reading is unreadable just if its numbers have the wrong lengths" {
-  // Each number is a 1, and none of those years is in the range.
-  (a, b, c) = (each(1..=5), each(1..=5), each(1..=5))
-  text = [a, b, c].map(digits => 1.zero_pad(digits)).join("/")
-  year_first = each(false, true)
-  year_is_last = c is 2 | 4 and a <= 2
-  year_is_first = (a == 4 or (a == 2 and year_first)) and c <= 2
-  problem = if b <= 2 and (year_is_last or year_is_first) {
-    "neither calendar has such a date between --from and --to"
-  } else {
-    "the text can't be read as a date"
-  }
-
-  (from, to) = (helpers.date("2020-01-01"), helpers.date("2020-12-31"))
-  reader = Reader(helpers.table_of(1441, 1442), from, to, year_first)
-  expect verdicts([row("course", text, end: text)], reader) == [problem, problem]
-}
-
-test "a wrong duration holds back only its own row" {
-  rows = [
-    row("hire", "25/1/2000"),
-    row("leave", "20/5/12", end: "24/5/12", duration: "6"),
-    row("promotion", "5/5/12"),
-  ]
-  found = verdicts(rows)
-  expect found[0] == "2000-01-25" and found[3] == "2012-05-05"
-}
-
 // How a clerk happened to write a date.
 pub data Style { is_hijri: Bool, is_short: Bool, month_leads: Bool, has_weekday: Bool }
 

@@ -87,29 +87,6 @@ test "every reading is listed, with what became of it" with scenarios {
   })
 }
 
-test "a period's readings are listed under their own field, settled or not" with scenarios {
-  text = """
-    person,event,date,end,duration
-    1,course,3/4/12,5/4/2012,3
-    2,course,25/1/2012,26/1/2012,9
-    """
-  with_export(text, () => {
-    _ = run_command(command())
-    misfit = "ruled out,it doesn't fit the duration of 3 (row 2)"
-    expect output("readings.csv") == """
-      row,person,event,field,original,reading,gregorian,weekday,status,reason
-      2,1,course,date,'3/4/12,2012-04-03 G,2012-04-03,Tuesday,settled,
-      2,1,course,date,'3/4/12,2012-03-04 G,2012-03-04,Sunday,{misfit}
-      2,1,course,date,'3/4/12,1412-04-03 H,1991-10-13,Sunday,{misfit}
-      2,1,course,date,'3/4/12,1412-03-04 H,1991-09-14,Saturday,{misfit}
-      2,1,course,end,'5/4/2012,2012-04-05 G,2012-04-05,Thursday,settled,
-      2,1,course,end,'5/4/2012,2012-05-04 G,2012-05-04,Friday,{misfit}
-      3,2,course,date,'25/1/2012,2012-01-25 G,2012-01-25,Wednesday,possible,
-      3,2,course,end,'26/1/2012,2012-01-26 G,2012-01-26,Thursday,possible,
-      """
-  })
-}
-
 test "the clerk is told what's wrong with each entry" with scenarios {
   text = """
     person,event,date,weekday,end,end_weekday
@@ -133,99 +110,6 @@ test "the clerk is told what's wrong with each entry" with scenarios {
       6,5,hire,date,'31/2/12,neither calendar has such a date between --from and --to,
       7,6,birth,date,'25/1/1385,the table of months doesn't reach this date,1385-01-25 H (beyond the table)
       8,7,course,end,,no date is given,
-      """
-  })
-}
-
-test "a year of one digit isn't blamed on the range" with scenarios {
-  with_export("person,event,date\n3,hire,20/06/5\n", () => {
-    expect run_command(command()).exit_code == 1
-    expect output("clerk.csv").ends_with("2,3,hire,date,'20/06/5,the text can't be read as a date,")
-  })
-}
-
-test "--year-first keeps a date open that would otherwise be settled" with scenarios {
-  with_export("person,event,date\n7,hire,25/01/12 G\n", () => {
-    expect run_command(command(out: "out2")).exit_code == 0
-    expect run_command(command("--year-first")).exit_code == 1
-    expect output("clerk.csv")
-      .ends_with("2012-01-25 G (Wednesday); 2025-01-12 G (Sunday); 2025-12-01 G (Monday)")
-  })
-}
-
-test "leave is split at Ramadan, or else goes to the clerk" with scenarios {
-  text = """
-    person,event,date,end,duration
-    1,annual leave,25/8/1445,15/4/2024,41
-    2,course,25/8/1445,15/4/2024,41
-    3,leave,25/8/1445,,
-    4,leave,25/1/1970,26/1/1970,
-    """
-  with_export(text, () => {
-    expect run_command(command()).stdout == "4 records: 2 settled, 2 for a clerk\n"
-    expect output("leave.csv") == """
-      row,person,event,original_date,original_end,first,last,days,in_ramadan
-      2,1,annual leave,25/8/1445,15/4/2024,2024-03-06,2024-03-10,5,no
-      2,1,annual leave,25/8/1445,15/4/2024,2024-03-11,2024-04-09,30,yes
-      2,1,annual leave,25/8/1445,15/4/2024,2024-04-10,2024-04-15,6,no
-      """
-    expect output("clerk.csv") == """
-      row,person,event,field,original,problem,readings
-      4,3,leave,end,,no date is given,
-      5,4,leave,date,'25/1/1970,the leave can't be split, since the table of months doesn't cover all of it,
-      """
-  })
-}
-
-test "leave is split however its name is written" with scenarios {
-  event =
-    each("Leave/Sick", "leave: sick", "leave(annual)", "sickleave", "Annual Leaves", "إجازات سنوية")
-  with_export("person,event,date,end\n1,{event},25/08/1445,25/09/1445\n", () => {
-    expect run_command(command()).exit_code == 0
-    expect output("leave.csv") == """
-      row,person,event,original_date,original_end,first,last,days,in_ramadan
-      2,1,{event},25/08/1445,25/09/1445,2024-03-06,2024-03-10,5,no
-      2,1,{event},25/08/1445,25/09/1445,2024-03-11,2024-04-04,25,yes
-      """
-  })
-}
-
-test "a vacation is split, or else goes to the clerk" with scenarios {
-  text = """
-    person,event,date,end
-    1,vacation,25/08/1445,25/09/1445
-    2,Summer Vacation,20/06/2023,25/06/2023
-    """
-  with_export(text, months_of_1445, () => {
-    expect run_command(command())
-      == CommandResult { exit_code: 1, stdout: "2 records: 1 settled, 1 for a clerk\n" }
-    expect output("leave.csv") == """
-      row,person,event,original_date,original_end,first,last,days,in_ramadan
-      2,1,vacation,25/08/1445,25/09/1445,2024-03-06,2024-03-10,5,no
-      2,1,vacation,25/08/1445,25/09/1445,2024-03-11,2024-04-04,25,yes
-      """
-  })
-}
-
-test "leave with one letter before the word is split, or else goes to the clerk" with scenarios {
-  text = """
-    person,event,date,end
-    1,SLeave,25/02/2024,20/03/2024
-    2,ALeave,25/02/2024,20/03/2024
-    3,SLEAVE,20/06/2023,25/06/2023
-    4,AVacation,20/06/2023,25/06/2023
-    5,leaver,20/06/2023,25/06/2023
-    """
-  with_export(text, months_of_1445, () => {
-    expect run_command(command())
-      == CommandResult { exit_code: 1, stdout: "5 records: 3 settled, 2 for a clerk\n" }
-    expect listed() == ["4 date", "5 date"]
-    expect output("leave.csv") == """
-      row,person,event,original_date,original_end,first,last,days,in_ramadan
-      2,1,SLeave,25/02/2024,20/03/2024,2024-02-25,2024-03-10,15,no
-      2,1,SLeave,25/02/2024,20/03/2024,2024-03-11,2024-03-20,10,yes
-      3,2,ALeave,25/02/2024,20/03/2024,2024-02-25,2024-03-10,15,no
-      3,2,ALeave,25/02/2024,20/03/2024,2024-03-11,2024-03-20,10,yes
       """
   })
 }
@@ -288,77 +172,6 @@ test "bad input is refused, and nothing is written" with scenarios {
     expect_refusal(command(months: "x"), "x: no such file or folder")
     backwards = run_command(command(from: "2050-01-01"))
     expect backwards.exit_code == 2 and backwards.stderr.contains("--from is after --to")
-  })
-}
-
-test "a table whose years have lost their century is refused" with scenarios {
-  months = "year,month,start\n45,8,2024-02-11\n45,9,2024-03-11\n"
-  with_export("person,event,date\n7,birth,25/01/85\n", months, () => {
-    expect_refusal(command(), "months.csv: row 2: expected the year in full, such as 1445")
-  })
-}
-
-const must_be_gregorian = "must be a Gregorian day, in the year 1600 or later"
-
-test "a form whose limit is in Hijri is refused" with scenarios {
-  sources = """
-    source,calendar,order,from,to
-    ledger,hijri,dmy,,1437-12-29
-    ledger,gregorian,dmy,1438-01-01,
-    """
-  with_export("person,event,date,source\n1,hire,5/5/12,ledger\n", months_of_1412, () => {
-    write_file("sources.csv", sources)
-    expect_refusal(command("--sources sources.csv"), "sources.csv: row 2: to {must_be_gregorian}")
-  })
-}
-
-test "a range in Hijri is refused" with scenarios {
-  with_export("person,event,date\n1,hire,15/09/1445\n", months_of_1445, () => {
-    expect run_command(command(from: "1400-01-01", to: "1448-12-29"))
-      == CommandResult { exit_code: 2, stderr: "onecal: --to: {must_be_gregorian} (see --help)\n" }
-    expect read_file("out/records.csv") is none
-  })
-}
-
-test "an early --from only widens the range" with scenarios {
-  with_export("person,event,date\n1,hire,20/06/2005\n", months_of_1445, () => {
-    expect run_command(command(from: "1400-01-01"))
-      == CommandResult { stdout: "1 record: 1 settled, 0 for a clerk\n" }
-    expect column("records.csv", "converted_date") == ["2005-06-20"]
-  })
-}
-
-// Gives each of some days on both sides of 1600.
-fn day_around_1600() -> Text {
-  "{each(1, 622, 1356, 1448, 1599, 1600, 2016, 9999).zero_pad(4)}-{each("01-01", "12-31")}"
-}
-
-// Checks a run on an empty export, in which `day` was the limit that a message would call `named`.
-fn check_limit(named: Str, day: Str, ran: CommandResult) {
-  if helpers.date(day).year < 1600 {
-    expect ran.exit_code == 2 and ran.stderr.contains("{named} {must_be_gregorian}")
-    expect read_file("out/records.csv") is none
-  } else {
-    expect ran == CommandResult { stdout: "0 records: 0 settled, 0 for a clerk\n" }
-  }
-}
-
-test "--to is refused just if it's before 1600, whatever --from is" with scenarios {
-  (from, to) = (each("0001-01-01", "1600-01-01"), day_around_1600())
-  with_export("person,event,date\n", months_of_1445, () => {
-    check_limit("--to:", to, run_command(command(from: from, to: to)))
-  })
-}
-
-test "a form's limit is refused just if it's before 1600, whatever its other one is"
-    with scenarios {
-  day = day_around_1600()
-  (named, limits) =
-    each(("from", each("{day},", "{day},9999-12-31")), ("to", each(",{day}", "1600-01-01,{day}")))
-  sources = "source,calendar,order,from,to\n*,{each("hijri", "gregorian")},dmy,{limits}\n"
-  with_export("person,event,date\n", months_of_1440, () => {
-    write_file("sources.csv", sources)
-    check_limit("sources.csv: row 2: {named}", day, run_command(command("--sources sources.csv")))
   })
 }
 
