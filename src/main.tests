@@ -2,7 +2,7 @@
 // tests of each subject, such as decisions, are in subjects/.
 import csv
 import server/scenarios { CommandResult, check_all_or_nothing, read_file, run_command, write_file }
-import ./helpers { months_of_1412, months_of_1440, months_of_1445 }
+import ./helpers { months_of_1445 }
 
 // Returns the arguments that convert export.csv by months.csv, with any other `options`.
 pub fn command(
@@ -182,6 +182,16 @@ test "earlier results are never replaced" with scenarios {
     expect run_command(command())
       == CommandResult { exit_code: 3, stderr: "onecal: can't create out: it already exists\n" }
     expect output("records.csv") == "a clerk's work"
+  })
+}
+
+test "a folder that only has a clerk's list is left as it was" with scenarios {
+  with_export("person,event,date\n1,hire,20/06/2005\n", months_of_1445, () => {
+    write_file("out/clerk.csv", "a clerk's work\n")
+    expect run_command(command())
+      == CommandResult { exit_code: 3, stderr: "onecal: can't create out: it already exists\n" }
+    expect Report.all.filter_map(report => read_file("out/{report.file_name}"))
+      == ["a clerk's work\n"]
   })
 }
 

@@ -39,6 +39,44 @@ test "--year-first keeps a date open that would otherwise be settled" with scena
   })
 }
 
+test "--year-first still settles a date whose year can only be in one place" with scenarios {
+  text = "person,event,date\n1,hire,25/01/12 G\n2,hire,25/01/2012\n3,hire,98/11/25 G\n"
+  with_export(text, months_of_1445, () => {
+    expect run_command(command("--year-first"))
+      == CommandResult { exit_code: 1, stdout: "3 records: 2 settled, 1 for a clerk\n" }
+    expect column("records.csv", "converted_date") == ["", "2012-01-25", "1998-11-25"]
+    expect column("clerk.csv", "readings")
+      == ["2012-01-25 G (Wednesday); 2025-01-12 G (Sunday); 2025-12-01 G (Monday)"]
+  })
+}
+
+test "in Hijri, only a day that the table has is settled" with scenarios {
+  text = """
+    person,event,date,end,duration
+    1,hire,30/08/1445,,
+    2,hire,30/09/1445,,
+    3,hire,25/01/2024,,
+    4,course,03/03/2024,04/03/2024,1 month
+    """
+  with_export(text, months_of_1445, () => {
+    expect run_command(command("--calendar hijri"))
+      == CommandResult { exit_code: 1, stdout: "4 records: 2 settled, 2 for a clerk\n" }
+    expect column("records.csv", "converted_date") == ["", "1445-09-30", "", "1445-08-22"]
+    expect column("records.csv", "converted_end") == ["", "", "", "1445-09-24"]
+    expect column("clerk.csv", "problem") == [
+      "neither calendar has such a date between --from and --to",
+      "the table of months doesn't reach this date",
+    ]
+  })
+}
+
+test "a table with a month missing is refused" with scenarios {
+  months = "year,month,start\n1445,8,2024-02-11\n1445,10,2024-04-10\n"
+  with_export("person,event,date\n1,hire,20/06/2005\n", months, () => {
+    expect_refusal(command(), "months.csv: row 3: this isn't the month after the one above it")
+  })
+}
+
 test "a table whose years have lost their century is refused" with scenarios {
   months = "year,month,start\n45,8,2024-02-11\n45,9,2024-03-11\n"
   with_export("person,event,date\n7,birth,25/01/85\n", months, () => {

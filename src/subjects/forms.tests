@@ -252,6 +252,33 @@ test "the readings that a source ruled out are offered just when evidence disagr
   })
 }
 
+test "the clerk is offered what the source ruled out last, and not what a decision did"
+    with scenarios {
+  text = """
+    person,event,date,weekday,decision
+    1,hire,03/04/2020,,
+    1,promotion,25/03/2020,,
+    1,transfer,05/06/2021,,
+    2,hire,03/04/2020,Monday,2020-03-04 G
+    3,hire,03/04/2020,someday,
+    4,hire,03/04/2020,,
+    """
+  with_export(text, months_of_1445, () => {
+    write_file("sources.csv", "source,calendar,order\n*,gregorian,dmy\n")
+    expect run_command(command("--sources sources.csv"))
+      == CommandResult { exit_code: 1, stdout: "6 records: 1 settled, 5 for a clerk\n" }
+    rule = "hire before promotion (rows 2 and 3)"
+    expect output("clerk.csv") == """
+      row,person,event,field,original,problem,readings
+      2,1,hire,date,'03/04/2020,no readings fit {rule},2020-04-03 G (Friday); 2020-03-04 G (Wednesday)
+      3,1,promotion,date,'25/03/2020,no readings fit {rule},2020-03-25 G (Wednesday)
+      4,1,transfer,date,'05/06/2021,held back until other dates fit {rule},2021-06-05 G (Saturday); 2021-05-06 G (Thursday)
+      5,2,hire,date,'03/04/2020,no reading is a Monday,2020-03-04 G (Wednesday)
+      6,3,hire,date,'03/04/2020,the weekday can't be read,2020-04-03 G (Friday)
+      """
+  })
+}
+
 test "* covers an export that has no source column" with scenarios {
   text = "person,event,date,weekday\n1,hire,19/03/04,Monday\n2,hire,98/11/05,\n"
   with_export(text, months_of_1440, () => {

@@ -3,7 +3,7 @@ import server/scenarios { CommandResult, run_command }
 import ../conversion { Outcome, convert, row, several, verdicts }
 import ../export { Export }
 import ../helpers { months_of_1412, office }
-import ../main { command, listed, with_export }
+import ../main { column, command, listed, with_export }
 import ../rules
 import ./retyping { Retyping }
 
@@ -104,5 +104,14 @@ test "strangers who share a stand-in id don't settle each other's dates" with sc
     expect run_command(command())
       == CommandResult { exit_code: 1, stdout: "8 records: 5 settled, 3 for a clerk\n" }
     expect listed() == ["3 date", "5 date", "7 date"]
+  })
+}
+
+test "an id is the same in Arabic digits, but not in another case" with scenarios {
+  text = "person,event,date\nA12,retirement,20/06/2005\n A١٢,الترقيه,5/5/12\na12,promotion,5/5/12\n"
+  with_export(text, months_of_1412, () => {
+    expect run_command(command())
+      == CommandResult { exit_code: 1, stdout: "3 records: 2 settled, 1 for a clerk\n" }
+    expect column("records.csv", "converted_date") == ["2005-06-20", "1991-11-12", ""]
   })
 }

@@ -2,8 +2,8 @@
 import server/scenarios { CommandResult, read_file, run_command, write_file }
 import ../conversion { row, several, verdicts }
 import ../events
-import ../helpers { months_of_1412 }
-import ../main { command, expect_refusal, listed, output, with_export }
+import ../helpers { months_of_1412, months_of_1445 }
+import ../main { column, command, expect_refusal, listed, output, with_export }
 import ../reports { Report }
 import ../rules
 
@@ -178,6 +178,25 @@ test "the office's rules replace the standard ones" with scenarios {
     expect output("records.csv").ends_with("7,promotion,5/5/12,1991-11-13,,settled")
     expect output("readings.csv")
       .ends_with("ruled out,it doesn't fit promotion before hire (rows 3 and 2)")
+  })
+}
+
+test "a rule's gaps settle a birth or hold it back, and a rehire may be at any age" with scenarios {
+  text = """
+    person,event,date
+    1,birth,25/1/85
+    1,hire,25/1/2015
+    2,birth,25/1/2005
+    2,hire,25/1/2015
+    3,birth,25/1/1960
+    3,rehire,25/1/2015
+    """
+  with_export(text, months_of_1445, () => {
+    write_file("rules.csv", "before,after,at_least,at_most\nbirth,hire,15 years,40 years\n")
+    expect run_command(command("--rules rules.csv"))
+      == CommandResult { exit_code: 1, stdout: "6 records: 4 settled, 2 for a clerk\n" }
+    expect column("records.csv", "converted_date")
+      == ["1985-01-25", "2015-01-25", "", "", "1960-01-25", "2015-01-25"]
   })
 }
 

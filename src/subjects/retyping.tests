@@ -1,7 +1,9 @@
 // The same cell or name, typed another way.
+import server/scenarios { CommandResult, run_command }
 import ../conversion { convert, several, verdicts_in }
 import ../export { Export }
-import ../helpers { office, office_with }
+import ../helpers { months_of_1445, office, office_with }
+import ../main { column, command, with_export }
 import ../rules
 
 // Other ways to type the same cell, which nobody would read differently.
@@ -55,4 +57,23 @@ test "no name means anything else for having the Persian yeh or kaf" {
   expect found[..3] == ["2000-01-25", "2012-05-05", "1991-12-14"]
   expect found[3..7] == ["1992-01-25", "2005-01-25", "2007-01-25", "2012-05-05"]
   expect found[7..] == ["2012-05-03", "2012-03-05", "2005-01-25", several]
+}
+
+test "Arabic is read in every column, but a duration with the Persian yeh isn't" with scenarios {
+  text = """
+    person;event;date;weekday;end;duration
+    1;إجازة مرضية;٢٥/٠٨/١٤٤٥ هـ;الأربعاء;١٥/٠٣/٢٠٢٤ م;١٠ أيام
+    2;course;25/02/2024;;27/02/2024;3 أ\u{6cc}ام
+    3;hire;05/03/2012;الخم\u{6cc}س;;
+    4;hire;03/04/2020;الجمعه;;
+    """
+  with_export(text, months_of_1445, () => {
+    expect run_command(command())
+      == CommandResult { exit_code: 1, stdout: "4 records: 3 settled, 1 for a clerk\n" }
+    expect column("leave.csv", "days") == ["5", "5"]
+    expect column("leave.csv", "in_ramadan") == ["no", "yes"]
+    expect column("clerk.csv", "problem") == ["the duration can't be read"]
+    expect column("records.csv", "converted_date")
+      == ["2024-03-06", "2024-02-25", "2012-05-03", "2020-04-03"]
+  })
 }
