@@ -24,10 +24,14 @@ pub type Doubt =
 
 pub type Verdict = settled(Day) | doubtful(Doubt)
 
-// What ruled a reading out. The evidence is a weekday, a duration or a rule.
-pub type Cause = evidence | source | decision
+// What ruled a reading out.
+pub type Cause =
+  | decision
+  | source(name: Text)
+  | weekday(Weekday)
+  | link(evidence: Text)  // a duration or a rule, which ties the date to another
 
-pub data RuledOut { reading: Reading, reason: Text, cause: Cause = :evidence }
+pub data RuledOut { reading: Reading, cause: Cause }
 
 pub type Entry {
   pub readonly weekday: Weekday?,
@@ -56,7 +60,7 @@ pub fn Entry.new(found: [Reading], weekday: Weekday?) -> Entry {
   if weekday is some(recorded) {
     entry.ruled_out = found
       .filter(reading => not may_fall_on(reading, weekday))
-      .map(reading => RuledOut { reading, reason: "it isn't a {recorded.title}" })
+      .map(reading => RuledOut { reading, cause: :weekday(recorded) })
     if entry.remaining.is_empty() { entry.set_aside(:wrong_weekday(recorded)) }
   }
 
@@ -67,29 +71,14 @@ pub fn Entry.without_readings(fault: Doubt) -> Entry {
   Entry { weekday: none, remaining: [], fault }
 }
 
-// Records the readings of a text that a clerk's decision takes the place of.
-pub fn Entry.add_overruled(edit self, overruled: [Reading]) {
+// Records readings that were ruled out before the entry was made.
+pub fn Entry.add_ruled_out(edit self, others: [Reading], cause: Cause) {
   claim @remaining == old @remaining and @fault == old @fault
   claim every reading: Reading {
-    if (old self).lists(reading) or overruled.has(reading) { @lists(reading) }
+    if (old self).lists(reading) or others.has(reading) { @lists(reading) }
   }
 
-  for reading in overruled {
-    @ruled_out.push(RuledOut { reading, reason: "it isn't the decision", cause: :decision })
-  }
-}
-
-// Records the readings that fit none of the forms of the source with this name.
-pub fn Entry.add_misfits(edit self, misfits: [Reading], source: Str) {
-  claim @remaining == old @remaining and @fault == old @fault
-  claim every reading: Reading {
-    if (old self).lists(reading) or misfits.has(reading) { @lists(reading) }
-  }
-
-  for reading in misfits {
-    reason = "it fits no form of the source {source}"
-    @ruled_out.push(RuledOut { reading, reason, cause: :source })
-  }
+  for reading in others { @ruled_out.push(RuledOut { reading, cause }) }
 }
 
 // The first fault that's found is the one that's reported.
@@ -180,5 +169,14 @@ pub fn Doubt.text(self) -> Text {
     :held_up(evidence) => "held back until other dates fit {evidence}"
     :several_readings => "several readings remain"
     :beyond_table => "the table of months doesn't reach this date"
+  }
+}
+
+pub fn Cause.text(self) -> Text {
+  match self {
+    :decision => "it isn't the decision"
+    :source(name) => "it fits no form of the source {name}"
+    :weekday(weekday) => "it isn't a {weekday.title}"
+    :link(evidence) => "it doesn't fit {evidence}"
   }
 }

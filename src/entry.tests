@@ -3,7 +3,7 @@ import ./helpers { day, readings_of }
 test "a weekday picks out one reading" {
   entry = Entry(readings_of("05/03/2012"), :thursday)
   expect entry.verdict() == :settled(day("2012-05-03"))
-  expect entry.ruled_out.map(out => "{out.reading.text()}: {out.reason}")
+  expect entry.ruled_out.map(out => "{out.reading.text()}: {out.cause.text()}")
     == ["2012-03-05 G: it isn't a Thursday"]
 }
 

@@ -1,5 +1,5 @@
 // Applies links to entries, and sets aside the entries about which the links disagree.
-import ./entry { Doubt, Entry, RuledOut }
+import ./entry { Cause, Doubt, Entry, RuledOut }
 import ./narrowing { Link, Removal }
 import ./readings { Reading }
 
@@ -46,8 +46,8 @@ pub fn weigh(edit entries: List<Entry>, links: [Link]) {
       done.date < ruled_out.size and any out in ruled_out[done.date] { out.reading == done.reading }
     }
 
-    reason = "it doesn't fit {usable[removal.link].reason}"
-    ruled_out[removal.date].push(RuledOut { reading: removal.reading, reason })
+    cause = Cause.link(usable[removal.link].reason)
+    ruled_out[removal.date].push(RuledOut { reading: removal.reading, cause })
   }
 
   // Where there's a contradiction, nobody knows which of the evidence is wrong. So nothing that was

@@ -150,7 +150,7 @@ fn reading_rows(done: Conversion, at: Int) -> List<List<Text>> {
     status = if entry.verdict() is :settled(_) { "settled" } else { "possible" }
     for reading in entry.remaining { rows.push(about + reading_cells(reading, status, origin)) }
     for out in entry.ruled_out {
-      rows.push(about + reading_cells(out.reading, "ruled out", out.reason))
+      rows.push(about + reading_cells(out.reading, "ruled out", out.cause.text()))
     }
   }
 
@@ -164,7 +164,7 @@ fn origin_of(done: Conversion, at: Int, field: Field) -> Text {
   "it's filled in from the start and the duration of {done.export.duration(row).trim()}"
 }
 
-fn reading_cells(reading: Reading, status: Str, reason: Str) -> List<Text> {
+fn reading_cells(reading: Reading, status: Str, take reason: Text) -> List<Text> {
   match reading.place {
     :on(day) => [reading.text(), days.gregorian_text(day), Weekday.on(day).title, status, reason]
     :beyond_table(_) => [reading.text(), "beyond the table", "", status, reason]
@@ -198,7 +198,7 @@ fn choices(entry: Entry) -> Text {
   } else if entry.remaining.is_empty() {
     entry.ruled_out.filter(out => out.cause != :decision).map(out => out.reading)
   } else if entry.fault is some(:contradicts(_) | :held_up(_)) {
-    entry.remaining + entry.ruled_out.filter(out => out.cause == :source).map(out => out.reading)
+    entry.remaining + entry.ruled_out.filter(out => out.cause is :source(_)).map(out => out.reading)
   } else {
     entry.remaining
   }

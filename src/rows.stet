@@ -121,7 +121,7 @@ fn read_entry(cells: DateCells, reader: Reader) -> Entry {
   // A clerk's decision takes the place of the text, and isn't checked against the source. The other
   // evidence still has to agree with it.
   var own = narrow_by_weekday([decided], cells.weekday)
-  own.add_overruled(meant.filter(reading => not reading.is_same_day(decided)))
+  own.add_ruled_out(meant.filter(reading => not reading.is_same_day(decided)), :decision)
   own
 }
 
@@ -131,7 +131,7 @@ fn refuse_decision(meant: [Reading], fault: Doubt) -> Entry {
   claim every reading in meant { result.lists(reading) }
 
   var own = Entry.without_readings(fault)
-  own.add_overruled(meant)
+  own.add_ruled_out(meant, :decision)
   own
 }
 
@@ -168,7 +168,7 @@ fn narrow_by_source(found: [Reading], date: Written, source: Source, weekday: St
     narrow_by_weekday(fitting, weekday)
   }
 
-  own.add_misfits(found.filter(reading => not source.fits(date, reading)), source.name)
+  own.add_ruled_out(found.filter(reading => not source.fits(date, reading)), :source(source.name))
   own
 }
 
