@@ -151,6 +151,26 @@ pub fn Entry.verdict(self) -> Verdict {
   }
 }
 
+// Returns the readings for a clerk to choose from, with those that remain first.
+pub fn Entry.offer(self, doubt: Doubt) -> List<Reading> {
+  var offered = @remaining
+  for out in @ruled_out {
+    if calls_into_question(doubt, out.cause) { offered.push(out.reading) }
+  }
+
+  offered
+}
+
+// Says that the doubt may come of a mistake in what ruled a reading out, so that it's offered after
+// all. Whenever evidence disagrees, the date may be a stray that isn't in its source's form.
+table calls_into_question(doubt: Doubt, cause: Cause) -> Bool {
+  :bad_decision or :not_a_reading | :decision                 => true
+  :fits_no_form                   | :source(_)                => true
+  :wrong_weekday(_)               | :weekday(_) or :source(_) => true
+  :contradicts(_) or :held_up(_)  | :source(_)                => true
+  _                               | _                         => false
+}
+
 pub fn Doubt.text(self) -> Text {
   match self {
     :missing => "no date is given"

@@ -2,7 +2,6 @@
 import csv
 import ./conversion { Conversion }
 import ./days
-import ./entry { Entry }
 import ./export { Field }
 import ./leave { Piece }
 import ./readings { Reading }
@@ -178,7 +177,8 @@ fn clerk_rows(done: Conversion, at: Int) -> List<List<Text>> {
   var rows = List<List<Text>>()
   for index, entry in done.outcomes[at].entries {
     :doubtful(doubt) = entry.verdict() else continue
-    rows.push(entry_cells(done, at, Field.all[index]) + [doubt.text(), choices(entry)])
+    choices = entry.offer(doubt).map(reading => describe(reading)).join("; ")
+    rows.push(entry_cells(done, at, Field.all[index]) + [doubt.text(), choices])
   }
 
   if done.outcomes[at].leave is :beyond_table {
@@ -187,23 +187,6 @@ fn clerk_rows(done: Conversion, at: Int) -> List<List<Text>> {
   }
 
   rows
-}
-
-// If the source, the weekday or the decision has ruled out every reading, it may be that which is
-// wrong. So may the source if a duration or the rules can't be met. What a decision overruled is
-// only offered if that decision was refused.
-fn choices(entry: Entry) -> Text {
-  readings = if entry.fault is some(:bad_decision | :not_a_reading) {
-    entry.ruled_out.map(out => out.reading)
-  } else if entry.remaining.is_empty() {
-    entry.ruled_out.filter(out => out.cause != :decision).map(out => out.reading)
-  } else if entry.fault is some(:contradicts(_) | :held_up(_)) {
-    entry.remaining + entry.ruled_out.filter(out => out.cause is :source(_)).map(out => out.reading)
-  } else {
-    entry.remaining
-  }
-
-  readings.map(reading => describe(reading)).join("; ")
 }
 
 fn describe(reading: Reading) -> Text {
