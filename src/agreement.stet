@@ -77,6 +77,16 @@ pub spec fn fits_cells(reader: Reader, cells: DateCells, reading: Reading) -> Bo
   could_mean(reader, cells, reading) and entry.may_fall_on(reading, Weekday.parse(cells.weekday))
 }
 
+// Says that the entry has just the readings that fit its cells, or else a fault, and that it hides
+// no day that the text can mean.
+pub spec fn is_entry_for(reader: Reader, cells: DateCells, own: Entry) -> Bool {
+  (every reading: Reading {
+    own.remaining.has(reading) == fits_cells(reader, cells, reading)
+  })
+    and (own.remaining.size > 0 or own.fault is not none)
+    and lists_text(reader, cells, own)
+}
+
 pub proof fn stays_with_text(reader: Reader, cells: DateCells, own: Entry) {
   require every reading in own.remaining { fits_cells(reader, cells, reading) }
 

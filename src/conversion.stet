@@ -1,11 +1,11 @@
 // Works out what each row of the export comes to.
-part rows, careers, ends
+part rows, decisions, careers, ends
 
 import time
 import ./agreement {
-  are_read_from, cells_of, fits_cells, is_counted_end, is_duration, is_filled, lacks_end,
-  is_readable, is_reading_of, lists_text, may_be_decided, obeys_duration, obeys_rule, obeys_rules,
-  respects_source, respects_text, settled_date, stays_with_text,
+  are_read_from, cells_of, fits_cells, is_counted_end, is_duration, is_entry_for, is_filled,
+  lacks_end, is_readable, is_reading_of, lists_text, may_be_decided, obeys_duration, obeys_rule,
+  obeys_rules, respects_source, respects_text, settled_date, stays_with_text,
 }
 import ./days { Day, Span }
 import ./entry { Doubt, Entry }

@@ -91,62 +91,30 @@ fn period_link(export: Export, row: Row, start: Size, end: Size) -> Link? {
 }
 
 fn read_entry(cells: DateCells, reader: Reader) -> Entry {
-  claim every reading: Reading {
-    result.remaining.has(reading) == fits_cells(reader, cells, reading)
-  }
-
-  claim result.remaining.size > 0 or result.fault is not none
-
-  // Whatever the decision is, it hides no day that the text can mean.
-  claim lists_text(reader, cells, result)
+  claim is_entry_for(reader, cells, result)
 
   if words.is_blank(cells.decision) {
-    (date, found) = text_readings(cells, reader) catch doubt {
-      return Entry.without_readings(doubt)
-    }
-
-    source =
-      reader.sources.covering(cells.source) else return narrow_by_weekday(found, cells.weekday)
-    return narrow_by_source(found, date, source, cells.weekday)
+    read_text(cells, reader)
+  } else {
+    read_decision(cells, reader)
   }
-
-  meant = text_readings(cells, reader).1 catch _ { [] }
-  decided = reader.decision(cells.decision) else return refuse_decision(meant, :bad_decision)
-  is_accepted = meant.is_empty()
-    or meant.any(reading => reading.is_same_day(decided))
-    or written.is_corrected(cells.decision)
-  prove is_accepted == may_be_decided(reader, cells, decided)
-  if not is_accepted { return refuse_decision(meant, :not_a_reading) }
-
-  // A clerk's decision takes the place of the text, and isn't checked against the source. The other
-  // evidence still has to agree with it.
-  var own = narrow_by_weekday([decided], cells.weekday)
-  own.add_ruled_out(meant.filter(reading => not reading.is_same_day(decided)), :decision)
-  own
 }
 
-// Returns the entry for a text that has these readings, and a decision that's none of them.
-fn refuse_decision(meant: [Reading], fault: Doubt) -> Entry {
-  claim result.remaining.is_empty() and result.fault is not none
-  claim every reading in meant { result.lists(reading) }
+// Reads a date that no clerk has decided.
+fn read_text(cells: DateCells, reader: Reader) -> Entry {
+  proved require words.is_blank(cells.decision)
 
-  var own = Entry.without_readings(fault)
-  own.add_ruled_out(meant, :decision)
-  own
-}
+  claim is_entry_for(reader, cells, result)
 
-fn text_readings(cells: DateCells, reader: Reader) -> (Written, List<Reading>) {
-  claim every reading: Reading {
-    (succeeds and result.1.has(reading)) == is_reading_of(reader, cells, reading)
-  }
-
-  claim if succeeds { written.parse(cells.text) == result.0 }
-
-  if words.is_blank(cells.text) { fail Doubt.missing }
-  date = written.parse(cells.text) else fail Doubt.unreadable
+  if words.is_blank(cells.text) { return Entry.without_readings(:missing) }
+  date = written.parse(cells.text) else return Entry.without_readings(:unreadable)
   found = reader.readings(date, cells.source)
-  if found.is_empty() and not reader.has_layout(date, cells.source) { fail Doubt.unreadable }
-  (date, found)
+  if found.is_empty() and not reader.has_layout(date, cells.source) {
+    return Entry.without_readings(:unreadable)
+  }
+
+  source = reader.sources.covering(cells.source) else return narrow_by_weekday(found, cells.weekday)
+  narrow_by_source(found, date, source, cells.weekday)
 }
 
 // Applies the source's forms, and then the weekday to the readings that fit one.
