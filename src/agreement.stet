@@ -3,7 +3,7 @@ import ./conversion { Outcome }
 import ./days { Day }
 import ./entry { Entry }
 import ./events { Event }
-import ./export { DateCells, Export }
+import ./export { DateCells, Export, Field }
 import ./lengths
 import ./narrowing { Link }
 import ./readings { Reader, Reading }
@@ -100,31 +100,29 @@ pub proof fn stays_with_text(reader: Reader, cells: DateCells, own: Entry) {
   }
 }
 
-pub spec fn cells_of(export: Export, row: Row, index: Int) -> DateCells {
-  export.date_cells(row, if index == 0 { :date } else { :end })
-}
-
 // Says that each of a row's entries has only readings of its own cells, and lists all its text's.
-pub spec fn are_read_from(reader: Reader, export: Export, row: Row, entries: [Entry]) -> Bool {
-  every index, own in entries {
-    cells = cells_of(export, row, index)
-    lists_text(reader, cells, own)
-      and every reading in own.remaining { fits_cells(reader, cells, reading) }
+pub spec fn are_read_from(reader: Reader, export: Export, row: Row, outcome: Outcome) -> Bool {
+  every field: Field {
+    if outcome.entry(field) is some(own) {
+      cells = export.date_cells(row, field)
+      lists_text(reader, cells, own)
+        and every reading in own.remaining { fits_cells(reader, cells, reading) }
+    }
   }
 }
 
 // Says that ends are being filled in, and that this row has a duration, but no end that was written
 // or decided.
 pub spec fn lacks_end(export: Export, row: Row) -> Bool {
-  end = cells_of(export, row, 1)
+  end = export.date_cells(row, :end)
   export.fills_ends
     and not words.is_blank(export.duration(row))
     and words.is_blank(end.text)
     and words.is_blank(end.decision)
 }
 
-pub spec fn is_filled(export: Export, row: Row, index: Int) -> Bool {
-  index == 1 and lacks_end(export, row)
+pub spec fn is_filled(export: Export, row: Row, field: Field) -> Bool {
+  field == :end and lacks_end(export, row)
 }
 
 // Says that the row's duration is an exact number of days, that counting them from `first` ends on
@@ -136,7 +134,7 @@ pub spec fn is_counted_end(
   first: Day,
   last: Day,
 ) -> Bool {
-  weekday = cells_of(export, row, 1).weekday
+  weekday = export.date_cells(row, :end).weekday
   lengths.parse(export.duration(row)) is some(length)
     and length.shortest == last - first + 1
     and length.longest == last - first + 1
@@ -156,14 +154,11 @@ pub spec fn fits_duration(stated: Str, first: Int, last: Int) -> Bool {
         and length.shortest <= last - first + 1 <= length.longest))
 }
 
-// `entries` has one row's date, and then its end if it has one.
-pub spec fn obeys_duration(stated: Str, entries: [Entry]) -> Bool {
-  if entries.size == 2 {
-    (is_readable(stated) or entries[1].fault is not none)
-      and if entries[0].only_day() is some(first) and entries[1].only_day() is some(last) {
-        fits_duration(stated, first, last)
-      }
-  }
+pub spec fn obeys_duration(stated: Str, start: Entry, end: Entry) -> Bool {
+  (is_readable(stated) or end.fault is not none)
+    and if start.only_day() is some(first) and end.only_day() is some(last) {
+      fits_duration(stated, first, last)
+    }
 }
 
 pub spec fn is_readable(stated: Str) -> Bool {
@@ -209,5 +204,5 @@ pub spec fn obeys_rules(export: Export, rows: [Int], order: [Rule], outcomes: [O
 }
 
 pub spec fn settled_date(outcomes: [Outcome], at: Int) -> Day? {
-  (try (try outcomes.get(at)).entries.first()).only_day()
+  (try outcomes.get(at)).date.only_day()
 }

@@ -9,9 +9,7 @@ fn narrow_careers(export: Export, order: [Rule], edit outcomes: List<Outcome>) {
   claim every truths: [Span] {
     every _, rows in export.careers() {
       if is_career_sound(export, rows, order, old outcomes, truths) {
-        every at in rows {
-          keeps_days((old outcomes)[at].entries, outcomes[at].entries, truths[at])
-        }
+        every at in rows { keeps_days((old outcomes)[at], outcomes[at], truths[at]) }
       }
     }
   }
@@ -27,9 +25,7 @@ fn narrow_careers(export: Export, order: [Rule], edit outcomes: List<Outcome>) {
     invariant every truths: [Span] {
       every _, done in careers {
         if is_career_sound(export, done, order, old outcomes, truths) {
-          every at in done {
-            keeps_days((old outcomes)[at].entries, outcomes[at].entries, truths[at])
-          }
+          every at in done { keeps_days((old outcomes)[at], outcomes[at], truths[at]) }
         }
       }
     }
@@ -52,22 +48,20 @@ fn narrow_career(export: Export, rows: [Int], order: [Rule], edit outcomes: List
   claim obeys_rules(export, rows, order, outcomes)
   claim every truths: [Span] {
     if is_career_sound(export, rows, order, old outcomes, truths) {
-      every at in rows {
-        keeps_days((old outcomes)[at].entries, outcomes[at].entries, truths[at])
-      }
+      every at in rows { keeps_days((old outcomes)[at], outcomes[at], truths[at]) }
     }
   }
 
   entries = weigh_career(export, rows, order, outcomes)
   for index, at in rows {
     invariant every done in 0..index {
-      own = outcomes[rows[done]].entries
-      own[0] == entries[done] and if own.size == 2 { own[1] == entries[rows.size + done] }
+      own = outcomes[rows[done]]
+      own.date == entries[done] and if own.end is some(end) { end == entries[rows.size + done] }
     }
 
-    edit own = outcomes[at].entries
-    own[0] = entries[index]
-    if own.size == 2 { own[1] = entries[rows.size + index] }
+    edit own = outcomes[at]
+    own.date = entries[index]
+    if own.end is not none { own.end = entries[rows.size + index] }
   }
 }
 
@@ -78,31 +72,30 @@ fn weigh_career(export: Export, rows: [Int], order: [Rule], outcomes: [Outcome])
 
   claim result.size == 2 * rows.size
   claim every index, at in rows {
-    own = outcomes[at].entries
-    result[index].narrows(own[0]) and if own.size == 2 { result[rows.size + index].narrows(own[1]) }
+    own = outcomes[at]
+    result[index].narrows(own.date)
+      and if own.end is some(end) { result[rows.size + index].narrows(end) }
   }
 
   claim every rule in order { obeys_rule(rule, export.events(rows), result[..rows.size]) }
   claim every index, at in rows {
-    if outcomes[at].entries.size == 2 {
-      obeys_duration(export.duration(export.rows[at]), [result[index], result[rows.size + index]])
+    if outcomes[at].end is not none {
+      obeys_duration(export.duration(export.rows[at]), result[index], result[rows.size + index])
     }
   }
 
   claim every truths: [Span] {
     if is_career_sound(export, rows, order, outcomes, truths) {
       every index, at in rows {
-        own = outcomes[at].entries
-        keeps_day(own[0], result[index], truths[at].first)
-          and if own.size == 2 {
-            keeps_day(own[1], result[rows.size + index], truths[at].last)
-          }
+        own = outcomes[at]
+        keeps_day(own.date, result[index], truths[at].first)
+          and if own.end is some(end) { keeps_day(end, result[rows.size + index], truths[at].last) }
       }
     }
   }
 
-  var entries = rows.map(at => outcomes[at].entries[0])
-    + rows.map(at => outcomes[at].entries.get(1) else Entry.without_readings(:missing))
+  var entries = rows.map(at => outcomes[at].date)
+    + rows.map(at => outcomes[at].end else Entry.without_readings(:missing))
 
   // A period's link is needed again, since what a rule says about its start bears on its end.
   career = export.events(rows)
@@ -145,7 +138,7 @@ fn period_links(export: Export, rows: [Int], outcomes: [Outcome]) -> List<Link> 
   proved require export.are_positions(rows) and outcomes.size == export.rows.size
 
   claim every index, at in rows {
-    if outcomes[at].entries.size == 2 and is_readable(export.duration(export.rows[at])) {
+    if outcomes[at].end is not none and is_readable(export.duration(export.rows[at])) {
       any link in result {
         link.earlier == index
           and link.later == rows.size + index
@@ -163,7 +156,7 @@ fn period_links(export: Export, rows: [Int], outcomes: [Outcome]) -> List<Link> 
 
   var links = List<Link>()
   for index, at in rows {
-    if outcomes[at].entries.size == 2
+    if outcomes[at].end is not none
         and period_link(export, export.rows[at], index, rows.size + index) is some(link) {
       links.push(link)
     }

@@ -3,9 +3,9 @@ part rows, decisions, careers, ends
 
 import time
 import ./agreement {
-  are_read_from, cells_of, fits_cells, is_counted_end, is_duration, is_entry_for, is_filled,
-  lacks_end, is_readable, is_reading_of, lists_text, may_be_decided, obeys_duration, obeys_rule,
-  obeys_rules, respects_source, respects_text, settled_date, stays_with_text,
+  are_read_from, fits_cells, is_counted_end, is_duration, is_entry_for, is_filled, lacks_end,
+  is_readable, is_reading_of, lists_text, may_be_decided, obeys_duration, obeys_rule, obeys_rules,
+  respects_source, respects_text, settled_date, stays_with_text,
 }
 import ./days { Day, Span }
 import ./entry { Doubt, Entry }
@@ -30,31 +30,42 @@ import ./written { Calendar, Written }
 
 pub type Leave = not_leave | awaiting_dates | beyond_table | split(List<Piece>)
 
-// `entries` has the row's date, and then its end if it has one.
-pub data Outcome { entries: List<Entry>, leave: Leave = :not_leave }
+// Only a period has an `end`.
+pub data Outcome { date: Entry, end: Entry? = none, leave: Leave = :not_leave }
+
+pub fn Outcome.entry(self, field: Field) -> read Entry? {
+  match field {
+    :date => @date
+    :end => @end
+  }
+}
 
 pub fn Outcome.needs_clerk(self) -> Bool {
-  @leave is :beyond_table or @entries.any(entry => entry.verdict() is :doubtful(_))
+  @leave is :beyond_table
+    or @date.verdict() is :doubtful(_)
+    or (@end is some(end) and end.verdict() is :doubtful(_))
 }
 
 // Says that the outcome has the row's end if it has one, and that the two obey its duration.
 pub spec fn Outcome.is_consistent(self, export: Export, row: Row) -> Bool {
-  @entries.size == (if export.is_period(row) { 2 } else { 1 })
-    and obeys_duration(export.duration(row), @entries)
+  (@end is not none) == export.is_period(row)
+    and if @end is some(end) { obeys_duration(export.duration(row), @date, end) }
 }
 
-spec fn Outcome.narrows(self, before: Outcome) -> Bool {
-  @entries.size == before.entries.size
-    and every index, own in @entries { own.narrows(before.entries[index]) }
+pub spec fn Outcome.narrows(self, before: Outcome) -> Bool {
+  @date.narrows(before.date) and match @end {
+    some(end) => before.end is some(earlier) and end.narrows(earlier)
+    none => before.end is none
+  }
 }
 
 // Says that leave is split if its dates are settled and the table covers them, and that nothing
 // else is.
 pub spec fn Outcome.accounts_for_leave(self, is_leave: Bool, months: lunar.Table) -> Bool {
   if not is_leave { return @leave is :not_leave }
-  if @entries.size != 2 { return false }
+  end = @end else return false
   (some(first), some(last)) =
-    (@entries[0].only_day(), @entries[1].only_day()) else return @leave is :awaiting_dates
+    (@date.only_day(), end.only_day()) else return @leave is :awaiting_dates
   if months.covers(first) and months.covers(last) {
     @leave is :split(pieces) and leave.is_split(months, pieces, first, last)
   } else {
@@ -76,13 +87,13 @@ pub type Conversion {
   }
 
   claim if @calendar == :hijri {
-    every outcome in @outcomes { are_covered(outcome.entries, @months) }
+    every outcome in @outcomes { are_covered(outcome, @months) }
   }
 
 // Says that the table has a Hijri date for each day that's settled.
-spec fn are_covered(entries: [Entry], months: lunar.Table) -> Bool {
-  every own in entries {
-    if own.only_day() is some(day) { months.covers(day) }
+spec fn are_covered(outcome: Outcome, months: lunar.Table) -> Bool {
+  every field: Field {
+    if outcome.entry(field) is some(own) and own.only_day() is some(day) { months.covers(day) }
   }
 }
 
@@ -99,18 +110,22 @@ pub fn convert(
   // Every date has only readings of its own cells, but for an end that's filled in. So an end that
   // was written or decided is never replaced, even if it can't be read.
   claim every at, outcome in result.outcomes {
-    every index, own in outcome.entries {
-      row = result.export.rows[at]
-      is_filled(result.export, row, index) or every reading in own.remaining {
-        fits_cells(reader, cells_of(result.export, row, index), reading)
+    every field: Field {
+      if outcome.entry(field) is some(own) {
+        row = result.export.rows[at]
+        is_filled(result.export, row, field) or every reading in own.remaining {
+          fits_cells(reader, result.export.date_cells(row, field), reading)
+        }
       }
     }
   }
 
   // Whatever was decided, each day that a text can mean remains or is listed as ruled out.
   claim every at, outcome in result.outcomes {
-    every index, own in outcome.entries {
-      lists_text(reader, cells_of(result.export, result.export.rows[at], index), own)
+    every field: Field {
+      if outcome.entry(field) is some(own) {
+        lists_text(reader, result.export.date_cells(result.export.rows[at], field), own)
+      }
     }
   }
 
@@ -118,16 +133,16 @@ pub fn convert(
   // that day.
   claim every at, outcome in result.outcomes {
     if lacks_end(result.export, result.export.rows[at]) {
-      is_filled_in(reader, result.export, result.export.rows[at], calendar, outcome.entries)
+      is_filled_in(reader, result.export, result.export.rows[at], calendar, outcome)
     }
   }
 
   // A date is never settled on a day that its text can't mean, unless the clerk wrote "corrected"
   // or the text has no readings.
   claim every at, outcome in result.outcomes {
-    every index, own in outcome.entries {
-      if own.only_day() is some(day) {
-        respects_text(reader, cells_of(result.export, result.export.rows[at], index), day)
+    every field: Field {
+      if outcome.entry(field) is some(own) and own.only_day() is some(day) {
+        respects_text(reader, result.export.date_cells(result.export.rows[at], field), day)
       }
     }
   }
@@ -135,10 +150,11 @@ pub fn convert(
   // A date whose source has forms is never settled on a reading that fits none of them, unless a
   // clerk decided it or it's an end that was filled in.
   claim every at, outcome in result.outcomes {
-    every index, own in outcome.entries {
-      if own.only_day() is some(day)
-          and not is_filled(result.export, result.export.rows[at], index) {
-        respects_source(reader, cells_of(result.export, result.export.rows[at], index), day)
+    every field: Field {
+      if outcome.entry(field) is some(own)
+          and own.only_day() is some(day)
+          and not is_filled(result.export, result.export.rows[at], field) {
+        respects_source(reader, result.export.date_cells(result.export.rows[at], field), day)
       }
     }
   }
@@ -166,17 +182,17 @@ pub fn convert(
   spec filled = outcomes
   finish(export, reader.months, calendar, edit outcomes)
   prove every at, outcome in outcomes {
-    follows_cells(reader, export, export.rows[at], calendar, outcome.entries)
+    follows_cells(reader, export, export.rows[at], calendar, outcome)
   } by {
     stays_with_cells(
       reader,
       export,
       export.rows[at],
       calendar,
-      as_read[at].entries,
-      narrowed[at].entries,
-      filled[at].entries,
-      outcome.entries,
+      as_read[at],
+      narrowed[at],
+      filled[at],
+      outcome,
     )
   }
 
@@ -189,11 +205,11 @@ pub fn convert(
   } by {
     prove is_career_sound(export, rows, order, as_read, truths)
     prove every at in rows {
-      is_right(reader, export, export.rows[at], outcomes[at].entries, truths[at])
+      is_right(reader, export, export.rows[at], outcomes[at], truths[at])
     } by {
       spec row = export.rows[at]
-      stays_right(reader, export, row, as_read[at].entries, narrowed[at].entries, truths[at])
-      fills_rightly(reader, export, row, narrowed[at].entries, filled[at].entries, truths[at])
+      stays_right(reader, export, row, as_read[at], narrowed[at], truths[at])
+      fills_rightly(reader, export, row, narrowed[at], filled[at], truths[at])
     }
   }
 
@@ -216,7 +232,7 @@ fn finish(export: Export, months: lunar.Table, calendar: Calendar, edit outcomes
   claim are_consistent(export, outcomes) and only_narrow(old outcomes, outcomes)
   claim every at, outcome in outcomes { outcome.has_readings_of((old outcomes)[at]) }
   claim every at, outcome in outcomes {
-    keeps_convertible((old outcomes)[at].entries, outcome.entries, months, calendar)
+    keeps_convertible((old outcomes)[at], outcome, months, calendar)
   }
 
   claim every at in 0..outcomes.size {
@@ -229,16 +245,20 @@ fn finish(export: Export, months: lunar.Table, calendar: Calendar, edit outcomes
   }
 
   claim if calendar == :hijri {
-    every outcome in outcomes { are_covered(outcome.entries, months) }
+    every outcome in outcomes { are_covered(outcome, months) }
   }
 
   for at, row in export.rows {
     invariant are_consistent(export, outcomes) and only_narrow(old outcomes, outcomes)
 
     edit outcome = outcomes[at]
-    if calendar == :hijri { set_aside_unconvertible(edit outcome.entries, months) }
-    outcome.leave = if export.is_leave(row) {
-      split_leave(outcome.entries, months)
+    if calendar == :hijri {
+      set_aside_unconvertible(edit outcome.date, months)
+      if edit outcome.end is some(end) { set_aside_unconvertible(edit end, months) }
+    }
+
+    outcome.leave = if outcome.end is some(end) and export.is_leave(row) {
+      split_leave(outcome.date, end, months)
     } else {
       :not_leave
     }
@@ -246,8 +266,7 @@ fn finish(export: Export, months: lunar.Table, calendar: Calendar, edit outcomes
 }
 
 spec fn Outcome.has_readings_of(self, other: Outcome) -> Bool {
-  @entries.size == other.entries.size
-    and every index, own in @entries { own.remaining == other.entries[index].remaining }
+  @date.remaining == other.date.remaining and @end?.remaining == other.end?.remaining
 }
 
 spec fn is_convertible(day: Day, months: lunar.Table, calendar: Calendar) -> Bool {
@@ -256,44 +275,46 @@ spec fn is_convertible(day: Day, months: lunar.Table, calendar: Calendar) -> Boo
 
 // Says that just the settled dates that the calendar can't name have been set aside.
 spec fn keeps_convertible(
-  before: [Entry],
-  after: [Entry],
+  before: Outcome,
+  after: Outcome,
   months: lunar.Table,
   calendar: Calendar,
 ) -> Bool {
-  after.size == before.size and every index, own in after {
-    own.remaining == before[index].remaining
-      and if before[index].only_day() is some(day) and is_convertible(day, months, calendar) {
-        own.only_day() == day
-      } else {
-        own.only_day() is none
-      }
+  keeps_if_convertible(before.date, after.date, months, calendar) and match after.end {
+    some(end) =>
+      before.end is some(earlier) and keeps_if_convertible(earlier, end, months, calendar)
+    none => before.end is none
   }
+}
+
+spec fn keeps_if_convertible(
+  before: Entry,
+  after: Entry,
+  months: lunar.Table,
+  calendar: Calendar,
+) -> Bool {
+  after.remaining == before.remaining
+    and if before.only_day() is some(day) and is_convertible(day, months, calendar) {
+      after.only_day() == day
+    } else {
+      after.only_day() is none
+    }
 }
 
 // A Gregorian date may be certain, and still have no Hijri date in the table.
-fn set_aside_unconvertible(edit entries: List<Entry>, months: lunar.Table) {
-  claim entries.size == (old entries).size and are_covered(entries, months)
-  claim keeps_convertible(old entries, entries, months, :hijri)
-  claim every at, entry in entries {
-    entry.remaining == (old entries)[at].remaining and entry.narrows((old entries)[at])
-  }
+fn set_aside_unconvertible(edit own: Entry, months: lunar.Table) {
+  claim keeps_if_convertible(old own, own, months, :hijri) and own.narrows(old own)
+  claim if own.only_day() is some(day) { months.covers(day) }
 
-  for edit entry in entries {
-    if entry.verdict() is :settled(day) and months.date_on(day) is none {
-      entry.set_aside(:beyond_table)
-    }
-  }
+  if own.verdict() is :settled(day) and months.date_on(day) is none { own.set_aside(:beyond_table) }
 }
 
-fn split_leave(entries: [Entry], months: lunar.Table) -> Leave {
-  proved require entries.size == 2
-  proved require if entries[0].only_day() is some(first) and entries[1].only_day() is some(last) {
+fn split_leave(start: Entry, end: Entry, months: lunar.Table) -> Leave {
+  proved require if start.only_day() is some(first) and end.only_day() is some(last) {
     first <= last
   }
 
-  (:settled(first), :settled(last)) =
-    (entries[0].verdict(), entries[1].verdict()) else return :awaiting_dates
+  (:settled(first), :settled(last)) = (start.verdict(), end.verdict()) else return :awaiting_dates
   :split(leave.split(months, first, last) else return :beyond_table)
 }
 
@@ -316,9 +337,8 @@ pub spec fn Conversion.names(self, text: [u8], day: Int) -> Bool {
 }
 
 // Says that the cell has the day of the one reading that remains, and is blank if there isn't one.
-pub spec fn Conversion.is_converted(self, cell: [u8], at: Int, index: Int) -> Bool {
-  entries = @outcomes[at].entries
-  if index < entries.size and entries[index].only_day() is some(day) {
+pub spec fn Conversion.is_converted(self, cell: [u8], at: Int, field: Field) -> Bool {
+  if @outcomes[at].entry(field) is some(own) and own.only_day() is some(day) {
     @names(cell, day)
   } else {
     cell.size == 0
@@ -326,9 +346,9 @@ pub spec fn Conversion.is_converted(self, cell: [u8], at: Int, index: Int) -> Bo
 }
 
 pub fn Conversion.converted(self, at: Int, field: Field) -> Text {
-  claim @is_converted(result, at, Int(field))
+  claim @is_converted(result, at, field)
 
-  entry = @outcomes[at].entries.get(Int(field)) else return ""
+  entry = @outcomes[at].entry(field) else return ""
   if entry.verdict() is :settled(day) { @day_text(day) } else { "" }
 }
 

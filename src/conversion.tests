@@ -5,9 +5,13 @@ import ./helpers { office, office_with }
 pub const several = "several readings remain"
 pub const not_a_reading = "the decision isn't a reading of this date"
 
+fn entries_of(outcome: Outcome) -> List<Entry> {
+  if outcome.end is some(end) { [outcome.date, end] } else { [outcome.date] }
+}
+
 // Gives each entry's date if it's settled, and otherwise what the clerk is told.
 pub fn verdicts_in(done: Conversion) -> List<Text> {
-  done.outcomes.flat_map(outcome => outcome.entries).map(entry => match entry.verdict() {
+  done.outcomes.flat_map(entries_of).map(entry => match entry.verdict() {
     :settled(day) => days.gregorian_text(day)
     :doubtful(doubt) => doubt.text()
   })
@@ -99,7 +103,7 @@ test "a career that's recorded truthfully is never settled wrongly" (
   supplied = if has_short_table { helpers.table_of(1415, 1425) } else { months }
   reader = Reader(supplied, helpers.date("1950-01-01"), helpers.date("2027-12-31"))
   for at, outcome in convert(Export.parse(text), reader, rules.standard()).outcomes {
-    for index, entry in outcome.entries {
+    for index, entry in entries_of(outcome) {
       real = truth[at][index]
       expect entry.remaining.any(left => left.place.span().first <= real <= left.place.span().last)
       match entry.verdict() {

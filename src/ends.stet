@@ -8,10 +8,10 @@ spec fn is_filled_in(
   export: Export,
   row: Row,
   calendar: Calendar,
-  entries: [Entry],
+  outcome: Outcome,
 ) -> Bool {
-  if entries.size != 2 { return false }
-  (start, end) = (entries[0], entries[1])
+  start = outcome.date
+  end = outcome.end else return false
   (if end.only_day() is some(last) {
     start.remaining.size == 1
       and start.remaining[0].place is :on(first)
@@ -32,13 +32,13 @@ spec fn only_fills(
   reader: Reader,
   export: Export,
   row: Row,
-  before: [Entry],
-  after: [Entry],
+  before: Outcome,
+  after: Outcome,
 ) -> Bool {
   if lacks_end(export, row) {
-    before.size == 2
+    before.end is not none
       and is_filled_in(reader, export, row, :gregorian, after)
-      and after[0] == before[0]
+      and after.date == before.date
   } else {
     after == before
   }
@@ -54,32 +54,26 @@ fn fill_ends(export: Export, reader: Reader, edit outcomes: List<Outcome>) {
   }
 
   claim every at, outcome in outcomes {
-    only_fills(reader, export, export.rows[at], (old outcomes)[at].entries, outcome.entries)
+    only_fills(reader, export, export.rows[at], (old outcomes)[at], outcome)
   }
 
   for at, row in export.rows {
     invariant are_consistent(export, outcomes)
     invariant every done in 0..at {
-      only_fills(
-        reader,
-        export,
-        export.rows[done],
-        (old outcomes)[done].entries,
-        outcomes[done].entries,
-      )
+      only_fills(reader, export, export.rows[done], (old outcomes)[done], outcomes[done])
     }
 
     invariant every rest in at..outcomes.size { outcomes[rest] == (old outcomes)[rest] }
 
     if not export.has_end_to_fill(row) { continue }
-    edit entries = outcomes[at].entries
-    entries[1] = filled_end(export, row, reader, entries[0])
+    edit end = outcomes[at].end else panic("a row with a duration is a period")
+    end = filled_end(export, row, reader, outcomes[at].date)
   }
 }
 
 fn filled_end(export: Export, row: Row, reader: Reader, start: Entry) -> Entry {
-  claim is_filled_in(reader, export, row, :gregorian, [start, result])
-  claim obeys_duration(export.duration(row), [start, result])
+  claim is_filled_in(reader, export, row, :gregorian, Outcome { date: start, end: result })
+  claim obeys_duration(export.duration(row), start, result)
 
   length = lengths.parse(export.duration(row)) else return Entry.without_readings(:unknown_duration)
   count = length.shortest
@@ -97,16 +91,18 @@ spec fn follows_cells(
   export: Export,
   row: Row,
   calendar: Calendar,
-  entries: [Entry],
+  outcome: Outcome,
 ) -> Bool {
-  (if lacks_end(export, row) { is_filled_in(reader, export, row, calendar, entries) })
-    and every index, own in entries {
-      cells = cells_of(export, row, index)
-      lists_text(reader, cells, own)
-        and (if own.only_day() is some(day) { respects_text(reader, cells, day) })
-        and (is_filled(export, row, index)
-          or ((every reading in own.remaining { fits_cells(reader, cells, reading) })
-            and if own.only_day() is some(day) { respects_source(reader, cells, day) }))
+  (if lacks_end(export, row) { is_filled_in(reader, export, row, calendar, outcome) })
+    and every field: Field {
+      if outcome.entry(field) is some(own) {
+        cells = export.date_cells(row, field)
+        lists_text(reader, cells, own)
+          and (if own.only_day() is some(day) { respects_text(reader, cells, day) })
+          and (is_filled(export, row, field)
+            or ((every reading in own.remaining { fits_cells(reader, cells, reading) })
+              and if own.only_day() is some(day) { respects_source(reader, cells, day) }))
+      }
     }
 }
 
@@ -115,27 +111,30 @@ proof fn stays_with_cells(
   export: Export,
   row: Row,
   calendar: Calendar,
-  as_read: [Entry],
-  narrowed: [Entry],
-  filled: [Entry],
-  finished: [Entry],
+  as_read: Outcome,
+  narrowed: Outcome,
+  filled: Outcome,
+  finished: Outcome,
 ) {
   require row.cells.size == export.headings.size and are_read_from(reader, export, row, as_read)
-  require narrowed.size == as_read.size
-    and every index, own in narrowed { own.narrows(as_read[index]) }
+  require narrowed.narrows(as_read)
   require only_fills(reader, export, row, narrowed, filled)
   require keeps_convertible(filled, finished, reader.months, calendar)
-  require every index, own in finished { own.narrows(filled[index]) }
+  require finished.narrows(filled)
 
   claim follows_cells(reader, export, row, calendar, finished)
 
-  prove every index, own in finished {
-    if not is_filled(export, row, index) and own.only_day() is some(day) {
-      respects_text(reader, cells_of(export, row, index), day)
-        and respects_source(reader, cells_of(export, row, index), day)
+  prove every field: Field {
+    if finished.entry(field) is some(own)
+        and not is_filled(export, row, field)
+        and own.only_day() is some(day) {
+      respects_text(reader, export.date_cells(row, field), day)
+        and respects_source(reader, export.date_cells(row, field), day)
     }
   } by {
-    stays_with_text(reader, cells_of(export, row, index), own)
+    if finished.entry(field) is some(own) {
+      stays_with_text(reader, export.date_cells(row, field), own)
+    }
   }
 }
 
@@ -143,8 +142,8 @@ proof fn fills_rightly(
   reader: Reader,
   export: Export,
   row: Row,
-  before: [Entry],
-  after: [Entry],
+  before: Outcome,
+  after: Outcome,
   real: Span,
 ) {
   require is_row_sound(export, row, before, real) and is_right(reader, export, row, before, real)

@@ -14,6 +14,18 @@ pub const added_columns: List<Text> = ["converted_date", "converted_end", "conve
 
 data DateColumns { text: Int?, weekday: Int?, decision: Int? }
 
+fn DateColumns.find(file: Sheet, field: Field) -> DateColumns {
+  DateColumns {
+    text: file.find_column(field.name),
+    weekday: file.find_column(field.weekday_column),
+    decision: file.find_column(field.decision_column),
+  }
+}
+
+spec fn DateColumns.are_within(self, count: Int) -> Bool {
+  is_within(@text, count) and is_within(@weekday, count) and is_within(@decision, count)
+}
+
 pub type Export {
   pub readonly headings: List<Text>,
   pub readonly rows: List<Row>,
@@ -22,16 +34,13 @@ pub type Export {
   event_column: Int,
   duration_column: Int?,
   source_column: Int?,
-  date_columns: List<DateColumns>,  // one for each Field
+  date_columns: DateColumns,
+  end_columns: DateColumns,
 }
   claim every row in @rows { row.cells.size == @headings.size }
   claim 0 <= @person_column < @headings.size and 0 <= @event_column < @headings.size
   claim is_within(@duration_column, @headings.size) and is_within(@source_column, @headings.size)
-  claim @date_columns.size == Field.all.size and every columns in @date_columns {
-    is_within(columns.text, @headings.size)
-      and is_within(columns.weekday, @headings.size)
-      and is_within(columns.decision, @headings.size)
-  }
+  claim @date_columns.are_within(@headings.size) and @end_columns.are_within(@headings.size)
 
 spec fn is_within(column: Int?, count: Int) -> Bool {
   if column is some(at) { 0 <= at < count }
@@ -51,13 +60,8 @@ pub fn Export.parse(text: Str, has_sources: Bool = false, fills_ends: Bool = fal
   _ = file.column(Field.date.name)
   duration_column = file.find_column("duration")
   source_column = if has_sources { file.find_column("source") } else { none }
-  date_columns = Field.all.map(field => DateColumns {
-    text: file.find_column(field.name),
-    weekday: file.find_column(field.weekday_column),
-    decision: file.find_column(field.decision_column),
-  })
-
-  if fills_ends { check_for_unseen_ends(file, date_columns[Int(Field.end)]) }
+  (date_columns, end_columns) = (DateColumns.find(file, :date), DateColumns.find(file, :end))
+  if fills_ends { check_for_unseen_ends(file, end_columns) }
 
   Export {
     headings: file.headings,
@@ -68,6 +72,7 @@ pub fn Export.parse(text: Str, has_sources: Bool = false, fills_ends: Bool = fal
     duration_column,
     source_column,
     date_columns,
+    end_columns,
   }
 }
 
@@ -181,7 +186,11 @@ pub fn Export.source(self, row: Row) -> Str { row.cell(@source_column) }
 pub data DateCells { text: Str, weekday: Str, decision: Str, source: Str }
 
 pub fn Export.date_cells(self, row: Row, field: Field) -> DateCells {
-  columns = @date_columns[Int(field)]
+  columns = match field {
+    :date => @date_columns
+    :end => @end_columns
+  }
+
   DateCells {
     text: row.cell(columns.text),
     weekday: row.cell(columns.weekday),

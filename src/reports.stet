@@ -2,6 +2,7 @@
 import csv
 import ./conversion { Conversion }
 import ./days
+import ./entry { Entry }
 import ./export { Field }
 import ./leave { Piece }
 import ./readings { Reading }
@@ -62,12 +63,13 @@ fn record(done: Conversion, at: Int) -> List<Text> {
   claim result.size == Report.records.headings(done).size
 
   // Each converted date is that of the one reading that remains, or else is blank.
-  claim done.is_converted(result[result.size - 3], at, 0)
-  claim done.is_converted(result[result.size - 2], at, 1)
+  claim done.is_converted(result[result.size - 3], at, :date)
+  claim done.is_converted(result[result.size - 2], at, :end)
 
   // A record that's marked as settled has no date left blank.
   claim if result[result.size - 1] == "settled" {
-    every index in 0..done.outcomes[at].entries.size { result[result.size - 3 + index] != "" }
+    result[result.size - 3] != ""
+      and if done.outcomes[at].end is not none { result[result.size - 2] != "" }
   }
 
   // With the claim on `clerk_rows`, this says that a record is either settled or on the list.
@@ -97,8 +99,9 @@ fn leave_rows(done: Conversion, at: Int) -> List<List<Text>> {
   // The rows are the pieces of the very days that the record is converted to.
   claim if result.size > 0 {
     outcome = done.outcomes[at]
-    outcome.entries[0].only_day() is some(first)
-      and outcome.entries[1].only_day() is some(last)
+    outcome.date.only_day() is some(first)
+      and outcome.end is some(end)
+      and end.only_day() is some(last)
       and outcome.leave is :split(pieces)
       and leave.is_split(done.months, pieces, first, last)
       and result.size == pieces.size
@@ -138,14 +141,20 @@ fn entry_cells(done: Conversion, at: Int, field: Field) -> List<Text> {
   ["{row.number}", done.export.person(row), done.export.event(row), field.name, original]
 }
 
+spec fn count_readings(entry: Entry?) -> Int {
+  if entry is some(own) { own.remaining.size + own.ruled_out.size } else { 0 }
+}
+
 fn reading_rows(done: Conversion, at: Int) -> List<List<Text>> {
   // There's a line for each reading, whether it remains or was ruled out.
-  claim result.size == done.outcomes[at].entries.sum(own => own.remaining.size + own.ruled_out.size)
+  claim result.size
+    == count_readings(done.outcomes[at].date) + count_readings(done.outcomes[at].end)
 
   var rows = List<List<Text>>()
-  for index, entry in done.outcomes[at].entries {
-    about = entry_cells(done, at, Field.all[index])
-    origin = origin_of(done, at, Field.all[index])
+  for field in Field.all {
+    entry = done.outcomes[at].entry(field) else continue
+    about = entry_cells(done, at, field)
+    origin = origin_of(done, at, field)
     status = if entry.verdict() is :settled(_) { "settled" } else { "possible" }
     for reading in entry.remaining { rows.push(about + reading_cells(reading, status, origin)) }
     for out in entry.ruled_out {
@@ -175,10 +184,11 @@ fn clerk_rows(done: Conversion, at: Int) -> List<List<Text>> {
   claim result.is_empty() == not done.outcomes[at].needs_clerk()
 
   var rows = List<List<Text>>()
-  for index, entry in done.outcomes[at].entries {
+  for field in Field.all {
+    entry = done.outcomes[at].entry(field) else continue
     :doubtful(doubt) = entry.verdict() else continue
     choices = entry.offer(doubt).map(reading => describe(reading)).join("; ")
-    rows.push(entry_cells(done, at, Field.all[index]) + [doubt.text(), choices])
+    rows.push(entry_cells(done, at, field) + [doubt.text(), choices])
   }
 
   if done.outcomes[at].leave is :beyond_table {

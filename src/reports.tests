@@ -1,4 +1,3 @@
-import ./entry { Doubt }
 import ./export { Export }
 import ./helpers { office_with }
 import ./rules
@@ -72,7 +71,7 @@ test "whatever is decided, each day that a text could mean is in readings.csv on
 
       if dated.answer is :without_mark | :out_of_range | :nonsense and not found.is_empty() {
         listed = Report.clerk.rows(done, at).filter(cells => cells[3] == field)
-        expect listed[0][5..] == [Doubt.bad_decision.text(), found.map(describe).join("; ")]
+        expect listed[0][5..] == [entry.Doubt.bad_decision.text(), found.map(describe).join("; ")]
       }
     }
   }

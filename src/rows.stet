@@ -4,30 +4,29 @@ part of conversion
 // Narrows a row's dates by what the row itself says.
 fn read_row(export: Export, row: Row, reader: Reader) -> Outcome {
   claim result.is_consistent(export, row)
-  claim are_read_from(reader, export, row, result.entries)
+  claim are_read_from(reader, export, row, result)
   claim every real: Span {
     if is_row_true(reader, export, row, real) {
-      is_row_sound(export, row, result.entries, real)
-        and is_right(reader, export, row, result.entries, real)
+      is_row_sound(export, row, result, real) and is_right(reader, export, row, result, real)
     }
   }
 
-  var entries = read_entries(export, row, reader)
-  spec as_read = entries
-  if entries.size == 2 { narrow_period(export, row, edit entries) }
+  var outcome = read_entries(export, row, reader)
+  spec as_read = outcome
+  if edit outcome.end is some(end) { narrow_period(export, row, edit outcome.date, edit end) }
   prove every real: Span {
     if is_row_true(reader, export, row, real) {
-      is_row_sound(export, row, entries, real) and is_right(reader, export, row, entries, real)
+      is_row_sound(export, row, outcome, real) and is_right(reader, export, row, outcome, real)
     }
   } by {
-    stays_right(reader, export, row, as_read, entries, real)
+    stays_right(reader, export, row, as_read, outcome, real)
   }
 
-  Outcome { entries }
+  outcome
 }
 
-fn read_entries(export: Export, row: Row, reader: Reader) -> List<Entry> {
-  claim result.size == if export.is_period(row) { 2 } else { 1 }
+fn read_entries(export: Export, row: Row, reader: Reader) -> Outcome {
+  claim (result.end is not none) == export.is_period(row)
   claim are_read_from(reader, export, row, result)
   claim every real: Span {
     if is_row_true(reader, export, row, real) {
@@ -36,30 +35,34 @@ fn read_entries(export: Export, row: Row, reader: Reader) -> List<Entry> {
   }
 
   date = read_entry(export.date_cells(row, :date), reader)
-  if export.is_period(row) {
-    [date, read_entry(export.date_cells(row, :end), reader)]
-  } else {
-    [date]
-  }
+  if not export.is_period(row) { return Outcome { date } }
+  Outcome { date, end: read_entry(export.date_cells(row, :end), reader) }
 }
 
-fn narrow_period(export: Export, row: Row, edit entries: List<Entry>) {
-  proved require entries.size == 2
-
-  claim entries.size == 2 and every index, own in entries { own.narrows((old entries)[index]) }
-  claim obeys_duration(export.duration(row), entries)
+fn narrow_period(export: Export, row: Row, edit start: Entry, edit end: Entry) {
+  claim start.narrows(old start) and end.narrows(old end)
+  claim obeys_duration(export.duration(row), start, end)
   claim every real: Span {
-    if is_row_sound(export, row, old entries, real) { keeps_days(old entries, entries, real) }
+    if is_row_sound(export, row, Outcome { date: old start, end: old end }, real) {
+      keeps_day(old start, start, real.first) and keeps_day(old end, end, real.last)
+    }
   }
 
-  link = period_link(export, row, 0, 1) else return entries[1].set_aside(:unknown_duration)
+  link = period_link(export, row, 0, 1) else return end.set_aside(:unknown_duration)
+  var entries: List<Entry> = [start, end]
+  spec before = entries
   evidence.weigh(edit entries, [link])
   prove every real: Span {
-    if is_row_sound(export, row, old entries, real) { keeps_days(old entries, entries, real) }
+    if is_row_sound(export, row, Outcome { date: old start, end: old end }, real) {
+      keeps_day(before[0], entries[0], real.first) and keeps_day(before[1], entries[1], real.last)
+    }
   } by {
     spec flat: [Int] = [real.first, real.last]
-    prove narrowing.keeps_truth(flat, evidence.remaining(old entries), evidence.remaining(entries))
+    prove narrowing.keeps_truth(flat, evidence.remaining(before), evidence.remaining(entries))
   }
+
+  swap(edit start, edit entries[link.earlier])
+  swap(edit end, edit entries[link.later])
 }
 
 // Links a period's start to its end. A duration counts both of those days. This returns none if the

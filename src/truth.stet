@@ -1,17 +1,20 @@
 // What it means for an export to be true, and for a conversion to keep its true readings. Only
 // claims use this module. In it, a row's `truth` has the days on which it really began and ended.
-import ./agreement { cells_of, fits_cells, fits_duration, is_readable }
+import ./agreement { fits_cells, fits_duration, is_readable }
 import ./conversion { Outcome }
 import ./days { Span }
 import ./entry { Entry }
-import ./export { Export }
+import ./export { Export, Field }
 import ./narrowing { may_be_on }
 import ./readings { Reader, Reading }
 import ./rules { Rule }
 import ./sheet { Row }
 
-spec fn day_of(truth: Span, index: Int) -> Int {
-  if index == 0 { truth.first } else { truth.last }
+spec fn day_of(truth: Span, field: Field) -> Int {
+  match field {
+    :date => truth.first
+    :end => truth.last
+  }
 }
 
 spec fn is_duration_true(export: Export, row: Row, truth: Span) -> Bool {
@@ -23,10 +26,10 @@ spec fn is_duration_true(export: Export, row: Row, truth: Span) -> Bool {
 // Says that the row's dates, weekdays and duration are true, and that its source kept to its forms,
 // apart from dates that make no sense by those.
 pub spec fn is_row_true(reader: Reader, export: Export, row: Row, truth: Span) -> Bool {
-  is_duration_true(export, row, truth) and every index in 0..2 {
-    cells = cells_of(export, row, index)
+  is_duration_true(export, row, truth) and every field: Field {
+    cells = export.date_cells(row, field)
     (every reading: Reading { not fits_cells(reader, cells, reading) }) or any reading: Reading {
-      fits_cells(reader, cells, reading) and may_be_on(reading, day_of(truth, index))
+      fits_cells(reader, cells, reading) and may_be_on(reading, day_of(truth, field))
     }
   }
 }
@@ -65,14 +68,16 @@ pub spec fn is_right(
   reader: Reader,
   export: Export,
   row: Row,
-  entries: [Entry],
+  outcome: Outcome,
   truth: Span,
 ) -> Bool {
-  every index, own in entries {
-    day = day_of(truth, index)
-    (if own.only_day() is some(settled) { settled == day }) and every reading: Reading {
-      if fits_cells(reader, cells_of(export, row, index), reading) and may_be_on(reading, day) {
-        own.remaining.has(reading)
+  every field: Field {
+    if outcome.entry(field) is some(own) {
+      day = day_of(truth, field)
+      (if own.only_day() is some(settled) { settled == day }) and every reading: Reading {
+        if fits_cells(reader, export.date_cells(row, field), reading) and may_be_on(reading, day) {
+          own.remaining.has(reading)
+        }
       }
     }
   }
@@ -89,7 +94,7 @@ pub spec fn is_career_right(
     and truths.size == export.rows.size
     and export.are_positions(rows)
     and every at in rows {
-      is_right(reader, export, export.rows[at], outcomes[at].entries, truths[at])
+      is_right(reader, export, export.rows[at], outcomes[at], truths[at])
     }
 }
 
@@ -100,9 +105,10 @@ pub spec fn is_sound(own: Entry, day: Int) -> Bool {
   own.fault is not none or any reading in own.remaining { may_be_on(reading, day) }
 }
 
-pub spec fn is_row_sound(export: Export, row: Row, entries: [Entry], truth: Span) -> Bool {
+pub spec fn is_row_sound(export: Export, row: Row, outcome: Outcome, truth: Span) -> Bool {
   is_duration_true(export, row, truth)
-    and every index, own in entries { is_sound(own, day_of(truth, index)) }
+    and is_sound(outcome.date, truth.first)
+    and if outcome.end is some(end) { is_sound(end, truth.last) }
 }
 
 pub spec fn is_career_sound(
@@ -117,7 +123,7 @@ pub spec fn is_career_sound(
     and export.are_positions(rows)
     and are_rules_true(export, rows, order, truths)
     and every at in rows {
-      is_row_sound(export, export.rows[at], outcomes[at].entries, truths[at])
+      is_row_sound(export, export.rows[at], outcomes[at], truths[at])
     }
 }
 
@@ -127,22 +133,23 @@ pub spec fn keeps_day(before: Entry, after: Entry, day: Int) -> Bool {
   }
 }
 
-pub spec fn keeps_days(before: [Entry], after: [Entry], truth: Span) -> Bool {
-  after.size == before.size
-    and every index, own in after { keeps_day(before[index], own, day_of(truth, index)) }
+pub spec fn keeps_days(before: Outcome, after: Outcome, truth: Span) -> Bool {
+  keeps_day(before.date, after.date, truth.first)
+    and if before.end is some(earlier) {
+      after.end is some(end) and keeps_day(earlier, end, truth.last)
+    }
 }
 
 pub proof fn stays_right(
   reader: Reader,
   export: Export,
   row: Row,
-  before: [Entry],
-  after: [Entry],
+  before: Outcome,
+  after: Outcome,
   truth: Span,
 ) {
   require is_row_sound(export, row, before, truth) and is_right(reader, export, row, before, truth)
-  require keeps_days(before, after, truth)
-    and every index, own in after { own.narrows(before[index]) }
+  require keeps_days(before, after, truth) and after.narrows(before)
 
   claim is_row_sound(export, row, after, truth) and is_right(reader, export, row, after, truth)
 }

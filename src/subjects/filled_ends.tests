@@ -131,17 +131,17 @@ test "each settled start gets its true end if that's in the range, and no end na
   reader = Reader(months, helpers.date("1950-01-01"), time.Date.from_day_number(to))
   done = convert(Export.parse(text.replace("END", ""), fills_ends: true), reader, rules.standard())
   model = convert(Export.parse(text.replace("END", "illegible")), reader, rules.standard())
-  expect done.outcomes.map(own => own.entries[0]) == model.outcomes.map(own => own.entries[0])
+  expect done.outcomes.map(own => own.date) == model.outcomes.map(own => own.date)
 
   for at, absence in absences {
     outcome = done.outcomes[at + 1]
     last = hiring + absence.after + absence.days_away - 1
-    if outcome.entries[0].verdict() is :doubtful(_) {
-      expect outcome.entries[1].verdict() == :doubtful(:awaiting_start)
+    if outcome.date.verdict() is :doubtful(_) {
+      expect outcome.end?.verdict() == :doubtful(:awaiting_start)
     } else if last > to {
-      expect outcome.entries[1].verdict() == :doubtful(:end_too_late)
+      expect outcome.end?.verdict() == :doubtful(:end_too_late)
     } else {
-      expect outcome.entries[1].verdict() == :settled(last)
+      expect outcome.end?.verdict() == :settled(last)
       expect outcome.leave is :split(pieces)
         and pieces.sum(piece => piece.days()) == absence.days_away
     }

@@ -151,7 +151,7 @@ test "a source's true forms keep the true reading, and just those that they coul
   reader =
     Reader(supplied, from, to, sources: Sources.parse("source,calendar,order,from,to\n{forms}"))
   export = Export.parse("person,event,date,source\n7,hire,{text},a", has_sources: true)
-  own = convert(export, reader, []).outcomes[0].entries[0]
+  own = convert(export, reader, []).outcomes[0].date
   expect own.remaining.any(left => left.place.span().first <= real <= left.place.span().last)
 
   date = written.parse(text) else panic("that's a date")

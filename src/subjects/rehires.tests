@@ -96,7 +96,7 @@ test "a return to service is never settled wrongly" (
 
   export = Export.parse(text)
   for at, outcome in convert(export, reader, rules.standard()).outcomes {
-    own = outcome.entries[0]
+    own = outcome.date
     expect own.fault is none and own.remaining.any(left => left.place == :on(real_days[at]))
 
     // Each reading either remains or is listed as ruled out.
