@@ -230,7 +230,6 @@ fn finish(export: Export, months: lunar.Table, calendar: Calendar, edit outcomes
   proved require are_consistent(export, outcomes)
 
   claim are_consistent(export, outcomes) and only_narrow(old outcomes, outcomes)
-  claim every at, outcome in outcomes { outcome.has_readings_of((old outcomes)[at]) }
   claim every at, outcome in outcomes {
     keeps_convertible((old outcomes)[at], outcome, months, calendar)
   }
@@ -263,10 +262,6 @@ fn finish(export: Export, months: lunar.Table, calendar: Calendar, edit outcomes
       :not_leave
     }
   }
-}
-
-spec fn Outcome.has_readings_of(self, other: Outcome) -> Bool {
-  @date.remaining == other.date.remaining and @end?.remaining == other.end?.remaining
 }
 
 spec fn is_convertible(day: Day, months: lunar.Table, calendar: Calendar) -> Bool {

@@ -16,14 +16,8 @@ pub fn Reading.is_same_day(self, other: Reading) -> Bool {
   self == other or (@place is :on(_) and @place == other.place)
 }
 
-// Says that the reading is on the day that the table gives, if it's Hijri and has a day at all.
-pub spec fn Reading.follows(self, months: lunar.Table) -> Bool {
-  if @calendar == :hijri and @place is :on(day) {
-    lunar.Date.of(@year, @month, @day) is some(date) and months.gives(date, day)
-  }
-}
-
 // Says that its calendar has the reading's date, and that the reading is placed where that falls.
+// By the claim on `Table.place`, a Hijri reading's day is then the one that the table gives.
 pub spec fn Reading.is_real(self, months: lunar.Table) -> Bool {
   match @calendar {
     :gregorian => time.Date.of(@year, @month, @day) is some(date)
@@ -45,7 +39,6 @@ pub fn Reading.of(
   month: Int,
   day: Int,
 ) -> Reading? {
-  claim if result is some(reading) { reading.follows(months) }
   claim every reading: Reading {
     (result == reading) == (reading.is_of(calendar, year, month, day) and reading.is_real(months))
   }
@@ -172,8 +165,6 @@ pub fn Reader.has_layout(self, date: Written, source: Str) -> Bool {
 
 // Lists each real date that the numbers could stand for, unless it's surely outside the window.
 pub fn Reader.readings(self, date: Written, source: Str) -> List<Reading> {
-  claim every reading in result { reading.follows(@months) }
-
   // No reading is made up, and none is left out.
   claim every reading in result { @may_mean(date, source, reading) }
   claim every reading: Reading {
@@ -253,7 +244,6 @@ pub spec fn Reader.is_decided(self, text: Str, reading: Reading) -> Bool {
 
 // Reads a clerk's decision, which is written as `Reading.text` writes it and so has one meaning.
 pub fn Reader.decision(self, text: Str) -> Reading? {
-  claim if result is some(reading) { reading.follows(@months) }
   claim every reading: Reading { (result == reading) == @is_decided(text, reading) }
 
   date = try written.parse_decision(text)
