@@ -121,7 +121,8 @@ pub spec fn lacks_end(export: Export, row: Row) -> Bool {
     and words.is_blank(end.decision)
 }
 
-pub spec fn is_filled(export: Export, row: Row, field: Field) -> Bool {
+// Says that this field is such an end.
+pub spec fn is_lacking(export: Export, row: Row, field: Field) -> Bool {
   field == :end and lacks_end(export, row)
 }
 

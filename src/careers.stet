@@ -117,7 +117,7 @@ fn weigh_career(export: Export, rows: [Int], order: [Rule], outcomes: [Outcome])
     }
   } by {
     spec flat = rows.map(at => truths[at].first) + rows.map(at => truths[at].last)
-    prove every at, own in before { truth.is_sound(own, flat[at]) }
+    prove every at, own in before { truth.is_entry_sound(own, flat[at]) }
     prove every link in links { link.allows(flat[link.earlier], flat[link.later]) }
     prove narrowing.keeps_truth(flat, evidence.remaining(before), evidence.remaining(entries))
   }

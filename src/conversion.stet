@@ -3,7 +3,7 @@ part rows, decisions, careers, ends
 
 import time
 import ./agreement {
-  are_read_from, fits_cells, is_counted_end, is_duration, is_entry_for, is_filled, lacks_end,
+  are_read_from, fits_cells, is_counted_end, is_duration, is_entry_for, is_lacking, lacks_end,
   is_readable, is_reading_of, lists_text, may_be_decided, obeys_duration, obeys_rule, obeys_rules,
   respects_source, respects_text, settled_date, stays_with_text,
 }
@@ -113,7 +113,7 @@ pub fn convert(
     every field: Field {
       if outcome.entry(field) is some(own) {
         row = result.export.rows[at]
-        is_filled(result.export, row, field) or every reading in own.remaining {
+        is_lacking(result.export, row, field) or every reading in own.remaining {
           fits_cells(reader, result.export.date_cells(row, field), reading)
         }
       }
@@ -133,7 +133,7 @@ pub fn convert(
   // that day.
   claim every at, outcome in result.outcomes {
     if lacks_end(result.export, result.export.rows[at]) {
-      is_filled_in(reader, result.export, result.export.rows[at], calendar, outcome)
+      is_counted_from_start(reader, result.export, result.export.rows[at], calendar, outcome)
     }
   }
 
@@ -153,7 +153,7 @@ pub fn convert(
     every field: Field {
       if outcome.entry(field) is some(own)
           and own.only_day() is some(day)
-          and not is_filled(result.export, result.export.rows[at], field) {
+          and not is_lacking(result.export, result.export.rows[at], field) {
         respects_source(reader, result.export.date_cells(result.export.rows[at], field), day)
       }
     }

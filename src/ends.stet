@@ -3,7 +3,7 @@ part of conversion
 
 // Says that the end is settled just if it can be counted from a start that's certain. A date that
 // the calendar can't name is never settled, but is as certain as it was.
-spec fn is_filled_in(
+spec fn is_counted_from_start(
   reader: Reader,
   export: Export,
   row: Row,
@@ -37,7 +37,7 @@ spec fn only_fills(
 ) -> Bool {
   if lacks_end(export, row) {
     before.end is not none
-      and is_filled_in(reader, export, row, :gregorian, after)
+      and is_counted_from_start(reader, export, row, :gregorian, after)
       and after.date == before.date
   } else {
     after == before
@@ -72,7 +72,7 @@ fn fill_ends(export: Export, reader: Reader, edit outcomes: List<Outcome>) {
 }
 
 fn filled_end(export: Export, row: Row, reader: Reader, start: Entry) -> Entry {
-  claim is_filled_in(reader, export, row, :gregorian, Outcome { date: start, end: result })
+  claim is_counted_from_start(reader, export, row, :gregorian, Outcome { date: start, end: result })
   claim obeys_duration(export.duration(row), start, result)
 
   length = lengths.parse(export.duration(row)) else return Entry.without_readings(:unknown_duration)
@@ -93,13 +93,15 @@ spec fn follows_cells(
   calendar: Calendar,
   outcome: Outcome,
 ) -> Bool {
-  (if lacks_end(export, row) { is_filled_in(reader, export, row, calendar, outcome) })
+  (if lacks_end(export, row) {
+    is_counted_from_start(reader, export, row, calendar, outcome)
+  })
     and every field: Field {
       if outcome.entry(field) is some(own) {
         cells = export.date_cells(row, field)
         lists_text(reader, cells, own)
           and (if own.only_day() is some(day) { respects_text(reader, cells, day) })
-          and (is_filled(export, row, field)
+          and (is_lacking(export, row, field)
             or ((every reading in own.remaining { fits_cells(reader, cells, reading) })
               and if own.only_day() is some(day) { respects_source(reader, cells, day) }))
       }
@@ -126,7 +128,7 @@ proof fn stays_with_cells(
 
   prove every field: Field {
     if finished.entry(field) is some(own)
-        and not is_filled(export, row, field)
+        and not is_lacking(export, row, field)
         and own.only_day() is some(day) {
       respects_text(reader, export.date_cells(row, field), day)
         and respects_source(reader, export.date_cells(row, field), day)

@@ -18,7 +18,9 @@ spec fn is_labeled(months: Table, day: Int, is_ramadan: Bool) -> Bool {
   }
 }
 
-spec fn is_sound(months: Table, piece: Piece) -> Bool {
+// Says that the piece has days, that the table covers them, and that they're all in Ramadan or all
+// outside it, as the piece says.
+spec fn is_on_one_side(months: Table, piece: Piece) -> Bool {
   piece.first <= piece.last
     and months.covers(piece.first)
     and months.covers(piece.last)
@@ -40,7 +42,7 @@ pub spec fn is_split(months: Table, pieces: [Piece], first: Int, last: Int) -> B
     and pieces[0].first == first
     and pieces[pieces.size - 1].last == last
     and are_consecutive(pieces)
-    and every piece in pieces { is_sound(months, piece) }
+    and every piece in pieces { is_on_one_side(months, piece) }
 }
 
 // Returns none if the table doesn't cover the whole period, since Ramadan could then be anywhere.
@@ -53,7 +55,7 @@ pub fn split(months: Table, first: Day, last: Day) -> List<Piece>? {
   var done = List<Piece>()
   var current = Piece { first, last: first, is_ramadan: try is_in_ramadan(months, first) }
   for day in first + 1..last + 1 {
-    invariant current.last == day - 1 and months.covers(day - 1) and is_sound(months, current)
+    invariant current.last == day - 1 and months.covers(day - 1) and is_on_one_side(months, current)
 
     // The finished pieces have every day before the current one begins.
     invariant done.sum(piece => piece.days()) == current.first - first

@@ -101,14 +101,14 @@ pub spec fn is_career_right(
 // The rest is only for the proof.
 
 // Says that the entry won't mislead the dates that are linked to it.
-pub spec fn is_sound(own: Entry, day: Int) -> Bool {
+pub spec fn is_entry_sound(own: Entry, day: Int) -> Bool {
   own.fault is not none or any reading in own.remaining { may_be_on(reading, day) }
 }
 
 pub spec fn is_row_sound(export: Export, row: Row, outcome: Outcome, truth: Span) -> Bool {
   is_duration_true(export, row, truth)
-    and is_sound(outcome.date, truth.first)
-    and if outcome.end is some(end) { is_sound(end, truth.last) }
+    and is_entry_sound(outcome.date, truth.first)
+    and if outcome.end is some(end) { is_entry_sound(end, truth.last) }
 }
 
 pub spec fn is_career_sound(
