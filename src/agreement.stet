@@ -74,6 +74,11 @@ pub spec fn may_be_decided(reader: Reader, cells: DateCells, decided: Reading) -
 // Says that the cells could mean this reading, and that it doesn't go against their weekday.
 pub spec fn fits_cells(reader: Reader, cells: DateCells, reading: Reading) -> Bool {
   opaque
+
+  claim if result and reading.place is :on(day) {
+    respects_text(reader, cells, day) and respects_source(reader, cells, day)
+  }
+
   could_mean(reader, cells, reading) and entry.may_fall_on(reading, Weekday.parse(cells.weekday))
 }
 
@@ -87,26 +92,15 @@ pub spec fn is_entry_for(reader: Reader, cells: DateCells, own: Entry) -> Bool {
     and lists_text(reader, cells, own)
 }
 
-pub proof fn stays_with_text(reader: Reader, cells: DateCells, own: Entry) {
-  require every reading in own.remaining { fits_cells(reader, cells, reading) }
-
-  claim if own.only_day() is some(day) { respects_text(reader, cells, day) }
-  claim if own.only_day() is some(day) { respects_source(reader, cells, day) }
-
-  if own.only_day() is not none {
-    prove could_mean(reader, cells, own.remaining[0]) by {
-      unfold fits_cells(reader, cells, own.remaining[0])
-    }
-  }
-}
-
-// Says that each of a row's entries has only readings of its own cells, and lists all its text's.
-pub spec fn are_read_from(reader: Reader, export: Export, row: Row, outcome: Outcome) -> Bool {
+// Says that each of a row's entries lists all its text's days, and has only readings of its own
+// cells, unless it's an end that was lacking.
+pub spec fn follows_cells(reader: Reader, export: Export, row: Row, outcome: Outcome) -> Bool {
   every field: Field {
     if outcome.entry(field) is some(own) {
       cells = export.date_cells(row, field)
       lists_text(reader, cells, own)
-        and every reading in own.remaining { fits_cells(reader, cells, reading) }
+        and (is_lacking(export, row, field)
+          or every reading in own.remaining { fits_cells(reader, cells, reading) })
     }
   }
 }

@@ -6,12 +6,9 @@ fn narrow_careers(export: Export, order: [Rule], edit outcomes: List<Outcome>) {
 
   claim are_consistent(export, outcomes) and only_narrow(old outcomes, outcomes)
   claim every _, rows in export.careers() { obeys_rules(export, rows, order, outcomes) }
-  claim every truths: [Span] {
-    every _, rows in export.careers() {
-      if is_career_sound(export, rows, order, old outcomes, truths) {
-        every at in rows { keeps_days((old outcomes)[at], outcomes[at], truths[at]) }
-      }
-    }
+  claim keep_true_days(export, order, old outcomes, outcomes)
+  claim every reader: Reader { stay_faithful(reader, export, order, old outcomes, outcomes) } by {
+    narrowing_is_faithful(reader, export, order, old outcomes, outcomes)
   }
 
   careers = export.careers()

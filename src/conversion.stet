@@ -1,11 +1,11 @@
 // Works out what each row of the export comes to.
-part rows, decisions, careers, ends
+part rows, decisions, careers, ends, finish, faithful
 
 import time
 import ./agreement {
-  are_read_from, fits_cells, is_counted_end, is_duration, is_entry_for, is_lacking, lacks_end,
+  fits_cells, follows_cells, is_counted_end, is_duration, is_entry_for, is_lacking, lacks_end,
   is_readable, is_reading_of, lists_text, may_be_decided, obeys_duration, obeys_rule, obeys_rules,
-  respects_source, respects_text, settled_date, stays_with_text,
+  respects_source, respects_text, settled_date,
 }
 import ./days { Day, Span }
 import ./entry { Doubt, Entry }
@@ -22,7 +22,7 @@ import ./sheet { Row }
 import ./sources { Source }
 import ./truth {
   is_career_right, is_career_sound, is_career_true, is_right, is_row_sound, is_row_true, keeps_day,
-  keeps_days, stays_right,
+  keeps_days, keep_true_days, stays_right,
 }
 import ./weekdays { Weekday }
 import ./words
@@ -97,6 +97,8 @@ spec fn are_covered(outcome: Outcome, months: lunar.Table) -> Bool {
   }
 }
 
+// Reads each row by itself, narrows each career by the rules, fills in ends and splits leave.
+// faithful.stet has the proof.
 pub fn convert(
   take export: Export,
   reader: Reader,
@@ -159,6 +161,7 @@ pub fn convert(
     }
   }
 
+  // No two of a person's settled dates break a rule that applies to them.
   claim every _, rows in result.export.careers() {
     obeys_rules(result.export, rows, order, result.outcomes)
   }
@@ -174,45 +177,10 @@ pub fn convert(
     }
   }
 
-  var outcomes = export.rows.map(row => read_row(export, row, reader))
-  spec as_read = outcomes
+  var outcomes = read_rows(export, reader)
   narrow_careers(export, order, edit outcomes)
-  spec narrowed = outcomes
   fill_ends(export, reader, edit outcomes)
-  spec filled = outcomes
-  finish(export, reader.months, calendar, edit outcomes)
-  prove every at, outcome in outcomes {
-    follows_cells(reader, export, export.rows[at], calendar, outcome)
-  } by {
-    stays_with_cells(
-      reader,
-      export,
-      export.rows[at],
-      calendar,
-      as_read[at],
-      narrowed[at],
-      filled[at],
-      outcome,
-    )
-  }
-
-  prove every truths: [Span] {
-    every _, rows in export.careers() {
-      if is_career_true(reader, export, rows, order, truths) {
-        is_career_right(reader, export, rows, outcomes, truths)
-      }
-    }
-  } by {
-    prove is_career_sound(export, rows, order, as_read, truths)
-    prove every at in rows {
-      is_right(reader, export, export.rows[at], outcomes[at], truths[at])
-    } by {
-      spec row = export.rows[at]
-      stays_right(reader, export, row, as_read[at], narrowed[at], truths[at])
-      fills_rightly(reader, export, row, narrowed[at], filled[at], truths[at])
-    }
-  }
-
+  finish(export, reader, calendar, edit outcomes)
   Conversion { export, outcomes, months: reader.months, calendar }
 }
 
@@ -223,94 +191,6 @@ spec fn are_consistent(export: Export, outcomes: [Outcome]) -> Bool {
 
 spec fn only_narrow(before: [Outcome], after: [Outcome]) -> Bool {
   after.size == before.size and every at, outcome in after { outcome.narrows(before[at]) }
-}
-
-// Splits the leave, once no more dates can be settled.
-fn finish(export: Export, months: lunar.Table, calendar: Calendar, edit outcomes: List<Outcome>) {
-  proved require are_consistent(export, outcomes)
-
-  claim are_consistent(export, outcomes) and only_narrow(old outcomes, outcomes)
-  claim every at, outcome in outcomes {
-    keeps_convertible((old outcomes)[at], outcome, months, calendar)
-  }
-
-  claim every at in 0..outcomes.size {
-    settled_date(outcomes, at) is none
-      or settled_date(outcomes, at) == settled_date(old outcomes, at)
-  }
-
-  claim every at, outcome in outcomes {
-    outcome.accounts_for_leave(export.is_leave(export.rows[at]), months)
-  }
-
-  claim if calendar == :hijri {
-    every outcome in outcomes { are_covered(outcome, months) }
-  }
-
-  for at, row in export.rows {
-    invariant are_consistent(export, outcomes) and only_narrow(old outcomes, outcomes)
-
-    edit outcome = outcomes[at]
-    if calendar == :hijri {
-      set_aside_unconvertible(edit outcome.date, months)
-      if edit outcome.end is some(end) { set_aside_unconvertible(edit end, months) }
-    }
-
-    outcome.leave = if outcome.end is some(end) and export.is_leave(row) {
-      split_leave(outcome.date, end, months)
-    } else {
-      :not_leave
-    }
-  }
-}
-
-spec fn is_convertible(day: Day, months: lunar.Table, calendar: Calendar) -> Bool {
-  calendar == :gregorian or months.covers(day)
-}
-
-// Says that just the settled dates that the calendar can't name have been set aside.
-spec fn keeps_convertible(
-  before: Outcome,
-  after: Outcome,
-  months: lunar.Table,
-  calendar: Calendar,
-) -> Bool {
-  keeps_if_convertible(before.date, after.date, months, calendar) and match after.end {
-    some(end) =>
-      before.end is some(earlier) and keeps_if_convertible(earlier, end, months, calendar)
-    none => before.end is none
-  }
-}
-
-spec fn keeps_if_convertible(
-  before: Entry,
-  after: Entry,
-  months: lunar.Table,
-  calendar: Calendar,
-) -> Bool {
-  after.remaining == before.remaining
-    and if before.only_day() is some(day) and is_convertible(day, months, calendar) {
-      after.only_day() == day
-    } else {
-      after.only_day() is none
-    }
-}
-
-// A Gregorian date may be certain, and still have no Hijri date in the table.
-fn set_aside_unconvertible(edit own: Entry, months: lunar.Table) {
-  claim keeps_if_convertible(old own, own, months, :hijri) and own.narrows(old own)
-  claim if own.only_day() is some(day) { months.covers(day) }
-
-  if own.verdict() is :settled(day) and months.date_on(day) is none { own.set_aside(:beyond_table) }
-}
-
-fn split_leave(start: Entry, end: Entry, months: lunar.Table) -> Leave {
-  proved require if start.only_day() is some(first) and end.only_day() is some(last) {
-    first <= last
-  }
-
-  (:settled(first), :settled(last)) = (start.verdict(), end.verdict()) else return :awaiting_dates
-  :split(leave.split(months, first, last) else return :beyond_table)
 }
 
 // Says that the text is this day's date in the chosen calendar, written as YYYY-MM-DD.

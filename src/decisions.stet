@@ -13,6 +13,7 @@ fn read_decision(cells: DateCells, reader: Reader) -> Entry {
   is_accepted = meant.is_empty()
     or meant.any(reading => reading.is_same_day(decided))
     or written.is_corrected(cells.decision)
+  prove if meant.size > 0 { is_reading_of(reader, cells, meant[0]) }
   prove is_accepted == may_be_decided(reader, cells, decided)
   if not is_accepted { return refuse_decision(meant, :not_a_reading) }
 

@@ -27,7 +27,7 @@ spec fn is_counted_from_start(
     }
 }
 
-// Says that nothing has changed but an end that was lacking.
+// Says that nothing has changed but an end that was lacking, which is now settled or at fault.
 spec fn only_fills(
   reader: Reader,
   export: Export,
@@ -39,6 +39,8 @@ spec fn only_fills(
     before.end is not none
       and is_counted_from_start(reader, export, row, :gregorian, after)
       and after.date == before.date
+      and after.end is some(end)
+      and (end.only_day() is not none or end.fault is not none)
   } else {
     after == before
   }
@@ -55,6 +57,10 @@ fn fill_ends(export: Export, reader: Reader, edit outcomes: List<Outcome>) {
 
   claim every at, outcome in outcomes {
     only_fills(reader, export, export.rows[at], (old outcomes)[at], outcome)
+  }
+
+  claim every order: [Rule] { stay_faithful(reader, export, order, old outcomes, outcomes) } by {
+    filling_is_faithful(reader, export, order, old outcomes, outcomes)
   }
 
   for at, row in export.rows {
@@ -74,6 +80,7 @@ fn fill_ends(export: Export, reader: Reader, edit outcomes: List<Outcome>) {
 fn filled_end(export: Export, row: Row, reader: Reader, start: Entry) -> Entry {
   claim is_counted_from_start(reader, export, row, :gregorian, Outcome { date: start, end: result })
   claim obeys_duration(export.duration(row), start, result)
+  claim result.only_day() is not none or result.fault is not none
 
   length = lengths.parse(export.duration(row)) else return Entry.without_readings(:unknown_duration)
   count = length.shortest
@@ -82,74 +89,4 @@ fn filled_end(export: Export, row: Row, reader: Reader, start: Entry) -> Entry {
   last = first + count - 1
   if last > reader.window.last { return Entry.without_readings(:end_too_late) }
   narrow_by_weekday([Reading.gregorian(last)], export.date_cells(row, :end).weekday)
-}
-
-// The rest is only for the proof.
-
-spec fn follows_cells(
-  reader: Reader,
-  export: Export,
-  row: Row,
-  calendar: Calendar,
-  outcome: Outcome,
-) -> Bool {
-  (if lacks_end(export, row) {
-    is_counted_from_start(reader, export, row, calendar, outcome)
-  })
-    and every field: Field {
-      if outcome.entry(field) is some(own) {
-        cells = export.date_cells(row, field)
-        lists_text(reader, cells, own)
-          and (if own.only_day() is some(day) { respects_text(reader, cells, day) })
-          and (is_lacking(export, row, field)
-            or ((every reading in own.remaining { fits_cells(reader, cells, reading) })
-              and if own.only_day() is some(day) { respects_source(reader, cells, day) }))
-      }
-    }
-}
-
-proof fn stays_with_cells(
-  reader: Reader,
-  export: Export,
-  row: Row,
-  calendar: Calendar,
-  as_read: Outcome,
-  narrowed: Outcome,
-  filled: Outcome,
-  finished: Outcome,
-) {
-  require row.cells.size == export.headings.size and are_read_from(reader, export, row, as_read)
-  require narrowed.narrows(as_read)
-  require only_fills(reader, export, row, narrowed, filled)
-  require keeps_convertible(filled, finished, reader.months, calendar)
-  require finished.narrows(filled)
-
-  claim follows_cells(reader, export, row, calendar, finished)
-
-  prove every field: Field {
-    if finished.entry(field) is some(own)
-        and not is_lacking(export, row, field)
-        and own.only_day() is some(day) {
-      respects_text(reader, export.date_cells(row, field), day)
-        and respects_source(reader, export.date_cells(row, field), day)
-    }
-  } by {
-    if finished.entry(field) is some(own) {
-      stays_with_text(reader, export.date_cells(row, field), own)
-    }
-  }
-}
-
-proof fn fills_rightly(
-  reader: Reader,
-  export: Export,
-  row: Row,
-  before: Outcome,
-  after: Outcome,
-  real: Span,
-) {
-  require is_row_sound(export, row, before, real) and is_right(reader, export, row, before, real)
-  require only_fills(reader, export, row, before, after)
-
-  claim is_right(reader, export, row, after, real)
 }

@@ -1,10 +1,17 @@
 // Works out what each row says by itself.
 part of conversion
 
+fn read_rows(export: Export, reader: Reader) -> List<Outcome> {
+  claim are_consistent(export, result)
+  claim every order: [Rule] { are_faithful(reader, export, order, result) }
+
+  export.rows.map(row => read_row(export, row, reader))
+}
+
 // Narrows a row's dates by what the row itself says.
 fn read_row(export: Export, row: Row, reader: Reader) -> Outcome {
   claim result.is_consistent(export, row)
-  claim are_read_from(reader, export, row, result)
+  claim follows_cells(reader, export, row, result)
   claim every real: Span {
     if is_row_true(reader, export, row, real) {
       is_row_sound(export, row, result, real) and is_right(reader, export, row, result, real)
@@ -27,7 +34,7 @@ fn read_row(export: Export, row: Row, reader: Reader) -> Outcome {
 
 fn read_entries(export: Export, row: Row, reader: Reader) -> Outcome {
   claim (result.end is not none) == export.is_period(row)
-  claim are_read_from(reader, export, row, result)
+  claim follows_cells(reader, export, row, result)
   claim every real: Span {
     if is_row_true(reader, export, row, real) {
       is_row_sound(export, row, result, real) and is_right(reader, export, row, result, real)

@@ -140,6 +140,22 @@ pub spec fn keeps_days(before: Outcome, after: Outcome, truth: Span) -> Bool {
     }
 }
 
+// Says that nobody whose outcomes were sound has lost a true reading.
+pub spec fn keep_true_days(
+  export: Export,
+  order: [Rule],
+  before: [Outcome],
+  after: [Outcome],
+) -> Bool {
+  after.size == before.size and every truths: [Span] {
+    every _, rows in export.careers() {
+      if is_career_sound(export, rows, order, before, truths) {
+        every at in rows { keeps_days(before[at], after[at], truths[at]) }
+      }
+    }
+  }
+}
+
 pub proof fn stays_right(
   reader: Reader,
   export: Export,
