@@ -13,7 +13,7 @@ pub fn Event.is_called(self, name: Str) -> Bool {
 pub fn name(event: Str) -> Text {
   if words.any_division(event, has_rehire) { return "rehire" }
 
-  key = words.key(event)
+  key = words.as_name(event)
 
   // An Arabic name may have the article, and its last letter is often typed without its dots.
   match key.trim_prefix("ال").replace("ة", "ه") {

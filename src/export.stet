@@ -95,12 +95,12 @@ pub type Owner = named(Text) | nobody(at: Int)
 
 pub fn Export.owner(self, at: Int) -> Owner {
   person = @person(@rows[at])
-  if is_nobody(person) { :nobody(at) } else { :named(words.as_seen(person)) }
+  if is_nobody(person) { :nobody(at) } else { :named(words.as_id(person)) }
 }
 
 // An id is nobody's if it's blank, or only stands in for one that isn't known.
 fn is_nobody(id: Str) -> Bool {
-  plain = words.letters_and_digits(id)
+  plain = words.as_stand_in(id)
   plain.bytes.all(byte => byte == '0') or plain is "na" | "none" | "null" | "unknown" | "غيرمعروف"
 }
 

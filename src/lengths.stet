@@ -18,7 +18,7 @@ table unit_named(name: Str) -> Unit? {
 }
 
 pub fn parse(text: Str) -> Length? {
-  plain = words.normalize(text)
+  plain = words.as_value(text)
   digits = plain.bytes.find_where(byte => not byte.is_digit()) else plain.size
   count = try Count.of(try plain[..digits].parse_digits(10))
 

@@ -41,7 +41,7 @@ pub fn Table.parse(text: Str) -> Table {
     number = parse_month(row.cell(year), row.cell(month))
       else fail row.problem("expected a Hijri year, and a month from 1 to 12")
     if number / 12 < 1000 { fail row.problem("expected the year in full, such as 1445") }
-    day = days.parse_gregorian(words.normalize(row.cell(start)))
+    day = days.parse_gregorian(words.as_value(row.cell(start)))
       else fail row.problem("expected a start such as 2024-03-11")
     if starts.last() is some(previous) {
       if number != first_month + starts.size {
@@ -65,8 +65,8 @@ pub fn Table.parse(text: Str) -> Table {
 }
 
 fn parse_month(year: Str, month: Str) -> MonthNumber? {
-  year_number = try words.normalize(year).parse_digits(10)
-  month_number = try words.normalize(month).parse_digits(10)
+  year_number = try words.as_value(year).parse_digits(10)
+  month_number = try words.as_value(month).parse_digits(10)
   (try Date.of(year_number, month_number, 1)).month_number()
 }
 

@@ -38,7 +38,7 @@ fn separator_of(text: Str, heading: Str) -> csv.Separator {
   for separator in separators {
     var reader = csv.reader(text, separator)
     has_row = next_row(edit reader) catch _ { false }  // A wrong separator misplaces the quotes.
-    if has_row and reader.row.any(cell => words.key(cell) == words.key(heading)) {
+    if has_row and reader.row.any(cell => words.as_name(cell) == words.as_name(heading)) {
       return separator
     }
   }
@@ -59,12 +59,12 @@ fn next_row(edit reader: csv.Reader) -> Bool {
 }
 
 pub fn Sheet.find_column(self, name: Str) -> Int? {
-  key = words.key(name)
-  if @headings.count(heading => words.key(heading) == key) > 1 {
+  key = words.as_name(name)
+  if @headings.count(heading => words.as_name(heading) == key) > 1 {
     fail @problem("two columns are called {name}")
   }
 
-  @headings.find_where(heading => words.key(heading) == key)
+  @headings.find_where(heading => words.as_name(heading) == key)
 }
 
 pub fn Sheet.column(self, name: Str) -> Int {
@@ -74,7 +74,7 @@ pub fn Sheet.column(self, name: Str) -> Int {
 // Refuses any heading but these or a blank one.
 pub fn Sheet.allow_only(self, names: [Text]) {
   for heading in @headings {
-    if words.is_blank(heading) or names.any(name => words.key(name) == words.key(heading)) {
+    if words.is_blank(heading) or names.any(name => words.as_name(name) == words.as_name(heading)) {
       continue
     }
 

@@ -59,7 +59,7 @@ fn Form.fits(self, date: Written, reading: Reading) -> Bool {
 // `name` is as it was typed in `row`, which has the source's first form.
 pub data Source { name: Text, row: Int, forms: List<Form> = [] }
 
-pub fn Source.is_for_all_others(self) -> Bool { words.normalize(@name) == all_others }
+pub fn Source.is_for_all_others(self) -> Bool { words.as_value(@name) == all_others }
 
 pub spec fn Source.allows(self, date: Written, reading: Reading) -> Bool {
   any form in @forms { form.allows(date, reading) }
@@ -71,7 +71,7 @@ pub fn Source.fits(self, date: Written, reading: Reading) -> Bool {
   @forms.any(form => form.fits(date, reading))
 }
 
-// The keys are the names as `words.spelling` has them.
+// The keys are the names as `words.as_source` has them.
 pub type Sources { pub readonly listed: Map<Text, Source> = Map() }
 
 const all_others = "*"
@@ -87,14 +87,14 @@ pub fn Sources.parse(text: Str) -> Sources {
   (from, to) = (file.find_column("from"), file.find_column("to"))
   var listed = Map<Text, Source>()
   for row in file.rows {
-    key = words.spelling(row.cell(source))
+    key = words.as_source(row.cell(source))
     if key.is_empty() {
       fail row.problem("expected the name of a source, or {all_others}")
     }
 
-    its_calendar = Calendar.from_name(words.normalize(row.cell(calendar)))
+    its_calendar = Calendar.from_name(words.as_value(row.cell(calendar)))
       else fail row.problem("expected the calendar gregorian or hijri")
-    its_order = Order.from_name(words.normalize(row.cell(order)))
+    its_order = Order.from_name(words.as_value(row.cell(order)))
       else fail row.problem("expected the order dmy, mdy, ymd or ydm")
     (first, last) = (limit_in(row, from, "from"), limit_in(row, to, "to"))
     if not are_in_order(first, last) { fail row.problem("from is after to") }
@@ -108,7 +108,7 @@ pub fn Sources.parse(text: Str) -> Sources {
 
 fn limit_in(row: Row, column: Int?, heading: Str) -> Day? {
   if words.is_blank(row.cell(column)) { return none }
-  date = time.Date.parse(words.normalize(row.cell(column)))
+  date = time.Date.parse(words.as_value(row.cell(column)))
     else fail row.problem("expected a Gregorian day such as 2016-10-01")
   limit = days.Limit.of(date)
     else fail row.problem("{heading} must be a Gregorian day, in the year 1600 or later")
@@ -118,5 +118,5 @@ fn limit_in(row: Row, column: Int?, heading: Str) -> Day? {
 // Returns the source whose forms apply to a row with this in its `source` column.
 pub fn Sources.covering(self, name: Str) -> read Source? {
   if @listed.is_empty() { return none }
-  @listed.get(words.spelling(name)) else @listed.get(all_others)
+  @listed.get(words.as_source(name)) else @listed.get(all_others)
 }

@@ -2,7 +2,7 @@ import time
 import ./days { Day }
 import ./words
 
-// `arabic` is spelled as `words.normalize` leaves it, and without the article.
+// `arabic` is spelled as `words.as_name` leaves it, and without the article.
 pub table Weekday | title: Str  | arabic: Str {
   monday          | "Monday"    | "اثنين"
   tuesday         | "Tuesday"   | "ثلاثاء"
@@ -22,7 +22,7 @@ pub fn Weekday.on(day: Day) -> Weekday {
 // Reads an Arabic name, or an English one of which at least three letters are given. Numbers are
 // refused, since offices begin the week on different days.
 pub fn Weekday.parse(text: Str) -> Weekday? {
-  key = words.key(text)
+  key = words.as_name(text)
   english = key.trim_suffix(".")
   arabic = key.trim_prefix("يوم ").trim_prefix("ال").replace("جمعه", "جمعة")
   for weekday in Weekday.all {

@@ -16,7 +16,7 @@ const separators = ascii_set("/\\-., ")
 
 // Reads three numbers, with perhaps a calendar's mark before or after them.
 pub fn parse(text: Str) -> Written? {
-  plain = words.normalize(text)
+  plain = words.as_value(text)
   start = try plain.bytes.find_where(byte => byte.is_digit())
   end = 1 + (try plain.bytes.find_last_where(byte => byte.is_digit()))
   mark = (plain[..start] + plain[end..]).replace(".", "").replace(" ", "")
@@ -35,13 +35,13 @@ const word_breaks = ascii_set(" \t\r\n(),")
 
 // A clerk overrules a date's text by adding the word "corrected" to the decision.
 pub fn is_corrected(decision: Str) -> Bool {
-  words.normalize(decision).split_in(word_breaks).has("corrected")
+  words.as_value(decision).split_in(word_breaks).has("corrected")
 }
 
 // Reads the date in a decision, with or without that word.
 pub fn parse_decision(decision: Str) -> Written? {
   if not is_corrected(decision) { return parse(decision) }
-  plain = words.normalize(decision)
+  plain = words.as_value(decision)
   parse(plain.split_in(word_breaks).filter(word => word != "corrected").join(" "))
 }
 
