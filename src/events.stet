@@ -15,8 +15,8 @@ pub fn name(event: Str) -> Text {
 
   key = words.as_name(event)
 
-  // An Arabic name may have the article, and its last letter is often typed without its dots.
-  match key.trim_prefix("ال").replace("ة", "ه") {
+  // An Arabic name may have the article.
+  match words.undotted(key.trim_prefix("ال")) {
     "ميلاد" => "birth"
     "hiring" | "تعيين" => "hire"
     "ترقيه" => "promotion"
@@ -43,7 +43,7 @@ fn means_rehire(word: Str) -> Bool {
 
 // Arabic joins its article and prepositions to the front of a word, and its pronouns to the end.
 fn means_rehire_in_arabic(word: Str) -> Bool {
-  ["اعادة", "اعاده"].any(again => word.cut_text(again).1 is some(rest) and rest.contains("تعيين"))
+  word.cut_text("اعاده").1 is some(rest) and rest.contains("تعيين")
 }
 
 // Any event with a word for leave in its name is leave, such as "Leave/Sick" or "إجازة مرضية".
@@ -56,7 +56,7 @@ pub fn is_leave(event: Str) -> Bool {
 fn means_leave(word: Str) -> Bool {
   singular = word.trim_suffix("s")
   if singular.ends_with("leave") or singular.ends_with("vacation") { return true }
-  word.contains("اجازة") or word.contains("اجازه") or word.contains("اجازات")
+  word.contains("اجازه") or word.contains("اجازات")
 }
 
 // These begin or end a life's or a career's other events.

@@ -2,13 +2,13 @@ import time
 import ./days { Day }
 import ./words
 
-// `arabic` is spelled as `words.as_name` leaves it, and without the article.
+// `arabic` is spelled as `words.as_name` and `words.undotted` leave it, and without the article.
 pub table Weekday | title: Str  | arabic: Str {
   monday          | "Monday"    | "اثنين"
   tuesday         | "Tuesday"   | "ثلاثاء"
   wednesday       | "Wednesday" | "اربعاء"
   thursday        | "Thursday"  | "خميس"
-  friday          | "Friday"    | "جمعة"
+  friday          | "Friday"    | "جمعه"
   saturday        | "Saturday"  | "سبت"
   sunday          | "Sunday"    | "احد"
 }
@@ -24,7 +24,7 @@ pub fn Weekday.on(day: Day) -> Weekday {
 pub fn Weekday.parse(text: Str) -> Weekday? {
   key = words.as_name(text)
   english = key.trim_suffix(".")
-  arabic = key.trim_prefix("يوم ").trim_prefix("ال").replace("جمعه", "جمعة")
+  arabic = words.undotted(key.trim_prefix("يوم ").trim_prefix("ال"))
   for weekday in Weekday.all {
     if english.size >= 3 and weekday.name.starts_with(english) { return weekday }
     if arabic == weekday.arabic { return weekday }

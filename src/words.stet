@@ -73,8 +73,16 @@ pub fn as_stand_in(text: Str) -> Text {
 // isn't for numbers, since it would also make a digit of a footnote's mark.
 fn unshaped(name: Str) -> Text { as_source(unicode.nfkc(name)) }
 
-// Says that some way of dividing a name into words passes. They're spelled as in `as_name`.
-// Anything but a letter ends a word. A capital may begin one but needn't, so there are three tries.
+// The last letter of many Arabic words, ة, is often typed without its dots, as ه. So the words that
+// the program knows are listed with ه, and compared with this. Two names that are the office's own
+// still differ if only one has the dots.
+pub fn undotted(take name: Text) -> Text {
+  if name.contains("ة") { name.replace("ة", "ه") } else { name }
+}
+
+// Says that some way of dividing a name into words passes. They're spelled as in `as_name`, and are
+// `undotted`. Anything but a letter ends a word. A capital may begin one but needn't, so there are
+// three tries.
 pub fn any_division(name: Str, passes: fn(List<Text>) -> Bool) -> Bool {
   // At no capital, for a name such as "LeaVe".
   if passes(divide(name)) { return true }
@@ -90,7 +98,7 @@ pub fn any_division(name: Str, passes: fn(List<Text>) -> Bool) -> Bool {
 }
 
 fn divide(name: Str) -> List<Text> {
-  plain = unshaped(name)
+  plain = undotted(unshaped(name))
   var found = List<Text>()
   for word in unicode.split_where(plain, letter => not unicode.is_letter(letter)) {
     if not word.is_empty() { found.push(word) }
