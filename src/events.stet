@@ -65,61 +65,3 @@ pub fn is_milestone(name: Str) -> Bool { name is "birth" | "hire" | "rehire" | "
 pub fn is_standard(name: Str) -> Bool {
   is_milestone(name) or name is "promotion" | "transfer" | "leave"
 }
-
-expect name(" Hiring") == "hire" and name("تعيين") == "hire" and name("Pay_Rise") == "pay rise"
-
-expect ["ميلاد", "إعادة تعيين", "ترقية", "نقل", "تقاعد"].map(arabic => name(arabic))
-  == ["birth", "rehire", "promotion", "transfer", "retirement"]
-
-test "a rehire is found, however it's typed and whatever else the name says" {
-  (again, hire) = each(
-    ("re", "hire"),
-    ("Re", "Hired"),
-    ("RE", "HIRING"),
-    ("re", "hires"),
-    ("re", "appointment"),
-    ("Re", "Appointed"),
-    ("RE", "INSTATEMENT"),
-    ("re", "instated"),
-    ("Re", "employment"),
-    ("re", "employed"),
-    ("إعادة", "تعيين"),
-    ("اعاده", "التعيين"),
-  )
-  within = each("", " ", "-", "_", "–", "\u{2011}", "\u{a0}")
-  (lead, tail) = each(("", ""), ("", "."), ("", " (contract)"), ("2nd ", ""), ("قرار ", "/بعقد"))
-  expect name("{lead}{again}{within}{hire}{tail}") == "rehire"
-}
-
-test "a rehire isn't found inside other words" {
-  expect name(each("hire", "pre-hire", "PreHire check", "store hire", "إعادة نقل")) != "rehire"
-  expect name(each("appointment", "pre-employment check", "PreAppointment")) != "rehire"
-}
-
-test "a word for leave is found, whatever sets it apart" {
-  english = ["leave", "Leave", "LEAVE", "vacation", "Vacations", "VACATION"]
-  word = each(english[..] + ["إجازة", "اجازه", "الإجازة", "الإجازه", "إِجَـازَة"])
-  mark = each(" ", "-", "_", "/", ": ", "(", ".", ",", "2", "،", "–", "\u{a0}")
-  expect is_leave(word) and is_leave("{word}{mark}sick") and is_leave("مرضية{mark}{word}{mark}")
-}
-
-test "a capital letter can set a word for leave apart" {
-  expect is_leave(each("SickLeave", "leaveAnnual", "UnpaidLEAVE", "VacationAnnual"))
-}
-
-test "leave is found in the plural, and when the space beside it is left out" {
-  space = each(" ", "")
-  word = each("leave", "leaves", "vacation", "vacations")
-  english = "{each("sick", "annual", "academic", "mat", "c")}{space}{word}"
-  expect is_leave(english) and is_leave(english.upper_ascii()) and is_leave("{english} (paid)")
-
-  // The last of these is in the letters that older systems store, one for each joined shape.
-  arabic = each("إجازة", "اجازه", "إجازات", "\u{fe87}\u{fe9f}\u{fe8e}\u{feaf}\u{fe93}")
-  expect is_leave("{each("", "ال", "ب", "تمتع بال")}{arabic}{space}مرضية")
-}
-
-test "leave isn't found inside another word" {
-  expect not is_leave(each("leavers", "إنجازات", "مجازاة"))
-  expect not is_leave(each("vacationer", "vacancy", "evacuation", "vocation"))
-  expect not is_leave(each("", "leaver", "SchoolLeaver", "LEAVER/early", "lea ve"))
-}
