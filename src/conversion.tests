@@ -21,7 +21,7 @@ pub fn verdicts_in(done: Conversion) -> List<Text> {
 pub fn verdicts(
   rows: [List<Text>],
   reader: Reader = office(),
-  order: [Rule] = rules.standard(),
+  order: [Rule] = rules.standard().rules,
   fills_ends: Bool = false,
   calendar: Calendar = :gregorian,
 ) -> List<Text> {
@@ -102,7 +102,7 @@ test "a career that's recorded truthfully is never settled wrongly" (
 
   supplied = if has_short_table { helpers.table_of(1415, 1425) } else { months }
   reader = Reader(supplied, helpers.date("1950-01-01"), helpers.date("2027-12-31"))
-  for at, outcome in convert(Export.parse(text), reader, rules.standard()).outcomes {
+  for at, outcome in convert(Export.parse(text), reader, rules.standard().rules).outcomes {
     for index, entry in entries_of(outcome) {
       real = truth[at][index]
       expect entry.remaining.any(left => left.place.span().first <= real <= left.place.span().last)

@@ -4,8 +4,14 @@ import ./words
 // An event as the rules see it. `row` is its row's number, for the clerk.
 pub data Event { name: Text, is_period_of_leave: Bool, row: Int }
 
+// Says that a rule which has this name in it is about this event.
 pub fn Event.is_called(self, name: Str) -> Bool {
+  // Leave has many names, such as "sick leave", and a rule about leave covers them all. But it
+  // skips leave that isn't a period, since an encashment may well follow a retirement.
   if name == "leave" { return @is_period_of_leave }
+
+  // A rehire is a hire too, so that an age for hiring holds even if the first hire isn't in the
+  // export. Only a rule that puts birth first is ever applied to it that way (`Rule.given`).
   @name == name or (@name == "rehire" and name == "hire")
 }
 

@@ -59,7 +59,7 @@ fn convert(options: Options) -> Conversion {
   }
 
   reader = Reader(months, options.from, options.to, options.year_first, sources)
-  order = if options.rules is some(file) {
+  book = if options.rules is some(file) {
     load(file, text => rules.parse(text))
   } else {
     rules.standard()
@@ -69,13 +69,13 @@ fn convert(options: Options) -> Conversion {
   export = load(options.export, text => Export.parse(text, has_sources, options.fill_ends))
   if options.rules is some(file) {
     // These are only warnings, since one file of rules serves many exports.
-    for event in rules.unmatched_events(order, export) {
+    for event in book.unmatched_events(export) {
       warn("{file.path()}: row {event.row}: no row of the export has the event {event.typed}")
     }
   }
 
   if options.sources is some(file) { check_sources(file, export, reader) }
-  conversion.convert(export, reader, order, options.calendar)
+  conversion.convert(export, reader, book.rules, options.calendar)
 }
 
 // The warnings come even if the run stops, since a misspelled source may be why `*` doesn't fit.

@@ -52,7 +52,7 @@ test "whatever is decided, each day that a text could mean is in readings.csv on
   }
 
   reader = office_with(if has_forms { "*,gregorian,dmy,," } else { "" })
-  done = conversion.convert(Export.parse(text), reader, rules.standard())
+  done = conversion.convert(Export.parse(text), reader, rules.standard().rules)
   for at, (start, end) in periods {
     for (field, dated) in [("date", start), ("end", end)] {
       lines = Report.readings.rows(done, at).filter(cells => cells[3] == field)

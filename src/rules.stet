@@ -8,74 +8,83 @@ import ./words
 
 // Each `before` event is from `at_least` to `at_most` days before each `after` event. `text` is the
 // rule in words, for the clerk.
-pub data Rule {
-  before: Text,
-  after: Text,
-  at_least: Int,
-  at_most: Int?,
-  text: Text,
-  custom_events: List<CustomEvent> = [],
-}
+pub data Rule { before: Text, after: Text, at_least: Int, at_most: Int?, text: Text }
 
 // An event that isn't standard, as it was typed in this row of the rules. It may be a slip.
 pub data CustomEvent { typed: Text, row: Int }
 
+// What a file of rules holds. Its custom events are only kept for a warning.
+pub data RuleBook { rules: List<Rule>, custom_events: List<CustomEvent> }
+
 const standard_file: [u8] = embed "standard_rules.csv"
 
-pub fn standard() -> List<Rule> {
+pub fn standard() -> RuleBook {
   parse(standard_file.utf8_lossy()) catch _ { panic("the standard rules are valid") }
 }
 
 // Reads a CSV file with the columns before and after, and perhaps at_least, at_most and note.
-pub fn parse(text: Str) -> List<Rule> {
+pub fn parse(text: Str) -> RuleBook {
   file = sheet.parse(text, "before")
   file.allow_only(["before", "after", "at_least", "at_most", "note"])
-  (before, after) = (file.column("before"), file.column("after"))
-  (at_least, at_most) = (file.find_column("at_least"), file.find_column("at_most"))
-  var rules = List<Rule>()
-  for row in file.rows {
-    (first, second) = (events.name(row.cell(before)), events.name(row.cell(after)))
-    if first.is_empty() or second.is_empty() or first == second {
-      fail row.problem("expected two different events")
-    }
-
-    var rule = Rule {
-      before: first,
-      after: second,
-      at_least: 0,
-      at_most: none,
-      text: "{first} before {second}",
-    }
-
-    for typed in [row.cell(before), row.cell(after)] {
-      if not events.is_standard(events.name(typed)) {
-        rule.custom_events.push(CustomEvent { typed: typed.trim(), row: row.number })
-      }
-    }
-
-    if length_in(row, at_least) is some(least) {
-      rule.at_least = least.shortest
-      rule.text += " by at least {row.cell(at_least).trim()}"
-    }
-
-    if length_in(row, at_most) is some(most) {
-      if most.longest < rule.at_least { fail row.problem("at_most is less than at_least") }
-      rule.at_most = most.longest
-      rule.text += if words.is_blank(row.cell(at_least)) { " by" } else { " and" }
-      rule.text += " at most {row.cell(at_most).trim()}"
-    }
-
-    // Everyone with a rehire has had several careers, so the rest of such a rule would be ignored.
-    if (first == "rehire" or second == "rehire") and rule.given(:several_careers) != rule {
-      fail row.problem(
-        "only a birth can be put before a rehire, with no at_most, and nothing after"
-      )
-    }
-
-    rules.push(rule)
+  columns = Columns {
+    before: file.column("before"),
+    after: file.column("after"),
+    at_least: file.find_column("at_least"),
+    at_most: file.find_column("at_most"),
   }
 
-  rules
+  RuleBook {
+    rules: file.rows.map(row => read_rule(row, columns)),
+    custom_events: file.rows.flat_map(row => custom_events_in(row, columns)),
+  }
+}
+
+data Columns { before: Int, after: Int, at_least: Int?, at_most: Int? }
+
+fn read_rule(row: Row, columns: Columns) -> Rule {
+  (before, after) = (events.name(row.cell(columns.before)), events.name(row.cell(columns.after)))
+  if before.is_empty() or after.is_empty() or before == after {
+    fail row.problem("expected two different events")
+  }
+
+  at_least = length_in(row, columns.at_least)?.shortest else 0
+  at_most = length_in(row, columns.at_most)?.longest
+  if at_most is some(most) and most < at_least { fail row.problem("at_most is less than at_least") }
+
+  text = "{before} before {after}{gap_text(row.cell(columns.at_least), row.cell(columns.at_most))}"
+  rule = Rule { before, after, at_least, at_most, text }
+  if rule.asks_too_much_of_a_rehire() {
+    fail row.problem("only a birth can be put before a rehire, with no at_most, and nothing after")
+  }
+
+  rule
+}
+
+// Words a rule's gap as the office wrote it, to go after its events.
+fn gap_text(at_least: Str, at_most: Str) -> Text {
+  var bounds = List<Text>()
+  if not words.is_blank(at_least) { bounds.push("at least {at_least.trim()}") }
+  if not words.is_blank(at_most) { bounds.push("at most {at_most.trim()}") }
+  if bounds.is_empty() { "" } else { " by {bounds.join(" and ")}" }
+}
+
+// Everyone with a rehire has had several careers, and all that's sure of them is that they were
+// born first. Anything more that a rule said about a rehire would be ignored.
+fn Rule.asks_too_much_of_a_rehire(self) -> Bool {
+  // A rule about a rehire is refused just if it wouldn't be applied in full.
+  claim if @before == "rehire" or @after == "rehire" {
+    result == (@given(:several_careers) != self)
+  } else {
+    not result
+  }
+
+  @before == "rehire" or (@after == "rehire" and (@before != "birth" or @at_most is not none))
+}
+
+fn custom_events_in(row: Row, columns: Columns) -> List<CustomEvent> {
+  [row.cell(columns.before), row.cell(columns.after)]
+    .filter(typed => not events.is_standard(events.name(typed)))
+    .map(typed => CustomEvent { typed: typed.trim(), row: row.number })
 }
 
 fn length_in(row: Row, column: Int?) -> Length? {
@@ -85,12 +94,11 @@ fn length_in(row: Row, column: Int?) -> Length? {
   length
 }
 
-// Returns the rules' custom events that no row of the export has.
-pub fn unmatched_events(rules: [Rule], export: Export) -> List<CustomEvent> {
-  custom = rules.flat_map(rule => rule.custom_events)
-  if custom.is_empty() { return [] }
+// Returns the custom events that no row of the export has.
+pub fn RuleBook.unmatched_events(self, export: Export) -> List<CustomEvent> {
+  if @custom_events.is_empty() { return [] }
   names = export.event_names()
-  custom.filter(event => not names.has(events.name(event.typed)))
+  @custom_events.filter(event => not names.has(events.name(event.typed)))
 }
 
 spec fn is_one_career(career: [Event]) -> Bool {

@@ -1,5 +1,5 @@
 test "a rule's gaps are the widest that its words allow" {
-  expect parse("before,after,at_least,at_most\nBirth,Hiring,15 years,70 years") == [
+  expect parse("before,after,at_least,at_most\nBirth,Hiring,15 years,70 years").rules == [
     Rule {
       before: "birth",
       after: "hire",
@@ -8,6 +8,12 @@ test "a rule's gaps are the widest that its words allow" {
       text: "birth before hire by at least 15 years and at most 70 years",
     },
   ]
+}
+
+test "a rule is worded with just the gaps that it has" {
+  text = "before,after,at_least,at_most\na,b, ,\na,b, 10 ,\na,b,, 2 weeks"
+  expect parse(text).rules.map(rule => rule.text)
+    == ["a before b", "a before b by at least 10", "a before b by at most 2 weeks"]
 }
 
 test "a rule that makes no sense is refused" {
@@ -49,5 +55,5 @@ test "notes and columns with no heading change no rule" {
 
 test "an event that's on both sides of a rule isn't linked to itself" {
   sick = Event { name: "sick leave", is_period_of_leave: true, row: 2 }
-  expect links(parse("before,after\nleave,sick leave"), [sick]).is_empty()
+  expect links(parse("before,after\nleave,sick leave").rules, [sick]).is_empty()
 }

@@ -129,8 +129,9 @@ test "each settled start gets its true end if that's in the range, and no end na
 
   to = latest + spare_days - 1
   reader = Reader(months, helpers.date("1950-01-01"), time.Date.from_day_number(to))
-  done = convert(Export.parse(text.replace("END", ""), fills_ends: true), reader, rules.standard())
-  model = convert(Export.parse(text.replace("END", "illegible")), reader, rules.standard())
+  done =
+    convert(Export.parse(text.replace("END", ""), fills_ends: true), reader, rules.standard().rules)
+  model = convert(Export.parse(text.replace("END", "illegible")), reader, rules.standard().rules)
   expect done.outcomes.map(own => own.date) == model.outcomes.map(own => own.date)
 
   for at, absence in absences {

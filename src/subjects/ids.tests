@@ -77,7 +77,7 @@ fn outcomes_of(lines: [Line], is_kept: fn(Int) -> Bool) -> List<Outcome> {
     text += "\n"
   }
 
-  convert(Export.parse(text), office(), rules.standard()).outcomes
+  convert(Export.parse(text), office(), rules.standard().rules).outcomes
 }
 
 test "a row that's nobody's never changes another row's answer" (lines: [Line; 8]) {

@@ -56,7 +56,7 @@ test "a rule holds whichever name it or the export uses for an event" {
     ["retirement", "تقاعد", "التقاعد", "Retirement"],
     ["leave", "leaves", "إجازة", "الإجازات"],
   )
-  order = rules.parse("before,after\naward,{each(names)}")
+  order = rules.parse("before,after\naward,{each(names)}").rules
   expect verdicts([row("award", "25/1/2000"), event_in(1999, each(names))], order: order)[0]
     == "no readings fit award before {names[0]} (rows 2 and 3)"
 }
@@ -69,9 +69,9 @@ test "what a rule says about a start reaches the end" {
 test "a rule's gap can rule out a reading beyond the table" {
   rows = [row("birth", "25/1/85"), row("hire", "25/1/2015")]
   expect verdicts(rows)[0] == several
-  expect verdicts(rows, order: rules.parse("before,after,at_most\nbirth,hire,40 years"))[0]
+  expect verdicts(rows, order: rules.parse("before,after,at_most\nbirth,hire,40 years").rules)[0]
     == "1985-01-25"
-  expect verdicts(rows, order: rules.parse("before,after,at_least\nbirth,hire,40 years"))[0]
+  expect verdicts(rows, order: rules.parse("before,after,at_least\nbirth,hire,40 years").rules)[0]
     == "the table of months doesn't reach this date"
 }
 
@@ -92,7 +92,7 @@ test "a broken rule holds back the dates that are linked to it" {
 }
 
 test "a rule about leave covers every kind, in Arabic too" {
-  order = rules.parse("before,after\nتعيين,إجازة")
+  order = rules.parse("before,after\nتعيين,إجازة").rules
   rows = [row("تعيين", "25/1/2000"), row("إجازة مرضية", "20/1/1999", end: "25/1/1999")]
   expect verdicts(rows, order: order)[1] == "no readings fit hire before leave (rows 2 and 3)"
 }
@@ -110,7 +110,7 @@ test "a rule about leave covers just the rows that have an end or a decision abo
     duration: duration,
     end_decision: decision,
   )
-  found = verdicts([row("award", "5/5/12"), away], order: rules.parse("before,after\n{rule}"))
+  found = verdicts([row("award", "5/5/12"), away], order: rules.parse("before,after\n{rule}").rules)
   if end is "" | " " and decision is "" | "\u{a0}" {
     expect found == [several, "2000-01-25", "no date is given"]
   } else {
@@ -119,7 +119,7 @@ test "a rule about leave covers just the rows that have an end or a decision abo
 }
 
 test "a rule that names one kind of leave covers it even without an end" {
-  order = rules.parse("before,after\nretirement,leave encashment")
+  order = rules.parse("before,after\nretirement,leave encashment").rules
   rows = [row("retirement", "03/04/2020"), row("leave encashment", "25/03/2020")]
   expect verdicts(rows, order: order)[0] == "2020-03-04"
 }
@@ -128,7 +128,7 @@ test "no rule is accepted and then ignored" {
   names = ["birth", "hire", "rehire", "promotion", "retirement", "leave", "award"]
   (before, after) = (each(names), each(names))
   (gaps, breaking_year) = each((",", 1999), ("5 years,", 2001), (",5 years", 2010))
-  order = rules.parse("before,after,at_least,at_most\n{before},{after},{gaps}") catch _ {
+  order = rules.parse("before,after,at_least,at_most\n{before},{after},{gaps}").rules catch _ {
     expect before == after or before == "rehire" or after == "rehire"
     expect (before, after) != ("birth", "rehire") or gaps == ",5 years"
     return

@@ -31,7 +31,7 @@ test "a promotion after a rehire isn't forced into the first career" {
 }
 
 test "someone who came back was still born first, but may be of any age" {
-  order = rules.parse("before,after,at_least,at_most\nbirth,hire,15 years,40 years")
+  order = rules.parse("before,after,at_least,at_most\nbirth,hire,15 years,40 years").rules
   expect verdicts([row("birth", "25/1/1990"), row("rehire", "5/5/12")], order: order)[1]
     == "2012-05-05"
   expect verdicts([row("birth", "25/1/1960"), row("rehire", "25/1/2012")], order: order)
@@ -41,7 +41,7 @@ test "someone who came back was still born first, but may be of any age" {
 }
 
 test "a rule about a birth isn't applied to someone who has two" {
-  order = rules.parse("before,after\nbirth,award")
+  order = rules.parse("before,after\nbirth,award").rules
   rows = [row("birth", "25/1/2000"), row("birth", "25/1/1960"), row("award", "5/5/12")]
   expect verdicts(rows, order: order)[2] == several
 }
@@ -95,7 +95,7 @@ test "a return to service is never settled wrongly" (
   }
 
   export = Export.parse(text)
-  for at, outcome in convert(export, reader, rules.standard()).outcomes {
+  for at, outcome in convert(export, reader, rules.standard().rules).outcomes {
     own = outcome.date
     expect own.fault is none and own.remaining.any(left => left.place == :on(real_days[at]))
 

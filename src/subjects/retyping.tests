@@ -31,7 +31,7 @@ test "no cell means anything else for being typed another way" {
   edit cell = rows[each(0..rows.size)][each(0..7)]
   cell = each(Retyping.all).apply(cell)
   text = rows.map(cells => cells.join(",")).join("\n")
-  expect verdicts_in(convert(Export.parse(text), office(), rules.standard()))
+  expect verdicts_in(convert(Export.parse(text), office(), rules.standard().rules))
     == ["2011-05-05", "2012-04-03", "2012-04-14", "2012-03-05", "2012-05-05"]
 }
 
@@ -51,7 +51,7 @@ test "no name means anything else for having the Persian yeh or kaf" {
     غير معروف,ترقية,5/5/12,,
     """
   retyped = text.replace("ي", each("ي", "\u{6cc}")).replace("ك", each("ك", "\u{6a9}"))
-  order = rules.standard() + rules.parse("before,after\nتكليف,تعيين")
+  order = rules.standard().rules + rules.parse("before,after\nتكليف,تعيين").rules
   reader = office_with("مكتب المالية,gregorian,dmy,,")
   found = verdicts_in(convert(Export.parse(retyped, has_sources: true), reader, order))
   expect found[..3] == ["2000-01-25", "2012-05-05", "1991-12-14"]
