@@ -1,5 +1,5 @@
 // The proof of `convert`. Reading the rows makes the outcomes faithful to the export, and each
-// later step claims to keep them so, by one of these lemmas.
+// later step claims to keep them so.
 part of conversion
 
 // Says that each date follows its cells, and that those of anyone whose rows are true are right.

@@ -6,9 +6,7 @@ fn finish(export: Export, reader: Reader, calendar: Calendar, edit outcomes: Lis
   proved require are_consistent(export, outcomes)
 
   claim are_consistent(export, outcomes) and only_narrow(old outcomes, outcomes)
-  claim every order: [Rule] { stay_faithful(reader, export, order, old outcomes, outcomes) } by {
-    narrowing_is_faithful(reader, export, order, old outcomes, outcomes)
-  }
+  claim every order: [Rule] { stay_faithful(reader, export, order, old outcomes, outcomes) }
 
   claim every at, outcome in outcomes {
     keeps_convertible((old outcomes)[at], outcome, reader.months, calendar)
