@@ -28,15 +28,16 @@ These are the ones that neither SPEC.md nor README.md gives.
 ### Files
 - Cells may be separated by commas, semicolons, tabs or bars, and the results use commas. Empty rows
   are skipped, and a row with too many or too few cells stops the run.
-- The export's own columns, even a misspelled one such as `end_date`, are ignored. One with the name
-  of a column that records.csv adds stops the run. `source` is one of its own without `--sources`,
-  and with it, two `source` columns are refused.
+- The export's own columns are ignored, even a misspelled one such as `end_date`, unless `--fill-ends`
+  refuses it. One with the name of a column that records.csv adds stops the run. `source` is one of
+  its own without `--sources`, and with it, two `source` columns are refused.
 - A table of months is refused if a month is missing, out of order or not 29 or 30 days long, or if a
   year has fewer than four digits.
 
 ### Dates and lengths
 - The day and the month may be in either order even after the year, so 2019-03-04 has two readings.
-- A date can't be read if it has a month's name, or a day or month of more than two digits.
+- A date can't be read if it has a month's name, a year that hasn't two or four digits, or a day or
+  month that has more than two.
 - The 30th of a Hijri month to which the table gives 29 days isn't a reading.
 - A Hijri reading beyond the table is bounded by months having 29 or 30 days. The range, a duration
   or a rule can rule it out by those bounds, but a weekday can't. It's the same day as no Gregorian
@@ -56,8 +57,10 @@ These are the ones that neither SPEC.md nor README.md gives.
 - `hiring` counts as `hire`. The standard events have Arabic names too: ميلاد, تعيين, إعادة تعيين,
   ترقية, نقل, تقاعد and إجازة. They hold in the rules as well, with or without ال, and with ه for ة.
 - In an event's name or a heading, anything but a letter ends a word. After another capital, a capital
-  only begins a word if a small letter follows. So `cleave` is leave but `leaver` isn't, `pre-hire`
-  and `store hire` aren't rehires, and `weekend` doesn't have the word `end`.
+  only begins a word if a small letter follows.
+- An English word for a rehire has to be a whole word, so `pre-hire` and `store hire` aren't rehires.
+  So does `end` in a heading, which `weekend` doesn't have. A word for leave only has to end one, so
+  even `cleave` is leave, but `leaver` isn't.
 - A word for a rehire counts wherever it is in a name, in the rules too, and even in
   `not eligible for rehire`. No other word may come between إعادة and تعيين.
 
