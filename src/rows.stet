@@ -55,6 +55,7 @@ fn narrow_period(export: Export, row: Row, edit start: Entry, edit end: Entry) {
     }
   }
 
+  // A link names its two dates by their positions in a list.
   link = period_link(export, row, 0, 1) else return end.set_aside(:unknown_duration)
   var entries: List<Entry> = [start, end]
   spec before = entries
@@ -68,6 +69,7 @@ fn narrow_period(export: Export, row: Row, edit start: Entry, edit end: Entry) {
     prove narrowing.keeps_truth(flat, evidence.remaining(before), evidence.remaining(entries))
   }
 
+  // These move the narrowed entries back without copying them.
   swap(edit start, edit entries[link.earlier])
   swap(edit end, edit entries[link.later])
 }
