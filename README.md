@@ -281,7 +281,7 @@ tested:
 The tests include generated careers whose true dates are known, a comparison with trying every
 combination of readings, and crashes while saving.
 
-A million rows took about 12 seconds and 800 MB of memory, or 14 seconds and 900 MB with `--sources`.
+A million rows took about 8 seconds and 750 MB of memory, or 800 MB with `--sources`.
 
 ## Working on the program
 `stet prove` checks the proofs, and `stet test --scripts` runs the tests. Start reading at `convert`
